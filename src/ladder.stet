@@ -1,0 +1,193 @@
+// The holds, and who stands where in each lane.
+//
+// A hold takes a numbered ticket as it joins a lane, and the lower ticket is ahead. Ranks aren't
+// stored, so when a hold leaves, those behind it move up without being touched.
+import ./floor { Booking, Lane, needs }
+
+pub type HoldId = distinct Int
+pub type EventId = distinct Int
+
+// A hold is bumped when some of its floor is confirmed to another event. It's then in no lane.
+pub type Status = tentative | confirmed | bumped
+
+pub data Hold {
+  event: EventId,
+  booking: Booking,
+  status: Status,
+  // Its ticket in every lane that `lane_tickets` doesn't list.
+  ticket: Int,
+  lane_tickets: Map<Lane, Int> = Map(),
+}
+
+fn Hold.ticket_in(self, lane: Lane) -> Int { @lane_tickets.get(lane) else @ticket }
+
+fn Hold.occupies(self, booking: Booking) -> Bool {
+  @status is not :bumped and @booking.overlaps(booking)
+}
+
+pub spec fn stands_in(hold: Hold, lane: Lane) -> Bool {
+  hold.status is not :bumped and needs(hold.booking, lane)
+}
+
+pub spec fn is_ahead(front: Hold, back: Hold, lane: Lane) -> Bool {
+  stands_in(front, lane) and stands_in(back, lane) and front.ticket_in(lane) < back.ticket_in(lane)
+}
+
+// Two holds may share a lane only if both are tentative, and one of them is ahead.
+spec fn can_coexist(one: Hold, other: Hold) -> Bool {
+  every lane: Lane {
+    if stands_in(one, lane) and stands_in(other, lane) {
+      one.status is :tentative
+        and other.status is :tentative
+        and one.ticket_in(lane) != other.ticket_in(lane)
+    }
+  }
+}
+
+pub type Ladder { pub readonly holds: Map<HoldId, Hold>, next_number: Int }
+  // **Sold once, and no ties.** A confirmed hold has its lanes to itself.
+  claim every id, hold in @holds {
+    every other_id, other in @holds { id == other_id or can_coexist(hold, other) }
+  }
+  // Ids and tickets come from one counter.
+  claim every id, hold in @holds {
+    Int(id) < @next_number and every lane: Lane { hold.ticket_in(lane) < @next_number }
+  }
+
+// Each case names the hold that's in the way.
+pub type Refusal = sold(HoldId) | already_held(HoldId)
+
+pub fn Ladder.new() -> Ladder { Ladder { holds: Map(), next_number: 1 } }
+
+// The harm that must never happen, in the spec's own words.
+pub proof fn confirmed_holds_never_share_floor(
+  ladder: Ladder,
+  one: HoldId,
+  other: HoldId,
+  lane: Lane,
+) {
+  require one != other, ladder.holds.has(one), ladder.holds.has(other)
+  require ladder.holds[one].status is :confirmed, ladder.holds[other].status is :confirmed
+
+  claim not (needs(ladder.holds[one].booking, lane) and needs(ladder.holds[other].booking, lane))
+}
+
+// Adds a tentative hold at the back of each lane that it needs.
+pub fn Ladder.place(edit self, event: EventId, booking: Booking) -> HoldId {
+  claim fails == any _, other in (old @holds) {
+    other.occupies(booking) and (other.status is :confirmed or other.event == event)
+  }
+
+  claim if fails { identical(self, old self) }
+  claim if succeeds {
+    not (old @holds).has(result)
+      and @holds.get(result) is some(hold)
+      and hold.event == event
+      and hold.booking == booking
+      and hold.status is :tentative
+  }
+
+  claim if succeeds {
+    every id: HoldId {
+      id == result or identical(@holds.get(id), (old @holds).get(id))
+    }
+  }
+
+  // **Nobody jumps the line.**
+  claim if succeeds {
+    every _, other in (old @holds) {
+      every lane: Lane { not is_ahead(@holds[result], other, lane) }
+    }
+  }
+
+  for other_id, other in @holds {
+    if not other.occupies(booking) { continue }
+    if other.event == event { fail Refusal.already_held(other_id) }
+    if other.status is :confirmed { fail Refusal.sold(other_id) }
+  }
+
+  id = HoldId(@next_number)
+  @holds[id] = Hold { event, booking, status: :tentative, ticket: @next_number }
+  @next_number += 1
+  id
+}
+
+// Returns the lanes in which this hold is ahead of the other.
+pub fn Hold.lanes_ahead_of(self, other: Hold) -> List<Lane> {
+  claim every lane: Lane { result.has(lane) == is_ahead(self, other, lane) }
+
+  if @status is :bumped or other.status is :bumped { return [] }
+  @booking.lanes_shared_with(other.booking).filter(lane => @ticket_in(lane) < other.ticket_in(lane))
+}
+
+fn Hold.is_ever_ahead_of(self, other: Hold) -> Bool {
+  claim result == any lane: Lane { is_ahead(self, other, lane) }
+
+  @booking.overlaps(other.booking) and not @lanes_ahead_of(other).is_empty()
+}
+
+// Returns every hold that's ahead of this one in any lane.
+pub fn Ladder.ahead_of(self, id: HoldId) -> List<HoldId> {
+  require @holds.has(id)
+
+  claim every other: HoldId {
+    result.has(other)
+      == (@holds.has(other) and any lane: Lane { is_ahead(@holds[other], @holds[id], lane) })
+  }
+
+  hold = @holds[id]
+  @holds.filter_map((other_id, other) => if other.is_ever_ahead_of(hold) { other_id } else { none })
+}
+
+// Returns the holds that stand in a lane, from the front.
+pub fn Ladder.line(self, lane: Lane) -> List<HoldId> {
+  var ids = @holds.filter_map((id, hold) => {
+    if hold.status is not :bumped and hold.booking.covers(lane) { id } else { none }
+  })
+
+  ids.sort_by(id => @holds[id].ticket_in(lane))
+  ids
+}
+
+pub type Standing =
+  | confirmed
+  | first
+  | behind(Int)  // It has this rank in its worst lane.
+  | bumped
+
+// What it means to be first: in every lane that it needs, it's ahead of everyone else who's there.
+pub spec fn leads_everywhere(holds: Map<HoldId, Hold>, id: HoldId) -> Bool {
+  holds.get(id) is some(hold) and hold.status is :tentative and every other_id, other in holds {
+    every lane: Lane {
+      if other_id != id and needs(hold.booking, lane) and stands_in(other, lane) {
+        is_ahead(hold, other, lane)
+      }
+    }
+  }
+}
+
+pub fn Ladder.standing(self, id: HoldId) -> Standing {
+  require @holds.has(id)
+
+  // **Really first.**
+  claim (result is :first) == leads_everywhere(@holds, id)
+  claim (result is :confirmed) == (@holds[id].status is :confirmed)
+
+  match @holds[id].status {
+    :confirmed => :confirmed
+    :bumped => :bumped
+    :tentative => {
+      ahead = @ahead_of(id)
+      if ahead.is_empty() { :first } else { :behind(@worst_rank(id, ahead)) }
+    }
+  }
+}
+
+fn Ladder.worst_rank(self, id: HoldId, ahead: [HoldId]) -> Int {
+  var counts = Map<Lane, Int>()
+  for other in ahead {
+    for lane in @holds[other].lanes_ahead_of(@holds[id]) { counts.increment(lane) }
+  }
+
+  1 + (counts.values().max() else panic("a hold that is ahead is ahead in some lane"))
+}

@@ -1,0 +1,44 @@
+import ./floor { HallId }
+import ./samples { booking, lane }
+
+// Places a hold for each booking, each for an event of its own. Both are numbered from 1.
+fn ladder_of(bookings: [Booking]) -> Ladder {
+  var ladder = Ladder.new()
+  for at, wanted in bookings { _ = ladder.place(EventId(at + 1), wanted) }
+  ladder
+}
+
+fn Ladder.standings(self) -> List<Standing> { @holds.keys().sorted().map(id => @standing(id)) }
+
+fn Ladder.numbers_in(self, room: Str, day: Int) -> List<Int> {
+  @line(lane(room, day)).map(id => Int(id))
+}
+
+test "a ballroom can be held whole while others hold its thirds" {
+  ladder = ladder_of([booking("A", 10, 1), booking("A-C", 10, 1), booking("C", 10, 1)])
+  expect ladder.numbers_in("A", 10) == [1, 2] and ladder.numbers_in("C", 10) == [2, 3]
+  expect ladder.standings() == [:first, :behind(2), :behind(2)]
+}
+
+test "everyone who is ahead is listed, though the rank is that of the worst lane" {
+  ladder = ladder_of([booking("A", 10, 1), booking("B", 11, 1), booking("A-C", 10, 2)])
+  expect ladder.ahead_of(HoldId(3)) == [HoldId(1), HoldId(2)]
+  expect ladder.standing(HoldId(3)) == :behind(2)
+}
+
+test "a hold that's behind on just a setup day isn't first" {
+  ladder = ladder_of([booking("A", 9, 1), booking("A", 10, 5, setup_days: 1)])
+  expect ladder.standings() == [:first, :behind(2)]
+}
+
+test "the same room in another hall is another lane" {
+  ladder = ladder_of([booking("A", 9, 1), booking("A", 9, 1, hall: 2)])
+  expect ladder.standings() == [:first, :first]
+  expect ladder.line(Lane { hall: HallId(2), room: 0, day: 9 }) == [HoldId(2)]
+}
+
+test "an event can't line up behind itself" {
+  var ladder = ladder_of([booking("A-B", 10, 1)])
+  expect ladder.place(EventId(1), booking("B-C", 10, 1)) fails Refusal.already_held(HoldId(1))
+  expect ladder.place(EventId(1), booking("C", 10, 1)) == HoldId(2)
+}
