@@ -54,8 +54,11 @@ pub type Ladder { pub readonly holds: Map<HoldId, Hold>, next_number: Int }
     Int(id) < @next_number and every lane: Lane { hold.ticket_in(lane) < @next_number }
   }
 
-// Each case names the hold that's in the way.
-pub type Refusal = sold(HoldId) | already_held(HoldId)
+pub type Refusal =
+  | sold(HoldId)          // This confirmed hold has some of the floor.
+  | already_held(HoldId)  // So does this hold, which is the same event's.
+  | not_first(HoldId)     // This hold of the event is behind someone, or bumped.
+  | nothing_to_confirm
 
 pub fn Ladder.new() -> Ladder { Ladder { holds: Map(), next_number: 1 } }
 
@@ -154,6 +157,7 @@ pub type Standing =
   | first
   | behind(Int)  // It has this rank in its worst lane.
   | bumped
+  | reopened  // It was bumped, but none of its floor is sold any more.
 
 // What it means to be first: in every lane that it needs, it's ahead of everyone else who's there.
 pub spec fn leads_everywhere(holds: Map<HoldId, Hold>, id: HoldId) -> Bool {
@@ -175,12 +179,16 @@ pub fn Ladder.standing(self, id: HoldId) -> Standing {
 
   match @holds[id].status {
     :confirmed => :confirmed
-    :bumped => :bumped
+    :bumped => if @is_sold(@holds[id].booking) { :bumped } else { :reopened }
     :tentative => {
       ahead = @ahead_of(id)
       if ahead.is_empty() { :first } else { :behind(@worst_rank(id, ahead)) }
     }
   }
+}
+
+fn Ladder.is_sold(self, booking: Booking) -> Bool {
+  @holds.any((_, hold) => hold.status is :confirmed and hold.occupies(booking))
 }
 
 fn Ladder.worst_rank(self, id: HoldId, ahead: [HoldId]) -> Int {
@@ -190,4 +198,135 @@ fn Ladder.worst_rank(self, id: HoldId, ahead: [HoldId]) -> Int {
   }
 
   1 + (counts.values().max() else panic("a hold that is ahead is ahead in some lane"))
+}
+
+// No two holds that are in a lane before and after have changed places in it.
+spec fn keeps_order(before: Map<HoldId, Hold>, after: Map<HoldId, Hold>) -> Bool {
+  every id, hold in after {
+    every other_id, other in after {
+      every lane: Lane {
+        if stands_in(hold, lane) and stands_in(other, lane) {
+          before.has(id)
+            and before.has(other_id)
+            and is_ahead(hold, other, lane) == is_ahead(before[id], before[other_id], lane)
+        }
+      }
+    }
+  }
+}
+
+// Removes all of an event's holds.
+pub fn Ladder.release(edit self, event: EventId) {
+  claim every id: HoldId {
+    if (old @holds).get(id) is some(hold) and hold.event != event {
+      identical(@holds.get(id), some(hold))
+    } else {
+      not @holds.has(id)
+    }
+  }
+
+  // **Promotion keeps the order.**
+  claim keeps_order(old @holds, @holds)
+
+  @holds.retain((_, hold) => hold.event != event)
+}
+
+// Removes one hold, and leaves its event's others.
+pub fn Ladder.release_hold(edit self, id: HoldId) {
+  claim not @holds.has(id)
+  claim every other: HoldId {
+    other == id or identical(@holds.get(other), (old @holds).get(other))
+  }
+
+  claim keeps_order(old @holds, @holds)
+
+  @holds.retain((other, _) => other != id)
+}
+
+spec fn can_confirm(holds: Map<HoldId, Hold>, event: EventId) -> Bool {
+  has_work = any _, hold in holds { hold.event == event and hold.status is not :confirmed }
+  has_work and every id, hold in holds {
+    hold.event != event or hold.status is :confirmed or leads_everywhere(holds, id)
+  }
+}
+
+fn Ladder.refusal_to_confirm(self, event: EventId) -> Refusal? {
+  claim (result is none) == can_confirm(@holds, event)
+
+  for id, hold in @holds {
+    if hold.event != event or hold.status is :confirmed { continue }
+    if @standing(id) is not :first { return :not_first(id) }
+  }
+
+  has_work = @holds.any((_, hold) => hold.event == event and hold.status is not :confirmed)
+  if has_work { none } else { :nothing_to_confirm }
+}
+
+// Confirms all of an event's holds or none of them, and bumps every hold that shares their floor.
+pub fn Ladder.confirm(edit self, event: EventId) {
+  claim succeeds == can_confirm(old @holds, event)
+  claim if fails { identical(self, old self) }
+  claim every id: HoldId { @holds.has(id) == (old @holds).has(id) }
+  claim every id, hold in (old @holds) {
+    identical(@holds[id], Hold { ..hold, status: @holds[id].status })
+  }
+
+  claim if succeeds {
+    every id, hold in (old @holds) {
+      (@holds[id].status is :confirmed) == (hold.event == event or hold.status is :confirmed)
+    }
+  }
+
+  // Nobody is bumped who wasn't in the way.
+  claim every id, hold in (old @holds) {
+    if hold.status is :tentative and @holds[id].status is :bumped {
+      any _, winner in (old @holds) {
+        winner.event == event and hold.booking.overlaps(winner.booking)
+      }
+    }
+  }
+
+  // **Promotion keeps the order.**
+  claim keeps_order(old @holds, @holds)
+
+  if @refusal_to_confirm(event) is some(refusal) { fail refusal }
+
+  // Two holds can't both lead in one lane, so the winners don't collide with each other.
+  prove every id, hold in @holds {
+    every other_id, other in @holds {
+      if id != other_id and hold.event == event and other.event == event {
+        not hold.booking.overlaps(other.booking)
+      }
+    }
+  }
+
+  mark_sold(edit @holds, event)
+}
+
+fn mark_sold(edit holds: Map<HoldId, Hold>, event: EventId) {
+  claim every id: HoldId { holds.has(id) == (old holds).has(id) }
+  claim every id, hold in (old holds) {
+    is_in_the_way = any _, winner in (old holds) {
+      winner.event == event and hold.occupies(winner.booking)
+    }
+
+    status: Status = if hold.event == event {
+      :confirmed
+    } else if is_in_the_way {
+      :bumped
+    } else {
+      hold.status
+    }
+
+    identical(holds[id], Hold { ..hold, status })
+  }
+
+  winners = holds.filter((_, hold) => hold.event == event)
+  for _, edit hold in holds {
+    if hold.event == event {
+      hold.status = :confirmed
+    } else if winners.any((_, winner) => hold.occupies(winner.booking)) {
+      hold.status = :bumped
+    }
+  }
 }

@@ -42,3 +42,48 @@ test "an event can't line up behind itself" {
   expect ladder.place(EventId(1), booking("B-C", 10, 1)) fails Refusal.already_held(HoldId(1))
   expect ladder.place(EventId(1), booking("C", 10, 1)) == HoldId(2)
 }
+
+test "releasing an event promotes the rest in order" {
+  var ladder = ladder_of([booking("A-C", 10, 1), booking("A", 10, 1), booking("A-B", 10, 1)])
+  _ = ladder.place(EventId(1), booking("A", 20, 1))
+  ladder.release(EventId(1))
+  expect ladder.numbers_in("A", 10) == [2, 3] and ladder.numbers_in("A", 20).is_empty()
+  expect ladder.standings() == [:first, :behind(2)]
+}
+
+test "releasing one hold leaves its event's others" {
+  var ladder = ladder_of([booking("A", 10, 1)])
+  _ = ladder.place(EventId(1), booking("A", 20, 1))
+  ladder.release_hold(HoldId(1))
+  expect ladder.holds.keys() == [HoldId(2)]
+}
+
+test "confirming a third bumps the whole ballroom, which promotes another third" {
+  var ladder = ladder_of([booking("A", 10, 1), booking("A-C", 10, 1), booking("C", 10, 1)])
+  ladder.confirm(EventId(1))
+  expect ladder.standings() == [:confirmed, :bumped, :first]
+  expect ladder.numbers_in("B", 10).is_empty()
+
+  // The client who has been told that they're first stays first if the sale falls through.
+  ladder.release(EventId(1))
+  expect ladder.standings() == [:reopened, :first]
+}
+
+test "an event is confirmed only if all of its holds are first" {
+  var ladder = ladder_of([booking("A", 10, 1), booking("B", 10, 1)])
+  second = ladder.place(EventId(2), booking("A", 11, 1, setup_days: 1))
+  expect ladder.confirm(EventId(2)) fails Refusal.not_first(second)
+  expect ladder.standings() == [:first, :first, :behind(2)]
+
+  ladder.confirm(EventId(1))
+  expect ladder.confirm(EventId(2)) fails Refusal.not_first(second)
+  expect ladder.confirm(EventId(1)) fails Refusal.nothing_to_confirm
+}
+
+test "floor that's sold can't be held, even for setup" {
+  var ladder = ladder_of([booking("B", 10, 1)])
+  ladder.confirm(EventId(1))
+  expect ladder.place(EventId(2), booking("A-C", 11, 1, setup_days: 1)) fails Refusal.sold(
+    HoldId(1)
+  )
+}
