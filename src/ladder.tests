@@ -87,3 +87,48 @@ test "floor that's sold can't be held, even for setup" {
     HoldId(1)
   )
 }
+
+test "a hold that gains a setup day keeps its old places, and is last on the new day" {
+  var ladder = ladder_of([booking("A", 10, 1), booking("A", 9, 2)])
+  ladder.move(HoldId(1), booking("A", 10, 1, setup_days: 1))
+  expect ladder.numbers_in("A", 9) == [2, 1] and ladder.numbers_in("A", 10) == [1, 2]
+  expect ladder.standings() == [:behind(2), :behind(2)]
+}
+
+test "a hold that leaves a lane and comes back has lost its place" {
+  var ladder = ladder_of([booking("A", 10, 1), booking("A", 10, 1)])
+  ladder.move(HoldId(1), booking("B", 10, 1))
+  ladder.move(HoldId(1), booking("A", 10, 1))
+  expect ladder.numbers_in("A", 10) == [2, 1]
+}
+
+test "a bumped hold rejoins at the back, and only on floor that isn't sold" {
+  var ladder = ladder_of([booking("A", 10, 1), booking("A-C", 10, 1), booking("C", 10, 1)])
+  ladder.confirm(EventId(1))
+  expect ladder.move(HoldId(2), booking("A-C", 10, 1)) fails Refusal.sold(HoldId(1))
+  ladder.move(HoldId(2), booking("B-C", 10, 1))
+  expect ladder.numbers_in("C", 10) == [3, 2]
+}
+
+test "a confirmed hold moves only onto floor that nobody holds" {
+  var ladder = ladder_of([booking("A", 10, 1), booking("A", 8, 1)])
+  ladder.confirm(EventId(1))
+  expect ladder.move(HoldId(1), booking("A", 10, 1, setup_days: 2)) fails Refusal.contested(
+    HoldId(2)
+  )
+  ladder.move(HoldId(1), booking("A", 10, 1, setup_days: 1))
+  expect ladder.standings() == [:confirmed, :first]
+}
+
+test "two holds trade places wherever they meet, and nobody else's rank changes" {
+  var ladder = ladder_of([booking("A-B", 10, 1), booking("B", 10, 1), booking("A-C", 10, 1)])
+  ladder.trade_places(HoldId(3), HoldId(1))
+  expect ladder.numbers_in("A", 10) == [3, 1] and ladder.numbers_in("B", 10) == [3, 2, 1]
+}
+
+test "a trade settles two holds that each lead somewhere" {
+  var ladder = ladder_of([booking("A", 10, 1), booking("A", 9, 2)])
+  ladder.move(HoldId(1), booking("A", 9, 2))
+  ladder.trade_places(HoldId(1), HoldId(2))
+  expect ladder.standings() == [:first, :behind(2)]
+}
