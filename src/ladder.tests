@@ -1,12 +1,5 @@
 import ./floor { HallId }
-import ./samples { booking, lane }
-
-// Places a hold for each booking, each for an event of its own. Both are numbered from 1.
-fn ladder_of(bookings: [Booking]) -> Ladder {
-  var ladder = Ladder.new()
-  for at, wanted in bookings { _ = ladder.place(EventId(at + 1), wanted) }
-  ladder
-}
+import ./samples { booking, ladder_of, lane }
 
 fn Ladder.standings(self) -> List<Standing> { @holds.keys().sorted().map(id => @standing(id)) }
 

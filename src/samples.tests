@@ -1,5 +1,6 @@
 // Helpers that the tests share.
 import ./floor { Booking, Dates, Day, HallId, Lane, Room, Space }
+import ./ladder { EventId, Ladder }
 
 // `rooms` is a letter or a range of them, such as "A-C".
 pub fn booking(rooms: Str, opens: Int, days: Int, setup_days: Int = 0, hall: Int = 1) -> Booking {
@@ -13,6 +14,13 @@ pub fn booking(rooms: Str, opens: Int, days: Int, setup_days: Int = 0, hall: Int
 
 pub fn lane(room: Str, day: Int) -> Lane {
   Lane { hall: HallId(1), room: Room(Int(room[0] - 'A')), day: Day(day) }
+}
+
+// Places a hold for each booking, each for an event of its own. Both are numbered from 1.
+pub fn ladder_of(bookings: [Booking]) -> Ladder {
+  var ladder = Ladder.new()
+  for at, wanted in bookings { _ = ladder.place(EventId(at + 1), wanted) }
+  ladder
 }
 
 // A world that's small enough for generated holds to run into each other.
