@@ -1,5 +1,5 @@
 import ./ladder { EventId }
-import ./samples { Event, Step, Wanted, booking, ladder_of, pick }
+import ./samples { EventNumber, Step, Wanted, booking, ladder_of, pick }
 
 test "a confirmation lists the winner, the bumped and the promoted, and nobody else" {
   before = ladder_of([
@@ -40,7 +40,7 @@ fn attempt(edit ladder: Ladder, step: Step) {
 }
 
 test "the list is exactly the clients who know something that's no longer so" (
-  opening: [(Event, Wanted); 5],
+  opening: [(EventNumber, Wanted); 5],
   steps: List<(Step, u8?)>,
 ) {
   var ladder = Ladder.new(), calls = Calls.new(), known = Map<HoldId, (Booking, Standing)>()

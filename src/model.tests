@@ -1,7 +1,7 @@
 // The ladder beside a plain version of it, which keeps a list for each room and day as a paper
 // diary would. The plain version calls none of the program's code.
 import ./ladder { EventId, HoldId, Ladder, Standing }
-import ./samples { Event, Step, Wanted, lane, pick }
+import ./samples { EventNumber, Step, Wanted, lane, pick }
 
 type Cell = (Int, Int)  // A room and a day.
 
@@ -134,7 +134,10 @@ fn take_step(edit real: Ladder, edit diary: Diary, step: Step) {
   }
 }
 
-test "the ladder agrees with a paper diary" (opening: [(Event, Wanted); 5], steps: List<Step>) {
+test "the ladder agrees with a paper diary" (
+  opening: [(EventNumber, Wanted); 5],
+  steps: List<Step>,
+) {
   var real = Ladder.new(), diary = Diary {}
   for step in opening.map(((event, wanted)) => Step.place(event, wanted)) + steps {
     take_step(edit real, edit diary, step)

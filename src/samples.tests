@@ -1,4 +1,5 @@
 // Helpers that the tests share.
+import ./book { Book, Event, Hall }
 import ./floor { Booking, Dates, Day, HallId, Lane, Room, Space }
 import ./ladder { EventId, Ladder }
 
@@ -24,7 +25,7 @@ pub fn ladder_of(bookings: [Booking]) -> Ladder {
 }
 
 // A world that's small enough for generated holds to run into each other.
-pub type Event = Int where 1 <= it <= 6
+pub type EventNumber = Int where 1 <= it <= 6
 pub type Third = Int where 0 <= it <= 2
 pub type Opening = Int where 1 <= it <= 5
 pub type Length = Int where 1 <= it <= 3
@@ -51,14 +52,26 @@ pub fn Wanted.booking(self) -> Booking {
 
 // Two cases place a hold, so that the ladder fills up faster than it empties.
 pub type Step =
-  | place(Event, Wanted)
-  | place_more(Event, Wanted)
+  | place(EventNumber, Wanted)
+  | place_more(EventNumber, Wanted)
   | move(u8, Wanted)
   | trade(u8, u8)
-  | confirm(Event)
-  | release(Event)
+  | confirm(EventNumber)
+  | release(EventNumber)
   | release_hold(u8)
 
 pub fn pick<T: Copy>(items: [T], choice: u8) -> T? {
   if items.is_empty() { none } else { items[Int(choice) % items.size] }
+}
+
+// A book whose hall 1 is a ballroom in thirds, with an event for each name. Events and holds are
+// numbered from 1.
+pub fn book_of(events: [(Str, Booking)]) -> Book {
+  var book = Book.new().after(:add_hall(Hall { name: "Ballroom", rooms: 3 }))
+  for at, (name, wanted) in events {
+    details = Event { name, client: "{name} Inc", phone: "555-010{at + 1}" }
+    book = book.after(:add_event(details, wanted))
+  }
+
+  book
 }

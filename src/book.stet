@@ -1,0 +1,111 @@
+// All that the program keeps: the halls, the events, their holds and the calls to make.
+import unicode
+import ./calls { Calls }
+import ./floor { Booking, HallId, Space, max_rooms }
+import ./ladder { EventId, Hold, HoldId, Ladder }
+
+pub type RoomCount = Int where 1 <= it <= max_rooms
+
+pub data Hall { name: Text, rooms: RoomCount }
+
+pub data Event { name: Text, client: Text = "", phone: Text = "" }
+
+// Every hold is for one of the events and fits one of the halls, and every event has a hold.
+pub type Book {
+  pub readonly halls: Map<HallId, Hall>,
+  pub readonly events: Map<EventId, Event>,
+  pub readonly ladder: Ladder,
+  pub readonly calls: Calls,
+}
+
+// Its ids have to come from the book that it's applied to, and a booking has to fit its hall.
+pub type Change =
+  | add_hall(Hall)
+  | edit_hall(HallId, Hall)
+  | remove_hall(HallId)
+  | add_event(Event, Booking)
+  | add_hold(EventId, Booking)
+  | edit_event(EventId, Event)
+  | move(HoldId, Booking)
+  | trade_places(rising: HoldId, falling: HoldId)
+  | confirm(EventId)
+  | release(EventId)
+  | release_hold(HoldId)
+  | tick_off(HoldId)
+
+pub type HallRefusal = name_taken | in_use
+
+pub fn Book.new() -> Book {
+  Book { halls: Map(), events: Map(), ladder: Ladder.new(), calls: Calls.new() }
+}
+
+pub fn Book.hold(self, id: HoldId) -> read Hold { @ladder.holds[id] }
+
+pub fn Book.event_of(self, id: HoldId) -> read Event { @events[@hold(id).event] }
+
+// Returns an event's holds, from the earliest.
+pub fn Book.holds_of(self, event: EventId) -> List<HoldId> {
+  @by_date(@ladder.holds.filter_map((id, hold) => if hold.event == event { id } else { none }))
+}
+
+pub fn Book.by_date(self, ids: [HoldId]) -> List<HoldId> {
+  ids.sorted_by(id => @hold(id).booking.dates.opens)
+}
+
+pub fn Book.has_room_for(self, space: Space) -> Bool {
+  @halls.get(space.hall) is some(hall) and space.last_room < hall.rooms
+}
+
+// Returns the book as it would be after a change, or fails with why that's refused.
+pub fn Book.after(self, change: Change) -> Book {
+  var next = copy self
+  next.apply(change)
+  next.calls.follow(@ladder, next.ladder)
+
+  held = Set.of(next.ladder.holds.map((_, hold) => hold.event))
+  next.events.retain((id, _) => held.has(id))
+  next
+}
+
+fn Book.apply(edit self, change: Change) {
+  match change {
+    :add_hall(hall) => @put_hall(HallId(next_number(@halls.map((id, _) => Int(id)))), hall)
+    :edit_hall(id, hall) => {
+      // A hold on the whole hall would silently become a hold on part of it.
+      if hall.rooms != @halls[id].rooms and @is_in_use(id) { fail HallRefusal.in_use }
+      @put_hall(id, hall)
+    }
+    :remove_hall(id) => {
+      if @is_in_use(id) { fail HallRefusal.in_use }
+      @halls.retain((each, _) => each != id)
+    }
+    :add_event(event, booking) => {
+      id = EventId(next_number(@events.map((each, _) => Int(each))))
+      _ = @ladder.place(id, booking)
+      @events[id] = event
+    }
+    :add_hold(event, booking) => _ = @ladder.place(event, booking)
+    :edit_event(id, event) => @events[id] = event
+    :move(id, booking) => @ladder.move(id, booking)
+    :trade_places(rising, falling) => @ladder.trade_places(rising, falling)
+    :confirm(event) => @ladder.confirm(event)
+    :release(event) => @ladder.release(event)
+    :release_hold(id) => @ladder.release_hold(id)
+    :tick_off(id) => @calls.tick_off(id)
+  }
+}
+
+fn next_number(taken: [Int]) -> Int { (taken.max() else 0) + 1 }
+
+fn Book.is_in_use(self, hall: HallId) -> Bool {
+  @ladder.holds.any((_, hold) => hold.booking.space.hall == hall)
+}
+
+fn Book.put_hall(edit self, id: HallId, hall: Hall) {
+  key = unicode.name_key(hall.name)
+  if @halls.any((other_id, other) => other_id != id and unicode.name_key(other.name) == key) {
+    fail HallRefusal.name_taken
+  }
+
+  @halls[id] = hall
+}

@@ -1,0 +1,42 @@
+import ./ladder { Refusal }
+import ./samples { book_of, booking }
+
+fn two_events() -> Book {
+  book_of([("Gala", booking("A", 10, 1)), ("Expo", booking("A-C", 10, 2))])
+}
+
+test "an event leaves the book with its last hold" {
+  book = two_events().after(:add_hold(EventId(1), booking("B", 5, 1)))
+  expect book.holds_of(EventId(1)) == [HoldId(3), HoldId(1)]
+  expect book.after(:release_hold(HoldId(1))).events.size == 2
+  expect book.after(:release(EventId(1))).events.keys() == [EventId(2)]
+  expect book.after(:release_hold(HoldId(2))).events.keys() == [EventId(1)]
+}
+
+test "a release puts the promoted client on the call list, until they're ticked off" {
+  book = two_events().after(:release(EventId(1)))
+  expect book.calls.last_heard.keys() == [HoldId(2)] and book.event_of(HoldId(2)).name == "Expo"
+  expect book.after(:tick_off(HoldId(2))).calls.last_heard.is_empty()
+}
+
+test "the ladder's refusals come through" {
+  expect two_events().after(:confirm(EventId(2))) fails Refusal.not_first(HoldId(2))
+}
+
+test "two halls can't have one name" {
+  expect two_events()
+    .after(:add_hall(Hall { name: "BALLROOM", rooms: 1 })) fails HallRefusal.name_taken
+}
+
+test "a hall that has holds can be renamed, but not divided again or removed" {
+  book = two_events()
+  renamed = book.after(:edit_hall(HallId(1), Hall { name: "Grand", rooms: 3 }))
+  expect renamed.halls[HallId(1)].name == "Grand"
+  expect book.after(:edit_hall(HallId(1), Hall {
+    name: "Ballroom",
+    rooms: each(2, 4),
+  })) fails HallRefusal.in_use
+
+  expect book.after(:remove_hall(HallId(1))) fails HallRefusal.in_use
+  expect book_of([]).after(:remove_hall(HallId(1))).halls.is_empty()
+}
