@@ -1,4 +1,5 @@
 // All that the program keeps: the halls, the events, their holds and the calls to make.
+import json { Json }
 import unicode
 import ./calls { Calls }
 import ./floor { Booking, HallId, Space, max_rooms }
@@ -17,6 +18,8 @@ pub type Book {
   pub readonly ladder: Ladder,
   pub readonly calls: Calls,
 }
+
+Book is Json { is_saved = true }
 
 // Its ids have to come from the book that it's applied to, and a booking has to fit its hall.
 pub type Change =
@@ -97,8 +100,12 @@ fn Book.apply(edit self, change: Change) {
 
 fn next_number(taken: [Int]) -> Int { (taken.max() else 0) + 1 }
 
-fn Book.is_in_use(self, hall: HallId) -> Bool {
-  @ladder.holds.any((_, hold) => hold.booking.space.hall == hall)
+fn Book.is_in_use(self, hall: HallId) -> Bool { @spaces_named().any(space => space.hall == hall) }
+
+// A call that's still to be made says where its hold used to be.
+fn Book.spaces_named(self) -> List<Space> {
+  @ladder.holds.map((_, hold) => hold.booking.space)
+    + @calls.last_heard.map((_, heard) => heard.booking.space)
 }
 
 fn Book.put_hall(edit self, id: HallId, hall: Hall) {
@@ -108,4 +115,22 @@ fn Book.put_hall(edit self, id: HallId, hall: Hall) {
   }
 
   @halls[id] = hall
+}
+
+pub data Inconsistent {}
+
+Inconsistent is Shown {
+  fn text(self) -> LogLine { "its halls, events, holds and calls don't match up" }
+}
+
+pub fn Book.encode(self) -> List<u8> { "{json.encode(self)}\n".into_bytes() }
+
+pub fn Book.decode(bytes: [u8]) -> Book {
+  book = json.decode_saved<Book>(bytes)
+  is_consistent = Set.of(book.ladder.holds.map((_, hold) => hold.event))
+      == Set.of(book.events.keys())
+    and book.spaces_named().all(space => book.has_room_for(space))
+    and book.calls.last_heard.all((id, _) => book.ladder.holds.has(id))
+  if not is_consistent { fail Inconsistent {} }
+  book
 }

@@ -40,3 +40,11 @@ test "a hall that has holds can be renamed, but not divided again or removed" {
   expect book.after(:remove_hall(HallId(1))) fails HallRefusal.in_use
   expect book_of([]).after(:remove_hall(HallId(1))).halls.is_empty()
 }
+
+test "a hall stays while a call still has to name it" {
+  book = book_of([("Gala", booking("A", 10, 1))])
+    .after(:add_hall(Hall { name: "Annex", rooms: 1 }))
+    .after(:move(HoldId(1), booking("A", 10, 1, hall: 2)))
+  expect book.after(:remove_hall(HallId(1))) fails :in_use
+  expect book.after(:tick_off(HoldId(1))).after(:remove_hall(HallId(1))).halls.size == 1
+}

@@ -1,5 +1,6 @@
 // The clients to call. A hold is on the list for as long as it differs from what its client last
 // heard, so the list is never out of date and nobody is on it twice for one hold.
+import json { Json }
 import ./floor { Booking }
 import ./ladder { HoldId, Ladder, Standing }
 
@@ -11,6 +12,8 @@ pub fn position(ladder: Ladder, id: HoldId) -> Position {
 }
 
 pub type Calls { pub readonly last_heard: Map<HoldId, Position> }
+
+pub Calls is Json
 
 pub fn Calls.new() -> Calls { Calls { last_heard: Map() } }
 

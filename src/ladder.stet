@@ -461,3 +461,41 @@ pub fn Ladder.trade_places(edit self, rising: HoldId, falling: HoldId) {
   @holds[rising] = back.with_tickets_of(front, lanes)
   @holds[falling] = front.with_tickets_of(back, lanes)
 }
+
+// A file may have been damaged or edited, so a ladder is read into this and then checked.
+pub data SavedLadder { holds: Map<HoldId, Hold>, next_number: Int }
+
+pub Ladder is StandIn {
+  rejection = "has holds that tie for a rank, clash with a confirmed one or are misnumbered"
+
+  fn stand_in(self) -> SavedLadder { SavedLadder { holds: @holds, next_number: @next_number } }
+
+  fn from_stand_in(take saved: SavedLadder) -> Ladder? {
+    SavedLadder { holds, next_number } = take saved
+    is_sound = holds.all((id, hold) => {
+      Int(id) < next_number
+        and hold.has_tickets_below(next_number)
+        and holds.all((other_id, other) => id == other_id or hold.can_coexist_with(other))
+    })
+
+    if is_sound { Ladder { holds, next_number } } else { none }
+  }
+}
+
+fn Hold.has_tickets_below(self, limit: Int) -> Bool {
+  claim if result {
+    every lane: Lane { @ticket_in(lane) < limit }
+  }
+
+  @ticket < limit and @lane_tickets.all((_, ticket) => ticket < limit)
+}
+
+fn Hold.can_coexist_with(self, other: Hold) -> Bool {
+  claim result == can_coexist(self, other)
+
+  if @status is :bumped or not other.occupies(@booking) { return true }
+  @status is :tentative
+    and other.status is :tentative
+    and @booking.lanes_shared_with(other.booking)
+      .all(lane => @ticket_in(lane) != other.ticket_in(lane))
+}

@@ -1,0 +1,79 @@
+import json
+import sim
+import system { FakeDisk }
+import tasks
+import ./book { Hall, Inconsistent }
+import ./ladder { EventId, HoldId }
+import ./samples { book_of, booking }
+
+with Fs, Disk, FileInfo, FileControl = FakeDisk.new()
+
+fn rivals() -> Book {
+  book_of([("Gala", booking("A", 10, 1)), ("Expo", booking("A-C", 10, 2))])
+}
+
+test "a saved book reads back the same" {
+  book = rivals()
+    .after(:trade_places(HoldId(2), HoldId(1)))
+    .after(:confirm(EventId(2)))
+    .after(:add_hold(EventId(1), booking("B", 20, 1, setup_days: 2)))
+  var (file, empty) = open("book.json")
+  expect empty == Book.new() and not Fs.files.has("book.json")
+  file.save(book)
+  expect open("book.json").1 == book and file.read_if_changed() is none
+}
+
+test "a save is refused until a colleague's has been read" {
+  var mine = open("book.json").0, theirs = open("book.json").0
+  theirs.save(rivals())
+  expect mine.save(book_of([])) fails Outdated {}
+  expect mine.read_if_changed() == rivals()
+  mine.save(book_of([]))
+  expect theirs.read_if_changed() == book_of([])
+}
+
+test "people who save at the same time lose nothing" {
+  simulate(() => {
+    names = ["East", "West", "North"]
+    were_saved = tasks.map(names, name => {
+      var (file, book) = open("book.json") catch _ { return false }
+      file.save(book.after(:add_hall(Hall { name, rooms: 1 }))) catch _ { return false }
+      true
+    })
+
+    halls = open("book.json").1.halls catch io.Error(_) { return }
+    for at, name in names {
+      if were_saved[at] { expect halls.any((_, hall) => hall.name == name) }
+    }
+  })
+}
+
+test "a power cut during a save leaves the old book or the new one" {
+  var file = open("book.json").0
+  file.save(book_of([]))
+  Disk.power_loss_after = each(0..12)
+  is_saved = {
+    file.save(rivals())
+    true
+  } catch _ {
+    false
+  }
+
+  Disk.restart(each(0..6))
+  found = open("book.json").1
+  expect found == rivals() or (found == book_of([]) and not is_saved)
+}
+
+fn edited(from: Str, to: Str) -> Book {
+  text = rivals().encode().into_text() else panic("JSON is text")
+  expect text.contains(from)
+  Book.decode(text.replace(from, to))
+}
+
+test "a file that breaks the rules is refused" {
+  expect edited("tentative", "confirmed") fails json.Error { path: "ladder", .. }
+  expect edited(`"ticket":2`, `"ticket":1`) fails json.Error { path: "ladder", .. }
+  expect edited(`"next_number":3`, `"next_number":2`) fails json.Error { path: "ladder", .. }
+  expect edited(`"event":2`, `"event":9`) fails Inconsistent {}
+  expect edited(`"rooms":3`, `"rooms":2`) fails Inconsistent {}
+}
