@@ -1,0 +1,127 @@
+// How rooms, days, standings and refusals are put into words.
+import time
+import zone
+import ./book { Book, HallRefusal }
+import ./calls { Position }
+import ./floor { Booking, Dates, Day, Lane, Room, Space }
+import ./ladder { HoldId, Refusal, Standing }
+
+pub fn day(pattern: Str, number: Day) -> Text {
+  zone.format(pattern, time.Date.from_day_number(number).start_of_day())
+}
+
+pub fn day_span(first: Day, last: Day) -> Text {
+  end = day("%-d %b %Y", last)
+  if first == last { return end }
+  if day("%Y", first) != day("%Y", last) { return "{day("%-d %b %Y", first)}–{end}" }
+  if day("%b", first) != day("%b", last) { return "{day("%-d %b", first)}–{end}" }
+  "{day("%-d", first)}–{end}"
+}
+
+pub fn dates(span: Dates) -> Text {
+  open = day_span(span.opens, span.last_day())
+  if span.setup_days == 0 { open } else { "{open} + {span.setup_days} setup" }
+}
+
+pub fn letter(room: Room) -> Text { "{Char(u8(65 + room))}" }
+
+pub fn letters(first: Room, last: Room) -> Text {
+  if first == last { letter(first) } else { "{letter(first)}-{letter(last)}" }
+}
+
+pub fn space(book: Book, rooms: Space) -> Text {
+  hall = book.halls[rooms.hall]
+  if hall.rooms == 1 { return hall.name }
+  "{hall.name} {letters(rooms.first_room, rooms.last_room)}"
+}
+
+pub fn booking(book: Book, held: Booking) -> Text {
+  "{space(book, held.space)}, {dates(held.dates)}"
+}
+
+// Describes lanes of one hall, which are in order of room and then day, as a few blocks.
+pub fn lanes(book: Book, all: [Lane]) -> Text {
+  var blocks = List<(Space, List<Day>)>()
+  for of_room in all.chunks_by(lane => lane.room) {
+    Lane { hall, room, .. } = of_room[0]
+    days = of_room.map(lane => lane.day)
+    if edit blocks.last() is some(block) and block.0.last_room + 1 == room and block.1 == days {
+      block.0 = Space { ..block.0, last_room: room }
+    } else {
+      blocks.push((Space { hall, first_room: room, last_room: room }, days))
+    }
+  }
+
+  blocks.map(((rooms, days)) => "{space(book, rooms)}, {day_runs(days)}").join("; ")
+}
+
+fn day_runs(days: [Day]) -> Text {
+  var runs = List<Text>(), start = 0
+  for at, each in days {
+    if at + 1 < days.size and days[at + 1] == each + 1 { continue }
+    runs.push(day_span(days[start], each))
+    start = at + 1
+  }
+
+  runs.join(" and ")
+}
+
+pub fn ordinal(number: Int) -> Text {
+  suffix = match number % 10 {
+    _ if 11 <= number % 100 <= 13 => "th"
+    1 => "st"
+    2 => "nd"
+    3 => "rd"
+    else => "th"
+  }
+
+  "{number}{suffix}"
+}
+
+pub fn standing(of_hold: Standing) -> Text {
+  match of_hold {
+    :confirmed => "confirmed"
+    :first => "first in line"
+    :behind(rank) => "{ordinal(rank)} in line"
+    :bumped => "bumped"
+    :reopened => "bumped, but open again"
+  }
+}
+
+// What to tell a client who last heard one thing, now that another is so.
+pub fn news(book: Book, heard: Position, now: Position) -> Text {
+  change = match now.standing {
+    _ if now.standing == heard.standing => "Still {standing(now.standing)}."
+    :confirmed => "Confirmed."
+    :bumped => "Bumped: the space is sold. Offer another."
+    :reopened => "Bumped, but the space is open again. Offer a new place in line."
+    :first | :behind(_) => "Now {standing(now.standing)} (was {standing(heard.standing)})."
+  }
+
+  if heard.booking == now.booking {
+    change
+  } else {
+    "{change} Moved from {booking(book, heard.booking)}."
+  }
+}
+
+pub fn refusal(book: Book, reason: Refusal) -> Text {
+  match reason {
+    :sold(id) => "That's sold to {holder(book, id)}."
+    :already_held(id) => "This event already holds {booking(book, book.hold(id).booking)}."
+    :contested(id) => "A confirmed hold needs free floor, and {holder(book, id)} is there."
+    :not_first(id) => {
+      "Can't confirm: it's {standing(book.ladder.standing(id))} for {booking(book, book.hold(id).booking)}."
+    }
+    :nothing_to_confirm => "That event is already confirmed."
+  }
+}
+
+fn holder(book: Book, id: HoldId) -> Text {
+  "{book.event_of(id).name} ({booking(book, book.hold(id).booking)})"
+}
+
+pub table hall_refusal(reason: HallRefusal) -> Str {
+  :name_taken => "There's already a hall with that name."
+  :in_use     => "That hall has holds, or a call to make about one."
+}
