@@ -153,6 +153,14 @@ pub fn Ladder.line(self, lane: Lane) -> List<HoldId> {
   ids
 }
 
+pub fn Ladder.bumped_from(self, lane: Lane) -> List<HoldId> {
+  @holds.filter_map((id, hold) => if hold.status is :bumped and hold.booking.covers(lane) {
+    id
+  } else {
+    none
+  })
+}
+
 pub type Standing =
   | confirmed
   | first
