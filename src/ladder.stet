@@ -2,7 +2,7 @@
 //
 // A hold takes a numbered ticket as it joins a lane, and the lower ticket is ahead. Ranks aren't
 // stored, so when a hold leaves, those behind it move up without being touched.
-import ./floor { Booking, Lane, needs }
+import ./floor { Booking, Day, Lane, needs }
 
 pub type HoldId = distinct Int
 pub type EventId = distinct Int
@@ -159,6 +159,14 @@ pub fn Ladder.bumped_from(self, lane: Lane) -> List<HoldId> {
   } else {
     none
   })
+}
+
+// Returns just the holds that touch these days, which is all that a calendar needs to search.
+pub fn Ladder.during(self, first: Day, last: Day) -> Ladder {
+  holds = @holds.filter(
+    (_, hold) => hold.booking.dates.first_day() <= last and first <= hold.booking.dates.last_day()
+  )
+  Ladder { holds, next_number: @next_number }
 }
 
 pub type Standing =
