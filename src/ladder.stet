@@ -196,7 +196,7 @@ pub fn Ladder.standing(self, id: HoldId) -> Standing {
 
   match @holds[id].status {
     :confirmed => :confirmed
-    :bumped => if @is_sold(@holds[id].booking) { :bumped } else { :reopened }
+    :bumped => if @sales_on(@holds[id].booking).is_empty() { :reopened } else { :bumped }
     :tentative => {
       ahead = @ahead_of(id)
       if ahead.is_empty() { :first } else { :behind(@worst_rank(id, ahead)) }
@@ -204,8 +204,13 @@ pub fn Ladder.standing(self, id: HoldId) -> Standing {
   }
 }
 
-fn Ladder.is_sold(self, booking: Booking) -> Bool {
-  @holds.any((_, hold) => hold.status is :confirmed and hold.occupies(booking))
+// Returns the confirmed holds that have any of this floor.
+pub fn Ladder.sales_on(self, booking: Booking) -> List<HoldId> {
+  @holds.filter_map((id, hold) => if hold.status is :confirmed and hold.occupies(booking) {
+    id
+  } else {
+    none
+  })
 }
 
 fn Ladder.worst_rank(self, id: HoldId, ahead: [HoldId]) -> Int {

@@ -39,12 +39,17 @@ pub fn booking(book: Book, held: Booking) -> Text {
   "{space(book, held.space)}, {dates(held.dates)}"
 }
 
+pub fn lane(book: Book, at: Lane) -> Text {
+  room = Space { hall: at.hall, first_room: at.room, last_room: at.room }
+  "{space(book, room)}, {day("%a %-d %b %Y", at.day)}"
+}
+
 // Describes lanes of one hall, which are in order of room and then day, as a few blocks.
 pub fn lanes(book: Book, all: [Lane]) -> Text {
   var blocks = List<(Space, List<Day>)>()
-  for of_room in all.chunks_by(lane => lane.room) {
+  for of_room in all.chunks_by(each => each.room) {
     Lane { hall, room, .. } = of_room[0]
-    days = of_room.map(lane => lane.day)
+    days = of_room.map(each => each.day)
     if edit blocks.last() is some(block) and block.0.last_room + 1 == room and block.1 == days {
       block.0 = Space { ..block.0, last_room: room }
     } else {

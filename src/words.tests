@@ -14,7 +14,7 @@ test "lanes are described as blocks, which leave out the gaps" {
   book = samples.book_of([])
   block = samples.booking("A-B", 1, 2, setup_days: 1).lanes()
   expect lanes(book, block) == "Ballroom A-B, 1–3 Jan 1970"
-  expect lanes(book, block.filter(lane => lane != samples.lane("B", 1)))
+  expect lanes(book, block.filter(each => each != samples.lane("B", 1)))
     == "Ballroom A, 1–3 Jan 1970; Ballroom B, 1 Jan 1970 and 3 Jan 1970"
   expect lanes(book, [samples.lane("A", 0), samples.lane("C", 0)])
     == "Ballroom A, 1 Jan 1970; Ballroom C, 1 Jan 1970"

@@ -1,0 +1,51 @@
+part of view
+
+// How many of those ahead the panel names. Enter shows them all.
+const listed_obstacles = 3
+
+fn ladder_tab(edit state: App, today: Day) {
+  book = state.book
+  lane = state.cursor.lane(book.value) else {
+    ui.text(" There are no halls yet.")
+    return ui.spacer()
+  }
+
+  ui.canvas(
+    (edit frame) => calendar.draw(edit frame, edit state.scroll, book.value, state.cursor, today)
+  )
+  selected = state.selected_hold()
+  ui.panel(words.lane(book.value, lane), height: :fixed(listed_obstacles + 4), () => {
+    if selected is some(id) {
+      hold_details(book.value, id)
+    } else {
+      ui.label("Nobody holds this.", style: look.muted)
+    }
+  })
+
+  cursor_keys(edit state, today)
+  if selected is some(id) and ui.is_pressed(:enter, help: "details") {
+    state.dialog = :event_sheet(book.hold(id).event)
+  }
+}
+
+fn hold_details(book: Book, id: HoldId) {
+  ui.styled_text(details.heading(book.event_of(id)), wraps: false)
+  ui.styled_text(details.summary(book, id), wraps: false)
+  obstacles = details.obstacles(book, id)
+  shown = if obstacles.size > listed_obstacles { listed_obstacles - 1 } else { obstacles.size }
+  for line in obstacles[..shown] { ui.styled_text(line, wraps: false) }
+  if shown < obstacles.size {
+    ui.label("  and {obstacles.size - shown} more. Press Enter to see them all.", style: look.muted)
+  }
+}
+
+fn cursor_keys(edit state: App, today: Day) {
+  book = state.book
+  if ui.is_pressed(:up) { state.cursor.up(book.value) }
+  if ui.is_pressed(:down) { state.cursor.down(book.value) }
+  if ui.is_pressed(:left) { state.cursor.move_days(book.value, -1) }
+  if ui.is_pressed(:right) { state.cursor.move_days(book.value, 1) }
+  if ui.is_pressed(:page_up) { state.cursor.move_days(book.value, -7) }
+  if ui.is_pressed(:page_down) { state.cursor.move_days(book.value, 7) }
+  if ui.is_pressed(:char('t')) { state.cursor.move_days(book.value, today - state.cursor.day) }
+}
