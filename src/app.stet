@@ -1,10 +1,19 @@
 // The state of the interface, and what the user can do to it. It knows nothing about keys.
-import ./book { Book }
-import ./book_file { BookFile }
+import ./book { Book, Change, HallRefusal }
+import ./book_file { BookFile, Outdated }
 import ./calendar { Scroll }
 import ./cursor { Cursor }
 import ./floor { Day }
-import ./ladder { EventId, HoldId }
+import ./ladder { EventId, HoldId, Refusal }
+import ./words
+
+// Each step keeps a whole book in memory.
+const max_undo_steps = 100
+
+// A change that was made, and the book as it was before.
+type Step { description: Text, before: Frozen<Book> }
+
+pub type Notice = done(Text) | problem(Text)
 
 pub type Dialog = event_sheet(EventId)
 
@@ -12,6 +21,8 @@ pub type App {
   file: BookFile,
   // Every key copies the App, so the book is shared.
   pub readonly book: Frozen<Book>,
+  history: List<Step> = [],
+  pub notice: Notice? = none,
   pub cursor: Cursor,
   pub scroll: Scroll,
   pub dialog: Dialog? = none,
@@ -28,3 +39,107 @@ pub fn App.open(path: Path, today: Day) -> App {
 }
 
 pub fn App.selected_hold(self) -> HoldId? { @cursor.hold(@book.value) }
+
+pub data Refused { message: Text }
+
+// Returns the book as it would be after these changes.
+fn App.preview(self, changes: [Change]) -> Book {
+  var next = copy @book.value
+  for change in changes {
+    next = next.after(change) catch e {
+      message: Text = match e {
+        Refusal(reason) => words.refusal(next, reason)
+        HallRefusal(reason) => words.hall_refusal(reason)
+      }
+
+      fail Refused { message }
+    }
+  }
+
+  next
+}
+
+// Makes and saves the changes as one step, or else says why not and returns false.
+pub fn App.perform(edit self, description: Str, changes: [Change]) -> ignorable Bool {
+  before = @book
+  @save(Frozen.of(@preview(changes))) catch refused {
+    @notice = :problem(refused.message)
+    return false
+  }
+
+  @history.push(Step { description, before })
+  if @history.size > max_undo_steps { _ = @history.remove(0) }
+  @notice = :done(description)
+  true
+}
+
+pub fn App.undo(edit self) {
+  step = @history.last() else return @complain("There's nothing to undo.")
+  @save(step.before) catch refused { return @complain(refused.message) }
+  _ = @history.pop()
+  @notice = :done("Undone: {step.description}")
+}
+
+pub fn App.complain(edit self, message: Str) { @notice = :problem(message) }
+
+// The screen changes only once the file has.
+fn App.save(edit self, next: Frozen<Book>) {
+  @file.save(next.value) catch e {
+    if e is not Outdated(_) { fail Refused { message: "Couldn't save: {e}" } }
+    @read_changes() catch unreadable { fail Refused { message: "Couldn't save: {unreadable}" } }
+    fail Refused {
+      message: "Not saved, as someone else has just changed the book. Look, and try again.",
+    }
+  }
+
+  @adopt(next)
+}
+
+// Picks up what colleagues have saved. It waits for a dialog to close, so that nobody agrees to one
+// thing and gets another.
+pub fn App.refresh(edit self) {
+  if @dialog is not none { return }
+  @read_changes() catch e { @complain("Can't read the book: {e}") }
+}
+
+fn App.read_changes(edit self) {
+  latest = @file.read_if_changed() else return
+  @adopt(Frozen.of(latest))
+
+  // Going back now would undo their work too.
+  @history.clear()
+  @dialog = none
+  @notice = :done("Someone else has changed the book.")
+}
+
+fn App.adopt(edit self, next: Frozen<Book>) {
+  selected = @selected_hold()
+  @book = next
+  @cursor.settle(next.value, selected)
+}
+
+pub type Direction = up | down
+
+// Trades the selected hold with its neighbor in the cursor's lane, wherever the two meet.
+pub fn App.rerank(edit self, direction: Direction) {
+  lane = @cursor.lane(@book.value) else return
+  id = @selected_hold() else return
+  line = @book.ladder.line(lane)
+  place = line.find(id) else return @complain("A bumped hold isn't in line.")
+  front = match direction {
+    :up => place - 1
+    :down => place
+  }
+
+  if front < 0 {
+    return @complain("Nobody is ahead of it in this room on this day.")
+  }
+
+  if front + 1 == line.size {
+    return @complain("Nobody is behind it in this room on this day.")
+  }
+
+  (falling, rising) = (line[front], line[front + 1])
+  description = "{@book.event_of(rising).name} went ahead of {@book.event_of(falling).name}."
+  @perform(description, [:trade_places(rising, falling)])
+}

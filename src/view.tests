@@ -69,3 +69,55 @@ test "Enter shows everyone ahead, when the panel hasn't room for them" {
   expect ["One", "Two", "Three", "Four"].all(name => sheet.contains("behind {name}"))
   expect not desk.press(escape).contains("behind Four")
 }
+
+fn saved() -> Book { Book.decode(Fs.files["book.json"]) }
+
+test "+ and - trade ranks, and the cursor stays with its hold" {
+  var desk = desk_with(rivals())
+  screen = desk.press("{down}+")
+  expect screen.contains("Expo went ahead of Gala.")
+    and screen.contains("★ first in line  Ballroom A-C")
+  expect saved().ladder.standing(HoldId(2)) == :first
+  expect desk.press("+").contains("Nobody is ahead of it")
+  expect desk.press("-").contains("Gala went ahead of Expo.")
+  expect desk.press("-").contains("Nobody is behind it")
+  expect desk.press(up).contains("quit")
+}
+
+test "u undoes one step at a time, in the file too" {
+  var desk = desk_with(rivals())
+  expect desk.press("-+u").contains("Undone: Gala went ahead of Expo.")
+  expect saved().ladder.standing(HoldId(2)) == :first
+  expect desk.press("uu").contains("nothing to undo") and saved() == rivals()
+}
+
+test "a change that can't be saved isn't shown as made" {
+  var desk = desk_with(rivals())
+  Fs.free_bytes = 0
+  expect desk.press("-").contains("Couldn't save")
+  expect desk.state.book.value == rivals() and saved() == rivals()
+}
+
+test "a colleague's change appears by itself, and can't be undone from here" {
+  var mine = desk_with(rivals()), theirs = Desk.new()
+  mine.press("-+")
+  theirs.session.advance(refresh_period)
+  _ = theirs.screen()
+  theirs.press("-")
+  mine.session.advance(refresh_period)
+  expect mine.screen().contains("○ 2nd in line  Ballroom A, 11 Jan")
+  expect mine.press("u").contains("nothing to undo")
+}
+
+test "a change to a book that's out of date is refused" {
+  var mine = desk_with(rivals()), theirs = Desk.new()
+  theirs.press("-")
+  expect mine.press("-").contains("Not saved, as someone else")
+  expect saved() == theirs.state.book.value and mine.state.book.value == saved()
+}
+
+test "a file that's damaged while it's open isn't written over" {
+  var desk = desk_with(rivals())
+  Fs.files["book.json"] = copy "oops".bytes
+  expect desk.press("-").contains("Couldn't save") and Fs.files["book.json"] == "oops"
+}

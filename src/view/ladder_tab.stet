@@ -23,9 +23,14 @@ fn ladder_tab(edit state: App, today: Day) {
   })
 
   cursor_keys(edit state, today)
-  if selected is some(id) and ui.is_pressed(:enter, help: "details") {
-    state.dialog = :event_sheet(book.hold(id).event)
-  }
+  if selected is some(id) { hold_keys(edit state, id) }
+}
+
+fn hold_keys(edit state: App, id: HoldId) {
+  event = state.book.hold(id).event
+  if ui.is_pressed(:char('+'), help: "raise") or ui.is_pressed(:char('=')) { state.rerank(:up) }
+  if ui.is_pressed(:char('-'), help: "lower") { state.rerank(:down) }
+  if ui.is_pressed(:enter) { state.dialog = :event_sheet(event) }
 }
 
 fn hold_details(book: Book, id: HoldId) {
