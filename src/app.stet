@@ -2,7 +2,9 @@
 import ./book { Book, Change, HallRefusal }
 import ./book_file { BookFile, Outdated }
 import ./calendar { Scroll }
+import ./calls
 import ./cursor { Cursor }
+import ./details { Line }
 import ./floor { Day }
 import ./ladder { EventId, HoldId, Refusal }
 import ./words
@@ -15,7 +17,15 @@ type Step { description: Text, before: Frozen<Book> }
 
 pub type Notice = done(Text) | problem(Text)
 
-pub type Dialog = event_sheet(EventId)
+pub table Tab | title: Str {
+  ladder      | "Ladder"
+  calls       | "Calls"
+}
+
+// A change that's waiting for a yes, with the calls that it would lead to.
+pub data Question { title: Text, description: Text, change: Change, calls: List<Line> }
+
+pub type Dialog = event_sheet(EventId) | question(Question)
 
 pub type App {
   file: BookFile,
@@ -23,6 +33,8 @@ pub type App {
   pub readonly book: Frozen<Book>,
   history: List<Step> = [],
   pub notice: Notice? = none,
+  pub tab: Tab = :ladder,
+  pub call_row: Size = 0,
   pub cursor: Cursor,
   pub scroll: Scroll,
   pub dialog: Dialog? = none,
@@ -142,4 +154,58 @@ pub fn App.rerank(edit self, direction: Direction) {
   (falling, rising) = (line[front], line[front + 1])
   description = "{@book.event_of(rising).name} went ahead of {@book.event_of(falling).name}."
   @perform(description, [:trade_places(rising, falling)])
+}
+
+pub fn App.ask_to_confirm(edit self, event: EventId) {
+  name = @book.events[event].name
+  @ask("Confirm {name}?", "Confirmed {name}.", :confirm(event))
+}
+
+pub fn App.ask_to_release(edit self, event: EventId) {
+  name = @book.events[event].name
+  holds = @book.holds_of(event)
+  kind = if holds.any(id => @book.hold(id).status is :confirmed) {
+    "CONFIRMED event"
+  } else {
+    "event"
+  }
+
+  @ask(
+    "Release the {kind} {name} ({holds.size.with_noun("hold", "holds")})?",
+    "Released {name}.",
+    :release(event),
+  )
+}
+
+pub fn App.ask_to_release_hold(edit self, id: HoldId) {
+  hold = @book.hold(id)
+  subject = "{@book.event_of(id).name}'s {hold.status.name} hold on {words.booking(@book.value, hold.booking)}"
+  @ask("Release {subject}?", "Released {subject}.", :release_hold(id))
+}
+
+fn App.ask(edit self, title: Text, description: Text, change: Change) {
+  next = @preview([change]) catch refused { return @complain(refused.message) }
+  affected = next.events_of(calls.changed_positions(@book.ladder, next.ladder))
+  to_call = next.events_to_call().filter(event => affected.has(event))
+  lines = to_call.flat_map(event => details.call(next, event))
+  @dialog = :question(Question { title, description, change, calls: lines })
+}
+
+pub fn App.agree(edit self, question: Question) {
+  @dialog = none
+  if @perform(question.description, [question.change]) and not question.calls.is_empty() {
+    (@tab, @call_row) = (:calls, 0)
+  }
+}
+
+pub fn App.tick_off(edit self, event: EventId) {
+  @perform("Ticked off the call about {@book.events[event].name}.", [:tick_off(event)])
+}
+
+// Goes to the event's first hold that's neither confirmed nor first, if it has one.
+pub fn App.show_on_ladder(edit self, event: EventId) {
+  holds = @book.holds_of(event)
+  troubled = holds.first_where(id => @book.ladder.standing(id) is not :confirmed | :first)
+  @cursor.go_to_hold(@book.value, troubled else holds[0])
+  @tab = :ladder
 }

@@ -3,7 +3,7 @@ import json { Json }
 import unicode
 import ./calls { Calls }
 import ./floor { Booking, HallId, Space, max_rooms }
-import ./ladder { EventId, Hold, HoldId, Ladder }
+import ./ladder { EventId, Hold, HoldId, Ladder, Standing }
 
 pub type RoomCount = Int where 1 <= it <= max_rooms
 
@@ -34,7 +34,7 @@ pub type Change =
   | confirm(EventId)
   | release(EventId)
   | release_hold(HoldId)
-  | tick_off(HoldId)
+  | tick_off(EventId)
 
 pub type HallRefusal = name_taken | in_use
 
@@ -51,8 +51,32 @@ pub fn Book.holds_of(self, event: EventId) -> List<HoldId> {
   @by_date(@ladder.holds.filter_map((id, hold) => if hold.event == event { id } else { none }))
 }
 
-pub fn Book.by_date(self, ids: [HoldId]) -> List<HoldId> {
+// An event stands where its worst hold does, so it's first only if none of them is behind.
+pub fn Book.standing_of(self, event: EventId) -> Standing {
+  standings = @holds_of(event).map(id => @ladder.standing(id))
+  standings.max_by(distance_from_confirmed) else panic("every event has a hold")
+}
+
+// One call covers all of an event's holds. The soonest come first.
+pub fn Book.events_to_call(self) -> List<EventId> { @events_of(@calls.last_heard.keys()) }
+
+// Returns the events that these holds are for, from the earliest hold.
+pub fn Book.events_of(self, ids: [HoldId]) -> List<EventId> {
+  Set.of(@by_date(ids).map(id => @hold(id).event)).keys()
+}
+
+fn Book.by_date(self, ids: [HoldId]) -> List<HoldId> {
   ids.sorted_by(id => @hold(id).booking.dates.opens)
+}
+
+fn distance_from_confirmed(standing: Standing) -> (Int, Int) {
+  match standing {
+    :confirmed => (0, 0)
+    :first => (1, 0)
+    :behind(rank) => (2, rank)
+    :reopened => (3, 0)
+    :bumped => (4, 0)
+  }
 }
 
 pub fn Book.has_room_for(self, space: Space) -> Bool {
@@ -94,7 +118,7 @@ fn Book.apply(edit self, change: Change) {
     :confirm(event) => @ladder.confirm(event)
     :release(event) => @ladder.release(event)
     :release_hold(id) => @ladder.release_hold(id)
-    :tick_off(id) => @calls.tick_off(id)
+    :tick_off(event) => for id in @holds_of(event) { @calls.tick_off(id) }
   }
 }
 

@@ -16,7 +16,7 @@ test "an event leaves the book with its last hold" {
 test "a release puts the promoted client on the call list, until they're ticked off" {
   book = two_events().after(:release(EventId(1)))
   expect book.calls.last_heard.keys() == [HoldId(2)] and book.event_of(HoldId(2)).name == "Expo"
-  expect book.after(:tick_off(HoldId(2))).calls.last_heard.is_empty()
+  expect book.after(:tick_off(EventId(2))).calls.last_heard.is_empty()
 }
 
 test "the ladder's refusals come through" {
@@ -46,5 +46,17 @@ test "a hall stays while a call still has to name it" {
     .after(:add_hall(Hall { name: "Annex", rooms: 1 }))
     .after(:move(HoldId(1), booking("A", 10, 1, hall: 2)))
   expect book.after(:remove_hall(HallId(1))) fails :in_use
-  expect book.after(:tick_off(HoldId(1))).after(:remove_hall(HallId(1))).halls.size == 1
+  expect book.after(:tick_off(EventId(1))).after(:remove_hall(HallId(1))).halls.size == 1
+}
+
+test "an event is first only if all of its holds are" {
+  book = two_events().after(:add_hold(EventId(1), booking("B", 11, 1)))
+  expect book.ladder.standing(HoldId(1)) == :first and book.standing_of(EventId(1)) == :behind(2)
+  expect book.after(:release_hold(HoldId(3))).standing_of(EventId(1)) == :first
+}
+
+test "one call covers all of an event's holds" {
+  book = two_events().after(:add_hold(EventId(1), booking("B", 20, 1))).after(:confirm(EventId(1)))
+  expect book.events_to_call() == [EventId(1), EventId(2)]
+  expect book.after(:tick_off(EventId(1))).calls.last_heard.keys() == [HoldId(2)]
 }

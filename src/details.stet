@@ -1,6 +1,7 @@
 // The lines that describe a hold or an event, and everyone who stands ahead of it.
-import extra/tui { Run }
+import extra/tui { Run, Style }
 import ./book { Book, Event }
+import ./calls
 import ./floor { Lane }
 import ./ladder { EventId, HoldId }
 import ./look
@@ -46,6 +47,36 @@ pub fn of_event(book: Book, event: EventId) -> List<Line> {
   for id in book.holds_of(event) {
     lines.push(summary(book, id))
     lines.append(obstacles(book, id))
+  }
+
+  lines
+}
+
+// Returns whom to call about an event, and what to say.
+pub fn call(book: Book, event: EventId) -> List<Line> {
+  var lines: List<Line> = [heading(book.events[event])], is_first_somewhere = false
+  for id in book.holds_of(event) {
+    heard = book.calls.last_heard.get(id) else continue
+    now = calls.position(book.ladder, id)
+    kind = look.of(now.standing)
+    lines.push([
+      Run {
+        text: "  {kind.mark} {words.news(heard.standing, now.standing)}",
+        style: Style { color: kind.color },
+      },
+    ])
+    lines.push([Run { text: "    {words.booking(book, now.booking)}" }])
+    if heard.booking != now.booking {
+      lines.push([Run { text: "    Moved from {words.booking(book, heard.booking)}" }])
+    }
+
+    if now.standing is :first { is_first_somewhere = true }
+  }
+
+  if is_first_somewhere and book.standing_of(event) is not :first {
+    lines.push([
+      Run { text: "  The event isn't first yet for all of its other space.", style: look.warning },
+    ])
   }
 
   lines

@@ -1,7 +1,7 @@
 // What the screen shows, and what each key does.
 import extra/term_ui as ui
-import extra/tui { Style }
-import ./app { App }
+import extra/tui { Run, Style }
+import ./app { App, Question, Tab }
 import ./book { Book }
 import ./calendar
 import ./details { Line }
@@ -10,7 +10,7 @@ import ./ladder { EventId, HoldId }
 import ./look
 import ./words
 
-part view/ladder_tab, view/dialogs
+part view/ladder_tab, view/calls_tab, view/dialogs
 
 // How often to look for what colleagues have saved.
 const refresh_period = 2s
@@ -25,12 +25,38 @@ pub fn show(edit state: App, today: Day) {
 
   if ui.every("refresh", refresh_period) { state.refresh() }
 
-  ui.label(" Hold Ladder", style: look.strong)
-  ladder_tab(edit state, today)
+  tab_bar(edit state)
+  match state.tab {
+    :ladder => ladder_tab(edit state, today)
+    :calls => calls_tab(edit state)
+  }
+
   if ui.is_pressed(:char('u'), help: "undo") { state.undo() }
   if ui.is_pressed(:char('q'), help: "quit") { ui.quit() }
   status_line(state)
   open_dialog(edit state)
+}
+
+fn tab_bar(edit state: App) {
+  var runs: List<Run> = [Run { text: " Hold Ladder  ", style: look.strong }]
+  for at, tab in Tab.all {
+    count = if tab is :calls { state.book.events_to_call().size } else { 0 }
+    text = if count > 0 { " {at + 1} {tab.title} ({count}) " } else { " {at + 1} {tab.title} " }
+    runs.push(Run {
+      text,
+      style: Style { reverse: tab == state.tab, color: if count > 0 { :yellow } else { :usual } },
+    })
+
+    if ui.is_pressed(:char(Char(u8(49 + at)))) { state.tab = tab }
+  }
+
+  ui.styled_text(runs, wraps: false)
+}
+
+// The keys that act on a whole event, wherever it's selected.
+fn event_keys(edit state: App, event: EventId) {
+  if ui.is_pressed(:char('c'), help: "confirm") { state.ask_to_confirm(event) }
+  if ui.is_pressed(:char('r'), help: "release") { state.ask_to_release(event) }
 }
 
 fn status_line(state: App) {

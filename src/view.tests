@@ -121,3 +121,53 @@ test "a file that's damaged while it's open isn't written over" {
   Fs.files["book.json"] = copy "oops".bytes
   expect desk.press("-").contains("Couldn't save") and Fs.files["book.json"] == "oops"
 }
+
+test "confirming shows the calls that it leads to, and then lists them" {
+  var desk = desk_with(rivals())
+  question = desk.press("c")
+  expect question.contains("Confirm Gala?") and question.contains("Bumped") and saved() == rivals()
+
+  screen = desk.press("y")
+  expect screen.contains("Calls (3)") and screen.contains("Chess · Chess Inc · 555-0103")
+  expect screen.contains("★ Now first in line (was 2nd in line).")
+  expect desk.press(" ").contains("Calls (2)")
+  expect desk.press("\r").contains("sold to Gala in Ballroom A, 11 Jan 1970")
+  expect desk.press("2  ").contains("Nobody needs a call.")
+}
+
+test "an event that isn't first can't be confirmed" {
+  var desk = desk_with(rivals())
+  expect desk.press("{down}c").contains("Can't confirm: it's 2nd in line for Ballroom A-C")
+  desk.press("y")
+  expect saved() == rivals()
+}
+
+test "releasing promotes the next in line, but only after a yes" {
+  var desk = desk_with(rivals())
+  desk.press("rn")
+  expect saved() == rivals()
+  expect desk.press("ry").contains("Now first in line") and saved().events_to_call() == [EventId(2)]
+}
+
+test "releasing a sale warns of that, and lists those who were bumped" {
+  var desk = desk_with(rivals())
+  expect desk.press("cy   1r").contains("Release the CONFIRMED event Gala (1 hold)?")
+  expect desk.press("y").contains("open again")
+}
+
+test "a call doesn't let a client think that the whole event is first" {
+  var desk = desk_with(rivals().after(:add_hold(EventId(3), booking("A", 10, 1))))
+  desk.press("{down}xy")
+  expect desk.screen().contains("Now first in line") and desk.screen().contains("isn't first yet")
+}
+
+test "two people can't sell the same floor at once" {
+  var mine = desk_with(rivals()), theirs = Desk.new()
+  mine.press("c")
+  theirs.press("{down}+cy")
+  mine.session.advance(refresh_period)
+  expect mine.screen().contains("Confirm Gala?")
+  expect mine.press("y").contains("Not saved")
+  expect saved().standing_of(EventId(1)) == :bumped
+    and saved().standing_of(EventId(2)) == :confirmed
+}

@@ -2,7 +2,6 @@
 import time
 import zone
 import ./book { Book, HallRefusal }
-import ./calls { Position }
 import ./floor { Booking, Dates, Day, Lane, Room, Space }
 import ./ladder { HoldId, Refusal, Standing }
 
@@ -94,19 +93,13 @@ pub fn standing(of_hold: Standing) -> Text {
 }
 
 // What to tell a client who last heard one thing, now that another is so.
-pub fn news(book: Book, heard: Position, now: Position) -> Text {
-  change = match now.standing {
-    _ if now.standing == heard.standing => "Still {standing(now.standing)}."
+pub fn news(heard: Standing, now: Standing) -> Text {
+  match now {
+    _ if now == heard => "Still {standing(now)}."
     :confirmed => "Confirmed."
     :bumped => "Bumped: the space is sold. Offer another."
-    :reopened => "Bumped, but the space is open again. Offer a new place in line."
-    :first | :behind(_) => "Now {standing(now.standing)} (was {standing(heard.standing)})."
-  }
-
-  if heard.booking == now.booking {
-    change
-  } else {
-    "{change} Moved from {booking(book, heard.booking)}."
+    :reopened => "The space they lost is open again. Offer a new place in line."
+    :first | :behind(_) => "Now {standing(now)} (was {standing(heard)})."
   }
 }
 

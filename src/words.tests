@@ -21,10 +21,6 @@ test "lanes are described as blocks, which leave out the gaps" {
 }
 
 test "the news says what has changed" {
-  book = samples.book_of([])
-  heard = Position { booking: samples.booking("A", 1, 1, setup_days: 1), standing: :behind(3) }
-  expect news(book, heard, Position { ..heard, standing: :first })
-    == "Now first in line (was 3rd in line)."
-  expect news(book, heard, Position { ..heard, booking: samples.booking("B", 1, 1) })
-    == "Still 3rd in line. Moved from Ballroom A, 2 Jan 1970 + 1 setup."
+  expect news(:behind(3), :first) == "Now first in line (was 3rd in line)."
+  expect news(:behind(3), :behind(3)) == "Still 3rd in line."
 }

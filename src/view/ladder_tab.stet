@@ -30,6 +30,8 @@ fn hold_keys(edit state: App, id: HoldId) {
   event = state.book.hold(id).event
   if ui.is_pressed(:char('+'), help: "raise") or ui.is_pressed(:char('=')) { state.rerank(:up) }
   if ui.is_pressed(:char('-'), help: "lower") { state.rerank(:down) }
+  event_keys(edit state, event)
+  if ui.is_pressed(:char('x')) { state.ask_to_release_hold(id) }
   if ui.is_pressed(:enter) { state.dialog = :event_sheet(event) }
 }
 

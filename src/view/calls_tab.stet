@@ -1,0 +1,16 @@
+part of view
+
+fn calls_tab(edit state: App) {
+  book = state.book
+  events = book.events_to_call()
+  ui.panel("Clients to call", height: :fill, () => {
+    if events.is_empty() { return ui.text("Nobody needs a call.", style: look.muted) }
+    state.call_row = ui.list("calls", events.size, state.call_row, row => ui.column(() => {
+      for line in details.call(book.value, events[row]) { ui.styled_text(line) }
+    }))
+  })
+
+  event = events.get(state.call_row) else return
+  if ui.is_pressed(:char(' '), help: "called") { state.tick_off(event) }
+  if ui.is_pressed(:enter, help: "show on the ladder") { state.show_on_ladder(event) }
+}
