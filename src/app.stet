@@ -6,6 +6,7 @@ import ./calls
 import ./cursor { Cursor }
 import ./details { Line }
 import ./floor { Day }
+import ./forms { Field, Form }
 import ./ladder { EventId, HoldId, Refusal }
 import ./words
 
@@ -20,12 +21,13 @@ pub type Notice = done(Text) | problem(Text)
 pub table Tab | title: Str {
   ladder      | "Ladder"
   calls       | "Calls"
+  halls       | "Halls"
 }
 
 // A change that's waiting for a yes, with the calls that it would lead to.
 pub data Question { title: Text, description: Text, change: Change, calls: List<Line> }
 
-pub type Dialog = event_sheet(EventId) | question(Question)
+pub type Dialog = event_sheet(EventId) | question(Question) | form(Form)
 
 pub type App {
   file: BookFile,
@@ -35,6 +37,7 @@ pub type App {
   pub notice: Notice? = none,
   pub tab: Tab = :ladder,
   pub call_row: Size = 0,
+  pub hall_row: Size = 0,
   pub cursor: Cursor,
   pub scroll: Scroll,
   pub dialog: Dialog? = none,
@@ -120,7 +123,7 @@ fn App.read_changes(edit self) {
 
   // Going back now would undo their work too.
   @history.clear()
-  @dialog = none
+  if not (@dialog is some(:form(form)) and form.stands_alone()) { @dialog = none }
   @notice = :done("Someone else has changed the book.")
 }
 
@@ -208,4 +211,15 @@ pub fn App.show_on_ladder(edit self, event: EventId) {
   troubled = holds.first_where(id => @book.ladder.standing(id) is not :confirmed | :first)
   @cursor.go_to_hold(@book.value, troubled else holds[0])
   @tab = :ladder
+}
+
+// Closes the form if all goes well. Returns the field that's at fault, if there is one.
+pub fn App.submit(edit self, form: Form) -> Field? {
+  (description, changes) = form.read() catch invalid {
+    @complain(invalid.message)
+    return invalid.field
+  }
+
+  if @perform(description, changes) { @dialog = none }
+  none
 }

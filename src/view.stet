@@ -6,11 +6,12 @@ import ./book { Book }
 import ./calendar
 import ./details { Line }
 import ./floor { Day }
+import ./forms { Form }
 import ./ladder { EventId, HoldId }
 import ./look
 import ./words
 
-part view/ladder_tab, view/calls_tab, view/dialogs
+part view/ladder_tab, view/calls_tab, view/halls_tab, view/dialogs
 
 // How often to look for what colleagues have saved.
 const refresh_period = 2s
@@ -29,11 +30,12 @@ pub fn show(edit state: App, today: Day) {
   match state.tab {
     :ladder => ladder_tab(edit state, today)
     :calls => calls_tab(edit state)
+    :halls => halls_tab(edit state)
   }
 
   if ui.is_pressed(:char('u'), help: "undo") { state.undo() }
   if ui.is_pressed(:char('q'), help: "quit") { ui.quit() }
-  status_line(state)
+  if state.dialog is none { status_line(state) } else { ui.label("") }
   open_dialog(edit state)
 }
 

@@ -171,3 +171,27 @@ test "two people can't sell the same floor at once" {
   expect saved().standing_of(EventId(1)) == :bumped
     and saved().standing_of(EventId(2)) == :confirmed
 }
+
+const clear = "\x15"
+
+test "a new book starts by asking for a hall" {
+  var desk = Desk.new()
+  expect desk.press("nAnnex\t27\r").contains("Rooms has to be a number from 1 to 26.")
+  expect desk.press("{clear}2\r").contains("Added Annex.")
+  expect desk.press("1{down}").contains("Annex B, Sun 11 Jan 1970")
+  expect saved().halls.values().map(hall => hall.name) == ["Annex"]
+}
+
+test "the focus goes to the field that's wrong" {
+  var desk = Desk.new()
+  expect desk.press("n \t2\r").contains("Name can't be blank.")
+  expect desk.session.focused_name() == "hall_name"
+  expect not desk.press(escape).contains("New hall") and not Fs.files.has("book.json")
+}
+
+test "halls can be renamed, and removed if nobody holds them" {
+  var desk = desk_with(rivals())
+  expect desk.press("3e{clear}Grand\r").contains("Edited Grand.")
+  expect desk.press("x").contains("That hall has holds")
+  expect desk.press("nAnnex\t1\r{down}x").contains("Removed Annex.")
+}

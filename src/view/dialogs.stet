@@ -7,6 +7,7 @@ fn open_dialog(edit state: App) {
   match dialog {
     :event_sheet(event) => event_sheet(edit state, event)
     :question(question) => question_dialog(edit state, question)
+    :form(form) => form_dialog(edit state, form)
   }
 }
 
@@ -35,5 +36,31 @@ fn question_dialog(edit state: App, question: Question) {
 
     if ui.is_pressed(:char('y')) { state.agree(question) }
     if ui.is_pressed(:char('n')) or ui.is_pressed(:escape) { state.dialog = none }
+  })
+}
+
+fn form_dialog(edit state: App, before: Form) {
+  ui.dialog("form", before.title, width: :fixed(64), () => {
+    var form = copy before, is_submitted = false
+    for field, edit value in form.values {
+      ui.row(() => {
+        ui.label(
+          field.label,
+          style: if ui.has_focus(field.name) { look.strong } else { look.muted },
+          width: :fixed(12),
+        )
+        if ui.text_input(field.name, edit value, placeholder: field.hint) { is_submitted = true }
+      })
+    }
+
+    state.dialog = :form(form)
+    if is_submitted and state.submit(form) is some(at_fault) { ui.focus(at_fault.name) }
+    if ui.is_pressed(:escape) { state.dialog = none }
+    ui.separator()
+    if state.notice is some(:problem(message)) {
+      ui.text(message, style: look.warning)
+    } else {
+      ui.label("Tab next field   Ctrl-U clear   Enter accept   Esc cancel", style: look.muted)
+    }
   })
 }

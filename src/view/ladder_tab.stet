@@ -5,11 +5,7 @@ const listed_obstacles = 3
 
 fn ladder_tab(edit state: App, today: Day) {
   book = state.book
-  lane = state.cursor.lane(book.value) else {
-    ui.text(" There are no halls yet.")
-    return ui.spacer()
-  }
-
+  lane = state.cursor.lane(book.value) else return welcome(edit state)
   ui.canvas(
     (edit frame) => calendar.draw(edit frame, edit state.scroll, book.value, state.cursor, today)
   )
@@ -24,6 +20,17 @@ fn ladder_tab(edit state: App, today: Day) {
 
   cursor_keys(edit state, today)
   if selected is some(id) { hold_keys(edit state, id) }
+}
+
+fn welcome(edit state: App) {
+  ui.panel("Welcome", height: :fill, padding: (2, 1), () => {
+    ui.text("There are no halls yet. Press n to add your first.")
+  })
+
+  if ui.is_pressed(:char('n'), help: "new hall") {
+    state.tab = :halls
+    state.dialog = :form(forms.new_hall())
+  }
 }
 
 fn hold_keys(edit state: App, id: HoldId) {
