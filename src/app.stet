@@ -215,11 +215,25 @@ pub fn App.show_on_ladder(edit self, event: EventId) {
 
 // Closes the form if all goes well. Returns the field that's at fault, if there is one.
 pub fn App.submit(edit self, form: Form) -> Field? {
-  (description, changes) = form.read() catch invalid {
+  (description, changes) = form.read(@book.value) catch invalid {
     @complain(invalid.message)
     return invalid.field
   }
 
-  if @perform(description, changes) { @dialog = none }
+  if not @perform(description, changes) { return none }
+  @dialog = none
+  match form.purpose {
+    :new_event | :new_hold(_) => {
+      newest = @book.ladder.holds.keys().max() else panic("a hold has just been placed")
+      @cursor.go_to_hold(@book.value, newest)
+    }
+    :edit_hold(id) => @cursor.go_to_hold(@book.value, id)
+    :new_hall | :edit_hall(_) => {}
+  }
+
   none
+}
+
+pub fn App.put_back_in_line(edit self, id: HoldId) {
+  @perform("{@book.event_of(id).name} is back in line.", [:move(id, @book.hold(id).booking)])
 }

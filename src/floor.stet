@@ -106,3 +106,10 @@ pub fn Booking.lanes(self) -> List<Lane> { @lanes_shared_with(self) }
 pub fn Booking.opening_lane(self) -> Lane {
   Lane { hall: @space.hall, room: @space.first_room, day: @dates.opens }
 }
+
+pub fn Lane.as_booking(self) -> Booking {
+  Booking {
+    space: Space { hall: @hall, first_room: @room, last_room: @room },
+    dates: Dates { opens: @day, days: 1 },
+  }
+}

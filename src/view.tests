@@ -195,3 +195,46 @@ test "halls can be renamed, and removed if nobody holds them" {
   expect desk.press("x").contains("That hall has holds")
   expect desk.press("nAnnex\t1\r{down}x").contains("Removed Annex.")
 }
+
+test "a new event starts at the cursor, and joins the back of the line" {
+  var desk = desk_with(rivals())
+  screen = desk.press("nWedding\tJo Park\t555-0199\t\t{clear}\t\t{clear}2\t{clear}1\r")
+  expect screen.contains("Wedding · Jo Park · 555-0199")
+  expect screen.contains("3rd in line  Ballroom A-C, 11–12 Jan 1970 + 1 setup")
+  expect saved().events_to_call().is_empty()
+}
+
+test "a form that's refused stays open, and says why" {
+  var desk = desk_with(rivals().after(:confirm(EventId(1))))
+  expect desk.press("nWedding\r").contains("That's sold to Gala")
+  expect desk.press("\t\t\t\t{clear}b\r").contains("★ first in line  Ballroom B, 11 Jan")
+}
+
+test "what's typed for a new event survives a colleague's change" {
+  var mine = desk_with(rivals()), theirs = Desk.new()
+  mine.press("nWedding")
+  theirs.press("-")
+  expect mine.press("\r").contains("Not saved")
+  expect mine.press("\r").contains("Placed a hold for Wedding.")
+  expect saved().ladder.line(samples.lane("A", 10)) == [HoldId(2), HoldId(1), HoldId(4)]
+}
+
+test "an event can have several holds, and they're confirmed together" {
+  var desk = desk_with(rivals())
+  desk.press("a\t\t{clear}1970-03-01\rcy")
+  expect saved().holds_of(EventId(1)).map(id => saved().ladder.standing(id))
+    == [:confirmed, :confirmed]
+}
+
+test "editing a hold's rooms moves it, and the call says from where" {
+  var desk = desk_with(rivals())
+  expect desk.press("e\t\t\t\t{clear}B\r").contains("2nd in line  Ballroom B, 11 Jan")
+  expect desk.press("2").contains("Moved from Ballroom A, 11 Jan 1970")
+}
+
+test "a bumped hold gets back in line by b, and not by an edit of its phone number" {
+  var desk = desk_with(rivals().after(:confirm(EventId(1))))
+  expect desk.press("{down}b").contains("That's sold to Gala")
+  expect desk.press("{up}ry1e\t\t9\r").contains("bumped, but open again")
+  expect desk.press("b").contains("behind Chess")
+}

@@ -39,8 +39,7 @@ pub fn booking(book: Book, held: Booking) -> Text {
 }
 
 pub fn lane(book: Book, at: Lane) -> Text {
-  room = Space { hall: at.hall, first_room: at.room, last_room: at.room }
-  "{space(book, room)}, {day("%a %-d %b %Y", at.day)}"
+  "{space(book, at.as_booking().space)}, {day("%a %-d %b %Y", at.day)}"
 }
 
 // Describes lanes of one hall, which are in order of room and then day, as a few blocks.

@@ -19,6 +19,10 @@ fn ladder_tab(edit state: App, today: Day) {
   })
 
   cursor_keys(edit state, today)
+  if ui.is_pressed(:char('n'), help: "new") {
+    state.dialog = :form(forms.new_event(book.value, lane))
+  }
+
   if selected is some(id) { hold_keys(edit state, id) }
 }
 
@@ -35,9 +39,17 @@ fn welcome(edit state: App) {
 
 fn hold_keys(edit state: App, id: HoldId) {
   event = state.book.hold(id).event
-  if ui.is_pressed(:char('+'), help: "raise") or ui.is_pressed(:char('=')) { state.rerank(:up) }
-  if ui.is_pressed(:char('-'), help: "lower") { state.rerank(:down) }
+  is_bumped = state.book.hold(id).status is :bumped
+  if ui.is_pressed(:char('+'), help: if is_bumped { "" } else { "raise" })
+      or ui.is_pressed(:char('=')) {
+    state.rerank(:up)
+  }
+
+  if ui.is_pressed(:char('-'), help: if is_bumped { "" } else { "lower" }) { state.rerank(:down) }
   event_keys(edit state, event)
+  if ui.is_pressed(:char('e')) { state.dialog = :form(forms.edit_hold(state.book.value, id)) }
+  if ui.is_pressed(:char('a')) { state.dialog = :form(forms.new_hold(state.book.value, id)) }
+  if is_bumped and ui.is_pressed(:char('b'), help: "back in line") { state.put_back_in_line(id) }
   if ui.is_pressed(:char('x')) { state.ask_to_release_hold(id) }
   if ui.is_pressed(:enter) { state.dialog = :event_sheet(event) }
 }
