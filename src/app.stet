@@ -5,9 +5,10 @@ import ./calendar { Scroll }
 import ./calls
 import ./cursor { Cursor }
 import ./details { Line }
-import ./floor { Day }
+import ./floor { Booking, Day }
 import ./forms { Field, Form }
 import ./ladder { EventId, HoldId, Refusal }
+import ./nudge { Nudge }
 import ./words
 
 // Each step keeps a whole book in memory.
@@ -27,7 +28,13 @@ pub table Tab | title: Str {
 // A change that's waiting for a yes, with the calls that it would lead to.
 pub data Question { title: Text, description: Text, change: Change, calls: List<Line> }
 
-pub type Dialog = event_sheet(EventId) | question(Question) | form(Form)
+// A move that's being tried out. The hold keeps its places until it's finished.
+pub data Move { id: HoldId, booking: Booking, outcome: Outcome }
+
+pub type Outcome = allowed(Frozen<Book>) | refused(Text)
+
+// Whatever has taken over the keys.
+pub type Dialog = event_sheet(EventId) | question(Question) | form(Form) | move(Move)
 
 pub type App {
   file: BookFile,
@@ -236,4 +243,26 @@ pub fn App.submit(edit self, form: Form) -> Field? {
 
 pub fn App.put_back_in_line(edit self, id: HoldId) {
   @perform("{@book.event_of(id).name} is back in line.", [:move(id, @book.hold(id).booking)])
+}
+
+pub fn App.try_move(edit self, id: HoldId, booking: Booking) {
+  outcome = Outcome.allowed(Frozen.of(@preview([:move(id, booking)]))) catch refused {
+    Outcome.refused(refused.message)
+  }
+
+  @dialog = :move(Move { id, booking, outcome })
+}
+
+pub fn App.nudge(edit self, move: Move, step: Nudge) {
+  if step.apply(@book.value, move.booking) is some(booking) { @try_move(move.id, booking) }
+}
+
+pub fn App.finish_move(edit self, move: Move) {
+  if move.outcome is :refused(_) { return }
+  @dialog = none
+  description =
+    "Moved {@book.event_of(move.id).name} to {words.booking(@book.value, move.booking)}."
+  if @perform(description, [:move(move.id, move.booking)]) {
+    @cursor.go_to_hold(@book.value, move.id)
+  }
 }

@@ -3,7 +3,7 @@ import unicode
 import extra/tui { Frame, Style }
 import ./book { Book }
 import ./cursor { Cursor }
-import ./floor { Day, HallId, Lane, Room, earliest_day, latest_day }
+import ./floor { Booking, Day, HallId, Lane, Room, earliest_day, latest_day }
 import ./ladder { HoldId, Ladder, Standing }
 import ./look
 import ./words
@@ -20,7 +20,15 @@ data Rung { hall: HallId, room: Room, rank: Size, is_bumped: Bool, holds: List<H
 
 type Row = heading(HallId) | rung(Rung)
 
-pub fn draw(edit frame: Frame, edit scroll: Scroll, book: Book, cursor: Cursor, today: Day) {
+// The lanes of a `refused` booking are crossed out.
+pub fn draw(
+  edit frame: Frame,
+  edit scroll: Scroll,
+  book: Book,
+  cursor: Cursor,
+  today: Day,
+  refused: Booking? = none,
+) {
   lane = cursor.lane(book) else return
   day_count = (frame.columns - label_width) / day_width
   row_count = frame.rows - header_rows
@@ -54,6 +62,8 @@ pub fn draw(edit frame: Frame, edit scroll: Scroll, book: Book, cursor: Cursor, 
         if is_current and selected is none {
           frame.put(column_of(cursor_column), y, "  +  ", Style { reverse: true })
         }
+
+        if refused is some(booking) { cross_out(edit frame, y, rung, days, booking) }
       }
     }
   }
@@ -137,6 +147,15 @@ fn draw_label(edit frame: Frame, y: Int, book: Book, rung: Rung, is_top: Bool, i
   rank = if rung.is_bumped { "out" } else { words.ordinal(rung.rank) }
   frame.put(3, y, rank, if is_current { Style { reverse: true } } else { look.muted })
   if is_current { frame.put(0, y, "›", look.strong) }
+}
+
+fn cross_out(edit frame: Frame, y: Int, rung: Rung, days: [Day], booking: Booking) {
+  if rung.rank > 1 or rung.is_bumped { return }
+  for at, day in days {
+    if booking.covers(Lane { hall: rung.hall, room: rung.room, day }) {
+      frame.put(column_of(at), y, "×××××", Style { ..look.warning, reverse: true })
+    }
+  }
 }
 
 fn draw_bars(

@@ -1,17 +1,19 @@
 // What the screen shows, and what each key does.
 import extra/term_ui as ui
-import extra/tui { Run, Style }
-import ./app { App, Question, Tab }
+import extra/tui { Key, Run, Style }
+import ./app { App, Move, Question, Tab }
 import ./book { Book }
 import ./calendar
+import ./cursor { Cursor }
 import ./details { Line }
 import ./floor { Day }
 import ./forms { Form }
 import ./ladder { EventId, HoldId }
 import ./look
+import ./nudge { Nudge }
 import ./words
 
-part view/ladder_tab, view/calls_tab, view/halls_tab, view/dialogs
+part view/ladder_tab, view/moving, view/calls_tab, view/halls_tab, view/dialogs
 
 // How often to look for what colleagues have saved.
 const refresh_period = 2s
@@ -25,6 +27,8 @@ pub fn show(edit state: App, today: Day) {
   })
 
   if ui.every("refresh", refresh_period) { state.refresh() }
+
+  if state.dialog is some(:move(move)) { return move_screen(edit state, move, today) }
 
   tab_bar(edit state)
   match state.tab {

@@ -238,3 +238,27 @@ test "a bumped hold gets back in line by b, and not by an edit of its phone numb
   expect desk.press("{up}ry1e\t\t9\r").contains("bumped, but open again")
   expect desk.press("b").contains("behind Chess")
 }
+
+test "a move is shown before it's made, and only where it ends counts" {
+  var desk = desk_with(rivals())
+  screen = desk.press("m{down}")
+  expect screen.contains("2nd in line  Ballroom B, 11 Jan") and screen.contains("behind Expo")
+  expect saved() == rivals()
+
+  // It has passed through another room, but hasn't lost its place in this one.
+  expect desk.press("{up}s\r").contains("★ first in line  Ballroom A, 11 Jan 1970 + 1 setup")
+  expect saved().hold(HoldId(1)).booking == booking("A", 10, 1, setup_days: 1)
+}
+
+test "Esc leaves a hold where it was" {
+  var desk = desk_with(rivals())
+  desk.press("m{right}wd{escape}")
+  expect saved() == rivals() and desk.state.dialog is none
+}
+
+test "a bumped hold can be moved clear of the sale, but not left on it" {
+  var desk = desk_with(rivals().after(:confirm(EventId(1))))
+  screen = desk.press("{down}m\r")
+  expect screen.contains("That's sold to Gala") and screen.contains("×××××")
+  expect desk.press("S\r").contains("Moved Expo to Ballroom A-C, 12–13 Jan 1970.")
+}

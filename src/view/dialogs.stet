@@ -8,6 +8,7 @@ fn open_dialog(edit state: App) {
     :event_sheet(event) => event_sheet(edit state, event)
     :question(question) => question_dialog(edit state, question)
     :form(form) => form_dialog(edit state, form)
+    :move(_) => {}  // It has a screen of its own.
   }
 }
 

@@ -12,7 +12,7 @@ fn ladder_tab(edit state: App, today: Day) {
   selected = state.selected_hold()
   ui.panel(words.lane(book.value, lane), height: :fixed(listed_obstacles + 4), () => {
     if selected is some(id) {
-      hold_details(book.value, id)
+      hold_details(book.value, id, "Press Enter to see them all.")
     } else {
       ui.label("Nobody holds this.", style: look.muted)
     }
@@ -46,6 +46,7 @@ fn hold_keys(edit state: App, id: HoldId) {
   }
 
   if ui.is_pressed(:char('-'), help: if is_bumped { "" } else { "lower" }) { state.rerank(:down) }
+  if ui.is_pressed(:char('m'), help: "move") { state.try_move(id, state.book.hold(id).booking) }
   event_keys(edit state, event)
   if ui.is_pressed(:char('e')) { state.dialog = :form(forms.edit_hold(state.book.value, id)) }
   if ui.is_pressed(:char('a')) { state.dialog = :form(forms.new_hold(state.book.value, id)) }
@@ -54,14 +55,14 @@ fn hold_keys(edit state: App, id: HoldId) {
   if ui.is_pressed(:enter) { state.dialog = :event_sheet(event) }
 }
 
-fn hold_details(book: Book, id: HoldId) {
+fn hold_details(book: Book, id: HoldId, advice: Str) {
   ui.styled_text(details.heading(book.event_of(id)), wraps: false)
   ui.styled_text(details.summary(book, id), wraps: false)
   obstacles = details.obstacles(book, id)
   shown = if obstacles.size > listed_obstacles { listed_obstacles - 1 } else { obstacles.size }
   for line in obstacles[..shown] { ui.styled_text(line, wraps: false) }
   if shown < obstacles.size {
-    ui.label("  and {obstacles.size - shown} more. Press Enter to see them all.", style: look.muted)
+    ui.label("  and {obstacles.size - shown} more. {advice}", style: look.muted)
   }
 }
 
