@@ -22,6 +22,7 @@ pub type Notice = done(Text) | problem(Text)
 pub table Tab | title: Str {
   ladder      | "Ladder"
   calls       | "Calls"
+  events      | "Events"
   halls       | "Halls"
 }
 
@@ -44,6 +45,9 @@ pub type App {
   pub notice: Notice? = none,
   pub tab: Tab = :ladder,
   pub call_row: Size = 0,
+  pub event_row: Size = 0,
+  pub search: Text = "",
+  pub is_searching: Bool = false,
   pub hall_row: Size = 0,
   pub cursor: Cursor,
   pub scroll: Scroll,

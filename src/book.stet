@@ -65,6 +65,23 @@ pub fn Book.events_of(self, ids: [HoldId]) -> List<EventId> {
   Set.of(@by_date(ids).map(id => @hold(id).event)).keys()
 }
 
+// Searches the names, the clients and the phone numbers.
+pub fn Book.events_matching(self, search: Str) -> List<EventId> {
+  wanted = unicode.name_key(search)
+  @events_of(@ladder.holds.keys()).filter(id => {
+    Event { name, client, phone } = @events[id]
+    wanted.is_empty() or unicode.name_key("{name} {client} {phone}").contains(wanted)
+  })
+}
+
+// Returns the events that are ahead of any of this one's holds, or have bought its floor.
+pub fn Book.events_in_the_way(self, event: EventId) -> List<EventId> {
+  @events_of(@holds_of(event).flat_map(id => {
+    hold = @hold(id)
+    if hold.status is :bumped { @ladder.sales_on(hold.booking) } else { @ladder.ahead_of(id) }
+  }))
+}
+
 fn Book.by_date(self, ids: [HoldId]) -> List<HoldId> {
   ids.sorted_by(id => @hold(id).booking.dates.opens)
 }

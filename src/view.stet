@@ -13,7 +13,7 @@ import ./look
 import ./nudge { Nudge }
 import ./words
 
-part view/ladder_tab, view/moving, view/calls_tab, view/halls_tab, view/dialogs
+part view/ladder_tab, view/moving, view/calls_tab, view/events_tab, view/halls_tab, view/dialogs
 
 // How often to look for what colleagues have saved.
 const refresh_period = 2s
@@ -34,6 +34,7 @@ pub fn show(edit state: App, today: Day) {
   match state.tab {
     :ladder => ladder_tab(edit state, today)
     :calls => calls_tab(edit state)
+    :events => events_tab(edit state)
     :halls => halls_tab(edit state)
   }
 

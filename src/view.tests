@@ -191,7 +191,7 @@ test "the focus goes to the field that's wrong" {
 
 test "halls can be renamed, and removed if nobody holds them" {
   var desk = desk_with(rivals())
-  expect desk.press("3e{clear}Grand\r").contains("Edited Grand.")
+  expect desk.press("4e{clear}Grand\r").contains("Edited Grand.")
   expect desk.press("x").contains("That hall has holds")
   expect desk.press("nAnnex\t1\r{down}x").contains("Removed Annex.")
 }
@@ -235,7 +235,7 @@ test "editing a hold's rooms moves it, and the call says from where" {
 test "a bumped hold gets back in line by b, and not by an edit of its phone number" {
   var desk = desk_with(rivals().after(:confirm(EventId(1))))
   expect desk.press("{down}b").contains("That's sold to Gala")
-  expect desk.press("{up}ry1e\t\t9\r").contains("bumped, but open again")
+  expect desk.press("{up}ry1e\t\t9\r").contains("× open again")
   expect desk.press("b").contains("behind Chess")
 }
 
@@ -261,4 +261,23 @@ test "a bumped hold can be moved clear of the sale, but not left on it" {
   screen = desk.press("{down}m\r")
   expect screen.contains("That's sold to Gala") and screen.contains("×××××")
   expect desk.press("S\r").contains("Moved Expo to Ballroom A-C, 12–13 Jan 1970.")
+}
+
+test "the list of events says who is really first" {
+  var desk = desk_with(rivals())
+  rows = desk.press("3").lines().map(line => line.replace("│", "").words().list().join(" "))
+  expect rows[3..6] == [
+    "11 Jan 1970 Gala ★ first in line",
+    "12 Jan 1970 Expo ○ 2nd in line Gala",
+    "13 Jan 1970 Chess ○ 2nd in line Expo",
+  ]
+  expect desk.press("{down}i").contains("behind Gala in Ballroom A")
+  expect desk.press("{escape}ry3").contains("Chess") and saved().events.size == 2
+}
+
+test "an event can be found by its client, and shown on the ladder" {
+  var desk = desk_with(rivals())
+  expect not desk.press("3/chess inc\r").contains("Gala")
+  expect desk.press("\r").contains("Ballroom C, Tue 13 Jan 1970")
+  expect desk.press("3{escape}").contains("Gala")
 }

@@ -87,7 +87,7 @@ pub fn standing(of_hold: Standing) -> Text {
     :first => "first in line"
     :behind(rank) => "{ordinal(rank)} in line"
     :bumped => "bumped"
-    :reopened => "bumped, but open again"
+    :reopened => "open again"
   }
 }
 
