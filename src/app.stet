@@ -1,4 +1,5 @@
 // The state of the interface, and what the user can do to it. It knows nothing about keys.
+import time
 import ./book { Book, Change, HallRefusal }
 import ./book_file { BookFile, Outdated }
 import ./calendar { Scroll }
@@ -35,7 +36,13 @@ pub data Move { id: HoldId, booking: Booking, outcome: Outcome }
 pub type Outcome = allowed(Frozen<Book>) | refused(Text)
 
 // Whatever has taken over the keys.
-pub type Dialog = event_sheet(EventId) | question(Question) | form(Form) | move(Move)
+pub type Dialog =
+  | event_sheet(EventId)
+  | question(Question)
+  | form(Form)
+  | move(Move)
+  | go_to(Text)
+  | help
 
 pub type App {
   file: BookFile,
@@ -269,4 +276,10 @@ pub fn App.finish_move(edit self, move: Move) {
   if @perform(description, [:move(move.id, move.booking)]) {
     @cursor.go_to_hold(@book.value, move.id)
   }
+}
+
+pub fn App.go_to(edit self, typed: Str) {
+  date = time.Date.parse(typed.trim()) else return @complain("Write the date as YYYY-MM-DD.")
+  @cursor.move_days(@book.value, date.day_number() - @cursor.day)
+  @dialog = none
 }

@@ -153,7 +153,7 @@ fn cross_out(edit frame: Frame, y: Int, rung: Rung, days: [Day], booking: Bookin
   if rung.rank > 1 or rung.is_bumped { return }
   for at, day in days {
     if booking.covers(Lane { hall: rung.hall, room: rung.room, day }) {
-      frame.put(column_of(at), y, "×××××", Style { ..look.warning, reverse: true })
+      frame.put(column_of(at), y, "×".repeat(day_width), Style { ..look.warning, reverse: true })
     }
   }
 }

@@ -5,15 +5,22 @@ import ./app { App, Move, Question, Tab }
 import ./book { Book }
 import ./calendar
 import ./cursor { Cursor }
+import ./demo
 import ./details { Line }
 import ./floor { Day }
 import ./forms { Form }
-import ./ladder { EventId, HoldId }
+import ./ladder { EventId, HoldId, Standing }
 import ./look
 import ./nudge { Nudge }
 import ./words
 
-part view/ladder_tab, view/moving, view/calls_tab, view/events_tab, view/halls_tab, view/dialogs
+part view/ladder_tab
+part view/moving
+part view/calls_tab
+part view/events_tab
+part view/halls_tab
+part view/dialogs
+part view/help
 
 // How often to look for what colleagues have saved.
 const refresh_period = 2s
@@ -39,7 +46,8 @@ pub fn show(edit state: App, today: Day) {
   }
 
   if ui.is_pressed(:char('u'), help: "undo") { state.undo() }
-  if ui.is_pressed(:char('q'), help: "quit") { ui.quit() }
+  if ui.is_pressed(:char('q')) { ui.quit() }
+  if ui.is_pressed(:char('?')) { state.dialog = :help }
   if state.dialog is none { status_line(state) } else { ui.label("") }
   open_dialog(edit state)
 }
@@ -57,7 +65,10 @@ fn tab_bar(edit state: App) {
     if ui.is_pressed(:char(Char(u8(49 + at)))) { state.tab = tab }
   }
 
-  ui.styled_text(runs, wraps: false)
+  ui.row(() => {
+    ui.styled_text(runs, wraps: false, width: :fill)
+    ui.label("? help   q quit ", style: look.muted)
+  })
 }
 
 // The keys that act on a whole event, wherever it's selected.

@@ -81,7 +81,7 @@ test "+ and - trade ranks, and the cursor stays with its hold" {
   expect desk.press("+").contains("Nobody is ahead of it")
   expect desk.press("-").contains("Gala went ahead of Expo.")
   expect desk.press("-").contains("Nobody is behind it")
-  expect desk.press(up).contains("quit")
+  expect desk.press(up).contains("raise")
 }
 
 test "u undoes one step at a time, in the file too" {
@@ -280,4 +280,39 @@ test "an event can be found by its client, and shown on the ladder" {
   expect not desk.press("3/chess inc\r").contains("Gala")
   expect desk.press("\r").contains("Ballroom C, Tue 13 Jan 1970")
   expect desk.press("3{escape}").contains("Gala")
+}
+
+test "g goes to a date" {
+  var desk = desk_with(rivals())
+  expect desk.press("g2031-02-30\r").contains("Write the date as")
+  expect desk.press("{clear}2031-02-03\r").contains("Ballroom A, Mon 3 Feb 2031")
+}
+
+test "? explains the keys and the marks" {
+  var desk = desk_with(rivals())
+  expect desk.press("?").contains("first for every room and day")
+  expect not desk.press(escape).contains("Keys and marks")
+}
+
+test "an empty book can be filled with a sample, and emptied again" {
+  var desk = Desk.new()
+  expect desk.press("s").contains("■Boat Show") and saved().events_to_call().is_empty()
+  expect desk.press("u").contains("no halls yet")
+}
+
+test "whatever is pressed, at any size, the screen shows what's saved" (
+  choices: List<u16>,
+  columns: u8,
+  rows: u8,
+) {
+  var desk = Desk.new()
+  desk.press("s")
+  desk.session.resize((Int(columns), Int(rows)))
+  _ = desk.screen()
+  for choice in choices.first_items(60) {
+    events = desk.session.active_events()
+    desk.session.send_event(events[choice % events.size])
+    _ = desk.screen()
+    expect saved() == desk.state.book.value
+  }
 }

@@ -29,6 +29,10 @@ fn main() {
   terminal = Exec.stream(child, :input) else panic("it has no terminal")
   var screen = tui.Pane.new(80, 24, 0)
   wait_for(terminal, edit screen, "no halls yet")
+  terminal.add("s".bytes)
+  wait_for(terminal, edit screen, "Hospital Gala")
+  terminal.add("cy".bytes)
+  wait_for(terminal, edit screen, "Calls (4)")
   terminal.add("q".bytes)
 
   // Read to the end, since it can't end while the terminal's buffer is full.

@@ -8,6 +8,8 @@ fn open_dialog(edit state: App) {
     :event_sheet(event) => event_sheet(edit state, event)
     :question(question) => question_dialog(edit state, question)
     :form(form) => form_dialog(edit state, form)
+    :go_to(typed) => go_to_dialog(edit state, typed)
+    :help => help_dialog(edit state)
     :move(_) => {}  // It has a screen of its own.
   }
 }
@@ -57,11 +59,26 @@ fn form_dialog(edit state: App, before: Form) {
     state.dialog = :form(form)
     if is_submitted and state.submit(form) is some(at_fault) { ui.focus(at_fault.name) }
     if ui.is_pressed(:escape) { state.dialog = none }
-    ui.separator()
-    if state.notice is some(:problem(message)) {
-      ui.text(message, style: look.warning)
-    } else {
-      ui.label("Tab next field   Ctrl-U clear   Enter accept   Esc cancel", style: look.muted)
-    }
+    problem_or_hint(state, "Tab next field   Ctrl-U clear   Enter accept   Esc cancel")
   })
+}
+
+fn go_to_dialog(edit state: App, before: Str) {
+  ui.dialog("go to", "Go to a date", width: :fixed(34), () => {
+    var typed: Text = before
+    is_submitted = ui.text_input("date", edit typed, placeholder: "YYYY-MM-DD")
+    state.dialog = :go_to(typed)
+    if is_submitted { state.go_to(typed) }
+    if ui.is_pressed(:escape) { state.dialog = none }
+    problem_or_hint(state, "Enter go   Esc cancel")
+  })
+}
+
+fn problem_or_hint(state: App, hint: Str) {
+  ui.separator()
+  if state.notice is some(:problem(message)) {
+    ui.text(message, style: look.warning)
+  } else {
+    ui.label(hint, style: look.muted)
+  }
 }

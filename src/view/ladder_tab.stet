@@ -5,7 +5,7 @@ const listed_obstacles = 3
 
 fn ladder_tab(edit state: App, today: Day) {
   book = state.book
-  lane = state.cursor.lane(book.value) else return welcome(edit state)
+  lane = state.cursor.lane(book.value) else return welcome(edit state, today)
   ui.canvas(
     (edit frame) => calendar.draw(edit frame, edit state.scroll, book.value, state.cursor, today)
   )
@@ -26,10 +26,16 @@ fn ladder_tab(edit state: App, today: Day) {
   if selected is some(id) { hold_keys(edit state, id) }
 }
 
-fn welcome(edit state: App) {
+fn welcome(edit state: App, today: Day) {
   ui.panel("Welcome", height: :fill, padding: (2, 1), () => {
-    ui.text("There are no halls yet. Press n to add your first.")
+    ui.text(
+      "There are no halls yet. Press n to add your first, or s to fill this book with a sample."
+    )
   })
+
+  if ui.is_pressed(:char('s'), help: "sample") {
+    state.perform("Filled the book with a sample.", demo.changes(today))
+  }
 
   if ui.is_pressed(:char('n'), help: "new hall") {
     state.tab = :halls
@@ -74,5 +80,6 @@ fn cursor_keys(edit state: App, today: Day) {
   if ui.is_pressed(:right) { state.cursor.move_days(book.value, 1) }
   if ui.is_pressed(:page_up) { state.cursor.move_days(book.value, -7) }
   if ui.is_pressed(:page_down) { state.cursor.move_days(book.value, 7) }
+  if ui.is_pressed(:char('g')) { state.dialog = :go_to("") }
   if ui.is_pressed(:char('t')) { state.cursor.move_days(book.value, today - state.cursor.day) }
 }
