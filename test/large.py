@@ -1,0 +1,108 @@
+#!/usr/bin/env python3
+"""Runs each command of the built program, $PROGRAM, on ten years of a large center's holds, and on
+holds of the largest size. It prints how long each took, and checks what's saved."""
+import fcntl
+import json
+import os
+import pty
+import random
+import select
+import struct
+import subprocess
+import termios
+import time
+
+TODAY = int(time.time() // 86400)
+DOWN, RIGHT, PAGE_DOWN = "\x1b[B", "\x1b[C", "\x1b[6~"
+
+
+def booking(hall, first_room, last_room, opens, days, setup_days):
+    return {
+        "space": {"hall": hall, "first_room": first_room, "last_room": last_room},
+        "dates": {"opens": opens, "days": days, "setup_days": setup_days},
+    }
+
+
+def write_book(halls, rooms, bookings):
+    numbered = list(enumerate(bookings, 1))
+    book = {
+        "halls": [[n, {"name": f"Hall {n}", "rooms": rooms}] for n in range(1, halls + 1)],
+        "events": [[n, {"name": f"Event {n}"}] for n, _ in numbered],
+        "ladder": {
+            "holds": [
+                [n, {"event": n, "booking": each, "status": "tentative", "ticket": n}]
+                for n, each in numbered
+            ],
+            "next_number": len(bookings) + 1,
+        },
+        "calls": {"last_heard": []},
+    }
+    with open("book.json", "w") as file:
+        json.dump(book, file)
+
+
+def run(title, keys):
+    """Types the keys and quits. Returns the status of each saved hold, by its id."""
+    keyboard, terminal = pty.openpty()
+    fcntl.ioctl(terminal, termios.TIOCSWINSZ, struct.pack("4H", 50, 160, 0, 0))
+    started = time.monotonic()
+    program = subprocess.Popen(
+        [os.environ["PROGRAM"], "book.json"],
+        stdin=terminal, stdout=terminal, stderr=terminal, env={**os.environ, "TZ": "UTC"},
+    )
+    os.close(terminal)
+
+    def read():
+        assert select.select([keyboard], [], [], 60)[0], f"{title}: it has hung"
+        try:
+            return os.read(keyboard, 65536)
+        except OSError:
+            return b""  # On Linux, this is how a read says that the terminal has closed.
+
+    try:
+        screen = b""
+        while b"Ladder" not in screen:
+            screen += (output := read())
+            assert output, screen
+
+        # It may be midnight by now, so go to the day that the book was made for.
+        day = time.strftime("%Y-%m-%d", time.gmtime(TODAY * 86400))
+        os.write(keyboard, f"g{day}\r{keys}q".encode())
+        while output := read():
+            screen += output
+        assert program.wait() == 0 and b"Panic" not in screen, screen[-2000:]
+    finally:
+        program.kill()
+        os.close(keyboard)
+
+    print(f"{time.monotonic() - started:6.2f} s  {title}")
+    with open("book.json") as file:
+        return {n: hold["status"] for n, hold in json.load(file)["ladder"]["holds"]}
+
+
+def try_each_command(count):
+    """Holds 1 and 2 have to be the first two in the first room today."""
+    run("open", "")
+    run("browse 30 keys", (DOWN + RIGHT + PAGE_DOWN) * 10)
+    run("list and search the events", f"3{DOWN * 5}/event 1\r")
+    run("try a move", "mwdsSDW\x1b")
+    assert len(run("place a hold", "nNew\r")) == count + 1
+    statuses = run("rerank, confirm and tick off", f"{DOWN}+cy ")
+    assert statuses[1] == "bumped" and statuses[2] == "confirmed"
+    assert run("release and undo", "ryu") == statuses
+    assert 2 not in run("release", "ry")
+
+
+chance = random.Random(1)
+bookings = [booking(1, 0, 0, TODAY, 2, 1), booking(1, 0, 3, TODAY, 3, 1)]
+while len(bookings) < 10_000:
+    first, last = sorted([chance.randrange(4), chance.randrange(4)])
+    opens = TODAY + chance.randrange(3650)
+    bookings.append(booking(chance.randint(1, 8), first, last, opens, chance.randint(1, 5), chance.randint(0, 3)))
+print("10,000 holds on 8 halls")
+write_book(8, 4, bookings)
+try_each_command(len(bookings))
+
+print("5 holds, each on 26 rooms for 366 days and 366 setup days")
+write_book(1, 26, [booking(1, 0, 25, TODAY, 366, 366)] * 5)
+try_each_command(5)
