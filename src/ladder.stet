@@ -493,14 +493,36 @@ pub Ladder is StandIn {
 
   fn from_stand_in(take saved: SavedLadder) -> Ladder? {
     SavedLadder { holds, next_number } = take saved
-    is_sound = holds.all((id, hold) => {
-      Int(id) < next_number
-        and hold.has_tickets_below(next_number)
-        and holds.all((other_id, other) => id == other_id or hold.can_coexist_with(other))
-    })
-
-    if is_sound { Ladder { holds, next_number } } else { none }
+    is_numbered =
+      holds.all((id, hold) => Int(id) < next_number and hold.has_tickets_below(next_number))
+    if is_numbered and can_all_coexist(holds) { Ladder { holds, next_number } } else { none }
   }
+}
+
+// This runs whenever a colleague saves, so each hold is compared only with those that start during
+// it.
+fn can_all_coexist(holds: Map<HoldId, Hold>) -> Bool {
+  claim result == every id, hold in holds {
+    every other_id, other in holds { id == other_id or can_coexist(hold, other) }
+  }
+
+  ids = holds.keys().sorted_by(id => holds[id].booking.dates.first_day())
+  for at, id in ids {
+    invariant every done in 0..at {
+      every later in done + 1..ids.size { can_coexist(holds[ids[done]], holds[ids[later]]) }
+    }
+
+    hold = holds[id]
+    for next in at + 1..ids.size {
+      invariant every later in at + 1..next { can_coexist(hold, holds[ids[later]]) }
+
+      other = holds[ids[next]]
+      if other.booking.dates.first_day() > hold.booking.dates.last_day() { break }
+      if not hold.can_coexist_with(other) { return false }
+    }
+  }
+
+  true
 }
 
 fn Hold.has_tickets_below(self, limit: Int) -> Bool {
