@@ -29,6 +29,11 @@ pub fn Ladder.release(edit self, event: EventId) {
   // **Promotion keeps the order.**
   claim keeps_order(old @holds, @holds)
 
+  // Nobody else who was first stops being first.
+  claim every id, _ in @holds {
+    if leads_everywhere(old @holds, id) { leads_everywhere(@holds, id) }
+  }
+
   @holds.retain((_, hold) => hold.event != event)
 }
 
@@ -89,6 +94,11 @@ pub fn Ladder.confirm(edit self, event: EventId) {
 
   // **Promotion keeps the order.**
   claim keeps_order(old @holds, @holds)
+
+  // Nobody else who was first stops being first.
+  claim every id, hold in (old @holds) {
+    if hold.event != event and leads_everywhere(old @holds, id) { leads_everywhere(@holds, id) }
+  }
 
   if @refusal_to_confirm(event) is some(refusal) { fail refusal }
 

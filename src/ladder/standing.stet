@@ -30,6 +30,16 @@ pub fn Ladder.ahead_of(self, id: HoldId) -> List<HoldId> {
 
 // Returns the holds that stand in a lane, from the front.
 pub fn Ladder.line(self, lane: Lane) -> List<HoldId> {
+  claim every id: HoldId {
+    result.has(id) == (@holds.get(id) is some(hold) and stands_in(hold, lane))
+  }
+
+  claim every front in 0..result.size {
+    every back in front + 1..result.size {
+      not is_ahead(@holds[result[back]], @holds[result[front]], lane)
+    }
+  }
+
   var ids = @holds.filter_map((id, hold) => {
     if hold.status is not :bumped and hold.booking.covers(lane) { id } else { none }
   })
@@ -86,6 +96,17 @@ pub fn Ladder.standing(self, id: HoldId) -> Standing {
       ahead = @ahead_of(id)
       if ahead.is_empty() { :first } else { :behind(@worst_rank(id, ahead)) }
     }
+  }
+}
+
+// Two clients are never both told that they're first for the same floor, or one that it's first for
+// floor that's sold.
+pub proof fn first_is_never_promised_twice(ladder: Ladder, id: HoldId, other: HoldId, lane: Lane) {
+  require id != other, ladder.holds.has(id), ladder.holds.has(other)
+  require needs(ladder.holds[id].booking, lane), needs(ladder.holds[other].booking, lane)
+
+  claim if leads_everywhere(ladder.holds, id) {
+    not leads_everywhere(ladder.holds, other) and ladder.holds[other].status is not :confirmed
   }
 }
 
