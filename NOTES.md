@@ -12,3 +12,17 @@
 4. Nobody jumps the line. A hold joins each lane at the back, and passes another only when I rerank it.
 5. Every client whose standing has changed is on my list to call, until I tick them off.
 6. A change that the screen shows as made is saved, and never overwrites a colleague's.
+
+## Other rules that a user would notice
+- A hall divides into 1 to 26 rooms in a row, lettered from A. A hold takes neighboring rooms of one hall, for 1 to 366 days and 0 to 366 setup days. Other shapes are several holds of one event. Past dates are allowed.
+- An event's holds are confirmed all together or not at all, so one that's bumped has to be moved or released first. A hold that's added to a confirmed event is tentative until it's confirmed too.
+- An event stands where its worst hold does, and a hold's rank is that of its worst lane.
+- A hold can't be placed on floor that's sold, or that its own event already holds.
+- A moved hold keeps its place in the lanes that it stays in. So two holds can each lead somewhere, and then neither is first until they trade ranks.
+- A trade applies in every lane where the falling hold is ahead of the rising one. A hold that's between them keeps its rank.
+- A confirmed hold can move, but only onto floor that nobody else is in line for.
+- A client is on the call list while a hold's standing, rooms or days differ from what they last heard. A change that's put back before the call needs none. Placing or releasing a hold makes no call to its own client.
+- A released hold is deleted, and an event goes with its last hold.
+- A hall can't be removed or divided again while a hold or a pending call names it. Halls' names differ by more than case.
+- Undo goes back through the last 100 changes of this run, including calls that were ticked off, and never past a colleague's change.
+- A change is refused if a colleague has saved since the screen was last brought up to date, which doesn't happen while a dialog or a move is open. What was typed for a new event or hall is kept for another try.
