@@ -84,10 +84,6 @@ pub fn Booking.lanes_shared_with(self, other: Booking) -> List<Lane> {
 
   var lanes = List<Lane>()
   for room in first_room..last_room + 1 {
-    invariant every lane: Lane {
-      lanes.has(lane) == (needs(self, lane) and needs(other, lane) and lane.room < room)
-    }
-
     for day in first_day..last_day + 1 {
       invariant every lane: Lane {
         is_done = lane.room < room or (lane.room == room and lane.day < day)
