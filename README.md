@@ -28,7 +28,7 @@ The Dental Congress leads in room B, but it isn't first, because the gala is ahe
 | `b` | Put a bumped hold back in line |
 | `u`, `q` | Undo, or quit |
 
-Each change is saved as you make it. Several people on one machine can have the file open, and they see each other's changes within two seconds.
+Each change is saved as you make it. Several people on one machine can have the file open, and they see each other's changes within two seconds, or once their dialog closes.
 
 ## What's proved
 These are about the ladder itself (src/floor.stet, src/ladder.stet and src/ladder/), including one that's read from a file. A file that breaks the first is refused.
