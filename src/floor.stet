@@ -76,6 +76,8 @@ pub fn Booking.lanes_shared_with(self, other: Booking) -> List<Lane> {
     result.has(lane) == (needs(self, lane) and needs(other, lane))
   }
 
+  claim result.all_distinct(lane => lane)
+
   if not @overlaps(other) { return [] }
   first_room = max(@space.first_room, other.space.first_room)
   last_room = min(@space.last_room, other.space.last_room)

@@ -4,6 +4,7 @@ part of ladder
 // Returns the lanes in which this hold is ahead of the other.
 pub fn Hold.lanes_ahead_of(self, other: Hold) -> List<Lane> {
   claim every lane: Lane { result.has(lane) == is_ahead(self, other, lane) }
+  claim result.all_distinct(lane => lane)
 
   if @status is :bumped or other.status is :bumped { return [] }
   @booking.lanes_shared_with(other.booking).filter(lane => @ticket_in(lane) < other.ticket_in(lane))
@@ -23,6 +24,8 @@ pub fn Ladder.ahead_of(self, id: HoldId) -> List<HoldId> {
     result.has(other)
       == (@holds.has(other) and any lane: Lane { is_ahead(@holds[other], @holds[id], lane) })
   }
+
+  claim result.all_distinct(other => other)
 
   hold = @holds[id]
   @holds.filter_map((other_id, other) => if other.is_ever_ahead_of(hold) { other_id } else { none })
@@ -49,6 +52,11 @@ pub fn Ladder.line(self, lane: Lane) -> List<HoldId> {
 }
 
 pub fn Ladder.bumped_from(self, lane: Lane) -> List<HoldId> {
+  claim every id: HoldId {
+    result.has(id)
+      == (@holds.get(id) is some(hold) and hold.status is :bumped and needs(hold.booking, lane))
+  }
+
   @holds.filter_map((id, hold) => if hold.status is :bumped and hold.booking.covers(lane) {
     id
   } else {
@@ -58,6 +66,13 @@ pub fn Ladder.bumped_from(self, lane: Lane) -> List<HoldId> {
 
 // Returns just the holds that touch these days, which is all that a calendar needs to search.
 pub fn Ladder.during(self, first: Day, last: Day) -> Ladder {
+  claim every id, hold in result.holds { identical(@holds.get(id), some(hold)) }
+  claim every id, hold in @holds {
+    every lane: Lane {
+      if needs(hold.booking, lane) and first <= lane.day <= last { result.holds.has(id) }
+    }
+  }
+
   holds = @holds.filter(
     (_, hold) => hold.booking.dates.first_day() <= last and first <= hold.booking.dates.last_day()
   )
@@ -82,12 +97,37 @@ pub spec fn leads_everywhere(holds: Map<HoldId, Hold>, id: HoldId) -> Bool {
   }
 }
 
+// A hold's rank in a lane is one more than the number of holds that are ahead of it there.
+pub spec fn rank_in(holds: Map<HoldId, Hold>, hold: Hold, lane: Lane) -> Int {
+  1 + those_ahead(holds.keys(), holds, hold, lane).size
+}
+
+spec fn those_ahead(ids: [HoldId], holds: Map<HoldId, Hold>, hold: Hold, lane: Lane) -> [HoldId] {
+  ids.filter(id => holds.get(id) is some(other) and is_ahead(other, hold, lane))
+}
+
+pub spec fn is_worst_rank(holds: Map<HoldId, Hold>, hold: Hold, rank: Int) -> Bool {
+  (any lane: Lane { rank_in(holds, hold, lane) == rank })
+    and every lane: Lane { rank_in(holds, hold, lane) <= rank }
+}
+
+// The buyer is confirmed on some of the booking's floor.
+pub spec fn has_bought(buyer: Hold, booking: Booking) -> Bool {
+  buyer.status is :confirmed
+    and any lane: Lane { needs(buyer.booking, lane) and needs(booking, lane) }
+}
+
 pub fn Ladder.standing(self, id: HoldId) -> Standing {
   require @holds.has(id)
 
   // **Really first.**
   claim (result is :first) == leads_everywhere(@holds, id)
   claim (result is :confirmed) == (@holds[id].status is :confirmed)
+  claim (result is :bumped | :reopened) == (@holds[id].status is :bumped)
+  claim if result is :behind(rank) { rank >= 2 and is_worst_rank(@holds, @holds[id], rank) }
+  claim if @holds[id].status is :bumped {
+    (result is :bumped) == any _, buyer in @holds { has_bought(buyer, @holds[id].booking) }
+  }
 
   match @holds[id].status {
     :confirmed => :confirmed
@@ -112,6 +152,10 @@ pub proof fn first_is_never_promised_twice(ladder: Ladder, id: HoldId, other: Ho
 
 // Returns the confirmed holds that have any of this floor.
 pub fn Ladder.sales_on(self, booking: Booking) -> List<HoldId> {
+  claim every id: HoldId {
+    result.has(id) == (@holds.get(id) is some(buyer) and has_bought(buyer, booking))
+  }
+
   @holds.filter_map((id, hold) => if hold.status is :confirmed and hold.occupies(booking) {
     id
   } else {
@@ -120,10 +164,52 @@ pub fn Ladder.sales_on(self, booking: Booking) -> List<HoldId> {
 }
 
 fn Ladder.worst_rank(self, id: HoldId, ahead: [HoldId]) -> Int {
+  proved require @holds.has(id) and ahead.all_distinct(other => other)
+  proved require every other_id, other in @holds {
+    every lane: Lane {
+      if is_ahead(other, @holds[id], lane) { ahead.has(other_id) }
+    }
+  }
+
+  claim result >= 2 and is_worst_rank(@holds, @holds[id], result)
+
   var counts = Map<Lane, Int>()
-  for other in ahead {
-    for lane in @holds[other].lanes_ahead_of(@holds[id]) { counts.increment(lane) }
+  for at, other in ahead {
+    invariant every _, count in counts { count >= 1 }
+    invariant every lane: Lane {
+      (counts.get(lane) else 0) == those_ahead(ahead[..at], @holds, @holds[id], lane).size
+    }
+
+    spec before = counts
+    lanes = @holds[other].lanes_ahead_of(@holds[id])
+    for done, lane in lanes {
+      invariant every _, count in counts { count >= 1 }
+      invariant every each: Lane {
+        (counts.get(each) else 0) == (before.get(each) else 0) + Int(lanes[..done].has(each))
+      }
+
+      counts.increment(lane)
+    }
+  }
+
+  prove every lane: Lane {
+    rank_in(@holds, @holds[id], lane) == 1 + (counts.get(lane) else 0)
+  } by {
+    same_ids_same_size(
+      those_ahead(ahead, @holds, @holds[id], lane),
+      those_ahead(@holds.keys(), @holds, @holds[id], lane),
+    )
   }
 
   1 + (counts.values().max() else panic("a hold that is ahead is ahead in some lane"))
+}
+
+proof fn same_ids_same_size(ids: [HoldId], others: [HoldId]) {
+  require ids.all_distinct(id => id), others.all_distinct(id => id)
+  require every id: HoldId { ids.has(id) == others.has(id) }
+
+  claim ids.size == others.size
+
+  pigeonhole(ids, id => id, others)
+  pigeonhole(others, id => id, ids)
 }
