@@ -2,12 +2,21 @@
 // heard, so the list is never out of date and nobody is on it twice for one hold.
 import json { Json }
 import ./floor { Booking }
-import ./ladder { HoldId, Ladder, Standing }
+import ./ladder { HoldId, Ladder, Standing, has_standing, is_undisturbed, standing_is_local }
 
 // What a client needs to know about a hold.
 pub data Position { booking: Booking, standing: Standing }
 
+pub spec fn is_at(ladder: Ladder, id: HoldId, place: Position) -> Bool {
+  ladder.holds.get(id) is some(hold)
+    and hold.booking == place.booking
+    and has_standing(ladder.holds, id, place.standing)
+}
+
 pub fn position(ladder: Ladder, id: HoldId) -> Position {
+  claim is_at(ladder, id, result)
+  claim every place: Position { is_at(ladder, id, place) == (place == result) }
+
   Position { booking: ladder.holds[id].booking, standing: ladder.standing(id) }
 }
 
@@ -17,28 +26,106 @@ pub Calls is Json
 
 pub fn Calls.new() -> Calls { Calls { last_heard: Map() } }
 
-pub fn Calls.tick_off(edit self, id: HoldId) { @last_heard.retain((each, _) => each != id) }
+// Where a hold's client thinks that it is. One who isn't on the list is taken to know the truth.
+pub spec fn believes(calls: Calls, ladder: Ladder, id: HoldId, place: Position) -> Bool {
+  if calls.last_heard.get(id) is some(heard) { place == heard } else { is_at(ladder, id, place) }
+}
+
+// Every call is about one of the ladder's holds, and has something new to say.
+pub spec fn has_only_news(calls: Calls, ladder: Ladder) -> Bool {
+  every id, heard in calls.last_heard { ladder.holds.has(id) and not is_at(ladder, id, heard) }
+}
+
+pub fn Calls.tick_off(edit self, id: HoldId) {
+  claim every each: HoldId {
+    @last_heard.get(each) == if each == id { none } else { (old @last_heard).get(each) }
+  }
+
+  @last_heard.retain((each, _) => each != id)
+}
 
 pub fn Calls.follow(edit self, before: Ladder, after: Ladder) {
+  // **Nobody is left out.** No client is taken to know of the change.
+  claim every id, _ in after.holds {
+    every place: Position {
+      if before.holds.has(id) {
+        believes(self, after, id, place) == believes(old self, before, id, place)
+      }
+    }
+  }
+
+  // Nobody is called for nothing.
+  claim if has_only_news(old self, before) { has_only_news(self, after) }
+  claim every id, _ in @last_heard {
+    after.holds.has(id) and (before.holds.has(id) or (old @last_heard).has(id))
+  }
+
   @last_heard.retain((id, _) => after.holds.has(id))
-  for id in changed_positions(before, after) {
+  spec kept = @last_heard
+  changed = changed_positions(before, after)
+  for at, id in changed {
+    invariant every each: HoldId {
+      changed[..at].has(each) or @last_heard.get(each) == kept.get(each)
+    }
+
+    invariant every each in changed[..at] {
+      every place: Position {
+        believes(self, after, each, place) == believes(old self, before, each, place)
+      }
+    }
+
+    invariant every each in changed[..at] {
+      if @last_heard.get(each) is some(place) { not is_at(after, each, place) }
+    }
+
     heard = @last_heard.get(id) else position(before, id)
     if heard == position(after, id) { @tick_off(id) } else { @last_heard[id] = heard }
   }
 }
 
+spec fn has_changed(before: Ladder, after: Ladder, id: HoldId) -> Bool {
+  before.holds.has(id)
+    and after.holds.has(id)
+    and any place: Position { is_at(before, id, place) != is_at(after, id, place) }
+}
+
 // Returns the holds that are on both ladders, in different positions.
 pub fn changed_positions(before: Ladder, after: Ladder) -> List<HoldId> {
+  claim result.all_distinct(id => id)
+  claim every id: HoldId { result.has(id) == has_changed(before, after, id) }
+
   // A hold's standing depends only on those that it overlaps, so most can be skipped.
   disturbed = bookings_missing_from(before, after) + bookings_missing_from(after, before)
-  after.holds.filter_map((id, hold) => {
+  prove every id, hold in after.holds {
+    if before.holds.has(id) and not disturbed.any(booking => booking.overlaps(hold.booking)) {
+      not has_changed(before, after, id)
+    }
+  } by {
+    prove hold.booking.overlaps(hold.booking)
+    prove is_undisturbed(after, before, id)
+    standing_is_local(after, before, id)
+  }
+
+  var changed = List<HoldId>()
+  for id, hold in after.holds {
+    invariant changed.all_distinct(each => each)
+    invariant every each: HoldId {
+      changed.has(each) == (not _rest.has(each) and has_changed(before, after, each))
+    }
+
     is_near = before.holds.has(id) and disturbed.any(booking => booking.overlaps(hold.booking))
-    if is_near and position(before, id) != position(after, id) { id } else { none }
-  })
+    if is_near and position(before, id) != position(after, id) { changed.push(id) }
+  }
+
+  changed
 }
 
 // Returns the booking of each of `source`'s holds that `ladder` lacks, or has in another form.
 fn bookings_missing_from(ladder: Ladder, source: Ladder) -> List<Booking> {
+  claim every id, hold in source.holds {
+    result.has(hold.booking) or (ladder.holds.get(id) is some(same) and same == hold)
+  }
+
   source.holds.filter_map((id, hold) => {
     if ladder.holds.get(id) is some(same) and same == hold { none } else { hold.booking }
   })

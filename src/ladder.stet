@@ -4,7 +4,7 @@
 // stored, so when a hold leaves, those behind it move up without being touched.
 import ./floor { Booking, Day, Lane, needs }
 
-part ladder/standing, ladder/promotion, ladder/moving, ladder/saving
+part ladder/standing, ladder/locality, ladder/promotion, ladder/moving, ladder/saving
 
 pub type HoldId = distinct Int
 pub type EventId = distinct Int

@@ -103,6 +103,11 @@ pub spec fn rank_in(holds: Map<HoldId, Hold>, hold: Hold, lane: Lane) -> Int {
 }
 
 spec fn those_ahead(ids: [HoldId], holds: Map<HoldId, Hold>, hold: Hold, lane: Lane) -> [HoldId] {
+  claim if ids.all_distinct(id => id) { result.all_distinct(id => id) }
+  claim every id: HoldId {
+    result.has(id) == (ids.has(id) and holds.get(id) is some(other) and is_ahead(other, hold, lane))
+  }
+
   ids.filter(id => holds.get(id) is some(other) and is_ahead(other, hold, lane))
 }
 
@@ -117,17 +122,30 @@ pub spec fn has_bought(buyer: Hold, booking: Booking) -> Bool {
     and any lane: Lane { needs(buyer.booking, lane) and needs(booking, lane) }
 }
 
+// What each standing means.
+pub spec fn has_standing(holds: Map<HoldId, Hold>, id: HoldId, standing: Standing) -> Bool {
+  opaque
+  hold = holds.get(id) else return false
+  is_sold = any _, buyer in holds { has_bought(buyer, hold.booking) }
+  match standing {
+    :confirmed => hold.status is :confirmed
+    :first => leads_everywhere(holds, id)
+    :behind(rank) => hold.status is :tentative
+      and not leads_everywhere(holds, id)
+      and rank >= 2
+      and is_worst_rank(holds, hold, rank)
+    :bumped => hold.status is :bumped and is_sold
+    :reopened => hold.status is :bumped and not is_sold
+  }
+}
+
 pub fn Ladder.standing(self, id: HoldId) -> Standing {
   require @holds.has(id)
 
   // **Really first.**
   claim (result is :first) == leads_everywhere(@holds, id)
   claim (result is :confirmed) == (@holds[id].status is :confirmed)
-  claim (result is :bumped | :reopened) == (@holds[id].status is :bumped)
-  claim if result is :behind(rank) { rank >= 2 and is_worst_rank(@holds, @holds[id], rank) }
-  claim if @holds[id].status is :bumped {
-    (result is :bumped) == any _, buyer in @holds { has_bought(buyer, @holds[id].booking) }
-  }
+  claim every standing: Standing { has_standing(@holds, id, standing) == (standing == result) }
 
   match @holds[id].status {
     :confirmed => :confirmed
