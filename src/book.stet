@@ -3,7 +3,7 @@ import json { Json }
 import unicode
 import ./calls { Calls }
 import ./floor { Booking, HallId, Space, max_rooms }
-import ./ladder { EventId, Hold, HoldId, Ladder, Standing }
+import ./ladder { EventId, Hold, HoldId, Ladder, Standing, can_confirm, has_standing, obstructs }
 
 pub type RoomCount = Int where 1 <= it <= max_rooms
 
@@ -46,22 +46,65 @@ pub fn Book.hold(self, id: HoldId) -> read Hold { @ladder.holds[id] }
 
 pub fn Book.event_of(self, id: HoldId) -> read Event { @events[@hold(id).event] }
 
+pub spec fn is_for(book: Book, id: HoldId, event: EventId) -> Bool {
+  book.ladder.holds.get(id) is some(hold) and hold.event == event
+}
+
 // Returns an event's holds, from the earliest.
 pub fn Book.holds_of(self, event: EventId) -> List<HoldId> {
+  claim every id: HoldId { result.has(id) == is_for(self, id, event) }
+
   @by_date(@ladder.holds.filter_map((id, hold) => if hold.event == event { id } else { none }))
+}
+
+spec fn is_no_worse(standing: Standing, other: Standing) -> Bool {
+  match other {
+    :confirmed => standing is :confirmed
+    :first => standing is :confirmed | :first
+    :behind(limit) =>
+      standing is :confirmed | :first or (standing is :behind(rank) and rank <= limit)
+    :reopened => standing is not :bumped
+    :bumped => true
+  }
 }
 
 // An event stands where its worst hold does, so it's first only if none of them is behind.
 pub fn Book.standing_of(self, event: EventId) -> Standing {
+  spec holds = @ladder.holds
+
+  // **Really first.** It has holds left to confirm, and each leads in every room and day.
+  claim (result is :first) == can_confirm(holds, event)
+  claim (result is :confirmed)
+    == every _, hold in holds { hold.event != event or hold.status is :confirmed }
+
+  claim any id, hold in holds { hold.event == event and has_standing(holds, id, result) }
+  claim every id, hold in holds {
+    every standing: Standing {
+      if hold.event == event and has_standing(holds, id, standing) { is_no_worse(standing, result) }
+    }
+  }
+
   standings = @holds_of(event).map(id => @ladder.standing(id))
   standings.max_by(distance_from_confirmed) else panic("every event has a hold")
 }
 
 // One call covers all of an event's holds. The soonest come first.
-pub fn Book.events_to_call(self) -> List<EventId> { @events_of(@calls.last_heard.keys()) }
+pub fn Book.events_to_call(self) -> List<EventId> {
+  claim result.all_distinct(event => event)
+  claim every event: EventId {
+    result.has(event) == any id, _ in @calls.last_heard { is_for(self, id, event) }
+  }
+
+  @events_of(@calls.last_heard.keys())
+}
 
 // Returns the events that these holds are for, from the earliest hold.
 pub fn Book.events_of(self, ids: [HoldId]) -> List<EventId> {
+  claim result.all_distinct(event => event)
+  claim every event: EventId {
+    result.has(event) == any id in ids { is_for(self, id, event) }
+  }
+
   Set.of(@by_date(ids).map(id => @hold(id).event)).keys()
 }
 
@@ -76,10 +119,23 @@ pub fn Book.events_matching(self, search: Str) -> List<EventId> {
 
 // Returns the events that are ahead of any of this one's holds, or have bought its floor.
 pub fn Book.events_in_the_way(self, event: EventId) -> List<EventId> {
-  @events_of(@holds_of(event).flat_map(id => {
-    hold = @hold(id)
-    if hold.status is :bumped { @ladder.sales_on(hold.booking) } else { @ladder.ahead_of(id) }
-  }))
+  claim every rival: EventId {
+    result.has(rival) == any id: HoldId {
+      is_for(self, id, event) and any other: HoldId {
+        is_for(self, other, rival) and obstructs(@ladder.holds, other, id)
+      }
+    }
+  }
+
+  @events_of(@holds_in_the_way(@holds_of(event)))
+}
+
+fn Book.holds_in_the_way(self, ids: [HoldId]) -> List<HoldId> {
+  claim every other: HoldId {
+    result.has(other) == any id in ids { obstructs(@ladder.holds, other, id) }
+  }
+
+  ids.flat_map(id => @ladder.in_the_way_of(id))
 }
 
 fn Book.by_date(self, ids: [HoldId]) -> List<HoldId> {

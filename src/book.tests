@@ -60,3 +60,16 @@ test "one call covers all of an event's holds" {
   expect book.events_to_call() == [EventId(1), EventId(2)]
   expect book.after(:tick_off(EventId(1))).calls.last_heard.keys() == [HoldId(2)]
 }
+
+test "an event isn't first while one of its holds is out of line" {
+  bumped = two_events().after(:add_hold(EventId(2), booking("B", 5, 1))).after(:confirm(EventId(1)))
+  expect bumped.ladder.standing(HoldId(3)) == :first and bumped.standing_of(EventId(2)) == :bumped
+  expect bumped.after(:release(EventId(1))).standing_of(EventId(2)) == :reopened
+}
+
+test "those in an event's way are found for its later holds too" {
+  book = two_events().after(:add_hold(EventId(2), booking("B", 5, 1)))
+  expect book.events_in_the_way(EventId(2)) == [EventId(1)]
+  expect book.after(:confirm(EventId(1))).events_in_the_way(EventId(2)) == [EventId(1)]
+  expect book.events_in_the_way(EventId(1)).is_empty()
+}

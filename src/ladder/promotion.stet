@@ -49,7 +49,7 @@ pub fn Ladder.release_hold(edit self, id: HoldId) {
   @holds.retain((other, _) => other != id)
 }
 
-spec fn can_confirm(holds: Map<HoldId, Hold>, event: EventId) -> Bool {
+pub spec fn can_confirm(holds: Map<HoldId, Hold>, event: EventId) -> Bool {
   has_work = any _, hold in holds { hold.event == event and hold.status is not :confirmed }
   has_work and every id, hold in holds {
     hold.event != event or hold.status is :confirmed or leads_everywhere(holds, id)

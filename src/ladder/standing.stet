@@ -181,6 +181,21 @@ pub fn Ladder.sales_on(self, booking: Booking) -> List<HoldId> {
   })
 }
 
+// The other is ahead of this hold somewhere, or has bought floor that this one was bumped from.
+pub spec fn obstructs(holds: Map<HoldId, Hold>, other_id: HoldId, id: HoldId) -> Bool {
+  other = holds.get(other_id) else return false
+  hold = holds.get(id) else return false
+  (any lane: Lane { is_ahead(other, hold, lane) })
+    or (hold.status is :bumped and has_bought(other, hold.booking))
+}
+
+pub fn Ladder.in_the_way_of(self, id: HoldId) -> List<HoldId> {
+  claim every other: HoldId { result.has(other) == obstructs(@holds, other, id) }
+
+  hold = @holds[id]
+  if hold.status is :bumped { @sales_on(hold.booking) } else { @ahead_of(id) }
+}
+
 fn Ladder.worst_rank(self, id: HoldId, ahead: [HoldId]) -> Int {
   proved require @holds.has(id) and ahead.all_distinct(other => other)
   proved require every other_id, other in @holds {
