@@ -1,9 +1,14 @@
 // All that the program keeps: the halls, the events, their holds and the calls to make.
 import json { Json }
 import unicode
-import ./calls { Calls }
-import ./floor { Booking, HallId, Space, max_rooms }
-import ./ladder { EventId, Hold, HoldId, Ladder, Standing, can_confirm, has_standing, obstructs }
+import ./calls { Calls, Position, believes, has_only_news, is_at }
+import ./floor { Booking, HallId, Lane, Space, max_rooms }
+import ./ladder {
+  EventId, Hold, HoldId, Ladder, Standing, can_confirm, has_standing, is_ahead, obstructs,
+  stands_in,
+}
+
+part book/rules
 
 pub type RoomCount = Int where 1 <= it <= max_rooms
 
@@ -158,6 +163,21 @@ pub fn Book.has_room_for(self, space: Space) -> Bool {
 
 // Returns the book as it would be after a change, or fails with why that's refused.
 pub fn Book.after(self, change: Change) -> Book {
+  claim if succeeds {
+    change is :trade_places(_, _) or nobody_passes(@ladder, result.ladder)
+  }
+
+  claim if succeeds { does_as_asked(@ladder, result.ladder, change) }
+  claim if succeeds { adds_only_as_asked(@ladder, result.ladder, change) }
+  claim if succeeds { keeps_calls(self, result, change) }
+  claim if succeeds and has_only_news(@calls, @ladder) {
+    has_only_news(result.calls, result.ladder)
+  }
+
+  claim if succeeds and change is :tick_off(_) { identical(result.ladder, @ladder) }
+  claim if change is :confirm(event) { succeeds == can_confirm(@ladder.holds, event) }
+  claim if change is :release(_) | :release_hold(_) | :tick_off(_) { succeeds }
+
   var next = copy self
   next.apply(change)
   next.calls.follow(@ladder, next.ladder)
@@ -168,6 +188,20 @@ pub fn Book.after(self, change: Change) -> Book {
 }
 
 fn Book.apply(edit self, change: Change) {
+  claim if succeeds {
+    change is :trade_places(_, _) or nobody_passes(old @ladder, @ladder)
+  }
+
+  claim if succeeds { does_as_asked(old @ladder, @ladder, change) }
+  claim if succeeds { adds_only_as_asked(old @ladder, @ladder, change) }
+  claim if change is :tick_off(_) { identical(@ladder, old @ladder) }
+  claim if change is :confirm(event) { succeeds == can_confirm(old @ladder.holds, event) }
+  claim if change is :release(_) | :release_hold(_) | :tick_off(_) { succeeds }
+  claim every id: HoldId {
+    is_ticked_off = change is :tick_off(event) and is_for(old self, id, event)
+    @calls.last_heard.get(id) == if is_ticked_off { none } else { (old @calls).last_heard.get(id) }
+  }
+
   match change {
     :add_hall(hall) => @put_hall(HallId(next_number(@halls.map((id, _) => Int(id)))), hall)
     :edit_hall(id, hall) => {
@@ -191,7 +225,17 @@ fn Book.apply(edit self, change: Change) {
     :confirm(event) => @ladder.confirm(event)
     :release(event) => @ladder.release(event)
     :release_hold(id) => @ladder.release_hold(id)
-    :tick_off(event) => for id in @holds_of(event) { @calls.tick_off(id) }
+    :tick_off(event) => {
+      ids = @holds_of(event)
+      for at, id in ids {
+        invariant every each: HoldId {
+          @calls.last_heard.get(each)
+            == if ids[..at].has(each) { none } else { (old @calls).last_heard.get(each) }
+        }
+
+        @calls.tick_off(id)
+      }
+    }
   }
 }
 

@@ -1,0 +1,83 @@
+// The rules that every change to the book keeps. `Book.after` claims them, so a kind of change
+// that's added later has to keep them too.
+part of book
+
+// **Nobody jumps the line.** Whoever is ahead of a hold that has stayed in a lane was ahead of it
+// before.
+spec fn nobody_passes(before: Ladder, after: Ladder) -> Bool {
+  every id, hold in after.holds {
+    every front_id, front in after.holds {
+      every lane: Lane {
+        if is_ahead(front, hold, lane)
+            and before.holds.get(id) is some(was)
+            and stands_in(was, lane) {
+          before.holds.has(front_id) and is_ahead(before.holds[front_id], was, lane)
+        }
+      }
+    }
+  }
+}
+
+// A hold leaves, moves or is confirmed exactly when the change asks for that.
+spec fn does_as_asked(before: Ladder, after: Ladder, change: Change) -> Bool {
+  every id, was in before.holds {
+    is_released = (change is :release(event) and event == was.event)
+      or (change is :release_hold(released) and released == id)
+    is_confirmed = was.status is :confirmed or (change is :confirm(event) and event == was.event)
+    booking = if change is :move(moved, wanted) and moved == id { wanted } else { was.booking }
+    if after.holds.get(id) is some(hold) {
+      not is_released
+        and hold.event == was.event
+        and hold.booking == booking
+        and (hold.status is :confirmed) == is_confirmed
+    } else {
+      is_released
+    }
+  }
+}
+
+// A hold appears only when it's placed, and then it's tentative.
+spec fn adds_only_as_asked(before: Ladder, after: Ladder, change: Change) -> Bool {
+  every id, hold in after.holds {
+    is_asked_for = match change {
+      :add_event(_, booking) => hold.booking == booking
+      :add_hold(event, booking) => hold.booking == booking and hold.event == event
+      else => false
+    }
+
+    before.holds.has(id) or (is_asked_for and hold.status is :tentative)
+  }
+}
+
+// **Nobody is left off the call list.** What a client is taken to know changes only when they're
+// ticked off.
+spec fn keeps_calls(before: Book, after: Book, change: Change) -> Bool {
+  every id, hold in after.ladder.holds {
+    if change is :tick_off(event) and event == hold.event {
+      not after.calls.last_heard.has(id)
+    } else {
+      not before.ladder.holds.has(id) or every place: Position {
+        believes(after.calls, after.ladder, id, place)
+          == believes(before.calls, before.ladder, id, place)
+      }
+    }
+  }
+}
+
+// The harm that must never happen: a client's hold changes, and nobody is told to call them.
+pub proof fn no_client_is_left_in_the_dark(
+  before: Book,
+  change: Change,
+  id: HoldId,
+  told: Position,
+) {
+  require is_at(before.ladder, id, told), not before.calls.last_heard.has(id)
+
+  claim if before.after(change) returns after {
+    if after.ladder.holds.has(id) and not is_at(after.ladder, id, told) {
+      after.calls.last_heard.get(id) == told and is_for(after, id, before.ladder.holds[id].event)
+    }
+  }
+
+  prove believes(before.calls, before.ladder, id, told)
+}
