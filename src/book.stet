@@ -178,13 +178,24 @@ pub fn Book.after(self, change: Change) -> Book {
   claim if change is :confirm(event) { succeeds == can_confirm(@ladder.holds, event) }
   claim if change is :release(_) | :release_hold(_) | :tick_off(_) { succeeds }
 
+  // No change leaves a book that `decode` would call inconsistent.
+  claim if succeeds and is_consistent(self) and suits(change, self) { is_consistent(result) }
+
   var next = copy self
   next.apply(change)
   next.calls.follow(@ladder, next.ladder)
 
-  held = Set.of(next.ladder.holds.map((_, hold) => hold.event))
+  held = next.events_with_holds()
   next.events.retain((id, _) => held.has(id))
   next
+}
+
+fn Book.events_with_holds(self) -> Set<EventId> {
+  claim every event: EventId {
+    result.has(event) == any _, hold in @ladder.holds { hold.event == event }
+  }
+
+  Set.of(@ladder.holds.map((_, hold) => hold.event))
 }
 
 fn Book.apply(edit self, change: Change) {
@@ -200,6 +211,14 @@ fn Book.apply(edit self, change: Change) {
   claim every id: HoldId {
     is_ticked_off = change is :tick_off(event) and is_for(old self, id, event)
     @calls.last_heard.get(id) == if is_ticked_off { none } else { (old @calls).last_heard.get(id) }
+  }
+
+  claim if succeeds and is_consistent(old self) and suits(change, old self) {
+    (every _, hold in @ladder.holds {
+      @events.has(hold.event) and @has_room_for(hold.booking.space)
+    })
+      and (every _, was in (old @ladder).holds { @has_room_for(was.booking.space) })
+      and every _, heard in @calls.last_heard { @has_room_for(heard.booking.space) }
   }
 
   match change {
@@ -245,6 +264,12 @@ fn Book.is_in_use(self, hall: HallId) -> Bool { @spaces_named().any(space => spa
 
 // A call that's still to be made says where its hold used to be.
 fn Book.spaces_named(self) -> List<Space> {
+  claim every space: Space {
+    result.has(space)
+      == ((any _, hold in @ladder.holds { hold.booking.space == space })
+        or any _, heard in @calls.last_heard { heard.booking.space == space })
+  }
+
   @ladder.holds.map((_, hold) => hold.booking.space)
     + @calls.last_heard.map((_, heard) => heard.booking.space)
 }
@@ -267,11 +292,17 @@ Inconsistent is Shown {
 pub fn Book.encode(self) -> List<u8> { "{json.encode(self)}\n".into_bytes() }
 
 pub fn Book.decode(bytes: [u8]) -> Book {
+  claim if succeeds { is_consistent(result) }
+
   book = json.decode_saved<Book>(bytes)
-  is_consistent = Set.of(book.ladder.holds.map((_, hold) => hold.event))
-      == Set.of(book.events.keys())
-    and book.spaces_named().all(space => book.has_room_for(space))
-    and book.calls.last_heard.all((id, _) => book.ladder.holds.has(id))
-  if not is_consistent { fail Inconsistent {} }
+  if not book.matches_up() { fail Inconsistent {} }
   book
+}
+
+fn Book.matches_up(self) -> Bool {
+  claim result == is_consistent(self)
+
+  @events_with_holds() == Set.of(@events.keys())
+    and @spaces_named().all(space => @has_room_for(space))
+    and @calls.last_heard.all((id, _) => @ladder.holds.has(id))
 }

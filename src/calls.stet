@@ -56,8 +56,9 @@ pub fn Calls.follow(edit self, before: Ladder, after: Ladder) {
 
   // Nobody is called for nothing.
   claim if has_only_news(old self, before) { has_only_news(self, after) }
-  claim every id, _ in @last_heard {
-    after.holds.has(id) and (before.holds.has(id) or (old @last_heard).has(id))
+  claim every id, heard in @last_heard {
+    is_new = is_at(before, id, heard) and not is_at(after, id, heard)
+    after.holds.has(id) and (is_new or (old @last_heard).get(id) == heard)
   }
 
   @last_heard.retain((id, _) => after.holds.has(id))

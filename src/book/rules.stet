@@ -2,6 +2,26 @@
 // that's added later has to keep them too.
 part of book
 
+// What a book has to be for its file to open.
+spec fn is_consistent(book: Book) -> Bool {
+  (every event: EventId {
+    book.events.has(event) == any _, hold in book.ladder.holds { hold.event == event }
+  })
+    and (every _, hold in book.ladder.holds { book.has_room_for(hold.booking.space) })
+    and every id, heard in book.calls.last_heard {
+      book.ladder.holds.has(id) and book.has_room_for(heard.booking.space)
+    }
+}
+
+// The change names only rooms and events that the book has.
+spec fn suits(change: Change, book: Book) -> Bool {
+  match change {
+    :add_event(_, booking) | :move(_, booking) => book.has_room_for(booking.space)
+    :add_hold(event, booking) => book.events.has(event) and book.has_room_for(booking.space)
+    else => true
+  }
+}
+
 // **Nobody jumps the line.** Whoever is ahead of a hold that has stayed in a lane was ahead of it
 // before.
 spec fn nobody_passes(before: Ladder, after: Ladder) -> Bool {
