@@ -94,6 +94,20 @@ fn App.preview(self, changes: [Change]) -> Book {
 
 // Makes and saves the changes as one step, or else says why not and returns false.
 pub fn App.perform(edit self, description: Str, changes: [Change]) -> ignorable Bool {
+  // **What's shown as made is saved.**
+  claim result == (@notice is some(:done(_)))
+  claim if result {
+    last BookFile.save(_, saved) returned _ and identical(saved, @book.value)
+  }
+
+  claim if result {
+    last App.preview(_, asked) returned next and asked == changes and identical(next, @book.value)
+  }
+
+  claim result
+    or identical(@book, old @book)
+    or (last BookFile.read_if_changed returned some(theirs) and identical(theirs, @book.value))
+
   before = @book
   @save(Frozen.of(@preview(changes))) catch refused {
     @notice = :problem(refused.message)
@@ -107,6 +121,13 @@ pub fn App.perform(edit self, description: Str, changes: [Change]) -> ignorable 
 }
 
 pub fn App.undo(edit self) {
+  claim if @notice is some(:done(_)) {
+    (old @history).last() is some(step)
+      and identical(@book, step.before)
+      and last BookFile.save(_, saved) returned _
+      and identical(saved, @book.value)
+  }
+
   step = @history.last() else return @complain("There's nothing to undo.")
   @save(step.before) catch refused { return @complain(refused.message) }
   _ = @history.pop()
@@ -136,6 +157,9 @@ pub fn App.refresh(edit self) {
 }
 
 fn App.read_changes(edit self) {
+  // Undo can't bring back a book from before a colleague's change.
+  claim identical(@book, old @book) or @history.is_empty()
+
   latest = @file.read_if_changed() else return
   @adopt(Frozen.of(latest))
 

@@ -31,8 +31,18 @@ pub fn BookFile.read_if_changed(edit self) -> Book? {
 }
 
 pub fn BookFile.save(edit self, book: Book) {
+  claim if succeeds { io.update returned _ }
+  claim if fails { identical(@seen, old @seen) }
+  claim never uses files except [io.update]
+
   bytes = book.encode()
   io.update(@path, wait: save_wait, current => {
+    // **A colleague's change is never overwritten.**
+    claim succeeds
+      == (current is none
+        or (current is some(found) and @seen is some(seen) and seen.value == found))
+    claim if succeeds { result == bytes }
+
     // If the file has been deleted, there's nothing in it to lose.
     if current is some(found) and not is_unchanged(@seen, found) { fail Outdated {} }
     copy bytes

@@ -9,8 +9,12 @@ import terminal
 import zone { Zone }
 import extra/term_ui as ui
 import ./app { App }
+import ./book_file { BookFile }
 import ./floor { Day }
 import ./view
+
+// Nothing is written but by the save that looks for a colleague's change first.
+claim never uses files except [files.read, BookFile.save]
 
 // Ranks the holds on a convention center's halls, and keeps them in FILE.
 data Options { file: cli.File }

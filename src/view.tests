@@ -316,3 +316,20 @@ test "whatever is pressed, at any size, the screen shows what's saved" (
     expect saved() == desk.state.book.value
   }
 }
+
+test "undo can't wipe out a colleague's change that hasn't been shown yet" {
+  var mine = desk_with(rivals())
+  mine.press("-")
+  var theirs = Desk.new()
+  theirs.press("cy")
+  expect mine.press("u").contains("Not saved") and saved() == theirs.state.book.value
+  expect mine.press("u").contains("nothing to undo")
+}
+
+test "undo goes back through the last 100 changes" {
+  var desk = desk_with(rivals())
+  desk.press("-" + "+-".repeat(50))
+  expect desk.press("u".repeat(100)).contains("Undone")
+  expect desk.press("u").contains("nothing to undo")
+  expect saved().ladder.standing(HoldId(2)) == :first
+}
