@@ -1,9 +1,8 @@
 // The lines that describe a hold or an event, and everyone who stands ahead of it.
 import extra/tui { Run, Style }
-import ./book { Book, Event }
+import ./book { Book, Event, is_for }
 import ./calls
-import ./floor { Lane }
-import ./ladder { EventId, HoldId }
+import ./ladder { EventId, HoldId, obstructs }
 import ./look
 import ./words
 
@@ -23,18 +22,34 @@ pub fn summary(book: Book, id: HoldId) -> Line {
 
 // Returns a line for each hold that's ahead of this one, or that has its floor if it's bumped.
 pub fn obstacles(book: Book, id: HoldId) -> List<Line> {
-  hold = book.hold(id)
-  if hold.status is :bumped {
-    return book.ladder.sales_on(hold.booking).map(other => {
-      obstacle("sold to", book, other, book.hold(other).booking.lanes_shared_with(hold.booking))
-    })
-  }
+  claim names_all_ahead(result, book, id)
 
-  book.ladder.ahead_of(id)
-    .map(other => obstacle("behind", book, other, book.hold(other).lanes_ahead_of(hold)))
+  book.ladder.in_the_way_of(id).map(other => obstacle(book, other, id))
 }
 
-fn obstacle(relation: Str, book: Book, other: HoldId, lanes: [Lane]) -> Line {
+spec fn names_all_ahead(lines: [Line], book: Book, id: HoldId) -> Bool {
+  every other: HoldId {
+    if obstructs(book.ladder.holds, other, id) {
+      any line in lines { names(line, book, other) }
+    }
+  }
+}
+
+spec fn names(line: Line, book: Book, id: HoldId) -> Bool {
+  hold = book.ladder.holds.get(id) else return false
+  book.events.get(hold.event) is some(event) and line.get(1) is some(run) and run.text == event.name
+}
+
+fn obstacle(book: Book, other: HoldId, id: HoldId) -> Line {
+  claim names(result, book, other)
+
+  hold = book.hold(id)
+  (relation, lanes) = if hold.status is :bumped {
+    ("sold to", book.hold(other).booking.lanes_shared_with(hold.booking))
+  } else {
+    ("behind", book.hold(other).lanes_ahead_of(hold))
+  }
+
   [
     Run { text: "  {relation} ", style: look.muted },
     Run { text: book.event_of(other).name, style: look.strong },
@@ -43,8 +58,16 @@ fn obstacle(relation: Str, book: Book, other: HoldId, lanes: [Lane]) -> Line {
 }
 
 pub fn of_event(book: Book, event: EventId) -> List<Line> {
+  // **Nobody who is ahead is hidden.**
+  claim every id: HoldId {
+    if is_for(book, id, event) { names_all_ahead(result, book, id) }
+  }
+
   var lines: List<Line> = [heading(book.events[event])]
-  for id in book.holds_of(event) {
+  ids = book.holds_of(event)
+  for at, id in ids {
+    invariant every done in ids[..at] { names_all_ahead(lines, book, done) }
+
     lines.push(summary(book, id))
     lines.append(obstacles(book, id))
   }

@@ -333,3 +333,9 @@ test "undo goes back through the last 100 changes" {
   expect desk.press("u").contains("nothing to undo")
   expect saved().ladder.standing(HoldId(2)) == :first
 }
+
+test "the sheet and the list of events show who is ahead of a later hold" {
+  var desk = desk_with(rivals().after(:add_hold(EventId(1), booking("C", 12, 1))))
+  expect desk.press("3").contains("Expo, Chess")
+  expect desk.press("i").contains("behind Chess in Ballroom C, 13 Jan 1970")
+}
