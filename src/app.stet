@@ -8,7 +8,7 @@ import ./cursor { Cursor }
 import ./details { Line }
 import ./floor { Booking, Day }
 import ./forms { Field, Form }
-import ./ladder { EventId, HoldId, Refusal }
+import ./ladder { EventId, HoldId, Refusal, can_confirm }
 import ./nudge { Nudge }
 import ./words
 
@@ -201,12 +201,20 @@ pub fn App.rerank(edit self, direction: Direction) {
   @perform(description, [:trade_places(rising, falling)])
 }
 
+spec fn is_asking(state: App, change: Change) -> Bool {
+  state.dialog is some(:question(question)) and question.change == change
+}
+
 pub fn App.ask_to_confirm(edit self, event: EventId) {
+  claim if can_confirm(@book.ladder.holds, event) { is_asking(self, :confirm(event)) }
+
   name = @book.events[event].name
   @ask("Confirm {name}?", "Confirmed {name}.", :confirm(event))
 }
 
 pub fn App.ask_to_release(edit self, event: EventId) {
+  claim is_asking(self, :release(event))
+
   name = @book.events[event].name
   holds = @book.holds_of(event)
   kind = if holds.any(id => @book.hold(id).status is :confirmed) {
@@ -223,6 +231,8 @@ pub fn App.ask_to_release(edit self, event: EventId) {
 }
 
 pub fn App.ask_to_release_hold(edit self, id: HoldId) {
+  claim is_asking(self, :release_hold(id))
+
   hold = @book.hold(id)
   subject = "{@book.event_of(id).name}'s {hold.status.name} hold on {words.booking(@book.value, hold.booking)}"
   @ask("Release {subject}?", "Released {subject}.", :release_hold(id))

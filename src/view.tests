@@ -339,3 +339,11 @@ test "the sheet and the list of events show who is ahead of a later hold" {
   expect desk.press("3").contains("Expo, Chess")
   expect desk.press("i").contains("behind Chess in Ballroom C, 13 Jan 1970")
 }
+
+test "x releases just the hold under the cursor, and r releases its whole event" {
+  var desk = desk_with(rivals().after(:add_hold(EventId(1), booking("B", 5, 1))))
+  desk.press("xy")
+  expect saved().holds_of(EventId(1)) == [HoldId(4)]
+  desk.press("u1{up}ry")
+  expect saved().events.keys() == [EventId(2), EventId(3)]
+}
