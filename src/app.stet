@@ -161,12 +161,25 @@ fn App.read_changes(edit self) {
   claim identical(@book, old @book) or @history.is_empty()
 
   latest = @file.read_if_changed() else return
+  @keep_selections(latest)
   @adopt(Frozen.of(latest))
 
   // Going back now would undo their work too.
   @history.clear()
   if not (@dialog is some(:form(form)) and form.stands_alone()) { @dialog = none }
   @notice = :done("Someone else has changed the book.")
+}
+
+// A colleague's change shifts the lists, which mustn't turn the next key on another row.
+fn App.keep_selections(edit self, next: Book) {
+  @call_row = same_row(@call_row, @book.events_to_call(), next.events_to_call())
+  @event_row = same_row(@event_row, @book.events_matching(@search), next.events_matching(@search))
+  @hall_row = same_row(@hall_row, @book.halls.keys(), next.halls.keys())
+}
+
+fn same_row<T: Equal>(row: Size, before: [T], after: [T]) -> Size {
+  selected = before.get(row) else return row
+  after.find(selected) else row
 }
 
 fn App.adopt(edit self, next: Frozen<Book>) {

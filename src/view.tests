@@ -347,3 +347,37 @@ test "x releases just the hold under the cursor, and r releases its whole event"
   desk.press("u1{up}ry")
   expect saved().events.keys() == [EventId(2), EventId(3)]
 }
+
+test "Space ticks off the client who is selected" {
+  var desk = desk_with(rivals().after(:confirm(EventId(1))))
+  expect desk.press("2{down} ").contains("Ticked off the call about Expo.")
+  expect saved().events_to_call() == [EventId(1), EventId(3)]
+}
+
+test "the client on the phone stays selected while a colleague ticks off another" {
+  var mine = desk_with(rivals().after(:confirm(EventId(1)))), theirs = Desk.new()
+  mine.press("2{down}")
+  theirs.press("2 ")
+  mine.session.advance(refresh_period)
+  expect mine.screen().contains("Calls (2)")
+  mine.press(" ")
+  expect saved().events_to_call() == [EventId(3)]
+}
+
+test "a tick that's refused as out of date is tried again on the same client" {
+  var mine = desk_with(rivals().after(:confirm(EventId(1)))), theirs = Desk.new()
+  theirs.press("2 ")
+  expect mine.press("2{down} ").contains("Not saved")
+  expect mine.press(" ").contains("Ticked off the call about Expo.")
+}
+
+test "an event or a hall stays selected when a colleague removes one above it" {
+  var mine = desk_with(rivals())
+  mine.press("4nEast\t1\rnWest\t1\rnNorth\t1\r{down}{down}3{down}")
+  var theirs = Desk.new()
+  theirs.press("ry4{down}x")
+  mine.session.advance(refresh_period)
+  expect not mine.screen().contains("Gala")
+  expect mine.press("r").contains("Release the event Expo")
+  expect mine.press("n4x").contains("Removed West.")
+}
