@@ -21,6 +21,7 @@ The Dental Congress leads in room B, but it isn't first, because the gala is ahe
 | `1` `2` `3` `4` | The ladder, the calls to make (Space ticks one off), the events (`/` searches) and the halls |
 | Arrows, Page Up, Page Down, `t`, `g` | Move by a day, a rank or a week, go to today, or go to a date |
 | Enter | Show the event's holds, and everyone ahead of each |
+| `i` | In the list of calls or events, show the whole of this one. Page Up and Page Down scroll it |
 | `n`, `a`, `e` | Place a hold for a new event, add one to this event, or edit this one |
 | `m` | Move the hold, and see where it would stand. Arrows slide it. `w`, `d` and `s` add a room, a day and a setup day, and their capitals take one away |
 | `+`, `-` | Trade ranks with the hold above or below |

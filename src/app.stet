@@ -38,6 +38,7 @@ pub type Outcome = allowed(Frozen<Book>) | refused(Text)
 // Whatever has taken over the keys.
 pub type Dialog =
   | event_sheet(EventId)
+  | call_sheet(EventId)
   | question(Question)
   | form(Form)
   | move(Move)

@@ -8,6 +8,7 @@ const up = "\x1b[A"
 const down = "\x1b[B"
 const right = "\x1b[C"
 const left = "\x1b[D"
+const page_down = "\x1b[6~"
 const escape = "\x1b"
 
 // Today is 11 January 1970.
@@ -380,4 +381,16 @@ test "an event or a hall stays selected when a colleague removes one above it" {
   expect not mine.screen().contains("Gala")
   expect mine.press("r").contains("Release the event Expo")
   expect mine.press("n4x").contains("Removed West.")
+}
+
+test "a sheet or a call that's taller than the screen can be read to its end" {
+  var book = book_of([("Gala", booking("A", 10, 30)), ("Tour", booking("A", 10, 1))])
+  for day in 11..25 {
+    book = book.after(:add_hold(EventId(2), booking("A", day, 1)))
+  }
+
+  var desk = desk_with(book)
+  expect desk.press("{down}\r{page_down}").contains("behind Gala in Ballroom A, 25 Jan 1970")
+  expect not desk.press("{escape}{up}cy{down}").contains("25 Jan 1970")
+  expect desk.press("i{page_down}").contains("Ballroom A, 25 Jan 1970")
 }

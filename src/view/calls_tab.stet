@@ -13,4 +13,7 @@ fn calls_tab(edit state: App) {
   event = events.get(state.call_row) else return
   if ui.is_pressed(:char(' '), help: "called") { state.tick_off(event) }
   if ui.is_pressed(:enter, help: "show on the ladder") { state.show_on_ladder(event) }
+
+  // The list can't scroll within a call that's taller than the screen.
+  if ui.is_pressed(:char('i'), help: "whole call") { state.dialog = :call_sheet(event) }
 }

@@ -5,7 +5,9 @@ const dialog_width = ui.Length.percent(90)
 fn open_dialog(edit state: App) {
   dialog = state.dialog else return
   match dialog {
-    :event_sheet(event) => event_sheet(edit state, event)
+    :event_sheet(event) =>
+      sheet_dialog(edit state, "Event", details.of_event(state.book.value, event))
+    :call_sheet(event) => sheet_dialog(edit state, "Call", details.call(state.book.value, event))
     :question(question) => question_dialog(edit state, question)
     :form(form) => form_dialog(edit state, form)
     :go_to(typed) => go_to_dialog(edit state, typed)
@@ -14,9 +16,10 @@ fn open_dialog(edit state: App) {
   }
 }
 
-fn event_sheet(edit state: App, event: EventId) {
-  ui.dialog("event", "Event", width: dialog_width, () => {
-    for line in details.of_event(state.book.value, event) { ui.styled_text(line) }
+// Page Up and Page Down scroll it, if it's taller than the screen.
+fn sheet_dialog(edit state: App, title: Str, lines: [Line]) {
+  ui.dialog("sheet", title, width: dialog_width, () => {
+    for line in lines { ui.styled_text(line) }
     if ui.is_pressed(:escape, help: "close") or ui.is_pressed(:enter) { state.dialog = none }
     ui.key_help()
   })
