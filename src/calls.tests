@@ -40,7 +40,7 @@ fn attempt(edit ladder: Ladder, step: Step) {
 }
 
 test "the list is exactly the clients who know something that's no longer so" (
-  opening: [(EventNumber, Wanted); 5],
+  opening: [(EventNumber, Wanted); 8],
   steps: List<(Step, u8?)>,
 ) {
   var ladder = Ladder.new(), calls = Calls.new(), known = Map<HoldId, (Booking, Standing)>()

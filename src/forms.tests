@@ -39,7 +39,8 @@ test "dates and counts are checked as they come in" {
 }
 
 test "a hold's form reads back as that hold" (wanted: samples.Wanted) {
-  book = book_of([("Gala", wanted.booking())])
+  book = samples.two_halls()
+    .after(:add_event(Event { name: "Gala", client: "Ines", phone: "555-0101" }, wanted.booking()))
   form = edit_hold(book, HoldId(1))
   expect form.booking(book) == wanted.booking() and form.event() == book.event_of(HoldId(1))
 }

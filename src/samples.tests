@@ -13,8 +13,8 @@ pub fn booking(rooms: Str, opens: Int, days: Int, setup_days: Int = 0, hall: Int
   }
 }
 
-pub fn lane(room: Str, day: Int) -> Lane {
-  Lane { hall: HallId(1), room: Room(Int(room[0] - 'A')), day: Day(day) }
+pub fn lane(room: Str, day: Int, hall: Int = 1) -> Lane {
+  Lane { hall: HallId(hall), room: Room(Int(room[0] - 'A')), day: Day(day) }
 }
 
 // Places a hold for each booking, each for an event of its own. Both are numbered from 1.
@@ -32,6 +32,7 @@ pub type Length = Int where 1 <= it <= 3
 pub type Setup = Int where 0 <= it <= 2
 
 pub data Wanted {
+  hall_choice: Third,
   one_room: Third,
   other_room: Third,
   opens: Opening,
@@ -39,10 +40,15 @@ pub data Wanted {
   setup_days: Setup,
 }
 
+// Most holds want hall 1, so that it stays crowded.
+pub fn Wanted.hall(self) -> Int {
+  if @hall_choice == 2 { 2 } else { 1 }
+}
+
 pub fn Wanted.booking(self) -> Booking {
   Booking {
     space: Space {
-      hall: HallId(1),
+      hall: HallId(@hall()),
       first_room: min(@one_room, @other_room),
       last_room: max(@one_room, @other_room),
     },
@@ -74,4 +80,9 @@ pub fn book_of(events: [(Str, Booking)]) -> Book {
   }
 
   book
+}
+
+// A book with no events, and room for any Wanted.
+pub fn two_halls() -> Book {
+  book_of([]).after(:add_hall(Hall { name: "Annex", rooms: 3 }))
 }
