@@ -100,6 +100,12 @@ pub fn Diary.ahead_of(self, id: HoldId) -> Set<HoldId> {
   Set.of(@entries[id].cells.flat_map(cell => @ahead_on(cell, id)))
 }
 
+pub fn Diary.in_the_way_of(self, id: HoldId) -> List<HoldId> {
+  entry = @entries[id]
+  if not entry.is_bumped { return @ahead_of(id).keys() }
+  Set.of(@on_pages(entry.cells).filter(other => @entries[other].is_confirmed)).keys()
+}
+
 pub fn expect_agreement(real: Ladder, diary: Diary) {
   expect real.holds.keys().sorted() == diary.entries.keys().sorted()
   for hall in 1..=2 {

@@ -1,39 +1,9 @@
-// A Session runs the view with no terminal, on a book in a fake disk.
+// A Desk runs the view with no terminal, on a book in a fake disk.
 import system { FakeDisk }
+import ./desk { Desk, clear, down, escape, page_down, right, up }
 import ./samples { book_of, booking }
 
 with Fs, Disk, FileInfo, FileControl = FakeDisk.new()
-
-const up = "\x1b[A"
-const down = "\x1b[B"
-const right = "\x1b[C"
-const left = "\x1b[D"
-const page_down = "\x1b[6~"
-const escape = "\x1b"
-
-// Today is 11 January 1970.
-const test_day = 10
-
-// Someone with the program open.
-type Desk { state: App, session: ui.Session }
-
-fn Desk.new() -> Desk {
-  var desk = Desk { state: App.open("book.json", test_day), session: ui.Session.new((80, 24)) }
-  _ = desk.screen()
-  desk
-}
-
-fn Desk.screen(edit self) -> Text {
-  frame =
-    @session.render((edit provider) => with ui.View = edit provider { show(edit @state, test_day) })
-  frame.text()
-}
-
-// Returns the screen after the keys.
-fn Desk.press(edit self, keys: Str) -> ignorable Text {
-  @session.send_keys(keys, uses_alt: false)
-  @screen()
-}
 
 fn desk_with(book: Book) -> Desk {
   Fs.files["book.json"] = book.encode()
@@ -172,8 +142,6 @@ test "two people can't sell the same floor at once" {
   expect saved().standing_of(EventId(1)) == :bumped
     and saved().standing_of(EventId(2)) == :confirmed
 }
-
-const clear = "\x15"
 
 test "a new book starts by asking for a hall" {
   var desk = Desk.new()

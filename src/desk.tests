@@ -1,0 +1,37 @@
+// Runs the view with no terminal, on book.json in a test's fake disk.
+import extra/term_ui as ui
+import extra/tui { Frame }
+import ./app { App }
+import ./view { show }
+
+pub const up = "\x1b[A"
+pub const down = "\x1b[B"
+pub const right = "\x1b[C"
+pub const page_down = "\x1b[6~"
+pub const escape = "\x1b"
+pub const home = "\x1b[H"
+pub const clear = "\x15"
+
+// Today is 11 January 1970.
+const test_day = 10
+
+// Someone with the program open.
+pub data Desk { state: App, session: ui.Session }
+
+pub fn Desk.new() -> Desk {
+  var desk = Desk { state: App.open("book.json", test_day), session: ui.Session.new((80, 24)) }
+  _ = desk.screen()
+  desk
+}
+
+pub fn Desk.frame(edit self) -> Frame {
+  @session.render((edit provider) => with ui.View = edit provider { show(edit @state, test_day) })
+}
+
+pub fn Desk.screen(edit self) -> Text { @frame().text() }
+
+// Returns the screen after the keys.
+pub fn Desk.press(edit self, keys: Str) -> ignorable Text {
+  @session.send_keys(keys, uses_alt: false)
+  @screen()
+}

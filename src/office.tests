@@ -1,0 +1,285 @@
+// Two people take turns at the keys, and the same work is done on paper. The file, the call list
+// and the screens all have to agree with the paper.
+import system { FakeDisk }
+import extra/term_ui as ui
+import ./book { Book }
+import ./desk { Desk, clear, down, escape, home }
+import ./diary { Cell, Diary, Entry, cells_of, expect_agreement }
+import ./floor { Booking }
+import ./ladder { HoldId, Standing }
+import ./samples { EventNumber, Step, Wanted, lane, pick, two_halls }
+
+with Fs, Disk, FileInfo, FileControl = FakeDisk.new()
+
+data Paper {
+  diary: Diary = Diary {},
+  bookings: Map<HoldId, Booking> = Map(),
+  told: Map<HoldId, (Booking, Standing)> = Map(),
+}
+
+fn Paper.truth(self, id: HoldId) -> (Booking, Standing) { (@bookings[id], @diary.standing(id)) }
+
+fn Paper.untold(self, event: Int) -> List<HoldId> {
+  @diary.of_event(event).filter(id => @told[id] != @truth(id))
+}
+
+fn Paper.events(self) -> List<Int> { Set.of(@diary.entries.map((_, entry) => entry.event)).keys() }
+
+fn Paper.to_call(self) -> List<Int> { @events().filter(event => not @untold(event).is_empty()) }
+
+fn Paper.write(edit self, id: HoldId, entry: Entry, wanted: Wanted) -> Bool {
+  if not @diary.write(id, Entry { ..entry, cells: cells_of(wanted) }) { return false }
+  @bookings[id] = wanted.booking()
+  true
+}
+
+// Returns a name for each hold that's in the way of each of the event's holds.
+fn Paper.rivals(self, event: Int) -> List<Text> {
+  @diary.of_event(event)
+    .flat_map(id => @diary.in_the_way_of(id))
+    .map(id => name(@diary.entries[id].event))
+}
+
+fn Paper.worst_standing(self, event: Int) -> Standing {
+  standings = @diary.of_event(event).map(id => @diary.standing(id))
+  if standings.has(:bumped) { return :bumped }
+  if standings.has(:reopened) { return :reopened }
+  for rank in reverse 2..7 {
+    if standings.has(:behind(rank)) { return :behind(rank) }
+  }
+
+  if standings.has(:first) { :first } else { :confirmed }
+}
+
+fn name(event: Int) -> Text { "E{event}" }
+
+table badge(standing: Standing) -> (Str, Text) {
+  :confirmed    => ("■", "confirmed")
+  :first        => ("★", "first in line")
+  :behind(2)    => ("○", "2nd in line")
+  :behind(3)    => ("○", "3rd in line")
+  :behind(rank) => ("○", "{rank}th in line")
+  :bumped       => ("×", "bumped")
+  :reopened     => ("×", "open again")
+}
+
+const letters = ["A", "B", "C"]
+
+// Returns the keys that fill in a form from its Hall on, accept it, and close it if it's refused.
+fn typed(wanted: Wanted) -> Text {
+  hall = if wanted.hall() == 1 { "Ballroom" } else { "Annex" }
+  first = letters[min(wanted.one_room, wanted.other_room)]
+  last = letters[max(wanted.one_room, wanted.other_room)]
+  fields = "{hall}\t{first}-{last}\t1970-01-0{wanted.opens + 1}\t{wanted.days}\t{wanted.setup_days}"
+  "{clear}{fields.replace("\t", "\t{clear}")}\r{escape}"
+}
+
+type Office {
+  desk: Desk,
+  idle_desk: Desk,
+  paper: Paper = Paper {},
+  // The papers that undo can go back to, at each desk.
+  past: List<Paper> = [],
+  idle_past: List<Paper> = [],
+}
+
+// Puts the cursor on a hold in one of its lanes, and returns that lane.
+fn Office.select(edit self, id: HoldId, choice: u8 = 0) -> ignorable Cell {
+  (hall, room, day) = pick(@paper.diary.entries[id].cells, choice) else panic("a hold has a lane")
+  @desk.press("1")
+  book = @desk.state.book
+  @desk.state.cursor.go_to_lane(book.value, lane(letters[room], day, hall))
+  @desk.state.cursor.settle(book.value, id)
+  (hall, room, day)
+}
+
+// Goes down a tab's list until the screen shows the event as selected.
+fn Office.find_in_list(edit self, tab: Str, event: Int) {
+  @desk.press("{tab}{home}")
+  for _ in @paper.events() {
+    // A row's own name comes before those that are ahead of it.
+    row = ui.highlighted_text(@desk.frame())
+    if row.words().first_where(word => word.size == 2 and word[0] == 'E') == name(event)[..] {
+      return
+    }
+
+    @desk.press(down)
+  }
+
+  panic("{name(event)} isn't listed")
+}
+
+fn Office.place(edit self, event: Int, wanted: Wanted) -> Bool {
+  if @paper.diary.of_event(event).first() is some(beside) {
+    @select(beside)
+    @desk.press("a{typed(wanted)}")
+  } else {
+    @desk.press("1n{name(event)}\t\t\t{typed(wanted)}")
+  }
+
+  ids = @desk.state.book.ladder.holds.keys()
+  id = ids.first_where(each => not @paper.diary.entries.has(each)) else HoldId(0)
+  if not @paper.write(id, Entry { event, cells: [] }, wanted) { return false }
+  @paper.told[id] = @paper.truth(id)
+  true
+}
+
+fn Office.move(edit self, id: HoldId, wanted: Wanted) -> Bool {
+  @select(id)
+  @desk.press("e\t\t\t{typed(wanted)}")
+  wanted.booking() == @paper.bookings[id] or @paper.write(id, @paper.diary.entries[id], wanted)
+}
+
+fn Office.rerank(edit self, id: HoldId, choice: u8) -> Bool {
+  page = @paper.diary.page(@select(id, choice / 2))
+  is_rising = choice % 2 == 0
+  @desk.press(if is_rising { "+" } else { "-" })
+  place = page.find(id) else return false
+  other = page.get(if is_rising { place - 1 } else { place + 1 }) else return false
+  if is_rising { @paper.diary.trade(id, other) } else { @paper.diary.trade(other, id) }
+  true
+}
+
+// Takes a step at the keys and on paper. Returns whether it's one that can be undone.
+fn Office.take_step(edit self, step: Step) -> Bool {
+  ids = @paper.diary.entries.keys()
+  match step {
+    :place(event, wanted) | :place_more(event, wanted) => @place(event, wanted)
+    :move(choice, wanted) => @move(pick(ids, choice) else return false, wanted)
+    :trade(choice, lane_choice) => @rerank(pick(ids, choice) else return false, lane_choice)
+    :confirm(event) => {
+      if not @paper.events().has(event) { return false }
+      @find_in_list("3", event)
+      @desk.press("cy")
+      @paper.diary.confirm(event)
+    }
+    :release(event) => {
+      holds = @paper.diary.of_event(event)
+      @select(holds.last() else return false)
+      @desk.press("ry")
+      for id in holds { @paper.diary.erase(id) }
+      true
+    }
+    :release_hold(choice) => {
+      id = pick(ids, choice) else return false
+      @select(id)
+      @desk.press("xy")
+      @paper.diary.erase(id)
+      true
+    }
+  }
+}
+
+fn Office.put_back_in_line(edit self, choice: u8) -> Bool {
+  bumped = @paper.diary.entries.filter((_, entry) => entry.is_bumped)
+  id = pick(bumped.keys(), choice) else return false
+  @select(id)
+  @desk.press("b")
+  @paper.diary.write(id, bumped[id])
+}
+
+fn Office.phone(edit self, choice: u8) -> Bool {
+  event = pick(@paper.to_call(), choice) else return false
+  @find_in_list("2", event)
+  @desk.press(" ")
+  for id in @paper.untold(event) { @paper.told[id] = @paper.truth(id) }
+  true
+}
+
+type Action = step(Step) | sell(u8) | put_back(u8) | phone(u8) | undo | change_desks
+
+fn Office.act(edit self, action: Action) {
+  before = copy @paper
+  is_made = match action {
+    :step(step) => @take_step(step)
+    :sell(choice) => {
+      leaders = @paper.events().filter(event => @paper.worst_standing(event) is :first)
+      @take_step(:confirm(EventNumber(pick(leaders, choice) else return)))
+    }
+    :put_back(choice) => @put_back_in_line(choice)
+    :phone(choice) => @phone(choice)
+    :undo => {
+      @desk.press("u")
+      if @past.pop() is some(earlier) { @paper = earlier }
+      false
+    }
+    :change_desks => {
+      swap(edit @desk, edit @idle_desk)
+      swap(edit @past, edit @idle_past)
+      if @desk.state.book.value != @idle_desk.state.book.value { @past.clear() }
+      @desk.session.advance(2s)
+      _ = @desk.screen()
+      false
+    }
+  }
+
+  if is_made { @past.push(before) }
+}
+
+fn Office.check_file(self) {
+  book = Book.decode(Fs.files["book.json"])
+  expect book == @desk.state.book.value
+  expect_agreement(book.ladder, @paper.diary)
+
+  untold = @paper.events().flat_map(event => @paper.untold(event))
+  expect book.calls.last_heard.keys().sorted() == untold.sorted()
+  expect book.calls.last_heard.all(
+    (id, heard) => (heard.booking, heard.standing) == @paper.told[id]
+  )
+}
+
+fn Office.check_screens(edit self) {
+  @desk.session.resize((100, 100))
+  calendar = @desk.press("1g1969-12-31\r")
+  for event in @paper.events() {
+    marks = @paper.diary.of_event(event).map(id => badge(@paper.diary.standing(id)).0)
+    for mark in ["■", "★", "○", "×"] {
+      expect calendar.contains("{mark}{name(event)}") == marks.has(mark)
+    }
+
+    @check_event(event)
+  }
+
+  for event in @paper.to_call() { @check_call(event) }
+}
+
+fn Office.check_event(edit self, event: Int) {
+  @find_in_list("3", event)
+  row = ui.highlighted_text(@desk.frame())
+  (mark, standing) = badge(@paper.worst_standing(event))
+  expect row.contains("{mark} {standing}")
+
+  sheet = @desk.press("i")
+  @desk.press(escape)
+  for other in @paper.events().filter(each => each != event).map(name) {
+    times = @paper.rivals(event).count(rival => rival == other)
+    expect row.contains(other) == (times > 0)
+    expect sheet.count("behind {other}") + sheet.count("sold to {other}") == times
+  }
+}
+
+fn Office.check_call(edit self, event: Int) {
+  @find_in_list("2", event)
+  call = ui.highlighted_text(@desk.frame())
+  marks = @paper.untold(event).map(id => badge(@paper.diary.standing(id)).0)
+  for mark in ["■", "★", "○", "×"] { expect call.count(mark) == marks.count(each => each == mark) }
+  expect call.count("Moved from")
+    == @paper.untold(event).count(id => @paper.told[id].0 != @paper.bookings[id])
+  expect call.contains("isn't first yet")
+    == (marks.has("★") and @paper.worst_standing(event) is not :first)
+}
+
+test "the keys and the screens agree with the work on paper" (
+  opening: [(EventNumber, Wanted); 6],
+  actions: [Action; 24],
+) {
+  Fs.files["book.json"] = two_halls().encode()
+  var office = Office { desk: Desk.new(), idle_desk: Desk.new() }
+  for (event, wanted) in opening { office.act(:step(:place(event, wanted))) }
+  for action in actions {
+    office.act(action)
+    office.check_file()
+  }
+
+  office.check_screens()
+}
