@@ -73,3 +73,8 @@ test "those in an event's way are found for its later holds too" {
   expect book.after(:confirm(EventId(1))).events_in_the_way(EventId(2)) == [EventId(1)]
   expect book.events_in_the_way(EventId(1)).is_empty()
 }
+
+test "the soonest call comes first" {
+  book = book_of([("Gala", booking("A", 12, 1)), ("Expo", booking("A", 10, 3))])
+  expect book.after(:confirm(EventId(1))).events_to_call() == [EventId(2), EventId(1)]
+}

@@ -44,3 +44,12 @@ test "a hold's form reads back as that hold" (wanted: samples.Wanted) {
   form = edit_hold(book, HoldId(1))
   expect form.booking(book) == wanted.booking() and form.event() == book.event_of(HoldId(1))
 }
+
+test "a form refuses dates that run off the calendar, and text that can't be shown" {
+  var form = new_event(venue(), lane("A", 10))
+  form.values[:opens] = "9999-12-31"
+  form.values[:days] = "2"
+  form.values[:event] = "Gala\x1b[2J"
+  expect form.booking(venue()) fails Invalid { field: :opens, .. }
+  expect form.event() fails Invalid { field: :event, .. }
+}

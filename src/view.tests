@@ -91,6 +91,8 @@ test "a file that's damaged while it's open isn't written over" {
   var desk = desk_with(rivals())
   Fs.files["book.json"] = copy "oops".bytes
   expect desk.press("-").contains("Couldn't save") and Fs.files["book.json"] == "oops"
+  desk.session.advance(refresh_period)
+  expect desk.screen().contains("Can't read the book") and desk.state.book.value == rivals()
 }
 
 test "confirming shows the calls that it leads to, and then lists them" {
