@@ -98,6 +98,4 @@ pub proof fn no_client_is_left_in_the_dark(
       after.calls.last_heard.get(id) == told and is_for(after, id, before.ladder.holds[id].event)
     }
   }
-
-  prove believes(before.calls, before.ladder, id, told)
 }
