@@ -4,6 +4,7 @@
 1. **What becomes of a hold when its space is confirmed to someone else?** Here it's *bumped*: it leaves every lane, which promotes whoever was behind it, and stays on the books to be moved or released. If the sale falls through, its client goes on the call list, but it doesn't return by itself, and it returns at the back. Giving it its old place would demote clients who have since been told that they're first.
 2. **May an event that isn't first be confirmed?** Here it may not. The manager moves it up the ranks first, on purpose.
 3. **Are there teardown days?** The spec has only setup days, so count a move-out among the event's own days.
+4. **Should undo forget a call that was really made?** Here undoing a tick means that the call wasn't made. So if you confirm, phone a client, tick them off and then undo both steps, they aren't on the list, though what you told them is no longer so. Releasing or reranking in place of undo does list them.
 
 ## Rules that must always hold
 1. Two confirmed events never share any floor on the same day, setup days included.

@@ -32,17 +32,37 @@ The Dental Congress leads in room B, but it isn't first, because the gala is ahe
 Each change is saved as you make it. Several people on one machine can have the file open, and they see each other's changes within two seconds, or once their dialog closes.
 
 ## What's proved
-These are about the ladder itself (src/floor.stet, src/ladder.stet and src/ladder/), including one that's read from a file. A file that breaks the first is refused.
+The proofs cover calls that return. They don't rule out a panic, and lookups by id and overflow are checked at run time.
+
+**The ladder** (src/floor.stet, src/ladder.stet and src/ladder/), including one that's read from a file. A file is checked as it's read, and refused if it breaks the first of these.
 
 - A confirmed hold shares no room on any day, setup days included, with another that's confirmed or in line. No two holds tie for a rank.
 - A hold is called first exactly when it's tentative and leads for every room and day that it needs. The list of holds ahead of it is complete, and has no others.
+- Any other hold in line has the rank of its worst lane. A bumped hold is "open again" exactly when none of its floor is sold.
 - An event can be confirmed exactly when it has holds left to confirm, and all of those are first. Only holds that overlap it are bumped.
 - Confirming or releasing leaves the holds that remain in their order in every lane, and no other event's hold stops being first.
 - A new or moved hold is last in each lane that it joins, and keeps its place in each that it stays in. A trade of ranks swaps just those two holds.
 
+**Every change to the book** (src/book.stet, src/book/rules.stet and src/calls.stet). Undo isn't one of these, since it brings back an earlier book whole.
+
+- Nobody passes a hold that stays in its lane, except by a trade of ranks.
+- A hold is released, moved or confirmed exactly when the change asks for that. None appears that wasn't asked for.
+- When a hold's standing, rooms or days change, its event is on the call list until it's ticked off, or the hold is released or is again as its client last heard. A tick clears just that event. No change makes a call with nothing new to say.
+- A change that names the book's own rooms and events leaves its halls, events, holds and calls matching up, as a file's have to.
+
+**An event** (src/book.stet and src/details.stet)
+
+- It stands where its worst hold does, and is first exactly when it can be confirmed.
+- The list for "Ahead of it" has exactly the events that are ahead of any of its holds, or have bought floor that one was bumped from. The lines of its sheet name each of them.
+
+**Asking and saving** (src/app.stet, src/book_file.stet and src/main.stet)
+
+- The question before a confirmation or a release holds just that change, for the event or the hold that it was given.
+- A change or an undo is reported as made only if the book that's then shown was given to a save that succeeded. A change that fails leaves the book as it was, or shows one just read from the file.
+- Only that save writes files. It refuses if it finds other bytes in the file than those that it remembers, and reading a colleague's change leaves nothing to undo.
+
 ## What's only tested
-- The rank numbers after first, such as "3rd in line". These and the whole ladder are compared with a plain model on generated steps.
-- That the call list has exactly the clients whose holds have changed, and the standing of an event that has several holds.
-- Saving, with a full disk, a power cut, a damaged file and colleagues who save at once, and undo.
-- The screen, the keys and the forms, which is to say that the ladder is given what you typed and that its answers are what's drawn.
+- The screen, the keys and the forms, which is to say that the book is given what you typed or selected, and that its answers are what's drawn. That includes the words of a call, the order of the lists and the search.
+- Which book undo brings back. src/office.tests checks this and the main keys and screens against a paper diary, on generated steps in two halls and at two desks.
+- That a save remembers the right bytes, reaches the disk and reads back the same, with a full disk, a power cut, a damaged file and colleagues who save at once.
 - Size: test/large.py runs the main commands on 10,000 holds, and on holds of the largest size.
