@@ -1,4 +1,5 @@
 // A Desk runs the view with no terminal, on a book in a fake disk.
+import io
 import system { FakeDisk }
 import ./desk { Desk, clear, down, escape, page_down, right, up }
 import ./samples { book_of, booking }
@@ -363,4 +364,13 @@ test "a sheet or a call that's taller than the screen can be read to its end" {
   expect desk.press("{down}\r{page_down}").contains("behind Gala in Ballroom A, 25 Jan 1970")
   expect not desk.press("{escape}{up}cy{down}").contains("25 Jan 1970")
   expect desk.press("i{page_down}").contains("Ballroom A, 25 Jan 1970")
+}
+
+test "floor can't be sold again because the file has been moved away" {
+  var mine = desk_with(rivals()), theirs = Desk.new()
+  mine.press("c")
+  expect theirs.press("{down}+cy").contains("Confirmed Expo.")
+  io.rename("book.json", "moved.json")
+  expect not mine.press("y").contains("Confirmed Gala.")
+  expect not Fs.files.has("book.json")
 }
