@@ -37,10 +37,14 @@ pub fn BookFile.save(edit self, book: Book) {
 
   bytes = book.encode()
   io.update(@path, wait: save_wait, current => {
-    // **A colleague's change is never overwritten.**
+    // **A colleague's change is never lost.** A save builds only on the file as it was last seen.
     claim succeeds
-      == (current is none
-        or (current is some(found) and @seen is some(seen) and seen.value == found))
+      == if @seen is some(seen) {
+        current is some(found) and found == seen.value
+      } else {
+        current is none
+      }
+
     claim if succeeds { result == bytes }
 
     // If the file has been deleted, there's nothing in it to lose.
