@@ -28,3 +28,4 @@
 - Undo goes back through the last 100 changes of this run, including calls that were ticked off, and never past a colleague's change.
 - A change is refused if a colleague has saved since the screen was last brought up to date, which doesn't happen while a dialog or a move is open. What was typed for a new event or hall is kept for another try.
 - When a colleague's change arrives, the selection in the lists of calls, events and halls stays on the same one. If that one has gone, it falls to whichever now has its row.
+- If the file is moved or deleted while it's open, changes are refused until it's back or `!` writes it again. That writes what this screen shows, which may lack a colleague's last change.

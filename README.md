@@ -28,6 +28,7 @@ The Dental Congress leads in room B, but it isn't first, because the gala is ahe
 | `c`, `r`, `x` | Confirm the event, release it, or release just this hold |
 | `b` | Put a bumped hold back in line |
 | `u`, `q` | Undo, or quit |
+| `!` | Write the file again, if it was deleted while you had it open |
 
 Each change is saved as you make it. Several people on one machine can have the file open, and they see each other's changes within two seconds, or once their dialog closes.
 

@@ -150,6 +150,19 @@ fn App.save(edit self, next: Frozen<Book>) {
   @adopt(next)
 }
 
+// If the file has been deleted, this may be the only copy of the book.
+pub fn App.recreate_file(edit self) {
+  @file.recreate(@book.value) catch e {
+    if e is Outdated(_) {
+      return @complain("The file is there, so nothing was written.")
+    }
+
+    return @complain("Couldn't save: {e}")
+  }
+
+  @notice = :done("Wrote the file again, from this screen.")
+}
+
 // Picks up what colleagues have saved. It waits for a dialog to close, so that nobody agrees to one
 // thing and gets another.
 pub fn App.refresh(edit self) {

@@ -11,6 +11,15 @@ pub type BookFile { path: Path, seen: Frozen<List<u8>>? }
 // Somebody else has saved since this program last looked.
 pub data Outdated {}
 
+// The file has been moved or deleted since this program last looked.
+pub data Gone {}
+
+pub Gone is Shown {
+  fn text(self) -> LogLine {
+    "the file has gone. If it was moved, quit and open it there. If it was deleted, press ! to write it again."
+  }
+}
+
 // The file isn't created until there's something to save.
 pub fn open(path: Path) -> (BookFile, Book) {
   var file = BookFile { path, seen: none }
@@ -19,9 +28,9 @@ pub fn open(path: Path) -> (BookFile, Book) {
 }
 
 pub fn BookFile.read_if_changed(edit self) -> Book? {
-  bytes = io.read(@path) catch e {
-    if e.reason is :missing and @seen is none { return none }
-    fail e
+  bytes = io.read(@path) catch io.Error { reason: :missing, .. } {
+    if @seen is none { return none }
+    fail Gone {}
   }
 
   if is_unchanged(@seen, bytes[..]) { return none }
@@ -47,12 +56,19 @@ pub fn BookFile.save(edit self, book: Book) {
 
     claim if succeeds { result == bytes }
 
-    // If the file has been deleted, there's nothing in it to lose.
+    if current is none and @seen is not none { fail Gone {} }
     if current is some(found) and not is_unchanged(@seen, found) { fail Outdated {} }
     copy bytes
   })
 
   @seen = Frozen.of(bytes)
+}
+
+// Saves the book only if there's no file.
+pub fn BookFile.recreate(edit self, book: Book) {
+  var fresh = BookFile { path: @path, seen: none }
+  fresh.save(book)
+  self = fresh
 }
 
 fn is_unchanged(seen: Frozen<List<u8>>?, found: [u8]) -> Bool {

@@ -46,6 +46,7 @@ pub fn show(edit state: App, today: Day) {
   }
 
   if ui.is_pressed(:char('u'), help: "undo") { state.undo() }
+  if ui.is_pressed(:char('!')) { state.recreate_file() }
   if ui.is_pressed(:char('q')) { ui.quit() }
   if ui.is_pressed(:char('?')) { state.dialog = :help }
   if state.dialog is none { status_line(state) } else { ui.label("") }

@@ -374,3 +374,13 @@ test "floor can't be sold again because the file has been moved away" {
   expect not mine.press("y").contains("Confirmed Gala.")
   expect not Fs.files.has("book.json")
 }
+
+test "! writes a deleted file again, and never one that's there" {
+  var mine = desk_with(rivals()), theirs = Desk.new()
+  io.remove("book.json")
+  mine.session.advance(refresh_period)
+  expect mine.screen().contains("the file has gone")
+  expect mine.press("!").contains("Wrote the file again") and saved() == rivals()
+  expect mine.press("cy").contains("Confirmed Gala.")
+  expect theirs.press("!").contains("nothing was written") and saved() == mine.state.book.value
+}
