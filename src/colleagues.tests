@@ -1,0 +1,62 @@
+// A colleague's change can arrive between my choosing something and my pressing a key.
+import system { FakeDisk }
+import ./book { Book, Event, Hall }
+import ./desk { Desk, down, escape }
+import ./ladder { EventId }
+import ./samples { booking }
+
+with Fs, Disk, FileInfo, FileControl = FakeDisk.new()
+
+// The ballroom lies between halls that nobody holds. Gala, Expo and Chess each need a call.
+fn two_desks() -> (Desk, Desk) {
+  var book = Book.new()
+  for hall in [
+    Hall { name: "East", rooms: 1 },
+    Hall { name: "Ballroom", rooms: 3 },
+    Hall { name: "West", rooms: 1 },
+    Hall { name: "North", rooms: 1 },
+  ] {
+    book = book.after(:add_hall(hall))
+  }
+
+  for (name, rooms) in [("Fair", "A-C"), ("Gala", "A"), ("Expo", "A-C"), ("Chess", "B")] {
+    book = book.after(:add_event(Event { name }, booking(rooms, 10, 1, hall: 2)))
+  }
+
+  Fs.files["book.json"] = book.after(:release(EventId(1))).encode()
+  (Desk.new(), Desk.new())
+}
+
+fn saved() -> Book { Book.decode(Fs.files["book.json"]) }
+
+fn catch_up(edit desk: Desk) {
+  desk.session.advance(2s)
+  _ = desk.screen()
+}
+
+test "the cursor stays on its hold when a colleague removes a hall above it" {
+  var (mine, theirs) = two_desks()
+  mine.press(down)
+  theirs.press("4x")
+  catch_up(edit mine)
+  expect mine.press("-").contains("Expo went ahead of Gala.")
+}
+
+test "Space doesn't tick off the next client when a colleague has ticked off mine" {
+  var (mine, theirs) = two_desks()
+  mine.press("2")
+  theirs.press("2 ")
+  catch_up(edit mine)
+  mine.press(" ")
+  expect saved().events_to_call() == [EventId(3), EventId(4)]
+}
+
+test "Space doesn't tick off news that arrived while I was on the phone" {
+  var (mine, theirs) = two_desks()
+  expect mine.press("2i").contains("Now first in line")
+  expect theirs.press("{down}{down}+cy").contains("Confirmed Expo.")
+  mine.press(escape)
+  catch_up(edit mine)
+  mine.press(" ")
+  expect saved().events_to_call().has(EventId(2))
+}
