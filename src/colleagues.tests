@@ -1,7 +1,8 @@
 // A colleague's change can arrive between my choosing something and my pressing a key.
 import system { FakeDisk }
+import extra/term_ui as ui
 import ./book { Book, Event, Hall }
-import ./desk { Desk, down, escape }
+import ./desk { Desk, clear, down, escape, right }
 import ./ladder { EventId }
 import ./samples { booking }
 
@@ -59,4 +60,59 @@ test "Space doesn't tick off news that arrived while I was on the phone" {
   catch_up(edit mine)
   mine.press(" ")
   expect saved().events_to_call().has(EventId(2))
+}
+
+// The keys that change the book without asking a question.
+table Shortcut | tab: Str | key: Str {
+  raise        | "1"      | "+"
+  lower        | "1"      | "-"
+  put_back     | "1"      | "b"
+  tick_off     | "2"      | " "
+  remove_hall  | "4"      | "x"
+}
+
+type Errand = shortcut(Shortcut) | confirm | release | move | divide_hall
+type Downs = Int where 0 <= it <= 5
+
+fn run_errand(errand: Errand, downs: Downs) {
+  (tab, keys): (Str, Text) = match errand {
+    :shortcut(shortcut) => (shortcut.tab, shortcut.key)
+    :confirm => ("1", "cy")
+    :release => ("1", "ry")
+    :move => ("1", "m{right}\r")
+    :divide_hall => ("4", "e\t{clear}2\r")
+  }
+
+  var desk = Desk.new()
+  desk.press("{tab}{down.repeat(downs)}{keys}")
+}
+
+test "whatever a colleague does, my key does what it would have done, or nothing" (
+  earlier: [(Errand, Downs); 2],
+  meanwhile: [(Errand, Downs); 3],
+  downs: Downs,
+  is_retry: Bool,
+) {
+  for shortcut in Shortcut.all {
+    _ = two_desks()
+    for (errand, row) in earlier { run_errand(errand, row) }
+    var mine = Desk.new(), rehearsal = Desk.new()
+    choice = "{shortcut.tab}{down.repeat(downs)}"
+    mine.press(choice)
+    chosen = ui.highlighted_text(mine.frame())
+    rehearsal.press("{choice}{shortcut.key}")
+    intended = copy rehearsal.state.notice
+    rehearsal.press("u")
+
+    for (errand, row) in meanwhile { run_errand(errand, row) }
+    before = saved()
+    if is_retry and before != mine.state.book.value { mine.press(shortcut.key) }
+    catch_up(edit mine)
+    shown = ui.highlighted_text(mine.frame())
+    mine.press(shortcut.key)
+    if saved() != before {
+      expect mine.state.notice == intended
+      if shortcut is :tick_off { expect shown == chosen }
+    }
+  }
 }
