@@ -27,5 +27,5 @@
 - A hall can't be removed or divided again while a hold or a pending call names it. Halls' names differ by more than case.
 - Undo goes back through the last 100 changes of this run, including calls that were ticked off, and never past a colleague's change.
 - A change is refused if a colleague has saved since the screen was last brought up to date, which doesn't happen while a dialog or a move is open. What was typed for a new event or hall is kept for another try.
-- When a colleague's change arrives, the selection in the lists of calls, events and halls stays on the same one. If that one has gone, it falls to whichever now has its row.
+- When a colleague's change arrives, the same hold, call, event or hall stays selected, or if that has gone, whichever now has its row. If the selected call or hall has changed or gone, or the selected hold has moved, gone or has another line in its lane, the very next key can't change the book.
 - If the file is moved or deleted while it's open, changes are refused until it's back or `!` writes it again. That writes what this screen shows, which may lack a colleague's last change.

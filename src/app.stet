@@ -1,6 +1,6 @@
-// The state of the interface, and what the user can do to it. It knows nothing about keys.
+// The state of the interface, and what the user can do to it. It doesn't know which key does what.
 import time
-import ./book { Book, Change, HallRefusal }
+import ./book { Book, Change, Hall, HallRefusal }
 import ./book_file { BookFile, Outdated }
 import ./calendar { Scroll }
 import ./calls
@@ -45,11 +45,18 @@ pub type Dialog =
   | go_to(Text)
   | help
 
+// What the keys that ask no question would act on.
+type Selection = hold(HoldId, Booking, line: List<HoldId>) | call(EventId, List<Line>) | hall(Hall)
+
+// If a colleague changes what's selected, the next key may be meant for what was there before.
+type Aim = steady | next_key_is_stale | this_key_is_stale
+
 pub type App {
   file: BookFile,
   // Every key copies the App, so the book is shared.
   pub readonly book: Frozen<Book>,
   history: List<Step> = [],
+  aim: Aim = :steady,
   pub notice: Notice? = none,
   pub tab: Tab = :ladder,
   pub call_row: Size = 0,
@@ -73,6 +80,27 @@ pub fn App.open(path: Path, today: Day) -> App {
 }
 
 pub fn App.selected_hold(self) -> HoldId? { @cursor.hold(@book.value) }
+
+fn App.selection(self) -> Selection? {
+  match @tab {
+    :ladder => {
+      id = try @selected_hold()
+      :hold(id, @book.hold(id).booking, @book.ladder.line(try @cursor.lane(@book.value)))
+    }
+    :calls => {
+      event = try @book.events_to_call().get(@call_row)
+      :call(event, details.call(@book.value, event))
+    }
+    :events => none
+    :halls => :hall(try @book.halls.values().get(@hall_row))
+  }
+}
+
+// This comes before each key's own handler. A notice stays until the next key.
+pub fn App.begin_key(edit self) {
+  @notice = none
+  @aim = if @aim is :next_key_is_stale { :this_key_is_stale } else { :steady }
+}
 
 pub data Refused { message: Text }
 
@@ -108,6 +136,11 @@ pub fn App.perform(edit self, description: Str, changes: [Change]) -> ignorable 
   claim result
     or identical(@book, old @book)
     or (last BookFile.read_if_changed returned some(theirs) and identical(theirs, @book.value))
+
+  if @aim is :this_key_is_stale {
+    @complain("Not done: someone else has changed what you had selected. Look, and try again.")
+    return false
+  }
 
   before = @book
   @save(Frozen.of(@preview(changes))) catch refused {
@@ -175,12 +208,14 @@ fn App.read_changes(edit self) {
   claim identical(@book, old @book) or @history.is_empty()
 
   latest = @file.read_if_changed() else return
+  selected = @selection()
   @keep_selections(latest)
   @adopt(Frozen.of(latest))
 
   // Going back now would undo their work too.
   @history.clear()
   if not (@dialog is some(:form(form)) and form.stands_alone()) { @dialog = none }
+  if @dialog is none and @selection() != selected { @aim = :next_key_is_stale }
   @notice = :done("Someone else has changed the book.")
 }
 
@@ -197,9 +232,8 @@ fn same_row<T: Equal>(row: Size, before: [T], after: [T]) -> Size {
 }
 
 fn App.adopt(edit self, next: Frozen<Book>) {
-  selected = @selected_hold()
+  @cursor.carry_over(@book.value, next.value)
   @book = next
-  @cursor.settle(next.value, selected)
 }
 
 pub type Direction = up | down

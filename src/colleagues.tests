@@ -1,6 +1,7 @@
 // A colleague's change can arrive between my choosing something and my pressing a key.
 import system { FakeDisk }
 import extra/term_ui as ui
+import ./app { App, Notice }
 import ./book { Book, Event, Hall }
 import ./desk { Desk, clear, down, escape, right }
 import ./ladder { EventId }
@@ -58,8 +59,9 @@ test "Space doesn't tick off news that arrived while I was on the phone" {
   expect theirs.press("{down}{down}+cy").contains("Confirmed Expo.")
   mine.press(escape)
   catch_up(edit mine)
-  mine.press(" ")
+  expect mine.press(" ").contains("changed what you had selected")
   expect saved().events_to_call().has(EventId(2))
+  expect mine.press(" ").contains("Ticked off the call about Gala.")
 }
 
 // The keys that change the book without asking a question.
@@ -87,6 +89,21 @@ fn run_errand(errand: Errand, downs: Downs) {
   desk.press("{tab}{down.repeat(downs)}{keys}")
 }
 
+// The first highlighted line is the tab's own title.
+fn selected_text(edit desk: Desk) -> Text {
+  ui.highlighted_text(desk.frame()).lines()[1..].join("\n")
+}
+
+// A colleague may free the floor or the hall that a key was refused for, and then it may work.
+fn if_allowed(state: App, shortcut: Shortcut) -> Notice? {
+  if state.notice is not some(:problem(_)) { return state.notice }
+  match shortcut {
+    :put_back => :done("{state.book.event_of(try state.selected_hold()).name} is back in line.")
+    :remove_hall => :done("Removed {state.book.halls.values()[state.hall_row].name}.")
+    else => state.notice
+  }
+}
+
 test "whatever a colleague does, my key does what it would have done, or nothing" (
   earlier: [(Errand, Downs); 2],
   meanwhile: [(Errand, Downs); 3],
@@ -99,16 +116,16 @@ test "whatever a colleague does, my key does what it would have done, or nothing
     var mine = Desk.new(), rehearsal = Desk.new()
     choice = "{shortcut.tab}{down.repeat(downs)}"
     mine.press(choice)
-    chosen = ui.highlighted_text(mine.frame())
+    chosen = selected_text(edit mine)
     rehearsal.press("{choice}{shortcut.key}")
-    intended = copy rehearsal.state.notice
+    intended = if_allowed(rehearsal.state, shortcut)
     rehearsal.press("u")
 
     for (errand, row) in meanwhile { run_errand(errand, row) }
     before = saved()
     if is_retry and before != mine.state.book.value { mine.press(shortcut.key) }
     catch_up(edit mine)
-    shown = ui.highlighted_text(mine.frame())
+    shown = selected_text(edit mine)
     mine.press(shortcut.key)
     if saved() != before {
       expect mine.state.notice == intended

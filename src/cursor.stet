@@ -61,6 +61,13 @@ pub fn Cursor.settle(edit self, book: Book, wanted: HoldId?) {
   @place = holds.find_where(id => some(id) == wanted) else min(@place, max(holds.size - 1, 0))
 }
 
+// Stays in its room and on its hold, even if rooms above it have come or gone.
+pub fn Cursor.carry_over(edit self, before: Book, after: Book) {
+  followed = @hold(before)
+  if rooms(before).get(@row) is some(room) { @row = rooms(after).find(room) else @row }
+  @settle(after, followed)
+}
+
 pub fn Cursor.go_to_lane(edit self, book: Book, lane: Lane) {
   @row = rooms(book).find((lane.hall, lane.room)) else panic("a lane is in one of the halls")
   (@day, @place) = (lane.day, 0)

@@ -27,9 +27,8 @@ const refresh_period = 2s
 
 // This runs again after every key or timer, so change the state only inside a handler.
 pub fn show(edit state: App, today: Day) {
-  // A notice stays until the next key.
   ui.intercept_keys(_ => {
-    state.notice = none
+    state.begin_key()
     false
   })
 
