@@ -384,3 +384,10 @@ test "! writes a deleted file again, and never one that's there" {
   expect mine.press("cy").contains("Confirmed Gala.")
   expect theirs.press("!").contains("nothing was written") and saved() == mine.state.book.value
 }
+
+test "clients who were told of a sale are called again when it's undone" {
+  var desk = desk_with(rivals())
+  expect desk.press("cy  uuu").contains("Undone: Confirmed Gala.")
+  expect saved().events_to_call() == [EventId(1), EventId(2)]
+  expect desk.screen().contains("Now first in line (was confirmed).")
+}
