@@ -15,6 +15,8 @@ data Paper {
   diary: Diary = Diary {},
   bookings: Map<HoldId, Booking> = Map(),
   told: Map<HoldId, (Booking, Standing)> = Map(),
+  // Calls are noted on the papers that are kept for undo too, since they can't be taken back.
+  told_since: List<(HoldId, (Booking, Standing))> = [],
 }
 
 fn Paper.truth(self, id: HoldId) -> (Booking, Standing) { (@bookings[id], @diary.standing(id)) }
@@ -182,8 +184,20 @@ fn Office.phone(edit self, choice: u8) -> Bool {
   event = pick(@paper.to_call(), choice) else return false
   @find_in_list("2", event)
   @desk.press(" ")
-  for id in @paper.untold(event) { @paper.told[id] = @paper.truth(id) }
+  for id in @paper.untold(event) {
+    @paper.told[id] = @paper.truth(id)
+    for edit earlier in @past { earlier.told_since.push((id, @paper.truth(id))) }
+  }
+
   true
+}
+
+fn Office.undo(edit self) {
+  @desk.press("u")
+  @paper = @past.pop() else return
+  for (id, news) in replace(edit @paper.told_since, []) {
+    if @paper.diary.entries.has(id) and news != @paper.truth(id) { @paper.told[id] = news }
+  }
 }
 
 type Action = step(Step) | sell(u8) | put_back(u8) | phone(u8) | undo | change_desks
@@ -199,8 +213,7 @@ fn Office.act(edit self, action: Action) {
     :put_back(choice) => @put_back_in_line(choice)
     :phone(choice) => @phone(choice)
     :undo => {
-      @desk.press("u")
-      if @past.pop() is some(earlier) { @paper = earlier }
+      @undo()
       false
     }
     :change_desks => {
@@ -282,4 +295,8 @@ test "the keys and the screens agree with the work on paper" (
   }
 
   office.check_screens()
+  while not office.past.is_empty() {
+    office.undo()
+    office.check_file()
+  }
 }
