@@ -4,7 +4,7 @@
 1. **What becomes of a hold when its space is confirmed to someone else?** Here it's *bumped*: it leaves every lane, which promotes whoever was behind it, and stays on the books to be moved or released. If the sale falls through, its client goes on the call list, but it doesn't return by itself, and it returns at the back. Giving it its old place would demote clients who have since been told that they're first.
 2. **May an event that isn't first be confirmed?** Here it may not. The manager moves it up the ranks first, on purpose.
 3. **Are there teardown days?** The spec has only setup days, so count a move-out among the event's own days.
-4. **Should undo forget a call that was really made?** Here undoing a tick means that the call wasn't made. So if you confirm, phone a client, tick them off and then undo both steps, they aren't on the list, though what you told them is no longer so. Releasing or reranking in place of undo does list them.
+4. **Does a call count as made when its tick is undone?** To undo a change you have to undo the ticks that followed it, so the program can't tell. Here it allows for both: the call goes back on the list, and if you go on to undo the change, its client is listed to hear that. After a mistaken tick, that's one call too many.
 
 ## Rules that must always hold
 1. Two confirmed events never share any floor on the same day, setup days included.
@@ -25,7 +25,7 @@
 - A client is on the call list while a hold's standing, rooms or days differ from what they last heard. A change that's put back before the call needs none. Placing or releasing a hold makes no call to its own client.
 - A released hold is deleted, and an event goes with its last hold.
 - A hall can't be removed or divided again while a hold or a pending call names it. Halls' names differ by more than case.
-- Undo goes back through the last 100 changes of this run, including calls that were ticked off, and never past a colleague's change.
+- Undo goes back through the last 100 changes of this run, including calls that were ticked off, and never past a colleague's change. Nor does it take away a hall or rooms that a call would still have to name.
 - A change is refused if a colleague has saved since the screen was last brought up to date, which doesn't happen while a dialog or a move is open. What was typed for a new event or hall is kept for another try.
 - When a colleague's change arrives, the same hold, call, event or hall stays selected, or if that has gone, whichever now has its row. If the selected call or hall has changed or gone, or the selected hold has moved, gone or has another line in its lane, the very next key can't change the book.
 - If the file is moved or deleted while it's open, changes are refused until it's back or `!` writes it again. That writes what this screen shows, which may lack a colleague's last change.

@@ -1,9 +1,9 @@
 // The state of the interface, and what the user can do to it. It doesn't know which key does what.
 import time
-import ./book { Book, Change, Hall, HallRefusal }
+import ./book { Book, Change, Hall, HallRefusal, restores }
 import ./book_file { BookFile, Outdated }
 import ./calendar { Scroll }
-import ./calls
+import ./calls { Told }
 import ./cursor { Cursor }
 import ./details { Line }
 import ./floor { Booking, Day }
@@ -15,8 +15,9 @@ import ./words
 // Each step keeps a whole book in memory.
 const max_undo_steps = 100
 
-// A change that was made, and the book as it was before.
-type Step { description: Text, before: Frozen<Book> }
+// A change that was made, and the book as it was before. `told` has the calls that were ticked off
+// by this step, or by later ones that have been undone.
+type Step { description: Text, before: Frozen<Book>, told: List<Told> }
 
 pub type Notice = done(Text) | problem(Text)
 
@@ -148,7 +149,9 @@ pub fn App.perform(edit self, description: Str, changes: [Change]) -> ignorable 
     return false
   }
 
-  @history.push(Step { description, before })
+  told =
+    changes.flat_map(change => if change is :tick_off(event) { before.news_for(event) } else { [] })
+  @history.push(Step { description, before, told })
   if @history.size > max_undo_steps { _ = @history.remove(0) }
   @notice = :done(description)
   true
@@ -157,14 +160,21 @@ pub fn App.perform(edit self, description: Str, changes: [Change]) -> ignorable 
 pub fn App.undo(edit self) {
   claim if @notice is some(:done(_)) {
     (old @history).last() is some(step)
-      and identical(@book, step.before)
+      and restores(step.before.value, step.told, @book.value)
       and last BookFile.save(_, saved) returned _
       and identical(saved, @book.value)
   }
 
   step = @history.last() else return @complain("There's nothing to undo.")
-  @save(step.before) catch refused { return @complain(refused.message) }
+  earlier = step.before.restored(step.told) catch _ {
+    return @complain("Can't undo any further, as a call to make names that hall's rooms.")
+  }
+
+  @save(Frozen.of(earlier)) catch refused { return @complain(refused.message) }
   _ = @history.pop()
+
+  // A tick may be undone just to reach the change before it, so the call may really have been made.
+  if edit @history.last() is some(previous) { previous.told.extend(step.told) }
   @notice = :done("Undone: {step.description}")
 }
 

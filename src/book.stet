@@ -1,7 +1,7 @@
 // All that the program keeps: the halls, the events, their holds and the calls to make.
 import json { Json }
 import unicode
-import ./calls { Calls, Position, believes, has_only_news, is_at }
+import ./calls { Calls, Position, Told, believes, has_only_news, is_at }
 import ./floor { Booking, HallId, Lane, Space, max_rooms }
 import ./ladder {
   EventId, Hold, HoldId, Ladder, Standing, can_confirm, has_standing, is_ahead, obstructs,
@@ -187,6 +187,24 @@ pub fn Book.after(self, change: Change) -> Book {
 
   held = next.events_with_holds()
   next.events.retain((id, _) => held.has(id))
+  next
+}
+
+// Returns what a call about this event would tell its client.
+pub fn Book.news_for(self, event: EventId) -> List<Told> {
+  @holds_of(event)
+    .filter(id => @calls.last_heard.has(id))
+    .map(id => Told { id, place: calls.position(@ladder, id) })
+}
+
+// Returns this earlier book for undo to bring back, given what clients have been told since. It
+// fails if one of those calls named rooms that this book doesn't have.
+pub fn Book.restored(self, told: [Told]) -> Book {
+  claim if succeeds { restores(self, told, result) and is_consistent(result) }
+
+  var next = copy self
+  next.calls.recall(@ladder, told)
+  if not next.matches_up() { fail HallRefusal.in_use }
   next
 }
 

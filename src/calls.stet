@@ -44,6 +44,27 @@ pub fn Calls.tick_off(edit self, id: HoldId) {
   @last_heard.retain((each, _) => each != id)
 }
 
+// What a client heard in a call that was ticked off.
+pub data Told { id: HoldId, place: Position }
+
+// Lists each client who was told something that isn't so on this ladder.
+pub fn Calls.recall(edit self, ladder: Ladder, told: [Told]) {
+  claim every each in told {
+    if ladder.holds.has(each.id) and not is_at(ladder, each.id, each.place) {
+      @last_heard.has(each.id)
+    }
+  }
+
+  claim every id, _ in (old @last_heard) { @last_heard.has(id) }
+  claim if has_only_news(old self, ladder) { has_only_news(self, ladder) }
+
+  for each in told {
+    if ladder.holds.has(each.id) and position(ladder, each.id) != each.place {
+      @last_heard[each.id] = each.place
+    }
+  }
+}
+
 pub fn Calls.follow(edit self, before: Ladder, after: Ladder) {
   // **Nobody is left out.** No client is taken to know of the change.
   claim every id, _ in after.holds {

@@ -391,3 +391,16 @@ test "clients who were told of a sale are called again when it's undone" {
   expect saved().events_to_call() == [EventId(1), EventId(2)]
   expect desk.screen().contains("Now first in line (was confirmed).")
 }
+
+test "a tick that's undone stays undone, when undo goes on to another change" {
+  var desk = desk_with(rivals().after(:confirm(EventId(1))))
+  expect desk.press("4nAnnex\t1\r2 uu").contains("Undone: Added Annex.")
+  expect saved() == rivals().after(:confirm(EventId(1)))
+}
+
+test "undo doesn't take away a hall that a client has been told of" {
+  var desk = desk_with(rivals())
+  desk.press("4nAnnex\t1\r1m{down.repeat(3)}\r2 ")
+  expect desk.press("uu").contains("Moved from Annex, 11 Jan 1970")
+  expect desk.press("u").contains("Can't undo any further") and saved().halls.size == 2
+}

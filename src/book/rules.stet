@@ -84,6 +84,18 @@ spec fn keeps_calls(before: Book, after: Book, change: Change) -> Bool {
   }
 }
 
+// **Undo can't take back a phone call.** All is as it was, except that whoever has since been told
+// something else is on the list.
+pub spec fn restores(earlier: Book, told: [Told], book: Book) -> Bool {
+  identical(book, Book { ..earlier, calls: book.calls })
+    and (every id, _ in earlier.calls.last_heard { book.calls.last_heard.has(id) })
+    and every each in told {
+      not book.ladder.holds.has(each.id)
+        or is_at(book.ladder, each.id, each.place)
+        or book.calls.last_heard.has(each.id)
+    }
+}
+
 // The harm that must never happen: a client's hold changes, and nobody is told to call them.
 pub proof fn no_client_is_left_in_the_dark(
   before: Book,
