@@ -404,3 +404,10 @@ test "undo doesn't take away a hall that a client has been told of" {
   expect desk.press("uu").contains("Moved from Annex, 11 Jan 1970")
   expect desk.press("u").contains("Can't undo any further") and saved().halls.size == 2
 }
+
+test "a release doesn't silently drop a call that hasn't been made" {
+  var desk = desk_with(rivals().after(:confirm(EventId(1))))
+  question = desk.press("{down}{each("x", "r")}")
+  expect not question.contains("Nobody will need a call.")
+  expect question.contains("hasn't been made") and question.contains("Bumped: the space is sold.")
+}
