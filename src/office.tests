@@ -142,6 +142,24 @@ fn Office.rerank(edit self, id: HoldId, choice: u8) -> Bool {
   true
 }
 
+// The question has to show each call that the release would add, alter or drop unmade.
+fn Office.release(edit self, key: Str, holds: [HoldId]) {
+  before = copy @paper
+  for id in holds { @paper.diary.erase(id) }
+
+  @desk.session.resize((80, 100))
+  question = @desk.press(key)
+  @desk.session.resize((80, 24))
+  for event in before.events() {
+    is_dropped = before.untold(event).any(id => holds.has(id))
+    is_affected = @paper.diary.of_event(event).any(id => @paper.truth(id) != before.truth(id))
+    expect question.contains("│ {name(event)} ")
+      == (is_dropped or (is_affected and @paper.to_call().has(event)))
+  }
+
+  @desk.press("y")
+}
+
 // Takes a step at the keys and on paper. Returns whether it's one that can be undone.
 fn Office.take_step(edit self, step: Step) -> Bool {
   ids = @paper.diary.entries.keys()
@@ -158,15 +176,13 @@ fn Office.take_step(edit self, step: Step) -> Bool {
     :release(event) => {
       holds = @paper.diary.of_event(event)
       @select(holds.last() else return false)
-      @desk.press("ry")
-      for id in holds { @paper.diary.erase(id) }
+      @release("r", holds)
       true
     }
     :release_hold(choice) => {
       id = pick(ids, choice) else return false
       @select(id)
-      @desk.press("xy")
-      @paper.diary.erase(id)
+      @release("x", [id])
       true
     }
   }
