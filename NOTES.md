@@ -5,6 +5,7 @@
 2. **May an event that isn't first be confirmed?** Here it may not. The manager moves it up the ranks first, on purpose.
 3. **Are there teardown days?** The spec has only setup days, so count a move-out among the event's own days.
 4. **Does a call count as made when its tick is undone?** To undo a change you have to undo the ticks that followed it, so the program can't tell. Here it allows for both: the call goes back on the list, and if you go on to undo the change, its client is listed to hear that. After a mistaken tick, that's one call too many.
+5. **Should a call outlive its hold?** Here a release drops any call that's still to be made about that hold, such as one to say that it was bumped. The question before the release shows that call and warns of it. The alternative is to keep released holds on the list until they're ticked off.
 
 ## Rules that must always hold
 1. Two confirmed events never share any floor on the same day, setup days included.

@@ -28,8 +28,14 @@ pub table Tab | title: Str {
   halls       | "Halls"
 }
 
-// A change that's waiting for a yes, with the calls that it would lead to.
-pub data Question { title: Text, description: Text, change: Change, calls: List<Line> }
+// A change that's waiting for a yes, with the calls that it would lead to or drop.
+pub data Question {
+  title: Text,
+  description: Text,
+  change: Change,
+  calls: List<Line>,
+  dropped_calls: List<Line>,
+}
 
 // A move that's being tried out. The hold keeps its places until it's finished.
 pub data Move { id: HoldId, booking: Booking, outcome: Outcome }
@@ -314,7 +320,8 @@ fn App.ask(edit self, title: Text, description: Text, change: Change) {
   affected = next.events_of(calls.changed_positions(@book.ladder, next.ladder))
   to_call = next.events_to_call().filter(event => affected.has(event))
   lines = to_call.flat_map(event => details.call(next, event))
-  @dialog = :question(Question { title, description, change, calls: lines })
+  dropped_calls = details.dropped_calls(@book.value, next)
+  @dialog = :question(Question { title, description, change, calls: lines, dropped_calls })
 }
 
 pub fn App.agree(edit self, question: Question) {

@@ -77,8 +77,19 @@ pub fn of_event(book: Book, event: EventId) -> List<Line> {
 
 // Returns whom to call about an event, and what to say.
 pub fn call(book: Book, event: EventId) -> List<Line> {
+  call_about(book, event, book.holds_of(event))
+}
+
+// Returns the calls that are still to be made about holds that `next` lacks.
+pub fn dropped_calls(book: Book, next: Book) -> List<Line> {
+  ids = book.calls.last_heard.keys().filter(id => not next.ladder.holds.has(id))
+  book.events_of(ids)
+    .flat_map(event => call_about(book, event, book.holds_of(event).filter(id => ids.has(id))))
+}
+
+fn call_about(book: Book, event: EventId, ids: [HoldId]) -> List<Line> {
   var lines: List<Line> = [heading(book.events[event])], is_first_somewhere = false
-  for id in book.holds_of(event) {
+  for id in ids {
     heard = book.calls.last_heard.get(id) else continue
     now = calls.position(book.ladder, id)
     kind = look.of(now.standing)

@@ -28,20 +28,26 @@ fn sheet_dialog(edit state: App, title: Str, lines: [Line]) {
 fn question_dialog(edit state: App, question: Question) {
   ui.dialog("question", "y for yes, n for no", width: dialog_width, gap: 1, () => {
     ui.text(question.title, style: look.strong)
-    ui.column(() => {
-      ui.label(
-        if question.calls.is_empty() {
-          "Nobody will need a call."
-        } else {
-          "You'll have these calls to make:"
-        },
-        style: look.muted,
-      )
-      for line in question.calls { ui.styled_text(line) }
-    })
+    call_section(
+      "This call hasn't been made, and will leave the list:",
+      look.warning,
+      question.dropped_calls,
+    )
+    call_section("You'll have these calls to make:", look.muted, question.calls)
+    if question.calls.is_empty() and question.dropped_calls.is_empty() {
+      ui.label("Nobody will need a call.", style: look.muted)
+    }
 
     if ui.is_pressed(:char('y')) { state.agree(question) }
     if ui.is_pressed(:char('n')) or ui.is_pressed(:escape) { state.dialog = none }
+  })
+}
+
+fn call_section(title: Str, style: Style, lines: [Line]) {
+  if lines.is_empty() { return }
+  ui.column(() => {
+    ui.label(title, style: style)
+    for line in lines { ui.styled_text(line) }
   })
 }
 
