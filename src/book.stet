@@ -169,6 +169,17 @@ pub fn Book.after(self, change: Change) -> Book {
 
   claim if succeeds { does_as_asked(@ladder, result.ladder, change) }
   claim if succeeds { adds_only_as_asked(@ladder, result.ladder, change) }
+  claim if succeeds { bumps_only_as_asked(@ladder, result.ladder, change) }
+  claim if succeeds and change is :trade_places(rising, falling) {
+    has_traded(@ladder, result.ladder, rising, falling)
+  }
+
+  claim if succeeds { keeps_clients(self, result, change) }
+  claim if is_consistent(self) and change is :add_event(event, booking) {
+    succeeds == @ladder.sales_on(booking).is_empty()
+      and if succeeds { has_placed(self, result, event, booking) }
+  }
+
   claim if succeeds { keeps_calls(self, result, change) }
   claim if succeeds and has_only_news(@calls, @ladder) {
     has_only_news(result.calls, result.ladder)
@@ -223,6 +234,17 @@ fn Book.apply(edit self, change: Change) {
 
   claim if succeeds { does_as_asked(old @ladder, @ladder, change) }
   claim if succeeds { adds_only_as_asked(old @ladder, @ladder, change) }
+  claim if succeeds { bumps_only_as_asked(old @ladder, @ladder, change) }
+  claim if change is :trade_places(rising, falling) {
+    has_traded(old @ladder, @ladder, rising, falling)
+  }
+
+  claim if succeeds { keeps_clients(old self, self, change) }
+  claim if is_consistent(old self) and change is :add_event(event, booking) {
+    succeeds == (old @ladder).sales_on(booking).is_empty()
+      and if succeeds { has_placed(old self, self, event, booking) }
+  }
+
   claim if change is :tick_off(_) { identical(@ladder, old @ladder) }
   claim if change is :confirm(event) { succeeds == can_confirm(old @ladder.holds, event) }
   claim if change is :release(_) | :release_hold(_) | :tick_off(_) { succeeds }
@@ -237,6 +259,8 @@ fn Book.apply(edit self, change: Change) {
     })
       and (every _, was in (old @ladder).holds { @has_room_for(was.booking.space) })
       and every _, heard in @calls.last_heard { @has_room_for(heard.booking.space) }
+  } by {
+    cases change
   }
 
   match change {

@@ -69,6 +69,50 @@ spec fn adds_only_as_asked(before: Ladder, after: Ladder, change: Change) -> Boo
   }
 }
 
+// A hold leaves the line only for a sale of its floor, and returns only when it's moved.
+spec fn bumps_only_as_asked(before: Ladder, after: Ladder, change: Change) -> Bool {
+  every id, was in before.holds {
+    if after.holds.get(id) is some(hold) {
+      if was.status is :bumped {
+        (hold.status is not :bumped) == (change is :move(moved, _) and moved == id)
+      } else {
+        hold.status is not :bumped
+          or (change is :confirm(event) and any _, winner in before.holds {
+            winner.event == event and was.booking.overlaps(winner.booking)
+          })
+      }
+    }
+  }
+}
+
+// The rising hold is now behind the falling one nowhere, and no other hold has been touched.
+spec fn has_traded(before: Ladder, after: Ladder, rising: HoldId, falling: HoldId) -> Bool {
+  after.holds.get(rising) is some(risen)
+    and after.holds.get(falling) is some(fallen)
+    and (every lane: Lane { not is_ahead(fallen, risen, lane) })
+    and every id, was in before.holds {
+      id == rising or id == falling or identical(after.holds.get(id), some(was))
+    }
+}
+
+// An event's name, client and phone number change only when it's edited.
+spec fn keeps_clients(before: Book, after: Book, change: Change) -> Bool {
+  every id, was in before.events {
+    if after.events.get(id) is some(event) {
+      event == if change is :edit_event(edited, wanted) and edited == id { wanted } else { was }
+    }
+  }
+}
+
+// A new event has a hold of its own.
+spec fn has_placed(before: Book, after: Book, event: Event, booking: Booking) -> Bool {
+  any _, hold in after.ladder.holds {
+    hold.booking == booking
+      and not before.events.has(hold.event)
+      and after.events.get(hold.event) == event
+  }
+}
+
 // **Nobody is left off the call list.** What a client is taken to know changes only when they're
 // ticked off.
 spec fn keeps_calls(before: Book, after: Book, change: Change) -> Bool {
