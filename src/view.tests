@@ -411,3 +411,12 @@ test "a release doesn't silently drop a call that hasn't been made" {
   expect not question.contains("Nobody will need a call.")
   expect question.contains("hasn't been made") and question.contains("Bumped: the space is sold.")
 }
+
+test "an event isn't placed twice when its save fails after taking effect" {
+  var desk = desk_with(rivals())
+  Disk.syncs_before_failure = 1
+  desk.press("nWedding\r")
+  Disk.syncs_before_failure = none
+  desk.press("\r\r")
+  expect saved().events_matching("Wedding").size == 1
+}
