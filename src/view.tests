@@ -420,3 +420,13 @@ test "an event isn't placed twice when its save fails after taking effect" {
   desk.press("\r\r")
   expect saved().events_matching("Wedding").size == 1
 }
+
+test "wherever a save or an undo fails, the screen says what's in the file" {
+  var desk = desk_with(rivals())
+  desk.press("-")
+  before = saved()
+  Disk.failing_changes = [each(0..12)]
+  screen = desk.press(each("nWedding\r", "{up}cy", "+", "2 ", "u"))
+  expect desk.state.book.value == saved()
+  expect screen.contains("Couldn't save") == (saved() == before)
+}
