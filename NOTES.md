@@ -30,3 +30,4 @@
 - A change is refused if a colleague has saved since the screen was last brought up to date, which doesn't happen while a dialog or a move is open. What was typed for a new event or hall is kept for another try.
 - When a colleague's change arrives, the same hold, call, event or hall stays selected, or if that has gone, whichever now has its row. If the selected call or hall has changed or gone, or the selected hold has moved, gone or has another line in its lane, the very next key can't change the book.
 - If the file is moved or deleted while it's open, changes are refused until it's back or `!` writes it again. That writes what this screen shows, which may lack a colleague's last change.
+- If the disk reports an error once a change is already in the file, the change is shown with a warning, and undo starts afresh.

@@ -189,11 +189,21 @@ pub fn App.complain(edit self, message: Str) { @notice = :problem(message) }
 // The screen changes only once the file has.
 fn App.save(edit self, next: Frozen<Book>) {
   @file.save(next.value) catch e {
-    if e is not Outdated(_) { fail Refused { message: "Couldn't save: {e}" } }
+    is_a_change = @book.value != next.value
     @read_changes() catch unreadable { fail Refused { message: "Couldn't save: {unreadable}" } }
-    fail Refused {
-      message: "Not saved, as someone else has just changed the book. Look, and try again.",
+    if e is Outdated(_) {
+      fail Refused {
+        message: "Not saved, as someone else has just changed the book. Look, and try again.",
+      }
     }
+
+    // A save can fail once the new file is in place, and then it mustn't be tried again.
+    if is_a_change and @book.value == next.value {
+      @dialog = none
+      fail Refused { message: "That's done, but a power cut may lose it: {e}" }
+    }
+
+    fail Refused { message: "Couldn't save: {e}" }
   }
 
   @adopt(next)
