@@ -77,3 +77,15 @@ test "a file that breaks the rules is refused" {
   expect edited(`"event":2`, `"event":9`) fails Inconsistent {}
   expect edited(`"rooms":3`, `"rooms":2`) fails Inconsistent {}
 }
+
+// The first version wrote this. It has a sale, a bumped hold, a trade of ranks and calls to make.
+const sample: [u8] = embed "golden/book.json"
+
+test "a file from the first version opens, and its ranks still count" {
+  Fs.files["book.json"] = copy sample
+  book = open("book.json").1
+  expect book.events.keys().map(event => book.standing_of(event))
+    == [:confirmed, :bumped, :behind(2), :first]
+  expect book.events_to_call().sorted() == [EventId(1), EventId(2), EventId(4)]
+  expect book.after(:release(EventId(4))).standing_of(EventId(3)) == :first
+}
