@@ -1,11 +1,12 @@
 # Notes
 
 ## Open questions for the owner
-1. **What becomes of a hold when its space is confirmed to someone else?** Here it's *bumped*: it leaves every lane, which promotes whoever was behind it, and stays on the books to be moved or released. If the sale falls through, its client goes on the call list, but it doesn't return by itself, and it returns at the back. Giving it its old place would demote clients who have since been told that they're first.
+1. **What becomes of a hold when its space is confirmed to someone else?** Here it's *bumped*: it leaves every lane, which promotes whoever was behind it, and stays on the books to be moved or released. If the sale falls through, its client goes on the call list, but it doesn't return by itself, and it returns at the back. Giving it its old place would demote clients who have since been told that they're first. So bumped holds also lose their order among themselves: the call list doesn't say who was ahead, and whoever you put back first leads.
 2. **May an event that isn't first be confirmed?** Here it may not. The manager moves it up the ranks first, on purpose.
 3. **Are there teardown days?** The spec has only setup days, so count a move-out among the event's own days.
 4. **Does a call count as made when its tick is undone?** To undo a change you have to undo the ticks that followed it, so the program can't tell. Here it allows for both: the call goes back on the list, and if you go on to undo the change, its client is listed to hear that. After a mistaken tick, that's one call too many.
 5. **Should a call outlive its hold?** Here a release drops any call that's still to be made about that hold, such as one to say that it was bumped. The question before the release shows that call and warns of it. The alternative is to keep released holds on the list until they're ticked off.
+6. **May a trade of ranks pass a third hold?** Here it may. If Expo trades with Gala in room A, and room B has Gala, Chess, Expo, then B becomes Expo, Chess, Gala. Chess is still second and gets no call, but now waits on Expo. The alternative is to refuse the trade until the two are neighbors in every lane.
 
 ## Rules that must always hold
 1. Two confirmed events never share any floor on the same day, setup days included.

@@ -44,10 +44,11 @@ The proofs cover calls that return. They don't rule out a panic, and lookups by 
 - Confirming or releasing leaves the holds that remain in their order in every lane, and no other event's hold stops being first.
 - A new or moved hold is last in each lane that it joins, and keeps its place in each that it stays in. A trade of ranks swaps just those two holds.
 
-**Every change to the book** (src/book.stet, src/book/rules.stet and src/calls.stet). Undo isn't one of these, since it brings back an earlier book whole.
+**Every change to the book** (src/book.stet, src/book/rules.stet and src/calls.stet). Undo isn't one of these, and has its own rule below.
 
-- Nobody passes a hold that stays in its lane, except by a trade of ranks.
-- A hold is released, moved or confirmed exactly when the change asks for that. None appears that wasn't asked for.
+- Nobody passes a hold that stays in its lane, except by a trade of ranks. That puts the rising hold ahead of the falling one wherever they meet, and alters no other hold, though they may pass one that's between them.
+- A hold is released, moved or confirmed exactly when the change asks for that. None appears that wasn't asked for. One is bumped only when an event that overlaps it is confirmed, and is back in line exactly when it's moved or put back.
+- A new event is refused exactly when some of its floor is sold, and otherwise gets its hold. An event's name, client and phone number change only when it's edited.
 - When a hold's standing, rooms or days change, its event is on the call list until it's ticked off, or the hold is released or is again as its client last heard. A tick clears just that event. No change makes a call with nothing new to say.
 - A change that names the book's own rooms and events leaves its halls, events, holds and calls matching up, as a file's have to.
 
@@ -60,10 +61,12 @@ The proofs cover calls that return. They don't rule out a panic, and lookups by 
 
 - The question before a confirmation or a release holds just that change, for the event or the hold that it was given.
 - A change or an undo is reported as made only if the book that's then shown was given to a save that succeeded. A change that fails leaves the book as it was, or shows one just read from the file.
-- Only that save writes files. It refuses if it finds other bytes in the file than those that it remembers, and reading a colleague's change leaves nothing to undo.
+- Undo brings back the book that it kept, with all of that book's calls. Of the ticks that it has kept since, each that told a client something else puts them on the list too.
+- Only that save writes files. It refuses if the file that it remembers has gone or has other bytes, and reading a colleague's change leaves nothing to undo.
 
 ## What's only tested
 - The screen, the keys and the forms, which is to say that the book is given what you typed or selected, and that its answers are what's drawn. That includes the words of a call, the order of the lists and the search.
-- Which book undo brings back. src/office.tests checks this and the main keys and screens against a paper diary, on generated steps in two halls and at two desks.
-- That a save remembers the right bytes, reaches the disk and reads back the same, with a full disk, a power cut, a damaged file and colleagues who save at once.
+- Which book and which ticks undo keeps, and which calls a question shows. src/office.tests checks these and the main keys and screens against a paper diary, on generated steps in two halls and at two desks.
+- That a colleague's change doesn't turn your next key on another hold, call or hall (src/colleagues.tests).
+- That a save remembers the right bytes, reaches the disk and reads back the same, with a full or failing disk, a power cut, a damaged file and colleagues who save at once.
 - Size: test/large.py runs the main commands on 10,000 holds, and on holds of the largest size.
