@@ -2,11 +2,8 @@
 
 ## Open questions for the owner
 1. **What becomes of a hold when its space is confirmed to someone else?** Here it's *bumped*: it leaves every lane, which promotes whoever was behind it, and stays on the books to be moved or released. If the sale falls through, its client goes on the call list, but it doesn't return by itself, and it returns at the back. Giving it its old place would demote clients who have since been told that they're first. So bumped holds also lose their order among themselves: the call list doesn't say who was ahead, and whoever you put back first leads.
-2. **May an event that isn't first be confirmed?** Here it may not. The manager moves it up the ranks first, on purpose.
-3. **Are there teardown days?** The spec has only setup days, so count a move-out among the event's own days.
-4. **Does a call count as made when its tick is undone?** To undo a change you have to undo the ticks that followed it, so the program can't tell. Here it allows for both: the call goes back on the list, and if you go on to undo the change, its client is listed to hear that. After a mistaken tick, that's one call too many.
-5. **Should a call outlive its hold?** Here a release drops any call that's still to be made about that hold, such as one to say that it was bumped. The question before the release shows that call and warns of it. The alternative is to keep released holds on the list until they're ticked off.
-6. **May a trade of ranks pass a third hold?** Here it may. If Expo trades with Gala in room A, and room B has Gala, Chess, Expo, then B becomes Expo, Chess, Gala. Chess is still second and gets no call, but now waits on Expo. The alternative is to refuse the trade until the two are neighbors in every lane.
+2. **Should a call outlive its hold?** Here a release drops any call that's still to be made about that hold, such as one to say that it was bumped. The question before the release shows that call and warns of it. The alternative is to keep released holds on the list until they're ticked off.
+3. **May a trade of ranks pass a third hold?** Here it may. If Expo trades with Gala in room A, and room B has Gala, Chess, Expo, then B becomes Expo, Chess, Gala. Chess is still second and gets no call, but now waits on Expo. The alternative is to refuse the trade until the two are neighbors in every lane.
 
 ## Rules that must always hold
 1. Two confirmed events never share any floor on the same day, setup days included.
@@ -18,6 +15,8 @@
 
 ## Other rules that a user would notice
 - A hall divides into 1 to 26 rooms in a row, lettered from A. A hold takes neighboring rooms of one hall, for 1 to 366 days and 0 to 366 setup days. Other shapes are several holds of one event. Past dates are allowed.
+- There are no teardown days. A move-out counts among the event's own days.
+- Only an event that's first may be confirmed.
 - An event's holds are confirmed all together or not at all, so one that's bumped has to be moved or released first. A hold that's added to a confirmed event is tentative until it's confirmed too.
 - An event stands where its worst hold does, and a hold's rank is that of its worst lane.
 - A hold can't be placed on floor that's sold, or that its own event already holds.
@@ -28,6 +27,7 @@
 - A released hold is deleted, and an event goes with its last hold.
 - A hall can't be removed or divided again while a hold or a pending call names it. Halls' names differ by more than case.
 - Undo goes back through the last 100 changes of this run, including calls that were ticked off, and never past a colleague's change. Nor does it take away a hall or rooms that a call would still have to name.
+- A tick that's undone may have been a real call. So the call goes back on the list, and if the change before it is undone too, its client is listed to hear that.
 - A change is refused if a colleague has saved since the screen was last brought up to date, which doesn't happen while a dialog or a move is open. What was typed for a new event or hall is kept for another try.
 - When a colleague's change arrives, the same hold, call, event or hall stays selected, or if that has gone, whichever now has its row. If the selected call or hall has changed or gone, or the selected hold has moved, gone or has another line in its lane, the very next key can't change the book.
 - If the file is moved or deleted while it's open, changes are refused until it's back or `!` writes it again. That writes what this screen shows, which may lack a colleague's last change.
