@@ -2,6 +2,7 @@
 import extra/term_ui as ui
 import extra/tui { Frame }
 import ./app { App }
+import ./floor { Day }
 import ./view { show }
 
 pub const up = "\x1b[A"
@@ -12,20 +13,21 @@ pub const escape = "\x1b"
 pub const home = "\x1b[H"
 pub const clear = "\x15"
 
-// Today is 11 January 1970.
-const test_day = 10
+// 7 January 2027.
+pub const january_7 = 20_825
 
 // Someone with the program open.
-pub data Desk { state: App, session: ui.Session }
+pub data Desk { state: App, session: ui.Session, today: Day }
 
-pub fn Desk.new() -> Desk {
-  var desk = Desk { state: App.open("book.json", test_day), session: ui.Session.new((80, 24)) }
+// Unless a test says otherwise, today is 11 January 1970.
+pub fn Desk.new(today: Day = 10) -> Desk {
+  var desk = Desk { state: App.open("book.json", today), session: ui.Session.new((80, 24)), today }
   _ = desk.screen()
   desk
 }
 
 pub fn Desk.frame(edit self) -> Frame {
-  @session.render((edit provider) => with ui.View = edit provider { show(edit @state, test_day) })
+  @session.render((edit provider) => with ui.View = edit provider { show(edit @state, @today) })
 }
 
 pub fn Desk.screen(edit self) -> Text { @frame().text() }
