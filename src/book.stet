@@ -4,8 +4,8 @@ import unicode
 import ./calls { Calls, Position, Told, believes, has_only_news, is_at }
 import ./floor { Booking, HallId, Lane, Space, max_rooms }
 import ./ladder {
-  EventId, Hold, HoldId, Ladder, Standing, can_confirm, has_standing, is_ahead, obstructs,
-  stands_in,
+  EventId, Hold, HoldId, Ladder, Standing, can_confirm, comes_before, has_standing, is_ahead,
+  obstructs, stands_in,
 }
 
 part book/rules
@@ -167,6 +167,7 @@ pub fn Book.after(self, change: Change) -> Book {
     change is :trade_places(_, _) or nobody_passes(@ladder, result.ladder)
   }
 
+  claim if succeeds { keeps_bumped_order(@ladder, result.ladder) }
   claim if succeeds { does_as_asked(@ladder, result.ladder, change) }
   claim if succeeds { adds_only_as_asked(@ladder, result.ladder, change) }
   claim if succeeds { bumps_only_as_asked(@ladder, result.ladder, change) }
@@ -232,6 +233,7 @@ fn Book.apply(edit self, change: Change) {
     change is :trade_places(_, _) or nobody_passes(old @ladder, @ladder)
   }
 
+  claim if succeeds { keeps_bumped_order(old @ladder, @ladder) }
   claim if succeeds { does_as_asked(old @ladder, @ladder, change) }
   claim if succeeds { adds_only_as_asked(old @ladder, @ladder, change) }
   claim if succeeds { bumps_only_as_asked(old @ladder, @ladder, change) }

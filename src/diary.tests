@@ -12,6 +12,7 @@ pub data Entry {
   is_bumped: Bool = false,
 }
 
+// A bumped hold is crossed out, and stays where it was on each page.
 pub data Diary { entries: Map<HoldId, Entry> = Map(), pages: Map<Cell, List<HoldId>> = Map() }
 
 pub fn cells_of(wanted: Wanted) -> List<Cell> {
@@ -24,7 +25,13 @@ pub fn cells_of(wanted: Wanted) -> List<Cell> {
   cells
 }
 
-pub fn Diary.page(self, cell: Cell) -> List<HoldId> { @pages.get(cell) else [] }
+pub fn Diary.page(self, cell: Cell) -> List<HoldId> {
+  (@pages.get(cell) else []).filter(id => not @entries[id].is_bumped)
+}
+
+fn Diary.crossed_out(self, cell: Cell) -> List<HoldId> {
+  (@pages.get(cell) else []).filter(id => @entries[id].is_bumped)
+}
 
 fn Diary.on_pages(self, cells: [Cell]) -> List<HoldId> { cells.flat_map(cell => @page(cell)) }
 
@@ -41,7 +48,7 @@ pub fn Diary.write(edit self, id: HoldId, entry: Entry) -> Bool {
     if other != id and is_refused { return false }
   }
 
-  @strike(id, entry.cells)
+  if entry.is_bumped { @strike(id, []) } else { @strike(id, entry.cells) }
   for cell in entry.cells { @pages.get_or_insert(cell, []).push_unique(id) }
   @entries[id] = Entry { ..entry, is_bumped: false }
   true
@@ -63,7 +70,6 @@ pub fn Diary.confirm(edit self, event: Int) -> Bool {
     @entries[id].is_confirmed = true
     for other in @on_pages(@entries[id].cells).filter(each => each != id) {
       @entries[other].is_bumped = true
-      @strike(other, [])
     }
   }
 
@@ -71,6 +77,7 @@ pub fn Diary.confirm(edit self, event: Int) -> Bool {
 }
 
 pub fn Diary.trade(edit self, rising: HoldId, falling: HoldId) {
+  if @entries[rising].is_bumped or @entries[falling].is_bumped { return }
   for _, edit page in @pages {
     if page.find(falling) is some(front) and page.find(rising) is some(back) and front < back {
       page.swap(front, back)
@@ -112,6 +119,7 @@ pub fn expect_agreement(real: Ladder, diary: Diary) {
     for room, letter in ["A", "B", "C"] {
       for day in -1..8 {
         expect real.line(lane(letter, day, hall)) == diary.page((hall, room, day))
+        expect real.bumped_from(lane(letter, day, hall)) == diary.crossed_out((hall, room, day))
       }
     }
   }

@@ -9,7 +9,8 @@ part ladder/standing, ladder/locality, ladder/promotion, ladder/moving, ladder/s
 pub type HoldId = distinct Int
 pub type EventId = distinct Int
 
-// A hold is bumped when some of its floor is confirmed to another event. It's then in no lane.
+// A hold is bumped when some of its floor is confirmed to another event. It's then in no lane,
+// but it keeps its tickets, which give the order of the bumped holds among themselves.
 pub type Status = tentative | confirmed | bumped
 
 pub data Hold {
@@ -33,6 +34,13 @@ pub spec fn stands_in(hold: Hold, lane: Lane) -> Bool {
 
 pub spec fn is_ahead(front: Hold, back: Hold, lane: Lane) -> Bool {
   stands_in(front, lane) and stands_in(back, lane) and front.ticket_in(lane) < back.ticket_in(lane)
+}
+
+// Like `is_ahead`, but a bumped hold counts as if it had stayed in its place.
+pub spec fn comes_before(front: Hold, back: Hold, lane: Lane) -> Bool {
+  needs(front.booking, lane)
+    and needs(back.booking, lane)
+    and front.ticket_in(lane) < back.ticket_in(lane)
 }
 
 // Two holds may share a lane only if both are tentative, and one of them is ahead.

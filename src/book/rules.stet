@@ -38,6 +38,22 @@ spec fn nobody_passes(before: Ladder, after: Ladder) -> Bool {
   }
 }
 
+// **Bumped holds keep their order,** as they're bumped and for as long as they stay so.
+spec fn keeps_bumped_order(before: Ladder, after: Ladder) -> Bool {
+  every id, hold in after.holds {
+    every other_id, other in after.holds {
+      every lane: Lane {
+        if hold.status is :bumped and other.status is :bumped {
+          before.holds.has(id)
+            and before.holds.has(other_id)
+            and comes_before(hold, other, lane)
+              == comes_before(before.holds[id], before.holds[other_id], lane)
+        }
+      }
+    }
+  }
+}
+
 // A hold leaves, moves or is confirmed exactly when the change asks for that.
 spec fn does_as_asked(before: Ladder, after: Ladder, change: Change) -> Bool {
   every id, was in before.holds {

@@ -57,6 +57,12 @@ pub fn Ladder.bumped_from(self, lane: Lane) -> List<HoldId> {
       == (@holds.get(id) is some(hold) and hold.status is :bumped and needs(hold.booking, lane))
   }
 
+  claim every front in 0..result.size {
+    every back in front + 1..result.size {
+      not comes_before(@holds[result[back]], @holds[result[front]], lane)
+    }
+  }
+
   @holds.filter_map((id, hold) => if hold.status is :bumped and hold.booking.covers(lane) {
     id
   } else {
