@@ -1,14 +1,13 @@
 # Notes
 
 ## Open questions for the owner
-1. **What becomes of a hold when its space is confirmed to someone else?** Here it's *bumped*: it leaves every lane, which promotes whoever was behind it, and stays on the books to be moved or released. If the sale falls through, its client goes on the call list, but it doesn't return by itself, and it returns at the back. Giving it its old place would demote clients who have since been told that they're first. So bumped holds also lose their order among themselves: the call list doesn't say who was ahead, and whoever you put back first leads.
-2. **Should a call outlive its hold?** Here a release drops any call that's still to be made about that hold, such as one to say that it was bumped. The question before the release shows that call and warns of it. The alternative is to keep released holds on the list until they're ticked off.
-3. **May a trade of ranks pass a third hold?** Here it may. If Expo trades with Gala in room A, and room B has Gala, Chess, Expo, then B becomes Expo, Chess, Gala. Chess is still second and gets no call, but now waits on Expo. The alternative is to refuse the trade until the two are neighbors in every lane.
+1. **Should a call outlive its hold?** Here a release drops any call that's still to be made about that hold, such as one to say that it was bumped. The question before the release shows that call and warns of it. The alternative is to keep released holds on the list until they're ticked off.
+2. **May a trade of ranks pass a third hold?** Here it may. If Expo trades with Gala in room A, and room B has Gala, Chess, Expo, then B becomes Expo, Chess, Gala. Chess is still second and gets no call, but now waits on Expo. The alternative is to refuse the trade until the two are neighbors in every lane.
 
 ## Rules that must always hold
 1. Two confirmed events never share any floor on the same day, setup days included.
 2. A hold is called first only if it leads for every room and day that it needs, and I see everyone who stands ahead of it.
-3. Confirming or releasing an event never reorders the holds that remain.
+3. Confirming or releasing an event never changes the order of the holds that remain in line, or that of the bumped holds among themselves.
 4. Nobody jumps the line. A hold joins each lane at the back, and passes another only when I rerank it.
 5. Every client whose standing has changed is on my list to call, until I tick them off.
 6. A change that the screen shows as made is saved, and never overwrites a colleague's.
@@ -20,6 +19,8 @@
 - An event's holds are confirmed all together or not at all, so one that's bumped has to be moved or released first. A hold that's added to a confirmed event is tentative until it's confirmed too.
 - An event stands where its worst hold does, and a hold's rank is that of its worst lane.
 - A hold can't be placed on floor that's sold, or that its own event already holds.
+- A hold is *bumped* when some of its floor is confirmed to another event. It leaves every lane, and stays on the books to be moved or released. It's *open again* once none of its floor is sold, but it never returns by itself, and it returns at the back.
+- In each lane, bumped holds keep the order among themselves that they'd have if each had stayed in its place, and the ladder shows them in it.
 - A moved hold keeps its place in the lanes that it stays in. So two holds can each lead somewhere, and then neither is first until they trade ranks.
 - A trade applies in every lane where the falling hold is ahead of the rising one. A hold that's between them keeps its rank.
 - A confirmed hold can move, but only onto floor that nobody else is in line for.

@@ -51,6 +51,7 @@ pub fn Ladder.line(self, lane: Lane) -> List<HoldId> {
   ids
 }
 
+// Returns the holds that were bumped from a lane, in the order that they'd have in it.
 pub fn Ladder.bumped_from(self, lane: Lane) -> List<HoldId> {
   claim every id: HoldId {
     result.has(id)
@@ -63,11 +64,12 @@ pub fn Ladder.bumped_from(self, lane: Lane) -> List<HoldId> {
     }
   }
 
-  @holds.filter_map((id, hold) => if hold.status is :bumped and hold.booking.covers(lane) {
-    id
-  } else {
-    none
+  var ids = @holds.filter_map((id, hold) => {
+    if hold.status is :bumped and hold.booking.covers(lane) { id } else { none }
   })
+
+  ids.sort_by(id => @holds[id].ticket_in(lane))
+  ids
 }
 
 // Returns just the holds that touch these days, which is all that a calendar needs to search.
