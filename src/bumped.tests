@@ -1,6 +1,7 @@
 // When a sale falls through, the clients whom it bumped are owed an offer in their old order.
 import system { FakeDisk }
-import ./desk { Desk, down, january_7 }
+import ./book { Book }
+import ./desk { Desk, clear, down, escape, january_7, up }
 
 with Fs, Disk, FileInfo, FileControl = FakeDisk.new()
 
@@ -25,4 +26,36 @@ test "the ladder shows bumped holds in the order that they stood in" {
   rows = desk.screen().lines().filter(line => line.contains(" out ")).map(line => "{line}")
   expect rows.size == 2 and rows[0].contains("×Cra") and rows[1].contains("×Boo")
   expect desk.press("\r").contains("│ Crafts") and desk.press("\r{down}\r").contains("│ Books")
+}
+
+fn saved() -> Book { Book.decode(Fs.files["book.json"]) }
+
+test "the call and the sheet say who is owed the first offer" {
+  var desk = fallen_sale()
+  expect not desk.press("\r").contains("Offer it first")
+  expect desk.press("{escape}{down}\r").contains("Offer it first to Crafts")
+
+  expect desk.press("{escape}2").count("Offer it first to Crafts") == 1
+  crafts = desk.press(" ")
+  expect crafts.contains("Ticked off the call about Books.") and crafts.contains("open again")
+  expect not crafts.contains("Offer it first")
+}
+
+test "a change in who is owed the first offer makes no call" {
+  var desk = fallen_sale()
+  expect desk.press("2  1ry").contains("Released Crafts.") and saved().events_to_call().is_empty()
+  expect not desk.press("\r").contains("Offer it first")
+}
+
+test "a hold that's still bumped is owed no offer" {
+  var desk = Desk.new(january_7)
+  desk.press("nHall\t2\r{go_to_march_10}")
+  for (name, rooms) in [("Auto", "A"), ("Darts", "B"), ("Crafts", "A-B"), ("Books", "A")] {
+    desk.press("n{name}\t\t\t\t{clear}{rooms}\r")
+  }
+
+  calls = desk.press("3cy3{down}cy3{up}ry")
+  expect calls.count("open again") == 1 and not calls.contains("Offer it first")
+  screen = desk.press("1b")
+  expect screen.contains("Books is back in line.") and screen.contains("★ first in line")
 }

@@ -2,6 +2,7 @@
 import extra/tui { Run, Style }
 import ./book { Book, Event, is_for }
 import ./calls
+import ./floor { Booking }
 import ./ladder { EventId, HoldId, obstructs }
 import ./look
 import ./words
@@ -57,6 +58,18 @@ fn obstacle(book: Book, other: HoldId, id: HoldId) -> Line {
   ]
 }
 
+// Returns a line that names the events that are owed this floor before a bumped hold, if any are.
+fn first_offer(book: Book, id: HoldId, booking: Booking) -> List<Line> {
+  events = Set.of(book.ladder.owed_first(id, booking).map(other => book.hold(other).event)).keys()
+  if events.is_empty() { return [] }
+  [
+    [
+      Run { text: "  Offer it first to ", style: look.warning },
+      Run { text: events.map(event => book.events[event].name).join(", "), style: look.strong },
+    ],
+  ]
+}
+
 pub fn of_event(book: Book, event: EventId) -> List<Line> {
   // **Nobody who is ahead is hidden.**
   claim every id: HoldId {
@@ -70,6 +83,9 @@ pub fn of_event(book: Book, event: EventId) -> List<Line> {
 
     lines.push(summary(book, id))
     lines.append(obstacles(book, id))
+    if book.ladder.standing(id) is :reopened {
+      lines.append(first_offer(book, id, book.hold(id).booking))
+    }
   }
 
   lines
@@ -104,6 +120,7 @@ fn call_about(book: Book, event: EventId, ids: [HoldId]) -> List<Line> {
       lines.push([Run { text: "    Moved from {words.booking(book, heard.booking)}" }])
     }
 
+    if now.standing is :reopened { lines.append(first_offer(book, id, now.booking)) }
     if now.standing is :first { is_first_somewhere = true }
   }
 

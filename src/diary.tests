@@ -113,6 +113,16 @@ pub fn Diary.in_the_way_of(self, id: HoldId) -> List<HoldId> {
   Set.of(@on_pages(entry.cells).filter(other => @entries[other].is_confirmed)).keys()
 }
 
+// Returns the holds that are open again, and are crossed out above this one on any of these pages.
+pub fn Diary.owed_first(self, id: HoldId, cells: [Cell]) -> List<HoldId> {
+  above = cells.flat_map(cell => {
+    page = @crossed_out(cell)
+    copy page[..page.find(id) else 0]
+  })
+
+  above.filter(other => @standing(other) is :reopened)
+}
+
 pub fn expect_agreement(real: Ladder, diary: Diary) {
   expect real.holds.keys().sorted() == diary.entries.keys().sorted()
   for hall in 1..=2 {
@@ -124,8 +134,10 @@ pub fn expect_agreement(real: Ladder, diary: Diary) {
     }
   }
 
-  for id, _ in diary.entries {
+  for id, entry in diary.entries {
     expect real.standing(id) == diary.standing(id)
     expect Set.of(real.ahead_of(id)) == diary.ahead_of(id)
+    expect Set.of(real.owed_first(id, real.holds[id].booking))
+      == Set.of(diary.owed_first(id, entry.cells))
   }
 }

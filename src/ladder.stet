@@ -4,7 +4,12 @@
 // stored, so when a hold leaves, those behind it move up without being touched.
 import ./floor { Booking, Day, Lane, needs }
 
-part ladder/standing, ladder/locality, ladder/promotion, ladder/moving, ladder/saving
+part ladder/standing
+part ladder/locality
+part ladder/promotion
+part ladder/moving
+part ladder/passing
+part ladder/saving
 
 pub type HoldId = distinct Int
 pub type EventId = distinct Int

@@ -125,3 +125,17 @@ test "a trade settles two holds that each lead somewhere" {
   ladder.trade_places(HoldId(1), HoldId(2))
   expect ladder.standings() == [:first, :behind(2)]
 }
+
+test "those who are owed an offer are listed in their order, for just the floor that's wanted" {
+  var ladder = ladder_of([
+    booking("A", 10, 1),
+    booking("A", 10, 1),
+    booking("A", 10, 1),
+    booking("A-B", 10, 1),
+  ])
+  ladder.trade_places(HoldId(3), HoldId(2))
+  ladder.confirm(EventId(1))
+  ladder.release(EventId(1))
+  expect ladder.owed_first(HoldId(4), booking("A-B", 10, 1)) == [HoldId(3), HoldId(2)]
+  expect ladder.owed_first(HoldId(4), booking("B", 10, 1)).is_empty()
+}

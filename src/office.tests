@@ -42,6 +42,18 @@ fn Paper.rivals(self, event: Int) -> List<Text> {
     .map(id => name(@diary.entries[id].event))
 }
 
+fn Paper.names(self, ids: [HoldId]) -> List<Text> {
+  Set.of(ids.map(id => name(@diary.entries[id].event))).keys().sorted()
+}
+
+// Returns the names that are owed an offer before each of these holds that's open again.
+fn Paper.first_offers(self, ids: [HoldId]) -> List<Text> {
+  ids
+    .filter(id => @diary.standing(id) is :reopened)
+    .flat_map(id => @names(@diary.owed_first(id, @diary.entries[id].cells)))
+    .sorted()
+}
+
 fn Paper.worst_standing(self, event: Int) -> Standing {
   standings = @diary.of_event(event).map(id => @diary.standing(id))
   if standings.has(:bumped) { return :bumped }
@@ -54,6 +66,14 @@ fn Paper.worst_standing(self, event: Int) -> Standing {
 }
 
 fn name(event: Int) -> Text { "E{event}" }
+
+fn is_name(word: Str) -> Bool { word.size == 2 and word[0] == 'E' }
+
+// Returns the names that follow a phrase, on each line of the screen that has it.
+fn names_after(phrase: Str, screen: Str) -> List<Text> {
+  rest = screen.lines().filter_map(line => line.cut_text(phrase).1).join(" ").replace(",", "")
+  rest.words().filter(is_name).map(word => "{word}").sorted()
+}
 
 table badge(standing: Standing) -> (Str, Text) {
   :confirmed    => ("■", "confirmed")
@@ -101,9 +121,7 @@ fn Office.find_in_list(edit self, tab: Str, event: Int) {
   for _ in @paper.events() {
     // A row's own name comes before those that are ahead of it.
     row = ui.highlighted_text(@desk.frame())
-    if row.words().first_where(word => word.size == 2 and word[0] == 'E') == name(event)[..] {
-      return
-    }
+    if row.words().first_where(is_name) == name(event)[..] { return }
 
     @desk.press(down)
   }
@@ -216,7 +234,7 @@ fn Office.undo(edit self) {
   }
 }
 
-type Action = step(Step) | sell(u8) | put_back(u8) | phone(u8) | undo | change_desks
+type Action = step(Step) | sell(u8) | lose_sale(u8) | put_back(u8) | phone(u8) | undo | change_desks
 
 fn Office.act(edit self, action: Action) {
   before = copy @paper
@@ -225,6 +243,11 @@ fn Office.act(edit self, action: Action) {
     :sell(choice) => {
       leaders = @paper.events().filter(event => @paper.worst_standing(event) is :first)
       @take_step(:confirm(EventNumber(pick(leaders, choice) else return)))
+    }
+    :lose_sale(choice) => {
+      sales = @paper.diary.entries.values().filter(entry => entry.is_confirmed)
+      sale = pick(sales, choice) else return
+      @take_step(:release(EventNumber(sale.event)))
     }
     :put_back(choice) => @put_back_in_line(choice)
     :phone(choice) => @phone(choice)
@@ -280,6 +303,8 @@ fn Office.check_event(edit self, event: Int) {
 
   sheet = @desk.press("i")
   @desk.press(escape)
+  expect names_after("Offer it first to", sheet)
+    == @paper.first_offers(@paper.diary.of_event(event))
   for other in @paper.events().filter(each => each != event).map(name) {
     times = @paper.rivals(event).count(rival => rival == other)
     expect row.contains(other) == (times > 0)
@@ -292,6 +317,7 @@ fn Office.check_call(edit self, event: Int) {
   call = ui.highlighted_text(@desk.frame())
   marks = @paper.untold(event).map(id => badge(@paper.diary.standing(id)).0)
   for mark in ["■", "★", "○", "×"] { expect call.count(mark) == marks.count(each => each == mark) }
+  expect names_after("Offer it first to", call) == @paper.first_offers(@paper.untold(event))
   expect call.count("Moved from")
     == @paper.untold(event).count(id => @paper.told[id].0 != @paper.bookings[id])
   expect call.contains("isn't first yet")
