@@ -1,7 +1,7 @@
 // When a sale falls through, the clients whom it bumped are owed an offer in their old order.
 import system { FakeDisk }
 import ./book { Book }
-import ./desk { Desk, clear, down, escape, january_7, up }
+import ./desk { Desk, clear, down, escape, january_7, right, up }
 
 with Fs, Disk, FileInfo, FileControl = FakeDisk.new()
 
@@ -58,4 +58,30 @@ test "a hold that's still bumped is owed no offer" {
   expect calls.count("open again") == 1 and not calls.contains("Offer it first")
   screen = desk.press("1b")
   expect screen.contains("Books is back in line.") and screen.contains("★ first in line")
+}
+
+test "holds that are put back in their order ask nothing" {
+  var desk = fallen_sale()
+  expect desk.press("b").contains("Crafts is back in line.")
+  expect desk.screen().contains("★ first in line")
+  expect desk.press("{down}b").contains("Books is back in line.")
+  expect desk.screen().contains("○ 2nd in line")
+}
+
+test "any key that puts a hold back out of its turn asks first" {
+  var desk = fallen_sale()
+  before = copy Fs.files["book.json"]
+  keys = each("b", "m\r", "e\t\t555\t\t\t\t{clear}2\r")
+  expect desk.press("{down}{keys}").contains("Offer it first to Crafts")
+  expect not desk.press("n").contains("Offer it first") and Fs.files["book.json"] == before
+
+  screen = desk.press("{keys}y")
+  expect screen.contains("│Books") and screen.contains("★ first in line")
+  expect desk.press("{down}b").contains("Crafts is back in line.")
+  expect desk.screen().contains("○ 2nd in line")
+}
+
+test "a bumped hold moves to other floor without a question" {
+  var desk = fallen_sale()
+  expect desk.press("{down}m{right}\r").contains("Moved Books to Hall, 11 Mar 2028.")
 }
