@@ -8,7 +8,7 @@ import ./cursor { Cursor }
 import ./details { Line }
 import ./floor { Booking, Day }
 import ./forms { Field, Form }
-import ./ladder { EventId, HoldId, Refusal, can_confirm }
+import ./ladder { EventId, HoldId, Refusal, can_confirm, is_owed_first }
 import ./nudge { Nudge }
 import ./words
 
@@ -128,8 +128,20 @@ fn App.preview(self, changes: [Change]) -> Book {
   next
 }
 
+// The change would put a hold ahead of this other one, which it doesn't name.
+spec fn passes_over(book: Book, change: Change, other: HoldId) -> Bool {
+  change is :move(id, booking) and is_owed_first(book.ladder.holds, other, id, booking)
+}
+
 // Makes and saves the changes as one step, or else says why not and returns false.
 pub fn App.perform(edit self, description: Str, changes: [Change]) -> ignorable Bool {
+  // **Nobody is passed over without a question.**
+  claim every change in changes {
+    every other: HoldId {
+      if passes_over((old @book).value, change, other) { not result }
+    }
+  }
+
   // **What's shown as made is saved.**
   claim result == (@notice is some(:done(_)))
   claim if result {

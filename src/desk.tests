@@ -37,3 +37,5 @@ pub fn Desk.press(edit self, keys: Str) -> ignorable Text {
   @session.send_keys(keys, uses_alt: false)
   @screen()
 }
+
+pub fn Desk.is_asking(self) -> Bool { @state.dialog is some(:question(_)) }

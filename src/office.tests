@@ -87,13 +87,13 @@ table badge(standing: Standing) -> (Str, Text) {
 
 const letters = ["A", "B", "C"]
 
-// Returns the keys that fill in a form from its Hall on, accept it, and close it if it's refused.
+// Returns the keys that fill in a form from its Hall on, and accept it.
 fn typed(wanted: Wanted) -> Text {
   hall = if wanted.hall() == 1 { "Ballroom" } else { "Annex" }
   first = letters[min(wanted.one_room, wanted.other_room)]
   last = letters[max(wanted.one_room, wanted.other_room)]
   fields = "{hall}\t{first}-{last}\t1970-01-0{wanted.opens + 1}\t{wanted.days}\t{wanted.setup_days}"
-  "{clear}{fields.replace("\t", "\t{clear}")}\r{escape}"
+  "{clear}{fields.replace("\t", "\t{clear}")}\r"
 }
 
 type Office {
@@ -132,9 +132,9 @@ fn Office.find_in_list(edit self, tab: Str, event: Int) {
 fn Office.place(edit self, event: Int, wanted: Wanted) -> Bool {
   if @paper.diary.of_event(event).first() is some(beside) {
     @select(beside)
-    @desk.press("a{typed(wanted)}")
+    @desk.press("a{typed(wanted)}{escape}")
   } else {
-    @desk.press("1n{name(event)}\t\t\t{typed(wanted)}")
+    @desk.press("1n{name(event)}\t\t\t{typed(wanted)}{escape}")
   }
 
   ids = @desk.state.book.ladder.holds.keys()
@@ -144,10 +144,21 @@ fn Office.place(edit self, event: Int, wanted: Wanted) -> Bool {
   true
 }
 
+// The last key has to have asked about exactly these events, or nothing if there are none.
+fn Office.agree_to_pass(edit self, phrase: Str, names: [Text]) {
+  expect names_after(phrase, @desk.screen()) == names
+  expect @desk.is_asking() == not names.is_empty()
+  @desk.press(if names.is_empty() { escape } else { "y" })
+}
+
 fn Office.move(edit self, id: HoldId, wanted: Wanted) -> Bool {
   @select(id)
   @desk.press("e\t\t\t{typed(wanted)}")
-  wanted.booking() == @paper.bookings[id] or @paper.write(id, @paper.diary.entries[id], wanted)
+  owed = @paper.names(@paper.diary.owed_first(id, cells_of(wanted)))
+  stays = wanted.booking() == @paper.bookings[id]
+  is_moved = not stays and @paper.write(id, @paper.diary.entries[id], wanted)
+  @agree_to_pass("Offer it first to", if is_moved { owed } else { [] })
+  stays or is_moved
 }
 
 fn Office.rerank(edit self, id: HoldId, choice: u8) -> Bool {
@@ -210,8 +221,11 @@ fn Office.put_back_in_line(edit self, choice: u8) -> Bool {
   bumped = @paper.diary.entries.filter((_, entry) => entry.is_bumped)
   id = pick(bumped.keys(), choice) else return false
   @select(id)
-  @desk.press("b")
-  @paper.diary.write(id, bumped[id])
+  @desk.press(if choice % 3 == 2 { "m\r" } else { "b" })
+  owed = @paper.names(@paper.diary.owed_first(id, bumped[id].cells))
+  is_back = @paper.diary.write(id, bumped[id])
+  @agree_to_pass("Offer it first to", if is_back { owed } else { [] })
+  is_back
 }
 
 fn Office.phone(edit self, choice: u8) -> Bool {
