@@ -22,6 +22,7 @@
 - A hold is *bumped* when some of its floor is confirmed to another event. It leaves every lane, and stays on the books to be moved or released. It's *open again* once none of its floor is sold, but it never returns by itself, and it returns at the back.
 - In each lane, bumped holds keep the order among themselves that they'd have if each had stayed in its place, and the ladder shows them in it.
 - When a hold is open again, its call and its sheet say "Offer it first to" each event, even its own, with a hold that's also open again and comes before it in any lane. A change in those names makes no call.
+- `b`, a move and an edit ask first if they'd put a bumped hold back in one of its old lanes, where a hold that's open again comes before it. `n` drops the whole move or edit.
 - A moved hold keeps its place in the lanes that it stays in. So two holds can each lead somewhere, and then neither is first until they trade ranks.
 - A trade applies in every lane where the falling hold is ahead of the rising one. A hold that's between them keeps its rank.
 - A confirmed hold can move, but only onto floor that nobody else is in line for.

@@ -28,11 +28,13 @@ pub table Tab | title: Str {
   halls       | "Halls"
 }
 
-// A change that's waiting for a yes, with the calls that it would lead to or drop.
+// A step that's waiting for a yes, with those that it would pass over, and the calls that it would
+// lead to or drop.
 pub data Question {
   title: Text,
   description: Text,
-  change: Change,
+  changes: List<Change>,
+  passed: List<Line>,
   calls: List<Line>,
   dropped_calls: List<Line>,
 }
@@ -133,7 +135,7 @@ spec fn passes_over(book: Book, change: Change, other: HoldId) -> Bool {
   change is :move(id, booking) and is_owed_first(book.ladder.holds, other, id, booking)
 }
 
-// Makes and saves the changes as one step, or else says why not and returns false.
+// Makes and saves the changes as one step. Returns false if it has said why not, or asked first.
 pub fn App.perform(edit self, description: Str, changes: [Change]) -> ignorable Bool {
   // **Nobody is passed over without a question.**
   claim every change in changes {
@@ -142,7 +144,6 @@ pub fn App.perform(edit self, description: Str, changes: [Change]) -> ignorable 
     }
   }
 
-  // **What's shown as made is saved.**
   claim result == (@notice is some(:done(_)))
   claim if result {
     last BookFile.save(_, saved) returned _ and identical(saved, @book.value)
@@ -160,6 +161,42 @@ pub fn App.perform(edit self, description: Str, changes: [Change]) -> ignorable 
     @complain("Not done: someone else has changed what you had selected. Look, and try again.")
     return false
   }
+
+  for change in changes {
+    if @question_before(change) is some(title) {
+      @ask(title, description, changes)
+      return false
+    }
+  }
+
+  @carry_out(description, changes)
+}
+
+// Returns what to ask, if the change would pass somebody over.
+fn App.question_before(self, change: Change) -> Text? {
+  claim (result is not none) == any other: HoldId { passes_over(@book.value, change, other) }
+
+  match change {
+    :move(id, booking) if not @book.ladder.owed_first(id, booking).is_empty() =>
+      "Put {@book.event_of(id).name} back in line for {words.booking(@book.value, booking)}?"
+    else => none
+  }
+}
+
+fn App.carry_out(edit self, description: Str, changes: [Change]) -> Bool {
+  // **What's shown as made is saved.**
+  claim result == (@notice is some(:done(_)))
+  claim if result {
+    last BookFile.save(_, saved) returned _ and identical(saved, @book.value)
+  }
+
+  claim if result {
+    last App.preview(_, asked) returned next and asked == changes and identical(next, @book.value)
+  }
+
+  claim result
+    or identical(@book, old @book)
+    or (last BookFile.read_if_changed returned some(theirs) and identical(theirs, @book.value))
 
   before = @book
   @save(Frozen.of(@preview(changes))) catch refused {
@@ -301,14 +338,14 @@ pub fn App.rerank(edit self, direction: Direction) {
 }
 
 spec fn is_asking(state: App, change: Change) -> Bool {
-  state.dialog is some(:question(question)) and question.change == change
+  state.dialog is some(:question(question)) and question.changes == [change]
 }
 
 pub fn App.ask_to_confirm(edit self, event: EventId) {
   claim if can_confirm(@book.ladder.holds, event) { is_asking(self, :confirm(event)) }
 
   name = @book.events[event].name
-  @ask("Confirm {name}?", "Confirmed {name}.", :confirm(event))
+  @ask("Confirm {name}?", "Confirmed {name}.", [:confirm(event)])
 }
 
 pub fn App.ask_to_release(edit self, event: EventId) {
@@ -322,11 +359,9 @@ pub fn App.ask_to_release(edit self, event: EventId) {
     "event"
   }
 
-  @ask(
-    "Release the {kind} {name} ({holds.size.with_noun("hold", "holds")})?",
-    "Released {name}.",
+  @ask("Release the {kind} {name} ({holds.size.with_noun("hold", "holds")})?", "Released {name}.", [
     :release(event),
-  )
+  ])
 }
 
 pub fn App.ask_to_release_hold(edit self, id: HoldId) {
@@ -334,22 +369,30 @@ pub fn App.ask_to_release_hold(edit self, id: HoldId) {
 
   hold = @book.hold(id)
   subject = "{@book.event_of(id).name}'s {hold.status.name} hold on {words.booking(@book.value, hold.booking)}"
-  @ask("Release {subject}?", "Released {subject}.", :release_hold(id))
+  @ask("Release {subject}?", "Released {subject}.", [:release_hold(id)])
 }
 
-fn App.ask(edit self, title: Text, description: Text, change: Change) {
-  next = @preview([change]) catch refused { return @complain(refused.message) }
+fn App.ask(edit self, title: Text, description: Text, changes: [Change]) {
+  next = @preview(changes) catch refused { return @complain(refused.message) }
   affected = next.events_of(calls.changed_positions(@book.ladder, next.ladder))
   to_call = next.events_to_call().filter(event => affected.has(event))
   lines = to_call.flat_map(event => details.call(next, event))
   dropped_calls = details.dropped_calls(@book.value, next)
-  @dialog = :question(Question { title, description, change, calls: lines, dropped_calls })
+  passed = changes.flat_map(change => details.passed_over(@book.value, change))
+  @dialog = :question(Question { title, description, changes, passed, calls: lines, dropped_calls })
+  @notice = none
 }
 
 pub fn App.agree(edit self, question: Question) {
+  claim if @notice is some(:done(_)) {
+    last App.carry_out(_, _, made) returned true and made == question.changes
+  }
+
   @dialog = none
-  if @perform(question.description, [question.change]) and not question.calls.is_empty() {
-    (@tab, @call_row) = (:calls, 0)
+  if not @carry_out(question.description, question.changes) { return }
+  match question.changes.last() {
+    some(:move(id, _)) => @cursor.go_to_hold(@book.value, id)
+    else => if not question.calls.is_empty() { (@tab, @call_row) = (:calls, 0) }
   }
 }
 

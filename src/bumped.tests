@@ -85,3 +85,11 @@ test "a bumped hold moves to other floor without a question" {
   var desk = fallen_sale()
   expect desk.press("{down}m{right}\r").contains("Moved Books to Hall, 11 Mar 2028.")
 }
+
+test "a yes makes all of an edit, as one step" {
+  var desk = fallen_sale()
+  before = saved()
+  screen = desk.press("{down}e\t\t555\t\t\t\t{clear}2\ry")
+  expect screen.contains("Books · 555") and screen.contains("Hall, 10–11 Mar 2028")
+  expect desk.press("u").contains("Undone: Edited Books.") and saved() == before
+}

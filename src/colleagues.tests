@@ -64,13 +64,18 @@ test "Space doesn't tick off news that arrived while I was on the phone" {
   expect mine.press(" ").contains("Ticked off the call about Gala.")
 }
 
-// The keys that change the book without asking a question.
+// The keys that can change the book without asking a question.
 table Shortcut | tab: Str | key: Str {
   raise        | "1"      | "+"
   lower        | "1"      | "-"
   put_back     | "1"      | "b"
   tick_off     | "2"      | " "
   remove_hall  | "4"      | "x"
+}
+
+fn press_and_agree(edit desk: Desk, keys: Str) {
+  desk.press(keys)
+  if desk.is_asking() { desk.press("y") }
 }
 
 type Errand = shortcut(Shortcut) | confirm | release | move | divide_hall
@@ -86,7 +91,7 @@ fn run_errand(errand: Errand, downs: Downs) {
   }
 
   var desk = Desk.new()
-  desk.press("{tab}{down.repeat(downs)}{keys}")
+  press_and_agree(edit desk, "{tab}{down.repeat(downs)}{keys}")
 }
 
 // The first highlighted line is the tab's own title.
@@ -117,16 +122,16 @@ test "whatever a colleague does, my key does what it would have done, or nothing
     choice = "{shortcut.tab}{down.repeat(downs)}"
     mine.press(choice)
     chosen = selected_text(edit mine)
-    rehearsal.press("{choice}{shortcut.key}")
+    press_and_agree(edit rehearsal, "{choice}{shortcut.key}")
     intended = if_allowed(rehearsal.state, shortcut)
     rehearsal.press("u")
 
     for (errand, row) in meanwhile { run_errand(errand, row) }
     before = saved()
-    if is_retry and before != mine.state.book.value { mine.press(shortcut.key) }
+    if is_retry and before != mine.state.book.value { press_and_agree(edit mine, shortcut.key) }
     catch_up(edit mine)
     shown = selected_text(edit mine)
-    mine.press(shortcut.key)
+    press_and_agree(edit mine, shortcut.key)
     if saved() != before {
       expect mine.state.notice == intended
       if shortcut is :tick_off { expect shown == chosen }

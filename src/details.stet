@@ -1,6 +1,6 @@
 // The lines that describe a hold or an event, and everyone who stands ahead of it.
 import extra/tui { Run, Style }
-import ./book { Book, Event, is_for }
+import ./book { Book, Change, Event, is_for }
 import ./calls
 import ./floor { Booking }
 import ./ladder { EventId, HoldId, obstructs }
@@ -68,6 +68,14 @@ fn first_offer(book: Book, id: HoldId, booking: Booking) -> List<Line> {
       Run { text: events.map(event => book.events[event].name).join(", "), style: look.strong },
     ],
   ]
+}
+
+// Returns whom a change would pass over.
+pub fn passed_over(book: Book, change: Change) -> List<Line> {
+  match change {
+    :move(id, booking) => first_offer(book, id, booking)
+    else => []
+  }
 }
 
 pub fn of_event(book: Book, event: EventId) -> List<Line> {

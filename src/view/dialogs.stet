@@ -28,12 +28,13 @@ fn sheet_dialog(edit state: App, title: Str, lines: [Line]) {
 fn question_dialog(edit state: App, question: Question) {
   ui.dialog("question", "y for yes, n for no", width: dialog_width, gap: 1, () => {
     ui.text(question.title, style: look.strong)
-    call_section(
+    section("That passes someone over:", look.warning, question.passed)
+    section(
       "This call hasn't been made, and will leave the list:",
       look.warning,
       question.dropped_calls,
     )
-    call_section("You'll have these calls to make:", look.muted, question.calls)
+    section("You'll have these calls to make:", look.muted, question.calls)
     if question.calls.is_empty() and question.dropped_calls.is_empty() {
       ui.label("Nobody will need a call.", style: look.muted)
     }
@@ -43,7 +44,7 @@ fn question_dialog(edit state: App, question: Question) {
   })
 }
 
-fn call_section(title: Str, style: Style, lines: [Line]) {
+fn section(title: Str, style: Style, lines: [Line]) {
   if lines.is_empty() { return }
   ui.column(() => {
     ui.label(title, style: style)
