@@ -1,6 +1,5 @@
 // A colleague's change can arrive between my choosing something and my pressing a key.
 import system { FakeDisk }
-import extra/term_ui as ui
 import ./app { App, Notice }
 import ./book { Book, Event, Hall }
 import ./desk { Desk, clear, down, escape, right }
@@ -94,11 +93,6 @@ fn run_errand(errand: Errand, downs: Downs) {
   press_and_agree(edit desk, "{tab}{down.repeat(downs)}{keys}")
 }
 
-// The first highlighted line is the tab's own title.
-fn selected_text(edit desk: Desk) -> Text {
-  ui.highlighted_text(desk.frame()).lines()[1..].join("\n")
-}
-
 // A colleague may free the floor or the hall that a key was refused for, and then it may work.
 fn if_allowed(state: App, shortcut: Shortcut) -> Notice? {
   if state.notice is not some(:problem(_)) { return state.notice }
@@ -121,7 +115,7 @@ test "whatever a colleague does, my key does what it would have done, or nothing
     var mine = Desk.new(), rehearsal = Desk.new()
     choice = "{shortcut.tab}{down.repeat(downs)}"
     mine.press(choice)
-    chosen = selected_text(edit mine)
+    chosen = mine.selected_lines()
     press_and_agree(edit rehearsal, "{choice}{shortcut.key}")
     intended = if_allowed(rehearsal.state, shortcut)
     rehearsal.press("u")
@@ -130,7 +124,7 @@ test "whatever a colleague does, my key does what it would have done, or nothing
     before = saved()
     if is_retry and before != mine.state.book.value { press_and_agree(edit mine, shortcut.key) }
     catch_up(edit mine)
-    shown = selected_text(edit mine)
+    shown = mine.selected_lines()
     press_and_agree(edit mine, shortcut.key)
     if saved() != before {
       expect mine.state.notice == intended

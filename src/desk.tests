@@ -39,3 +39,8 @@ pub fn Desk.press(edit self, keys: Str) -> ignorable Text {
 }
 
 pub fn Desk.is_asking(self) -> Bool { @state.dialog is some(:question(_)) }
+
+// Returns the selected item of a list. The first highlighted line is the tab's own title.
+pub fn Desk.selected_lines(edit self) -> List<Text> {
+  ui.highlighted_text(@frame()).lines()[1..].map(line => "{line.trim()}")
+}
