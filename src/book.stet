@@ -1,7 +1,7 @@
 // All that the program keeps: the halls, the events, their holds and the calls to make.
 import json { Json }
 import unicode
-import ./calls { Calls, Position, Told, believes, has_only_news, is_at }
+import ./calls { Calls, Position, Told, believes, has_only_news, is_at, is_listed }
 import ./floor { Booking, HallId, Lane, Space, max_rooms }
 import ./ladder {
   EventId, Hold, HoldId, Ladder, Standing, can_confirm, comes_before, has_standing, is_ahead,
@@ -96,9 +96,7 @@ pub fn Book.standing_of(self, event: EventId) -> Standing {
 // One call covers all of an event's holds. The soonest come first.
 pub fn Book.events_to_call(self) -> List<EventId> {
   claim result.all_distinct(event => event)
-  claim every event: EventId {
-    result.has(event) == any id, _ in @calls.last_heard { is_for(self, id, event) }
-  }
+  claim every event: EventId { result.has(event) == is_listed(@calls, @ladder, event) }
 
   @events_of(@calls.last_heard.keys())
 }
@@ -182,6 +180,7 @@ pub fn Book.after(self, change: Change) -> Book {
   }
 
   claim if succeeds { keeps_calls(self, result, change) }
+  claim if succeeds { keeps_released_clients(self, result) }
   claim if succeeds and has_only_news(@calls, @ladder) {
     has_only_news(result.calls, result.ladder)
   }

@@ -2,7 +2,9 @@
 // heard, so the list is never out of date and nobody is on it twice for one hold.
 import json { Json }
 import ./floor { Booking }
-import ./ladder { HoldId, Ladder, Standing, has_standing, is_undisturbed, standing_is_local }
+import ./ladder {
+  EventId, HoldId, Ladder, Standing, has_standing, is_undisturbed, standing_is_local,
+}
 
 // What a client needs to know about a hold.
 pub data Position { booking: Booking, standing: Standing }
@@ -29,6 +31,11 @@ pub fn Calls.new() -> Calls { Calls { last_heard: Map() } }
 // Where a hold's client thinks that it is. One who isn't on the list is taken to know the truth.
 pub spec fn believes(calls: Calls, ladder: Ladder, id: HoldId, place: Position) -> Bool {
   if calls.last_heard.get(id) is some(heard) { place == heard } else { is_at(ladder, id, place) }
+}
+
+// What it means for an event to be on the list.
+pub spec fn is_listed(calls: Calls, ladder: Ladder, event: EventId) -> Bool {
+  any id, _ in calls.last_heard { ladder.holds.get(id) is some(hold) and hold.event == event }
 }
 
 // Every call is about one of the ladder's holds, and has something new to say.

@@ -144,6 +144,16 @@ spec fn keeps_calls(before: Book, after: Book, change: Change) -> Bool {
   }
 }
 
+// **A release never takes its own client off the list,** or loses their phone number.
+spec fn keeps_released_clients(before: Book, after: Book) -> Bool {
+  every id, was in before.ladder.holds {
+    if not after.ladder.holds.has(id) and is_listed(before.calls, before.ladder, was.event) {
+      is_listed(after.calls, after.ladder, was.event)
+        and after.events.get(was.event) == before.events.get(was.event)
+    }
+  }
+}
+
 // **Undo can't take back a phone call.** All is as it was, except that whoever has since been told
 // something else is on the list.
 pub spec fn restores(earlier: Book, told: [Told], book: Book) -> Bool {
