@@ -28,15 +28,13 @@ pub table Tab | title: Str {
   halls       | "Halls"
 }
 
-// A step that's waiting for a yes, with those that it would pass over, and the calls that it would
-// lead to or drop.
+// A step that's waiting for a yes, with whom it would pass over and the calls that would follow.
 pub data Question {
   title: Text,
   description: Text,
   changes: List<Change>,
   passed: List<Line>,
   calls: List<Line>,
-  dropped_calls: List<Line>,
 }
 
 // A move that's being tried out. The hold keeps its places until it's finished.
@@ -374,12 +372,12 @@ pub fn App.ask_to_release_hold(edit self, id: HoldId) {
 
 fn App.ask(edit self, title: Text, description: Text, changes: [Change]) {
   next = @preview(changes) catch refused { return @complain(refused.message) }
-  affected = next.events_of(calls.changed_positions(@book.ladder, next.ladder))
+  released = @book.ladder.holds.keys().filter(id => not next.ladder.holds.has(id))
+  affected = @book.events_of(calls.changed_positions(@book.ladder, next.ladder) + released)
   to_call = next.events_to_call().filter(event => affected.has(event))
   lines = to_call.flat_map(event => details.call(next, event))
-  dropped_calls = details.dropped_calls(@book.value, next)
   passed = changes.flat_map(change => details.passed_over(@book.value, change))
-  @dialog = :question(Question { title, description, changes, passed, calls: lines, dropped_calls })
+  @dialog = :question(Question { title, description, changes, passed, calls: lines })
   @notice = none
 }
 
@@ -403,6 +401,10 @@ pub fn App.tick_off(edit self, event: EventId) {
 // Goes to the event's first hold that's neither confirmed nor first, if it has one.
 pub fn App.show_on_ladder(edit self, event: EventId) {
   holds = @book.holds_of(event)
+  if holds.is_empty() {
+    return @complain("There's nothing to show, as {@book.events[event].name} has no holds left.")
+  }
+
   troubled = holds.first_where(id => @book.ladder.standing(id) is not :confirmed | :first)
   @cursor.go_to_hold(@book.value, troubled else holds[0])
   @tab = :ladder

@@ -1,7 +1,9 @@
 // All that the program keeps: the halls, the events, their holds and the calls to make.
 import json { Json }
 import unicode
-import ./calls { Calls, Position, Told, believes, has_only_news, is_at, is_listed }
+import ./calls {
+  Calls, Position, Release, Told, believes, has_only_news, is_at, is_listed, is_new_release,
+}
 import ./floor { Booking, HallId, Lane, Space, max_rooms }
 import ./ladder {
   EventId, Hold, HoldId, Ladder, Standing, can_confirm, comes_before, has_standing, is_ahead,
@@ -16,7 +18,8 @@ pub data Hall { name: Text, rooms: RoomCount }
 
 pub data Event { name: Text, client: Text = "", phone: Text = "" }
 
-// Every hold is for one of the events and fits one of the halls, and every event has a hold.
+// Every hold is for one of the events and fits one of the halls. Every event has a hold, or a call
+// to make about one that was released.
 pub type Book {
   pub readonly halls: Map<HallId, Hall>,
   pub readonly events: Map<EventId, Event>,
@@ -90,15 +93,21 @@ pub fn Book.standing_of(self, event: EventId) -> Standing {
   }
 
   standings = @holds_of(event).map(id => @ladder.standing(id))
-  standings.max_by(distance_from_confirmed) else panic("every event has a hold")
+  standings.max_by(distance_from_confirmed) else panic("only an event with a hold has a standing")
 }
 
-// One call covers all of an event's holds. The soonest come first.
 pub fn Book.events_to_call(self) -> List<EventId> {
   claim result.all_distinct(event => event)
   claim every event: EventId { result.has(event) == is_listed(@calls, @ladder, event) }
 
-  @events_of(@calls.last_heard.keys())
+  @calls.events(@ladder)
+}
+
+// Returns the releases that an event's client has yet to hear of, from the earliest hold.
+pub fn Book.releases_of(self, event: EventId) -> List<Release> {
+  @calls.releases
+    .filter(release => release.event == event)
+    .sorted_by(release => release.heard.booking.dates.opens)
 }
 
 // Returns the events that these holds are for, from the earliest hold.
@@ -180,6 +189,7 @@ pub fn Book.after(self, change: Change) -> Book {
   }
 
   claim if succeeds { keeps_calls(self, result, change) }
+  claim if succeeds { keeps_releases(self, result, change) }
   claim if succeeds { keeps_released_clients(self, result) }
   claim if succeeds and has_only_news(@calls, @ladder) {
     has_only_news(result.calls, result.ladder)
@@ -195,17 +205,25 @@ pub fn Book.after(self, change: Change) -> Book {
   var next = copy self
   next.apply(change)
   next.calls.follow(@ladder, next.ladder)
+  prove if is_consistent(self) and suits(change, self) {
+    every release in next.calls.releases {
+      next.events.has(release.event) and next.has_room_for(release.heard.booking.space)
+    }
+  }
 
-  held = next.events_with_holds()
-  next.events.retain((id, _) => held.has(id))
+  named = next.events_named()
+  next.events.retain((id, _) => named.has(id))
   next
 }
 
 // Returns what a call about this event would tell its client.
 pub fn Book.news_for(self, event: EventId) -> List<Told> {
-  @holds_of(event)
+  held = @holds_of(event)
     .filter(id => @calls.last_heard.has(id))
     .map(id => Told { id, place: calls.position(@ladder, id) })
+  released = @releases_of(event)
+    .map(release => Told { id: release.id, place: Position { ..release.heard, is_released: true } })
+  held + released
 }
 
 // Returns this earlier book for undo to bring back, given what clients have been told since. It
@@ -219,12 +237,10 @@ pub fn Book.restored(self, told: [Told]) -> Book {
   next
 }
 
-fn Book.events_with_holds(self) -> Set<EventId> {
-  claim every event: EventId {
-    result.has(event) == any _, hold in @ladder.holds { hold.event == event }
-  }
+fn Book.events_named(self) -> Set<EventId> {
+  claim every event: EventId { result.has(event) == is_named(self, event) }
 
-  Set.of(@ladder.holds.map((_, hold) => hold.event))
+  Set.of(@ladder.holds.map((_, hold) => hold.event) + @calls.releases.map(release => release.event))
 }
 
 fn Book.apply(edit self, change: Change) {
@@ -241,6 +257,8 @@ fn Book.apply(edit self, change: Change) {
   }
 
   claim if succeeds { keeps_clients(old self, self, change) }
+  claim every id, _ in (old @events) { @events.has(id) }
+  claim if change is :release(_) | :release_hold(_) { identical(@events, old @events) }
   claim if is_consistent(old self) and change is :add_event(event, booking) {
     succeeds == (old @ladder).sales_on(booking).is_empty()
       and if succeeds { has_placed(old self, self, event, booking) }
@@ -249,9 +267,15 @@ fn Book.apply(edit self, change: Change) {
   claim if change is :tick_off(_) { identical(@ladder, old @ladder) }
   claim if change is :confirm(event) { succeeds == can_confirm(old @ladder.holds, event) }
   claim if change is :release(_) | :release_hold(_) | :tick_off(_) { succeeds }
+  claim change is :tick_off(_) or identical(@calls, old @calls)
   claim every id: HoldId {
     is_ticked_off = change is :tick_off(event) and is_for(old self, id, event)
     @calls.last_heard.get(id) == if is_ticked_off { none } else { (old @calls).last_heard.get(id) }
+  }
+
+  claim every release: Release {
+    is_ticked_off = change is :tick_off(event) and event == release.event
+    @calls.releases.has(release) == ((old @calls).releases.has(release) and not is_ticked_off)
   }
 
   claim if succeeds and is_consistent(old self) and suits(change, old self) {
@@ -259,6 +283,7 @@ fn Book.apply(edit self, change: Change) {
       @events.has(hold.event) and @has_room_for(hold.booking.space)
     })
       and (every _, was in (old @ladder).holds { @has_room_for(was.booking.space) })
+      and (every release in @calls.releases { @has_room_for(release.heard.booking.space) })
       and every _, heard in @calls.last_heard { @has_room_for(heard.booking.space) }
   } by {
     cases change
@@ -288,6 +313,7 @@ fn Book.apply(edit self, change: Change) {
     :release(event) => @ladder.release(event)
     :release_hold(id) => @ladder.release_hold(id)
     :tick_off(event) => {
+      @calls.tick_off_releases(event)
       ids = @holds_of(event)
       for at, id in ids {
         invariant every each: HoldId {
@@ -310,11 +336,13 @@ fn Book.spaces_named(self) -> List<Space> {
   claim every space: Space {
     result.has(space)
       == ((any _, hold in @ladder.holds { hold.booking.space == space })
+        or (any release in @calls.releases { release.heard.booking.space == space })
         or any _, heard in @calls.last_heard { heard.booking.space == space })
   }
 
   @ladder.holds.map((_, hold) => hold.booking.space)
     + @calls.last_heard.map((_, heard) => heard.booking.space)
+    + @calls.releases.map(release => release.heard.booking.space)
 }
 
 fn Book.put_hall(edit self, id: HallId, hall: Hall) {
@@ -345,7 +373,7 @@ pub fn Book.decode(bytes: [u8]) -> Book {
 fn Book.matches_up(self) -> Bool {
   claim result == is_consistent(self)
 
-  @events_with_holds() == Set.of(@events.keys())
+  @events_named() == Set.of(@events.keys())
     and @spaces_named().all(space => @has_room_for(space))
     and @calls.last_heard.all((id, _) => @ladder.holds.has(id))
 }

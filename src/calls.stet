@@ -1,16 +1,19 @@
 // The clients to call. A hold is on the list for as long as it differs from what its client last
-// heard, so the list is never out of date and nobody is on it twice for one hold.
+// heard, so the list is never out of date and nobody is on it twice for one hold. A hold that's
+// released while its event is on the list stays there until it's ticked off.
 import json { Json }
 import ./floor { Booking }
 import ./ladder {
   EventId, HoldId, Ladder, Standing, has_standing, is_undisturbed, standing_is_local,
 }
 
-// What a client needs to know about a hold.
-pub data Position { booking: Booking, standing: Standing }
+// What a client needs to know about a hold. If they've heard that it's released, this has where it
+// was until then.
+pub data Position { booking: Booking, standing: Standing, is_released: Bool = false }
 
 pub spec fn is_at(ladder: Ladder, id: HoldId, place: Position) -> Bool {
   ladder.holds.get(id) is some(hold)
+    and not place.is_released
     and hold.booking == place.booking
     and has_standing(ladder.holds, id, place.standing)
 }
@@ -22,7 +25,13 @@ pub fn position(ladder: Ladder, id: HoldId) -> Position {
   Position { booking: ladder.holds[id].booking, standing: ladder.standing(id) }
 }
 
-pub type Calls { pub readonly last_heard: Map<HoldId, Position> }
+// A hold that has left the ladder, and whose client hasn't been told.
+pub data Release { id: HoldId, event: EventId, heard: Position }
+
+pub type Calls {
+  pub readonly last_heard: Map<HoldId, Position>,
+  pub readonly releases: List<Release> = [],
+}
 
 pub Calls is Json
 
@@ -35,10 +44,21 @@ pub spec fn believes(calls: Calls, ladder: Ladder, id: HoldId, place: Position) 
 
 // What it means for an event to be on the list.
 pub spec fn is_listed(calls: Calls, ladder: Ladder, event: EventId) -> Bool {
-  any id, _ in calls.last_heard { ladder.holds.get(id) is some(hold) and hold.event == event }
+  (any id, _ in calls.last_heard { ladder.holds.get(id) is some(hold) and hold.event == event })
+    or any release in calls.releases { release.event == event }
 }
 
-// Every call is about one of the ladder's holds, and has something new to say.
+// One call covers all of an event's holds. The soonest come first.
+pub fn Calls.events(self, ladder: Ladder) -> List<EventId> {
+  claim result.all_distinct(event => event)
+  claim every event: EventId { result.has(event) == is_listed(self, ladder, event) }
+
+  held = @last_heard.map((id, _) => (ladder.holds[id].event, ladder.holds[id].booking.dates.opens))
+  released = @releases.map(release => (release.event, release.heard.booking.dates.opens))
+  Set.of((held + released).sorted_by(((_, opens)) => opens).map(((event, _)) => event)).keys()
+}
+
+// Each entry of `last_heard` is for one of the ladder's holds, and is no longer true of it.
 pub spec fn has_only_news(calls: Calls, ladder: Ladder) -> Bool {
   every id, heard in calls.last_heard { ladder.holds.has(id) and not is_at(ladder, id, heard) }
 }
@@ -49,6 +69,14 @@ pub fn Calls.tick_off(edit self, id: HoldId) {
   }
 
   @last_heard.retain((each, _) => each != id)
+}
+
+pub fn Calls.tick_off_releases(edit self, event: EventId) {
+  claim every release: Release {
+    @releases.has(release) == ((old @releases).has(release) and release.event != event)
+  }
+
+  @releases.retain(release => release.event != event)
 }
 
 // What a client heard in a call that was ticked off.
@@ -72,6 +100,47 @@ pub fn Calls.recall(edit self, ladder: Ladder, told: [Told]) {
   }
 }
 
+// The hold has gone while its event was on the list, and this is what its client last heard of it.
+pub spec fn is_new_release(calls: Calls, before: Ladder, after: Ladder, release: Release) -> Bool {
+  before.holds.get(release.id) is some(hold)
+    and hold.event == release.event
+    and not after.holds.has(release.id)
+    and is_listed(calls, before, release.event)
+    and believes(calls, before, release.id, release.heard)
+}
+
+fn Calls.new_releases(self, before: Ladder, after: Ladder) -> List<Release> {
+  claim every release: Release {
+    result.has(release) == is_new_release(self, before, after, release)
+  }
+
+  claim every id, hold in before.holds {
+    if not after.holds.has(id) and is_listed(self, before, hold.event) {
+      any release in result { release.event == hold.event }
+    }
+  }
+
+  listed = @events(before)
+  gone =
+    before.holds.keys().filter(id => not after.holds.has(id) and listed.has(before.holds[id].event))
+  var releases = List<Release>()
+  for at, id in gone {
+    invariant every release: Release {
+      releases.has(release)
+        == (gone[..at].has(release.id) and is_new_release(self, before, after, release))
+    }
+
+    invariant every done in gone[..at] {
+      any release in releases { release.event == before.holds[done].event }
+    }
+
+    heard = @last_heard.get(id) else position(before, id)
+    releases.push(Release { id, event: before.holds[id].event, heard })
+  }
+
+  releases
+}
+
 pub fn Calls.follow(edit self, before: Ladder, after: Ladder) {
   // **Nobody is left out.** No client is taken to know of the change.
   claim every id, _ in after.holds {
@@ -82,6 +151,17 @@ pub fn Calls.follow(edit self, before: Ladder, after: Ladder) {
     }
   }
 
+  claim every release: Release {
+    @releases.has(release)
+      == ((old @releases).has(release) or is_new_release(old self, before, after, release))
+  }
+
+  claim every id, hold in before.holds {
+    if not after.holds.has(id) and is_listed(old self, before, hold.event) {
+      any release in @releases { release.event == hold.event }
+    }
+  }
+
   // Nobody is called for nothing.
   claim if has_only_news(old self, before) { has_only_news(self, after) }
   claim every id, heard in @last_heard {
@@ -89,6 +169,7 @@ pub fn Calls.follow(edit self, before: Ladder, after: Ladder) {
     after.holds.has(id) and (is_new or (old @last_heard).get(id) == heard)
   }
 
+  @releases.append(@new_releases(before, after))
   @last_heard.retain((id, _) => after.holds.has(id))
   spec kept = @last_heard
   changed = changed_positions(before, after)

@@ -101,25 +101,15 @@ pub fn of_event(book: Book, event: EventId) -> List<Line> {
 
 // Returns whom to call about an event, and what to say.
 pub fn call(book: Book, event: EventId) -> List<Line> {
-  call_about(book, event, book.holds_of(event))
-}
-
-// Returns the calls that are still to be made about holds that `next` lacks.
-pub fn dropped_calls(book: Book, next: Book) -> List<Line> {
-  ids = book.calls.last_heard.keys().filter(id => not next.ladder.holds.has(id))
-  book.events_of(ids)
-    .flat_map(event => call_about(book, event, book.holds_of(event).filter(id => ids.has(id))))
-}
-
-fn call_about(book: Book, event: EventId, ids: [HoldId]) -> List<Line> {
   var lines: List<Line> = [heading(book.events[event])], is_first_somewhere = false
-  for id in ids {
+  for id in book.holds_of(event) {
     heard = book.calls.last_heard.get(id) else continue
     now = calls.position(book.ladder, id)
+    was = if heard.is_released { none } else { some(heard.standing) }
     kind = look.of(now.standing)
     lines.push([
       Run {
-        text: "  {kind.mark} {words.news(heard.standing, now.standing)}",
+        text: "  {kind.mark} {words.news(was, now.standing)}",
         style: Style { color: kind.color },
       },
     ])
@@ -130,6 +120,16 @@ fn call_about(book: Book, event: EventId, ids: [HoldId]) -> List<Line> {
 
     if now.standing is :reopened { lines.append(first_offer(book, id, now.booking)) }
     if now.standing is :first { is_first_somewhere = true }
+  }
+
+  for release in book.releases_of(event) {
+    lines.push([
+      Run {
+        text: "  Released (was {words.standing(release.heard.standing)}).",
+        style: look.warning,
+      },
+    ])
+    lines.push([Run { text: "    {words.booking(book, release.heard.booking)}" }])
   }
 
   if is_first_somewhere and book.standing_of(event) is not :first {

@@ -3,6 +3,7 @@
 import system { FakeDisk }
 import extra/term_ui as ui
 import ./book { Book }
+import ./calls { Position }
 import ./desk { Desk, clear, down, escape, home }
 import ./diary { Cell, Diary, Entry, cells_of, expect_agreement }
 import ./floor { Booking }
@@ -11,15 +12,22 @@ import ./samples { EventNumber, Step, Wanted, lane, pick, two_halls }
 
 with Fs, Disk, FileInfo, FileControl = FakeDisk.new()
 
+data News { booking: Booking, standing: Standing, is_released: Bool = false }
+
 data Paper {
   diary: Diary = Diary {},
   bookings: Map<HoldId, Booking> = Map(),
-  told: Map<HoldId, (Booking, Standing)> = Map(),
+  told: Map<HoldId, News> = Map(),
+  // The event of each hold whose client has yet to hear that it's released.
+  released: Map<HoldId, Int> = Map(),
   // Calls are noted on the papers that are kept for undo too, since they can't be taken back.
-  told_since: List<(HoldId, (Booking, Standing))> = [],
+  told_since: List<(HoldId, News)> = [],
 }
 
-fn Paper.truth(self, id: HoldId) -> (Booking, Standing) { (@bookings[id], @diary.standing(id)) }
+fn Paper.truth(self, id: HoldId) -> News {
+  if @released.has(id) { return News { ..@told[id], is_released: true } }
+  News { booking: @bookings[id], standing: @diary.standing(id) }
+}
 
 fn Paper.untold(self, event: Int) -> List<HoldId> {
   @diary.of_event(event).filter(id => @told[id] != @truth(id))
@@ -27,7 +35,15 @@ fn Paper.untold(self, event: Int) -> List<HoldId> {
 
 fn Paper.events(self) -> List<Int> { Set.of(@diary.entries.map((_, entry) => entry.event)).keys() }
 
-fn Paper.to_call(self) -> List<Int> { @events().filter(event => not @untold(event).is_empty()) }
+fn Paper.released_of(self, event: Int) -> List<HoldId> {
+  @released.filter((_, each) => each == event).keys()
+}
+
+fn Paper.clients(self) -> List<Int> { Set.of(@events() + @released.values()).keys() }
+
+fn Paper.to_call(self) -> List<Int> {
+  @clients().filter(event => not (@untold(event) + @released_of(event)).is_empty())
+}
 
 fn Paper.write(edit self, id: HoldId, entry: Entry, wanted: Wanted) -> Bool {
   if not @diary.write(id, Entry { ..entry, cells: cells_of(wanted) }) { return false }
@@ -118,7 +134,7 @@ fn Office.select(edit self, id: HoldId, choice: u8 = 0) -> ignorable Cell {
 // Goes down a tab's list until the screen shows the event as selected.
 fn Office.find_in_list(edit self, tab: Str, event: Int) {
   @desk.press("{tab}{home}")
-  for _ in @paper.events() {
+  for _ in @paper.clients() {
     // A row's own name comes before those that are ahead of it.
     row = ui.highlighted_text(@desk.frame())
     if row.words().first_where(is_name) == name(event)[..] { return }
@@ -171,19 +187,22 @@ fn Office.rerank(edit self, id: HoldId, choice: u8) -> Bool {
   true
 }
 
-// The question has to show each call that the release would add, alter or drop unmade.
+// The question has to show each call that the release would add or alter.
 fn Office.release(edit self, key: Str, holds: [HoldId]) {
   before = copy @paper
-  for id in holds { @paper.diary.erase(id) }
+  owner = before.diary.entries[holds[0]].event
+  for id in holds {
+    @paper.diary.erase(id)
+    if before.to_call().has(owner) { @paper.released[id] = owner }
+  }
 
   @desk.session.resize((80, 100))
   question = @desk.press(key)
   @desk.session.resize((80, 24))
-  for event in before.events() {
-    is_dropped = before.untold(event).any(id => holds.has(id))
-    is_affected = @paper.diary.of_event(event).any(id => @paper.truth(id) != before.truth(id))
+  for event in before.clients() {
+    has_moved = @paper.diary.of_event(event).any(id => @paper.truth(id) != before.truth(id))
     expect question.contains("│ {name(event)} ")
-      == (is_dropped or (is_affected and @paper.to_call().has(event)))
+      == ((event == owner or has_moved) and @paper.to_call().has(event))
   }
 
   @desk.press("y")
@@ -232,11 +251,12 @@ fn Office.phone(edit self, choice: u8) -> Bool {
   event = pick(@paper.to_call(), choice) else return false
   @find_in_list("2", event)
   @desk.press(" ")
-  for id in @paper.untold(event) {
+  for id in @paper.untold(event) + @paper.released_of(event) {
     @paper.told[id] = @paper.truth(id)
     for edit earlier in @past { earlier.told_since.push((id, @paper.truth(id))) }
   }
 
+  @paper.released.retain((_, each) => each != event)
   true
 }
 
@@ -251,6 +271,13 @@ fn Office.undo(edit self) {
 type Action = step(Step) | sell(u8) | lose_sale(u8) | put_back(u8) | phone(u8) | undo | change_desks
 
 fn Office.act(edit self, action: Action) {
+  // The paper knows an event by its name, so a released one gets its call before that's used again.
+  if action is :step(:place(event, _) | :place_more(event, _))
+      and not @paper.events().has(event)
+      and @paper.to_call().find(event) is some(row) {
+    @act(:phone(u8(row)))
+  }
+
   before = copy @paper
   is_made = match action {
     :step(step) => @take_step(step)
@@ -289,9 +316,17 @@ fn Office.check_file(self) {
 
   untold = @paper.events().flat_map(event => @paper.untold(event))
   expect book.calls.last_heard.keys().sorted() == untold.sorted()
-  expect book.calls.last_heard.all(
-    (id, heard) => (heard.booking, heard.standing) == @paper.told[id]
-  )
+  expect book.calls.last_heard.all((id, heard) => as_news(heard) == @paper.told[id])
+
+  expect book.calls.releases.map(release => release.id).sorted() == @paper.released.keys().sorted()
+  for release in book.calls.releases {
+    expect book.events[release.event].name == name(@paper.released[release.id])
+    expect as_news(release.heard) == @paper.told[release.id]
+  }
+}
+
+fn as_news(heard: Position) -> News {
+  News { booking: heard.booking, standing: heard.standing, is_released: heard.is_released }
 }
 
 fn Office.check_screens(edit self) {
@@ -332,8 +367,12 @@ fn Office.check_call(edit self, event: Int) {
   marks = @paper.untold(event).map(id => badge(@paper.diary.standing(id)).0)
   for mark in ["■", "★", "○", "×"] { expect call.count(mark) == marks.count(each => each == mark) }
   expect names_after("Offer it first to", call) == @paper.first_offers(@paper.untold(event))
+  released =
+    @paper.released_of(event).map(id => "Released (was {badge(@paper.told[id].standing).1}).")
+  expect @desk.selected_lines().filter(line => line.starts_with("Released")).sorted()
+    == released.sorted()
   expect call.count("Moved from")
-    == @paper.untold(event).count(id => @paper.told[id].0 != @paper.bookings[id])
+    == @paper.untold(event).count(id => @paper.told[id].booking != @paper.bookings[id])
   expect call.contains("isn't first yet")
     == (marks.has("★") and @paper.worst_standing(event) is not :first)
 }

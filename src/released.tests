@@ -1,7 +1,7 @@
 // A client who is on the call list stays there when their holds are released.
 import system { FakeDisk }
 import ./book { Book }
-import ./desk { Desk, down, escape, january_7 }
+import ./desk { Desk, down, escape, january_7, up }
 
 with Fs, Disk, FileInfo, FileControl = FakeDisk.new()
 
@@ -34,4 +34,37 @@ test "a released client's call stays, in the file too, until it's ticked off" {
   expect desk.press("i").contains("│ Dental Congress · Tom Okafor")
   expect desk.press("{escape} ").contains("Calls (4)")
   expect not Fs.files["book.json"].contains("Okafor")
+}
+
+test "a released hold shows only in its call" {
+  var desk = released_congress()
+  expect desk.press("{down}{down}\r").contains("nothing to show") and desk.state.tab is :calls
+  expect not desk.press(each("1", "3", "3/Okafor\r")).contains("Den")
+}
+
+test "a client who may have heard of a release is told when it's undone" {
+  var desk = released_congress()
+  expect desk.press("{down}{down} uu").contains("Undone: Released Dental Congress.")
+  desk.press(up)
+  expect desk.selected_lines()[1..5] == [
+    "× Bumped: the space is sold. Offer another.",
+    "Ballroom A-C, 9–11 Jan 2027 + 1 setup",
+    "★ Now first in line (was released).",
+    "Exhibit Hall A, 9–11 Jan 2027 + 1 setup",
+  ]
+
+  // The tick may also have been a slip, so a second release keeps the call.
+  expect desk.press("3ry").count("Released (was") == 2
+}
+
+test "a released event keeps its call and its hall, but no floor" {
+  var desk = Desk.new(january_7)
+  expect desk.press("s3/Jazz\rcy3ry").contains("Released (was first in line).")
+  expect desk.press("4{down}{down}x").contains("That hall has holds, or a call to make")
+  expect desk.press("1g2027-01-12\r{down.repeat(9)}nPoetry\r")
+    .contains("★ first in line  Theater, 12 Jan 2027")
+
+  expect desk.press("3{escape}/Boat\rr").contains("Nobody will need a call.")
+  expect desk.press("y").contains("Released Boat Show.") and names_to_call() == ["Jazz Nights"]
+  expect desk.press("2").contains("Jazz Nights · Lee Amari · 555-0107")
 }

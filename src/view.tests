@@ -409,7 +409,8 @@ test "a release doesn't silently drop a call that hasn't been made" {
   var desk = desk_with(rivals().after(:confirm(EventId(1))))
   question = desk.press("{down}{each("x", "r")}")
   expect not question.contains("Nobody will need a call.")
-  expect question.contains("hasn't been made") and question.contains("Bumped: the space is sold.")
+  expect question.contains("Expo · Expo Inc") and question.contains("Released (was 2nd in line).")
+  expect desk.press("y").contains("Released (was 2nd in line).")
 }
 
 test "an event isn't placed twice when its save fails after taking effect" {

@@ -91,14 +91,16 @@ pub fn standing(of_hold: Standing) -> Text {
   }
 }
 
-// What to tell a client who last heard one thing, now that another is so.
-pub fn news(heard: Standing, now: Standing) -> Text {
+// What to tell a client who last heard one thing, now that another is so. `heard` is none if they
+// heard of a release that has since been undone.
+pub fn news(heard: Standing?, now: Standing) -> Text {
+  was = heard.map(standing) else "released"
   match now {
-    _ if now == heard => "Still {standing(now)}."
+    _ if heard == now => "Still {standing(now)}."
     :confirmed => "Confirmed."
     :bumped => "Bumped: the space is sold. Offer another."
     :reopened => "The space they lost is open again. Offer a new place in line."
-    :first | :behind(_) => "Now {standing(now)} (was {standing(heard)})."
+    :first | :behind(_) => "Now {standing(now)} (was {was})."
   }
 }
 

@@ -2,12 +2,16 @@
 // that's added later has to keep them too.
 part of book
 
+spec fn is_named(book: Book, event: EventId) -> Bool {
+  (any _, hold in book.ladder.holds { hold.event == event })
+    or any release in book.calls.releases { release.event == event }
+}
+
 // What a book has to be for its file to open.
 spec fn is_consistent(book: Book) -> Bool {
-  (every event: EventId {
-    book.events.has(event) == any _, hold in book.ladder.holds { hold.event == event }
-  })
+  (every event: EventId { book.events.has(event) == is_named(book, event) })
     and (every _, hold in book.ladder.holds { book.has_room_for(hold.booking.space) })
+    and (every release in book.calls.releases { book.has_room_for(release.heard.booking.space) })
     and every id, heard in book.calls.last_heard {
       book.ladder.holds.has(id) and book.has_room_for(heard.booking.space)
     }
@@ -144,6 +148,16 @@ spec fn keeps_calls(before: Book, after: Book, change: Change) -> Bool {
   }
 }
 
+// A release is on the list exactly if its event was when it happened, and until that's ticked off.
+spec fn keeps_releases(before: Book, after: Book, change: Change) -> Bool {
+  every release: Release {
+    is_ticked_off = change is :tick_off(event) and event == release.event
+    stays = before.calls.releases.has(release) and not is_ticked_off
+    after.calls.releases.has(release)
+      == (stays or is_new_release(before.calls, before.ladder, after.ladder, release))
+  }
+}
+
 // **A release never takes its own client off the list,** or loses their phone number.
 spec fn keeps_released_clients(before: Book, after: Book) -> Bool {
   every id, was in before.ladder.holds {
@@ -158,6 +172,7 @@ spec fn keeps_released_clients(before: Book, after: Book) -> Bool {
 // something else is on the list.
 pub spec fn restores(earlier: Book, told: [Told], book: Book) -> Bool {
   identical(book, Book { ..earlier, calls: book.calls })
+    and book.calls.releases == earlier.calls.releases
     and (every id, _ in earlier.calls.last_heard { book.calls.last_heard.has(id) })
     and every each in told {
       not book.ladder.holds.has(each.id)

@@ -29,15 +29,8 @@ fn question_dialog(edit state: App, question: Question) {
   ui.dialog("question", "y for yes, n for no", width: dialog_width, gap: 1, () => {
     ui.text(question.title, style: look.strong)
     section("That passes someone over:", look.warning, question.passed)
-    section(
-      "This call hasn't been made, and will leave the list:",
-      look.warning,
-      question.dropped_calls,
-    )
     section("You'll have these calls to make:", look.muted, question.calls)
-    if question.calls.is_empty() and question.dropped_calls.is_empty() {
-      ui.label("Nobody will need a call.", style: look.muted)
-    }
+    if question.calls.is_empty() { ui.label("Nobody will need a call.", style: look.muted) }
 
     if ui.is_pressed(:char('y')) { state.agree(question) }
     if ui.is_pressed(:char('n')) or ui.is_pressed(:escape) { state.dialog = none }
