@@ -8,7 +8,7 @@ import ./cursor { Cursor }
 import ./details { Line }
 import ./floor { Booking, Day }
 import ./forms { Field, Form }
-import ./ladder { EventId, HoldId, Refusal, can_confirm, is_owed_first }
+import ./ladder { EventId, HoldId, Refusal, can_confirm, is_owed_first, stands_between }
 import ./nudge { Nudge }
 import ./words
 
@@ -130,7 +130,11 @@ fn App.preview(self, changes: [Change]) -> Book {
 
 // The change would put a hold ahead of this other one, which it doesn't name.
 spec fn passes_over(book: Book, change: Change, other: HoldId) -> Bool {
-  change is :move(id, booking) and is_owed_first(book.ladder.holds, other, id, booking)
+  match change {
+    :move(id, booking) => is_owed_first(book.ladder.holds, other, id, booking)
+    :trade_places(rising, falling) => stands_between(book.ladder.holds, other, rising, falling)
+    else => false
+  }
 }
 
 // Makes and saves the changes as one step. Returns false if it has said why not, or asked first.

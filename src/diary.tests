@@ -85,6 +85,18 @@ pub fn Diary.trade(edit self, rising: HoldId, falling: HoldId) {
   }
 }
 
+pub fn Diary.between(self, rising: HoldId, falling: HoldId) -> List<HoldId> {
+  var passed = Set<HoldId>()
+  for cell, _ in @pages {
+    page = @page(cell)
+    if page.find(falling) is some(front) and page.find(rising) is some(back) and front < back {
+      passed.extend(page[front + 1..back])
+    }
+  }
+
+  passed.keys()
+}
+
 fn Diary.ahead_on(self, cell: Cell, id: HoldId) -> List<HoldId> {
   page = @page(cell)
   copy page[..page.find(id) else 0]

@@ -183,7 +183,10 @@ fn Office.rerank(edit self, id: HoldId, choice: u8) -> Bool {
   @desk.press(if is_rising { "+" } else { "-" })
   place = page.find(id) else return false
   other = page.get(if is_rising { place - 1 } else { place + 1 }) else return false
-  if is_rising { @paper.diary.trade(id, other) } else { @paper.diary.trade(other, id) }
+  (rising, falling) = if is_rising { (id, other) } else { (other, id) }
+  passed = @paper.diary.between(rising, falling).map(each => name(@paper.diary.entries[each].event))
+  @agree_to_pass("It passes", passed.sorted())
+  @paper.diary.trade(rising, falling)
   true
 }
 
@@ -394,4 +397,25 @@ test "the keys and the screens agree with the work on paper" (
     office.undo()
     office.check_file()
   }
+}
+
+// A run of any actions seldom gets lines this long, or several holds open again at once.
+test "trades and a fallen sale in a crowded hall agree with the work on paper" (
+  opening: [Wanted; 6],
+  trades: [(u8, u8); 6],
+  sale: u8,
+  comebacks: [u8; 3],
+) {
+  Fs.files["book.json"] = two_halls().encode()
+  var office = Office { desk: Desk.new(), idle_desk: Desk.new() }
+  for at, wanted in opening {
+    office.act(:step(:place(at + 1, Wanted { ..wanted, hall_choice: 0, opens: 3 })))
+  }
+
+  for (hold, choice) in trades { office.act(:step(:trade(hold, choice))) }
+  office.act(:sell(sale))
+  office.act(:lose_sale(0))
+  office.check_screens()
+  for choice in comebacks { office.act(:put_back(choice)) }
+  office.check_file()
 }

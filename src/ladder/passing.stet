@@ -39,3 +39,16 @@ fn Hold.ever_comes_before(self, other: Hold, wanted: Booking) -> Bool {
   @booking.lanes_shared_with(other.booking)
     .any(lane => wanted.covers(lane) and @ticket_in(lane) < other.ticket_in(lane))
 }
+
+// In some lane, the other hold is in line behind `falling` and ahead of `rising`.
+pub spec fn stands_between(
+  holds: Map<HoldId, Hold>,
+  other_id: HoldId,
+  rising: HoldId,
+  falling: HoldId,
+) -> Bool {
+  other = holds.get(other_id) else return false
+  back = holds.get(rising) else return false
+  front = holds.get(falling) else return false
+  any lane: Lane { is_ahead(front, other, lane) and is_ahead(other, back, lane) }
+}
