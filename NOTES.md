@@ -1,13 +1,13 @@
 # Notes
 
 ## Open questions for the owner
-1. **May a trade of ranks pass a third hold?** Here it may. If Expo trades with Gala in room A, and room B has Gala, Chess, Expo, then B becomes Expo, Chess, Gala. Chess is still second and gets no call, but now waits on Expo. The alternative is to refuse the trade until the two are neighbors in every lane.
+None.
 
 ## Rules that must always hold
 1. Two confirmed events never share any floor on the same day, setup days included.
 2. A hold is called first only if it leads for every room and day that it needs, and I see everyone who stands ahead of it.
 3. Confirming or releasing an event never changes the order of the holds that remain in line, or that of the bumped holds among themselves.
-4. Nobody jumps the line. A hold joins each lane at the back, and passes another only when I rerank it.
+4. Nobody jumps the line. A hold joins each lane at the back, and passes another only when I rerank it. A trade never passes a third hold unless I was shown that hold and said yes.
 5. Every client whose standing has changed is on my list to call, until I tick them off. A release never takes its own client off that list.
 6. A change that the screen shows as made is saved, and never overwrites a colleague's.
 
@@ -23,13 +23,13 @@
 - When a hold is open again, its call and its sheet say "Offer it first to" each event, even its own, with a hold that's also open again and comes before it in any lane. A change in those names makes no call.
 - `b`, a move and an edit ask first if they'd put a bumped hold back in one of its old lanes, where a hold that's open again comes before it. `n` drops the whole move or edit.
 - A moved hold keeps its place in the lanes that it stays in. So two holds can each lead somewhere, and then neither is first until they trade ranks.
-- A trade applies in every lane where the falling hold is ahead of the rising one. A hold that's between them keeps its rank.
+- A trade applies in every lane where the falling hold is ahead of the rising one. A hold that's in line between them keeps its rank, and the trade asks first, with its event, the rooms and days, and the calls that would follow. Any other trade is made at once, even across a bumped hold's old place.
 - A confirmed hold can move, but only onto floor that nobody else is in line for.
 - A client is on the call list while a hold's standing, rooms or days differ from what they last heard. A change that's put back before the call needs none. Placing a hold makes no call to its own client.
 - If an event is on the call list when any of its holds is released, it stays there until it's ticked off, with its name, client and phone. The call gives the standing, rooms and days that the client last heard for each such hold, and the question before the release shows it. If the event isn't on the list, its client gets no call about the release.
 - A released hold takes no floor, and shows only in that call. So does an event with no hold left, and Enter on its call says that there's nothing to show.
 - A hall can't be removed or divided again while a hold or a pending call names it. Halls' names differ by more than case.
-- Undo goes back through the last 100 changes of this run, including calls that were ticked off, and never past a colleague's change. Nor does it take away a hall or rooms that a call would still have to name.
+- Undo goes back through the last 100 changes of this run, including calls that were ticked off, and never past a colleague's change. Nor does it take away a hall or rooms that a call would still have to name. It asks no question, even when it takes back a trade or a sale.
 - A tick that's undone may have been a real call. So the call goes back on the list, and if the change before it is undone too, its client is listed to hear that.
 - A change is refused if a colleague has saved since the screen was last brought up to date, which doesn't happen while a dialog or a move is open. What was typed for a new event or hall is kept for another try.
 - When a colleague's change arrives, the same hold, call, event or hall stays selected, or if that has gone, whichever now has its row. If the selected call or hall has changed or gone, or the selected hold has moved, gone or has another line in its lane, the very next key can't change the book.

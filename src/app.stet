@@ -5,7 +5,7 @@ import ./book_file { BookFile, Outdated }
 import ./calendar { Scroll }
 import ./calls { Told }
 import ./cursor { Cursor }
-import ./details { Line }
+import ./details { Line, names_all_between }
 import ./floor { Booking, Day }
 import ./forms { Field, Form }
 import ./ladder { EventId, HoldId, Refusal, can_confirm, is_owed_first, stands_between }
@@ -181,6 +181,9 @@ fn App.question_before(self, change: Change) -> Text? {
   match change {
     :move(id, booking) if not @book.ladder.owed_first(id, booking).is_empty() =>
       "Put {@book.event_of(id).name} back in line for {words.booking(@book.value, booking)}?"
+    :trade_places(rising, falling)
+      if not @book.ladder.passed_by_trade(rising, falling).is_empty() =>
+        "Put {@book.event_of(rising).name} ahead of {@book.event_of(falling).name}?"
     else => none
   }
 }
@@ -375,6 +378,13 @@ pub fn App.ask_to_release_hold(edit self, id: HoldId) {
 }
 
 fn App.ask(edit self, title: Text, description: Text, changes: [Change]) {
+  // **A third hold is shown before it's passed.**
+  claim if changes is [:trade_places(rising, falling)] {
+    @dialog is some(:question(question))
+      and question.changes == changes
+      and names_all_between(question.passed, @book.value, rising, falling)
+  }
+
   next = @preview(changes) catch refused { return @complain(refused.message) }
   released = @book.ladder.holds.keys().filter(id => not next.ladder.holds.has(id))
   affected = @book.events_of(calls.changed_positions(@book.ladder, next.ladder) + released)
@@ -385,6 +395,7 @@ fn App.ask(edit self, title: Text, description: Text, changes: [Change]) {
   @notice = none
 }
 
+// A move or a trade stays on the ladder, as it does when there's nothing to ask.
 pub fn App.agree(edit self, question: Question) {
   claim if @notice is some(:done(_)) {
     last App.carry_out(_, _, made) returned true and made == question.changes
@@ -394,6 +405,7 @@ pub fn App.agree(edit self, question: Question) {
   if not @carry_out(question.description, question.changes) { return }
   match question.changes.last() {
     some(:move(id, _)) => @cursor.go_to_hold(@book.value, id)
+    some(:trade_places(_, _)) => {}
     else => if not question.calls.is_empty() { (@tab, @call_row) = (:calls, 0) }
   }
 }

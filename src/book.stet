@@ -197,7 +197,9 @@ pub fn Book.after(self, change: Change) -> Book {
 
   claim if succeeds and change is :tick_off(_) { identical(result.ladder, @ladder) }
   claim if change is :confirm(event) { succeeds == can_confirm(@ladder.holds, event) }
-  claim if change is :release(_) | :release_hold(_) | :tick_off(_) { succeeds }
+  claim if change is :release(_) | :release_hold(_) | :trade_places(_, _) | :tick_off(_) {
+    succeeds
+  }
 
   // No change leaves a book that `decode` would call inconsistent.
   claim if succeeds and is_consistent(self) and suits(change, self) { is_consistent(result) }
@@ -266,7 +268,10 @@ fn Book.apply(edit self, change: Change) {
 
   claim if change is :tick_off(_) { identical(@ladder, old @ladder) }
   claim if change is :confirm(event) { succeeds == can_confirm(old @ladder.holds, event) }
-  claim if change is :release(_) | :release_hold(_) | :tick_off(_) { succeeds }
+  claim if change is :release(_) | :release_hold(_) | :trade_places(_, _) | :tick_off(_) {
+    succeeds
+  }
+
   claim change is :tick_off(_) or identical(@calls, old @calls)
   claim every id: HoldId {
     is_ticked_off = change is :tick_off(event) and is_for(old self, id, event)

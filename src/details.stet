@@ -2,8 +2,8 @@
 import extra/tui { Run, Style }
 import ./book { Book, Change, Event, is_for }
 import ./calls
-import ./floor { Booking }
-import ./ladder { EventId, HoldId, obstructs }
+import ./floor { Booking, Lane }
+import ./ladder { EventId, HoldId, obstructs, stands_between }
 import ./look
 import ./words
 
@@ -45,11 +45,15 @@ fn obstacle(book: Book, other: HoldId, id: HoldId) -> Line {
   claim names(result, book, other)
 
   hold = book.hold(id)
-  (relation, lanes) = if hold.status is :bumped {
-    ("sold to", book.hold(other).booking.lanes_shared_with(hold.booking))
+  if hold.status is :bumped {
+    rival(book, "sold to", other, book.hold(other).booking.lanes_shared_with(hold.booking))
   } else {
-    ("behind", book.hold(other).lanes_ahead_of(hold))
+    rival(book, "behind", other, book.hold(other).lanes_ahead_of(hold))
   }
+}
+
+fn rival(book: Book, relation: Str, other: HoldId, lanes: [Lane]) -> Line {
+  claim names(result, book, other)
 
   [
     Run { text: "  {relation} ", style: look.muted },
@@ -72,9 +76,25 @@ fn first_offer(book: Book, id: HoldId, booking: Booking) -> List<Line> {
 
 // Returns whom a change would pass over.
 pub fn passed_over(book: Book, change: Change) -> List<Line> {
+  claim if change is :trade_places(rising, falling) {
+    names_all_between(result, book, rising, falling)
+  }
+
   match change {
     :move(id, booking) => first_offer(book, id, booking)
+    :trade_places(rising, falling) => book.ladder.passed_by_trade(rising, falling).map(other => {
+      lanes = book.hold(other).lanes_between(book.hold(falling), book.hold(rising))
+      rival(book, "It passes", other, lanes)
+    })
     else => []
+  }
+}
+
+pub spec fn names_all_between(lines: [Line], book: Book, rising: HoldId, falling: HoldId) -> Bool {
+  every other: HoldId {
+    if stands_between(book.ladder.holds, other, rising, falling) {
+      any line in lines { names(line, book, other) }
+    }
   }
 }
 

@@ -2,7 +2,8 @@
 import system { FakeDisk }
 import ./book { Book }
 import ./desk { Desk, down, january_7, up }
-import ./samples { lane }
+import ./ladder { EventId }
+import ./samples { book_of, booking, lane }
 
 with Fs, Disk, FileInfo, FileControl = FakeDisk.new()
 
@@ -43,4 +44,24 @@ test "a trade between neighbors in every lane is made at once" {
   var desk = at_the_wedding()
   expect desk.press("{down.repeat(3)}+").contains("Park Wedding went ahead of Chess Open.")
   expect names_in_ballroom_c() == ["Dental Congress", "Park Wedding", "Chess Open"]
+}
+
+test "a trade asks nothing about a hold that's out of line" {
+  book = book_of([
+    ("Gala", booking("A", 10, 1)),
+    ("Chess", booking("B", 10, 1)),
+    ("Expo", booking("A-B", 10, 1)),
+    ("Fair", booking("B", 10, 1)),
+  ])
+  Fs.files["book.json"] = book.after(:confirm(EventId(1))).encode()
+  var desk = Desk.new()
+  expect desk.press("{down}{down}-").contains("Fair went ahead of Chess.")
+}
+
+test "a yes doesn't count once a colleague has changed the line" {
+  var mine = at_the_wedding(), theirs = Desk.new(january_7)
+  mine.press("+")
+  expect theirs.press("3/Chess\rry").contains("Released Chess Open.")
+  expect mine.press("y").contains("Not saved")
+  expect names_in_ballroom_c() == ["Dental Congress", "Park Wedding"]
 }

@@ -52,3 +52,28 @@ pub spec fn stands_between(
   front = holds.get(falling) else return false
   any lane: Lane { is_ahead(front, other, lane) and is_ahead(other, back, lane) }
 }
+
+// Returns the lanes in which this hold stands between the two.
+pub fn Hold.lanes_between(self, front: Hold, back: Hold) -> List<Lane> {
+  claim every lane: Lane {
+    result.has(lane) == (is_ahead(front, self, lane) and is_ahead(self, back, lane))
+  }
+
+  if back.status is :bumped { return [] }
+  front.lanes_ahead_of(self)
+    .filter(lane => back.booking.covers(lane) and @ticket_in(lane) < back.ticket_in(lane))
+}
+
+pub fn Ladder.passed_by_trade(self, rising: HoldId, falling: HoldId) -> List<HoldId> {
+  claim every other: HoldId {
+    result.has(other) == stands_between(@holds, other, rising, falling)
+  }
+
+  back = @holds[rising]
+  front = @holds[falling]
+  @holds.filter_map((id, other) => if other.lanes_between(front, back).is_empty() {
+    none
+  } else {
+    id
+  })
+}
