@@ -1,7 +1,7 @@
 // A Desk runs the view with no terminal, on a book in a fake disk.
 import io
 import system { FakeDisk }
-import ./desk { Desk, clear, down, escape, page_down, right, up }
+import ./desk { Desk, clear, down, escape, january_7, page_down, right, up }
 import ./samples { book_of, booking }
 
 with Fs, Disk, FileInfo, FileControl = FakeDisk.new()
@@ -354,13 +354,17 @@ test "an event or a hall stays selected when a colleague removes one above it" {
   expect mine.press("n4x").contains("Removed West.")
 }
 
-test "a sheet or a call that's taller than the screen can be read to its end" {
+fn long_tour() -> Book {
   var book = book_of([("Gala", booking("A", 10, 30)), ("Tour", booking("A", 10, 1))])
   for day in 11..25 {
     book = book.after(:add_hold(EventId(2), booking("A", day, 1)))
   }
 
-  var desk = desk_with(book)
+  book
+}
+
+test "a sheet or a call that's taller than the screen can be read to its end" {
+  var desk = desk_with(long_tour())
   expect desk.press("{down}\r{page_down}").contains("behind Gala in Ballroom A, 25 Jan 1970")
   expect not desk.press("{escape}{up}cy{down}").contains("25 Jan 1970")
   expect desk.press("i{page_down}").contains("Ballroom A, 25 Jan 1970")
@@ -430,4 +434,28 @@ test "wherever a save or an undo fails, the screen says what's in the file" {
   screen = desk.press(each("nWedding\r", "{up}cy", "+", "2 ", "u"))
   expect desk.state.book.value == saved()
   expect screen.contains("Couldn't save") == (saved() == before)
+}
+
+test "the arrows scroll a question that's taller than the screen" {
+  var desk = Desk.new(january_7)
+  desk.session.resize((80, 16))
+  top = desk.press("sc")
+  last_line = "Ballroom B-C, 10–11 Jan 2027"
+  expect top.contains("Confirm Hospital Gala?") and not top.contains(last_line)
+  expect desk.press(each(down, down.repeat(9), page_down)).contains(last_line)
+  expect desk.press(up) == top
+  expect desk.press("{down}y").contains("Confirmed Hospital Gala.")
+}
+
+test "the arrows scroll a sheet that's taller than the screen" {
+  var desk = desk_with(long_tour())
+  (keys, last_line) = each(
+    ("{down}\r", "behind Gala in Ballroom A, 25 Jan"),
+    ("cy{down}i", "Ballroom A, 25 Jan"),
+    ("?", "setup days, which"),
+  )
+  desk.session.resize((80, 16))
+  top = desk.press(keys)
+  expect not top.contains(last_line) and desk.press(down.repeat(30)).contains(last_line)
+  expect desk.press(up.repeat(30)) == top
 }

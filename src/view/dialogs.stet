@@ -16,9 +16,21 @@ fn open_dialog(edit state: App) {
   }
 }
 
-// Page Up and Page Down scroll it, if it's taller than the screen.
+// If it's taller than the screen, the arrows scroll it, as well as Page Up and Page Down.
+fn scrolling_dialog(
+  name: Str,
+  title: Str,
+  width: ui.Length = dialog_width,
+  gap: Size = 0,
+  children: fn(),
+) {
+  ui.dialog(name, title, width: width, () => {
+    ui.scroll("contents", height: :fit, () => ui.column(gap: gap, children))
+  })
+}
+
 fn sheet_dialog(edit state: App, title: Str, lines: [Line]) {
-  ui.dialog("sheet", title, width: dialog_width, () => {
+  scrolling_dialog("sheet", title, () => {
     for line in lines { ui.styled_text(line) }
     if ui.is_pressed(:escape, help: "close") or ui.is_pressed(:enter) { state.dialog = none }
     ui.key_help()
@@ -26,7 +38,7 @@ fn sheet_dialog(edit state: App, title: Str, lines: [Line]) {
 }
 
 fn question_dialog(edit state: App, question: Question) {
-  ui.dialog("question", "y for yes, n for no", width: dialog_width, gap: 1, () => {
+  scrolling_dialog("question", "y for yes, n for no", gap: 1, () => {
     ui.text(question.title, style: look.strong)
     section("That passes someone over:", look.warning, question.passed)
     section("You'll have these calls to make:", look.muted, question.calls)

@@ -5,7 +5,7 @@ const key_guide: [(Str, Str)] = [
   ("Arrows", "days, rooms and ranks. Page Up and Page Down go by weeks"),
   ("t  g", "go to today, or to a date"),
   ("Enter", "the event's holds, and everyone ahead of them"),
-  ("i", "in a list, the whole call or event. Page Down scrolls it"),
+  ("i", "in a list, the whole call or event. Up and Down scroll it"),
   ("n  a", "a new event here, or another hold for this event"),
   ("m  e", "move this hold with the arrows, or edit it in a form"),
   ("+  -", "trade ranks with the hold above or below, wherever they meet"),
@@ -23,7 +23,7 @@ const mark_guide: [(Standing, Str)] = [
 ]
 
 fn help_dialog(edit state: App) {
-  ui.dialog("help", "Keys and marks", width: :fixed(74), () => {
+  scrolling_dialog("help", "Keys and marks", width: :fixed(74), () => {
     for (keys, meaning) in key_guide { guide_line(keys, look.strong, meaning) }
     ui.separator()
     for (standing, meaning) in mark_guide {
