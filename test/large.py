@@ -93,6 +93,17 @@ def try_each_command(count):
     assert 2 not in run("release", "ry")
 
 
+def try_each_question(halls, rooms, days, others):
+    """Puts four holds ahead of the others. The second lacks the first room."""
+    leaders = [booking(1, first, rooms - 1, TODAY, days, days) for first in [0, 1, 0, 0]]
+    write_book(halls, rooms, leaders + others)
+    statuses = run("trade past a third hold, and confirm", f"{DOWN}+ycy")
+    assert statuses[1] == "bumped" and statuses[3] == "confirmed"
+    assert 3 not in run("release a listed event, and read the calls", f"ry{DOWN * 3}i{DOWN * 3}\r")
+    assert run("decline to put a hold back out of turn", f"{DOWN}bn")[4] == "bumped"
+    assert run("put it back", f"{DOWN}by")[4] == "tentative"
+
+
 chance = random.Random(1)
 bookings = [booking(1, 0, 0, TODAY, 2, 1), booking(1, 0, 3, TODAY, 3, 1)]
 while len(bookings) < 10_000:
@@ -102,7 +113,9 @@ while len(bookings) < 10_000:
 print("10,000 holds on 8 halls")
 write_book(8, 4, bookings)
 try_each_command(len(bookings))
+try_each_question(8, 4, 3, bookings[4:])
 
 print("5 holds, each on 26 rooms for 366 days and 366 setup days")
 write_book(1, 26, [booking(1, 0, 25, TODAY, 366, 366)] * 5)
 try_each_command(5)
+try_each_question(1, 26, 366, [booking(1, 0, 25, TODAY, 366, 366)])
