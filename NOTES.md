@@ -1,7 +1,8 @@
 # Notes
 
 ## Open questions for the owner
-None.
+1. **Should the call list also put whoever is owed the first offer on top?** Here it stays in order of date, and a later client's call says "Offer it first to". Two holds can each come first in a different lane, so one order can't always say it.
+2. **Should undo ever ask?** Undoing a sale puts the holds that it bumped back exactly where they stood, even if one that's open again comes before them. Here that isn't counted as putting a hold back, so it asks nothing.
 
 ## Rules that must always hold
 1. Two confirmed events never share any floor on the same day, setup days included.
@@ -30,7 +31,7 @@ None.
 - A released hold takes no floor, and shows only in that call. So does an event with no hold left, and Enter on its call says that there's nothing to show.
 - A hall can't be removed or divided again while a hold or a pending call names it. Halls' names differ by more than case.
 - Undo goes back through the last 100 changes of this run, including calls that were ticked off, and never past a colleague's change. Nor does it take away a hall or rooms that a call would still have to name. It asks no question, even when it takes back a trade or a sale.
-- A tick that's undone may have been a real call. So the call goes back on the list, and if the change before it is undone too, its client is listed to hear that.
+- A tick that's undone may have been a real call. So the call goes back on the list, and if the change before it is undone too, its client is listed to hear that. If that was a release, and the hold is released again, the call gives the standing that they'd heard before it.
 - A change is refused if a colleague has saved since the screen was last brought up to date, which doesn't happen while a dialog or a move is open. What was typed for a new event or hall is kept for another try.
 - When a colleague's change arrives, the same hold, call, event or hall stays selected, or if that has gone, whichever now has its row. If the selected call or hall has changed or gone, or the selected hold has moved, gone or has another line in its lane, the very next key can't change the book.
 - If the file is moved or deleted while it's open, changes are refused until it's back or `!` writes it again. That writes what this screen shows, which may lack a colleague's last change.

@@ -21,14 +21,16 @@ The Dental Congress leads in room B, but it isn't first, because the gala is ahe
 | `1` `2` `3` `4` | The ladder, the calls to make (Space ticks one off), the events (`/` searches) and the halls |
 | Arrows, Page Up, Page Down, `t`, `g` | Move by a day, a rank or a week, go to today, or go to a date |
 | Enter | Show the event's holds, and everyone ahead of each |
-| `i` | In the list of calls or events, show the whole of this one. Page Up and Page Down scroll it |
+| `i` | In the list of calls or events, show the whole of this one |
 | `n`, `a`, `e` | Place a hold for a new event, add one to this event, or edit this one |
 | `m` | Move the hold, and see where it would stand. Arrows slide it. `w`, `d` and `s` add a room, a day and a setup day, and their capitals take one away |
-| `+`, `-` | Trade ranks with the hold above or below |
+| `+`, `-` | Trade ranks with the hold above or below. It asks first if that would pass a third hold in another lane |
 | `c`, `r`, `x` | Confirm the event, release it, or release just this hold |
-| `b` | Put a bumped hold back in line |
+| `b` | Put a bumped hold back in line. Like `m` and `e`, it asks first if another is owed the first offer |
 | `u`, `q` | Undo, or quit |
 | `!` | Write the file again, if it was deleted while you had it open |
+
+The up and down arrows, Page Up and Page Down scroll a question or a sheet that's taller than the screen.
 
 Each change is saved as you make it. Several people on one machine can have the file open, and they see each other's changes within two seconds, or once their dialog closes.
 
@@ -42,14 +44,17 @@ The proofs cover calls that return. They don't rule out a panic, and lookups by 
 - Any other hold in line has the rank of its worst lane. A bumped hold is "open again" exactly when none of its floor is sold.
 - An event can be confirmed exactly when it has holds left to confirm, and all of those are first. Only holds that overlap it are bumped.
 - Confirming or releasing leaves the holds that remain in their order in every lane, and no other event's hold stops being first.
+- A lane's bumped holds are listed in the order of their old places. Those that are owed an offer before one of them are exactly the holds that are open again and come before it on that floor.
 - A new or moved hold is last in each lane that it joins, and keeps its place in each that it stays in. A trade of ranks swaps just those two holds.
 
 **Every change to the book** (src/book.stet, src/book/rules.stet and src/calls.stet). Undo isn't one of these, and has its own rule below.
 
 - Nobody passes a hold that stays in its lane, except by a trade of ranks. That puts the rising hold ahead of the falling one wherever they meet, and alters no other hold, though they may pass one that's between them.
+- Bumped holds keep their order among themselves in every lane, as they're bumped and for as long as they stay so.
 - A hold is released, moved or confirmed exactly when the change asks for that. None appears that wasn't asked for. One is bumped only when an event that overlaps it is confirmed, and is back in line exactly when it's moved or put back.
 - A new event is refused exactly when some of its floor is sold, and otherwise gets its hold. An event's name, client and phone number change only when it's edited.
-- When a hold's standing, rooms or days change, its event is on the call list until it's ticked off, or the hold is released or is again as its client last heard. A tick clears just that event. No change makes a call with nothing new to say.
+- When a hold's standing, rooms or days change, its event is on the call list until it's ticked off, or the hold is again as its client last heard. A tick clears just that event. No change makes a call with nothing new to say about a hold that's on the ladder.
+- A released hold goes on the call list exactly if its event was on it, with what its client last heard, and stays until that event is ticked off. The event keeps its name, client and phone number.
 - A change that names the book's own rooms and events leaves its halls, events, holds and calls matching up, as a file's have to.
 
 **An event** (src/book.stet and src/details.stet)
@@ -60,12 +65,14 @@ The proofs cover calls that return. They don't rule out a panic, and lookups by 
 **Asking and saving** (src/app.stet, src/book_file.stet and src/main.stet)
 
 - The question before a confirmation or a release holds just that change, for the event or the hold that it was given.
+- A trade that would pass a third hold in line, or a return ahead of a hold that's owed an offer, is never made at once. No other trade or move is picked out for a question.
+- The question before a trade holds just that trade, and its lines name the event of every hold between the two. A yes that succeeds makes just the changes that its question holds.
 - A change or an undo is reported as made only if the book that's then shown was given to a save that succeeded. A change that fails leaves the book as it was, or shows one just read from the file.
 - Undo brings back the book that it kept, with all of that book's calls. Of the ticks that it has kept since, each that told a client something else puts them on the list too.
 - Only that save writes files. It refuses if the file that it remembers has gone or has other bytes, and reading a colleague's change leaves nothing to undo.
 
 ## What's only tested
-- The screen, the keys and the forms, which is to say that the book is given what you typed or selected, and that its answers are what's drawn. That includes the words of a call, the order of the lists and the search.
+- The screen, the keys and the forms, which is to say that the book is given what you typed or selected, and that its answers are what's drawn. That includes the words of a call, the names after "Offer it first to", the rooms and days in a question, that only `y` says yes, scrolling, the order of the lists and the search.
 - Which book and which ticks undo keeps, and which calls a question shows. src/office.tests checks these and the main keys and screens against a paper diary, on generated steps in two halls and at two desks.
 - That a colleague's change doesn't turn your next key on another hold, call or hall (src/colleagues.tests).
 - That a save remembers the right bytes, reaches the disk and reads back the same, with a full or failing disk, a power cut, a damaged file and colleagues who save at once.
