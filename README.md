@@ -65,7 +65,7 @@ The proofs cover calls that return. They don't rule out a panic, and lookups by 
 **Asking and saving** (src/app.stet, src/book_file.stet and src/main.stet)
 
 - The question before a confirmation or a release holds just that change, for the event or the hold that it was given.
-- A trade that would pass a third hold in line, or a return ahead of a hold that's owed an offer, is never made at once. No other trade or move is picked out for a question.
+- A trade that would pass a third hold in line, or a return ahead of a hold that's owed an offer, is never made at once.
 - The question before a trade holds just that trade, and its lines name the event of every hold between the two. A yes that succeeds makes just the changes that its question holds.
 - A change or an undo is reported as made only if the book that's then shown was given to a save that succeeded. A change that fails leaves the book as it was, or shows one just read from the file.
 - Undo brings back the book that it kept, with all of that book's calls. Of the ticks that it has kept since, each that told a client something else puts them on the list too.
@@ -73,7 +73,7 @@ The proofs cover calls that return. They don't rule out a panic, and lookups by 
 
 ## What's only tested
 - The screen, the keys and the forms, which is to say that the book is given what you typed or selected, and that its answers are what's drawn. That includes the words of a call, the names after "Offer it first to", the rooms and days in a question, that only `y` says yes, scrolling, the order of the lists and the search.
-- Which book and which ticks undo keeps, and which calls a question shows. src/office.tests checks these and the main keys and screens against a paper diary, on generated steps in two halls and at two desks.
+- Which book and which ticks undo keeps, which calls a question shows, and that a trade or a return opens a question exactly when it would pass someone over. src/office.tests checks these and the main keys and screens against a paper diary, on generated steps in two halls and at two desks.
 - That a colleague's change doesn't turn your next key on another hold, call or hall (src/colleagues.tests).
 - That a save remembers the right bytes, reaches the disk and reads back the same, with a full or failing disk, a power cut, a damaged file and colleagues who save at once.
 - Size: test/large.py runs the main commands on 10,000 holds, and on holds of the largest size.
