@@ -1,8 +1,8 @@
 # Notes
 
 ## Open questions for the owner
-1. **Should the call list also put whoever is owed the first offer on top?** Here it stays in order of date, and a later client's call says "Offer it first to". Two holds can each come first in a different lane, so one order can't always say it.
-2. **Should undo ever ask?** Undoing a sale puts the holds that it bumped back exactly where they stood, even if one that's open again comes before them. Here that isn't counted as putting a hold back, so it asks nothing.
+1. **Should a challenge that's won or overdue still shield its event from lapsing?** Here any open challenge does, as the ticket says. So a client who challenges and then never signs can't lapse until I withdraw that challenge, and nor can two who challenge each other.
+2. **Should an undone tick count as hearing otherwise?** It may have been a real call. So here, if it gave another deadline, lifted the notice or told of a release, that client is no longer told in time, and their hold can't lapse until they're called again by its deadline.
 
 ## Rules that must always hold
 1. Two confirmed events never share any floor on the same day, setup days included.
@@ -11,6 +11,9 @@
 4. Nobody jumps the line. A hold joins each lane at the back, and passes another only when I rerank it. A trade never passes a third hold unless I was shown that hold and said yes.
 5. Every client whose standing has changed is on my list to call, until I tick them off. A release never takes its own client off that list.
 6. A change that the screen shows as made is saved, and never overwrites a colleague's.
+7. No hold lapses unless it's ahead of the challenger, its deadline has passed, and its client was told in time.
+8. Every client whose deadline is set, changed or lifted, or whose hold lapses, is on my list to call until I tick them off.
+9. A challenge never changes the order of the holds that remain.
 
 ## Other rules that a user would notice
 - A hall divides into 1 to 26 rooms in a row, lettered from A. A hold takes neighboring rooms of one hall, for 1 to 366 days and 0 to 366 setup days. Other shapes are several holds of one event. Past dates are allowed.
@@ -26,13 +29,29 @@
 - A moved hold keeps its place in the lanes that it stays in. So two holds can each lead somewhere, and then neither is first until they trade ranks.
 - A trade applies in every lane where the falling hold is ahead of the rising one. A hold that's in line between them keeps its rank, and the trade asks first, with its event, the rooms and days, and the calls that would follow. Any other trade is made at once, even across a bumped hold's old place.
 - A confirmed hold can move, but only onto floor that nobody else is in line for.
-- A client is on the call list while a hold's standing, rooms or days differ from what they last heard. A change that's put back before the call needs none. Placing a hold makes no call to its own client.
-- If an event is on the call list when any of its holds is released, it stays there until it's ticked off, with its name, client and phone. The call gives the standing, rooms and days that the client last heard for each such hold, and the question before the release shows it. If the event isn't on the list, its client gets no call about the release.
+- A client is on the call list while a hold's standing, rooms, days or deadline differ from what they last heard. A change that's put back before the call needs none. Placing a hold makes no call to its own client.
+- Calls that give a deadline to meet come first, earliest first. Otherwise they're in order of date, whoever is owed the first offer.
+- If an event is on the call list when any of its holds is released, it stays there until it's ticked off, with its name, client and phone. The call gives the standing, rooms and days that the client last heard for each such hold, and the question before the release shows it. If the event isn't on the list, its client gets no call about the release, unless the hold has lapsed.
 - A released hold takes no floor, and shows only in that call. So does an event with no hold left, and Enter on its call says that there's nothing to show.
 - A hall can't be removed or divided again while a hold or a pending call names it. Halls' names differ by more than case.
-- Undo goes back through the last 100 changes of this run, including calls that were ticked off, and never past a colleague's change. Nor does it take away a hall or rooms that a call would still have to name. It asks no question, even when it takes back a trade or a sale.
+- Undo goes back through the last 100 changes of this run, including calls that were ticked off, and never past a colleague's change. Nor does it take away a hall or rooms that a call would still have to name. It never asks, even when it takes back a trade or a sale.
 - A tick that's undone may have been a real call. So the call goes back on the list, and if the change before it is undone too, its client is listed to hear that. If that was a release, and the hold is released again, the call gives the standing that they'd heard before it.
 - A change is refused if a colleague has saved since the screen was last brought up to date, which doesn't happen while a dialog or a move is open. What was typed for a new event or hall is kept for another try.
-- When a colleague's change arrives, the same hold, call, event or hall stays selected, or if that has gone, whichever now has its row. If the selected call or hall has changed or gone, or the selected hold has moved, gone or has another line in its lane, the very next key can't change the book.
+- When a colleague's change arrives, the same hold, call, event, hall or challenge stays selected, or if that has gone, whichever now has its row. If the selected call or hall has changed or gone, or the selected hold has moved, gone or has another line in its lane, the very next key can't change the book.
 - If the file is moved or deleted while it's open, changes are refused until it's back or `!` writes it again. That writes what this screen shows, which may lack a colleague's last change.
 - If the disk reports an error once a change is already in the file, the change is shown with a warning, and undo starts afresh.
+
+### Challenges
+- An event may challenge if it's behind someone and has no bumped hold, even one that's open again. The deadline is today or later, also when I say yes, and three days from now is offered. The question names each event that's ahead, with the rooms and days where it is, and shows the calls.
+- An event has one challenge at most. While that's open, `h` changes its deadline, even if nobody is ahead.
+- A challenge stays open until its event is confirmed, has a hold bumped or has no tentative hold left, or I withdraw it. Only undo brings it back.
+- A hold is *on notice* exactly while it's ahead of any hold of a challenger, even if it got there later. Under several challenges, its deadline is the earliest.
+- A call about a hold on notice says "Challenged: sign or release by 8 Jan 2027.", and doesn't name the challenger. If that hold isn't first, it adds "To sign, they must challenge those ahead." If a notice that the client heard of ends and the hold remains, even as confirmed or bumped, it says "No longer challenged."
+- An event's sheet gives its own challenge, and the deadline and the challengers of each hold on notice.
+- A client was *told in time* if they heard the hold's present deadline in a call that was ticked off on or before that day, and haven't heard otherwise since. A later call that repeats the deadline changes nothing.
+- An undone tick never makes a client told in time. So if a deadline that they heard only in such a call is set again, they stay on the list to hear it.
+- Nothing lapses by itself. From the day after a challenge's deadline, `l` releases each hold ahead of the challenger whose client was told in time, unless that hold's event has an open challenge of its own. Those events keep their other holds, and the challenge stays open.
+- `l` asks first, with who goes, who stays and why, and the calls. If nothing can lapse, it's refused with the reason. It's one step to undo.
+- Each lapsed hold gets a release call, which adds "Missed the deadline of 8 Jan 2027." with that hold's own deadline.
+- Challenges are listed by deadline. Each is "won" if nobody is ahead, and otherwise "2 days left", "due today" or "overdue". Under it is each hold ahead, with its event, client, phone, rooms, days and whether they were told in time. The tab's title counts those that are overdue, and keeps up when midnight passes.
+- The tabs fit 80 columns. The program's name is beside them only on a wider screen.
