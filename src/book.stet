@@ -4,10 +4,10 @@ import unicode
 import ./calls {
   Calls, Position, Release, Told, believes, has_only_news, is_at, is_listed, is_new_release,
 }
-import ./floor { Booking, HallId, Lane, Space, max_rooms }
+import ./floor { Booking, Day, HallId, Lane, Space, max_rooms }
 import ./ladder {
-  EventId, Hold, HoldId, Ladder, Standing, can_confirm, comes_before, has_standing, is_ahead,
-  obstructs, stands_in,
+  EventId, Hold, HoldId, Ladder, Standing, can_challenge, can_confirm, comes_before, has_standing,
+  is_ahead, is_waiting, obstructs, stands_in,
 }
 
 part book/rules
@@ -42,6 +42,8 @@ pub type Change =
   | confirm(EventId)
   | release(EventId)
   | release_hold(HoldId)
+  | challenge(EventId, deadline: Day)
+  | withdraw(EventId)
   | tick_off(EventId)
 
 pub type HallRefusal = name_taken | in_use
@@ -182,6 +184,12 @@ pub fn Book.after(self, change: Change) -> Book {
     has_traded(@ladder, result.ladder, rising, falling)
   }
 
+  claim if succeeds { keeps_challenges(@ladder, result.ladder, change) }
+  claim if change is :challenge(event, _) { succeeds == can_challenge(@ladder, event) }
+  claim if succeeds and change is :challenge(_, _) | :withdraw(_) {
+    identical(result.ladder.holds, @ladder.holds)
+  }
+
   claim if succeeds { keeps_clients(self, result, change) }
   claim if is_consistent(self) and change is :add_event(event, booking) {
     succeeds == @ladder.sales_on(booking).is_empty()
@@ -258,6 +266,10 @@ fn Book.apply(edit self, change: Change) {
     has_traded(old @ladder, @ladder, rising, falling)
   }
 
+  claim if succeeds { keeps_challenges(old @ladder, @ladder, change) }
+  claim if change is :challenge(event, _) { succeeds == can_challenge(old @ladder, event) }
+  claim if change is :challenge(_, _) | :withdraw(_) { identical(@ladder.holds, old @ladder.holds) }
+
   claim if succeeds { keeps_clients(old self, self, change) }
   claim every id, _ in (old @events) { @events.has(id) }
   claim if change is :release(_) | :release_hold(_) { identical(@events, old @events) }
@@ -317,6 +329,8 @@ fn Book.apply(edit self, change: Change) {
     :confirm(event) => @ladder.confirm(event)
     :release(event) => @ladder.release(event)
     :release_hold(id) => @ladder.release_hold(id)
+    :challenge(event, deadline) => @ladder.challenge(event, deadline)
+    :withdraw(event) => @ladder.withdraw(event)
     :tick_off(event) => {
       @calls.tick_off_releases(event)
       ids = @holds_of(event)

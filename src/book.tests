@@ -78,3 +78,56 @@ test "the soonest call comes first" {
   book = book_of([("Gala", booking("A", 12, 1)), ("Expo", booking("A", 10, 3))])
   expect book.after(:confirm(EventId(1))).events_to_call() == [EventId(2), EventId(1)]
 }
+
+// Chess and then Expo are ahead of Fair. Gala is ahead of Expo alone.
+fn challenged() -> Book {
+  book_of([
+    ("Gala", booking("A", 10, 1)),
+    ("Chess", booking("C", 10, 1)),
+    ("Expo", booking("A-C", 10, 1)),
+    ("Fair", booking("C", 10, 1)),
+  ]).after(:challenge(EventId(4), 5))
+}
+
+fn deadlines(book: Book) -> List<Day?> {
+  book.ladder.holds.keys().map(id => book.ladder.deadline(id))
+}
+
+test "a hold is on notice while it's ahead of a challenger, and has the earliest deadline" {
+  expect deadlines(challenged()) == [none, 5, 5, none]
+  expect deadlines(challenged().after(:challenge(EventId(3), 4))) == [4, 4, 5, none]
+  expect deadlines(challenged().after(:challenge(EventId(3), 6))) == [6, 5, 5, none]
+  expect deadlines(challenged().after(:trade_places(HoldId(4), HoldId(3)))) == [none, 5, none, none]
+  expect deadlines(challenged().after(:add_hold(EventId(4), booking("A", 10, 1))))
+    == [5, 5, 5, none, none]
+}
+
+test "only an event that's behind, with no bumped hold, can open a challenge" {
+  expect challenged().after(:challenge(EventId(1), 5)) fails Refusal.nobody_to_challenge
+  bumped = challenged().after(:confirm(EventId(1)))
+  expect bumped.after(:challenge(EventId(3), 5)) fails Refusal.out_of_line(HoldId(3))
+  expect bumped
+    .after(:release(EventId(1)))
+    .after(:challenge(EventId(3), 5)) fails Refusal.out_of_line(HoldId(3))
+}
+
+test "a challenge that's won stays open, and its deadline can be changed" {
+  won = challenged().after(:move(HoldId(4), booking("C", 11, 1)))
+  expect won.after(:challenge(EventId(4), 7)).ladder.challenges
+    == Map.of_pairs([(EventId(4), Day(7))])
+  expect won.after(:confirm(EventId(4))).ladder.challenges.is_empty()
+}
+
+test "a challenge ends when its event is bumped or has no tentative hold, or it's withdrawn" {
+  change: Change = each(
+    :confirm(EventId(2)),
+    :release(EventId(4)),
+    :release_hold(HoldId(4)),
+    :withdraw(EventId(4)),
+  )
+  expect challenged().after(change).ladder.challenges.is_empty()
+
+  spare = challenged().after(:add_hold(EventId(4), booking("C", 20, 1)))
+  expect spare.after(:release_hold(HoldId(4))).ladder.challenges.size == 1
+  expect spare.after(:confirm(EventId(2))).ladder.challenges.is_empty()
+}

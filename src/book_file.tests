@@ -74,6 +74,7 @@ test "a file that breaks the rules is refused" {
   expect edited("tentative", "confirmed") fails json.Error { path: "ladder", .. }
   expect edited(`"ticket":2`, `"ticket":1`) fails json.Error { path: "ladder", .. }
   expect edited(`"next_number":3`, `"next_number":2`) fails json.Error { path: "ladder", .. }
+  expect edited(`"challenges":[]`, `"challenges":[[9,5]]`) fails json.Error { path: "ladder", .. }
   expect edited(`"event":2`, `"event":9`) fails Inconsistent {}
   expect edited(`"rooms":3`, `"rooms":2`) fails Inconsistent {}
 }

@@ -9,6 +9,7 @@ part ladder/locality
 part ladder/promotion
 part ladder/moving
 part ladder/passing
+part ladder/challenges
 part ladder/saving
 
 pub type HoldId = distinct Int
@@ -59,7 +60,12 @@ spec fn can_coexist(one: Hold, other: Hold) -> Bool {
   }
 }
 
-pub type Ladder { pub readonly holds: Map<HoldId, Hold>, next_number: Int }
+pub type Ladder {
+  pub readonly holds: Map<HoldId, Hold>,
+  next_number: Int,
+  // The deadline of each event that has an open challenge.
+  pub readonly challenges: Map<EventId, Day> = Map(),
+}
   // **Sold once, and no ties.** A confirmed hold has its lanes to itself.
   claim every id, hold in @holds {
     every other_id, other in @holds { id == other_id or can_coexist(hold, other) }
@@ -68,13 +74,16 @@ pub type Ladder { pub readonly holds: Map<HoldId, Hold>, next_number: Int }
   claim every id, hold in @holds {
     Int(id) < @next_number and every lane: Lane { hold.ticket_in(lane) < @next_number }
   }
+  claim every event, _ in @challenges { is_waiting(@holds, event) }
 
 pub type Refusal =
   | sold(HoldId)          // This confirmed hold has some of the floor.
   | already_held(HoldId)  // So does this hold, which is the same event's.
   | not_first(HoldId)     // This hold of the event is behind someone, or bumped.
   | contested(HoldId)     // A confirmed hold can't move onto this hold's floor.
+  | out_of_line(HoldId)   // An event can't challenge while this hold of its is bumped.
   | nothing_to_confirm
+  | nobody_to_challenge
 
 pub fn Ladder.new() -> Ladder { Ladder { holds: Map(), next_number: 1 } }
 

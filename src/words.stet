@@ -112,7 +112,10 @@ pub fn refusal(book: Book, reason: Refusal) -> Text {
     :not_first(id) => {
       "Can't confirm: it's {standing(book.ladder.standing(id))} for {booking(book, book.hold(id).booking)}."
     }
+    :out_of_line(id) =>
+      "Can't challenge: its hold on {booking(book, book.hold(id).booking)} is bumped."
     :nothing_to_confirm => "That event is already confirmed."
+    :nobody_to_challenge => "Can't challenge: nobody is ahead of that event."
   }
 }
 

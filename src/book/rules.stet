@@ -115,6 +115,18 @@ spec fn has_traded(before: Ladder, after: Ladder, rising: HoldId, falling: HoldI
     }
 }
 
+// A challenge is opened, changed or withdrawn only when that's asked for. Otherwise it stays for
+// just as long as its event is waiting.
+spec fn keeps_challenges(before: Ladder, after: Ladder, change: Change) -> Bool {
+  every event: EventId {
+    after.challenges.get(event) == match change {
+      :challenge(challenger, deadline) if challenger == event => some(deadline)
+      :withdraw(challenger) if challenger == event => none
+      else => if is_waiting(after.holds, event) { before.challenges.get(event) } else { none }
+    }
+  }
+}
+
 // An event's name, client and phone number change only when it's edited.
 spec fn keeps_clients(before: Book, after: Book, change: Change) -> Bool {
   every id, was in before.events {

@@ -34,7 +34,10 @@ pub fn Ladder.release(edit self, event: EventId) {
     if leads_everywhere(old @holds, id) { leads_everywhere(@holds, id) }
   }
 
+  claim keeps_open(old @challenges, @challenges, @holds)
+
   @holds.retain((_, hold) => hold.event != event)
+  close_finished(edit @challenges, @holds)
 }
 
 // Removes one hold, and leaves its event's others.
@@ -45,8 +48,10 @@ pub fn Ladder.release_hold(edit self, id: HoldId) {
   }
 
   claim keeps_order(old @holds, @holds)
+  claim keeps_open(old @challenges, @challenges, @holds)
 
   @holds.retain((other, _) => other != id)
+  close_finished(edit @challenges, @holds)
 }
 
 pub spec fn can_confirm(holds: Map<HoldId, Hold>, event: EventId) -> Bool {
@@ -100,6 +105,8 @@ pub fn Ladder.confirm(edit self, event: EventId) {
     if hold.event != event and leads_everywhere(old @holds, id) { leads_everywhere(@holds, id) }
   }
 
+  claim keeps_open(old @challenges, @challenges, @holds)
+
   if @refusal_to_confirm(event) is some(refusal) { fail refusal }
 
   // Two holds can't both lead in one lane, so the winners don't collide with each other.
@@ -112,6 +119,7 @@ pub fn Ladder.confirm(edit self, event: EventId) {
   }
 
   mark_sold(edit @holds, event)
+  close_finished(edit @challenges, @holds)
 }
 
 fn mark_sold(edit holds: Map<HoldId, Hold>, event: EventId) {

@@ -2,18 +2,26 @@
 part of ladder
 
 // A file may have been damaged or edited, so a ladder is read into this and then checked.
-pub data SavedLadder { holds: Map<HoldId, Hold>, next_number: Int }
+pub data SavedLadder {
+  holds: Map<HoldId, Hold>,
+  next_number: Int,
+  challenges: Map<EventId, Day> = Map(),
+}
 
 pub Ladder is StandIn {
-  rejection = "has holds that tie for a rank, clash with a confirmed one or are misnumbered"
+  rejection = "has holds that tie for a rank, clash with a confirmed one or are misnumbered, or a challenge that can't be open"
 
-  fn stand_in(self) -> SavedLadder { SavedLadder { holds: @holds, next_number: @next_number } }
+  fn stand_in(self) -> SavedLadder {
+    SavedLadder { holds: @holds, next_number: @next_number, challenges: @challenges }
+  }
 
   fn from_stand_in(take saved: SavedLadder) -> Ladder? {
-    SavedLadder { holds, next_number } = take saved
+    SavedLadder { holds, next_number, challenges } = take saved
     is_numbered =
       holds.all((id, hold) => Int(id) < next_number and hold.has_tickets_below(next_number))
-    if is_numbered and can_all_coexist(holds) { Ladder { holds, next_number } } else { none }
+    are_open = challenges.all((event, _) => waits(holds, event))
+    if not (is_numbered and are_open and can_all_coexist(holds)) { return none }
+    Ladder { holds, next_number, challenges }
   }
 }
 

@@ -72,7 +72,8 @@ pub fn Ladder.bumped_from(self, lane: Lane) -> List<HoldId> {
   ids
 }
 
-// Returns just the holds that touch these days, which is all that a calendar needs to search.
+// Returns just the holds that touch these days, which is all that a calendar needs to search. It
+// has no challenges.
 pub fn Ladder.during(self, first: Day, last: Day) -> Ladder {
   claim every id, hold in result.holds { identical(@holds.get(id), some(hold)) }
   claim every id, hold in @holds {
