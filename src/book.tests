@@ -131,3 +131,27 @@ test "a challenge ends when its event is bumped or has no tentative hold, or it'
   expect spare.after(:release_hold(HoldId(4))).ladder.challenges.size == 1
   expect spare.after(:confirm(EventId(2))).ladder.challenges.is_empty()
 }
+
+test "a deadline that's set, changed or lifted is news, unless it's put back before the call" {
+  expect challenged().events_to_call() == [EventId(2), EventId(3)]
+  expect challenged().after(:withdraw(EventId(4))).events_to_call().is_empty()
+
+  told = challenged().after(:tick_off(EventId(2))).after(:tick_off(EventId(3)))
+  changed = told.after(each(:challenge(EventId(4), 6), :withdraw(EventId(4))))
+  expect changed.events_to_call() == [EventId(2), EventId(3)]
+  expect changed.after(:challenge(EventId(4), 5)).events_to_call().is_empty()
+}
+
+test "calls that give a deadline come first, from the earliest" {
+  book = book_of([
+    ("Gala", booking("A", 10, 1)),
+    ("Expo", booking("A", 20, 1)),
+    ("Fair", booking("A", 20, 1)),
+    ("Chess", booking("A", 30, 1)),
+    ("Jazz", booking("A", 30, 1)),
+  ])
+    .after(:confirm(EventId(1)))
+    .after(:challenge(EventId(3), 6))
+    .after(:challenge(EventId(5), 5))
+  expect book.events_to_call() == [EventId(4), EventId(2), EventId(1)]
+}

@@ -2,27 +2,38 @@
 // heard, so the list is never out of date and nobody is on it twice for one hold. A hold that's
 // released while its event is on the list stays there until it's ticked off.
 import json { Json }
-import ./floor { Booking }
+import ./floor { Booking, Day, latest_day }
 import ./ladder {
-  EventId, HoldId, Ladder, Standing, has_standing, is_undisturbed, standing_is_local,
+  EventId, HoldId, Ladder, Standing, deadline_is_local, has_deadline, has_standing, is_kept_on,
+  is_undisturbed, standing_is_local,
 }
 
 // What a client needs to know about a hold. If they've heard that it's released, this has where it
-// was until then.
-pub data Position { booking: Booking, standing: Standing, is_released: Bool = false }
+// was until then. It has a deadline while it's on notice.
+pub data Position {
+  booking: Booking,
+  standing: Standing,
+  is_released: Bool = false,
+  deadline: Day? = none,
+}
 
 pub spec fn is_at(ladder: Ladder, id: HoldId, place: Position) -> Bool {
   ladder.holds.get(id) is some(hold)
     and not place.is_released
     and hold.booking == place.booking
     and has_standing(ladder.holds, id, place.standing)
+    and has_deadline(ladder, id, place.deadline)
 }
 
 pub fn position(ladder: Ladder, id: HoldId) -> Position {
   claim is_at(ladder, id, result)
   claim every place: Position { is_at(ladder, id, place) == (place == result) }
 
-  Position { booking: ladder.holds[id].booking, standing: ladder.standing(id) }
+  Position {
+    booking: ladder.holds[id].booking,
+    standing: ladder.standing(id),
+    deadline: ladder.deadline(id),
+  }
 }
 
 // A hold that has left the ladder, and whose client hasn't been told.
@@ -48,14 +59,21 @@ pub spec fn is_listed(calls: Calls, ladder: Ladder, event: EventId) -> Bool {
     or any release in calls.releases { release.event == event }
 }
 
-// One call covers all of an event's holds. The soonest come first.
+// One call covers all of an event's holds. Those that give a deadline come first, and then the
+// soonest.
 pub fn Calls.events(self, ladder: Ladder) -> List<EventId> {
   claim result.all_distinct(event => event)
   claim every event: EventId { result.has(event) == is_listed(self, ladder, event) }
 
-  held = @last_heard.map((id, _) => (ladder.holds[id].event, ladder.holds[id].booking.dates.opens))
-  released = @releases.map(release => (release.event, release.heard.booking.dates.opens))
-  Set.of((held + released).sorted_by(((_, opens)) => opens).map(((event, _)) => event)).keys()
+  held = @last_heard.map(
+    (id, _) => (ladder.holds[id].event, urgency(ladder.deadline(id), ladder.holds[id].booking))
+  )
+  released = @releases.map(release => (release.event, urgency(none, release.heard.booking)))
+  Set.of((held + released).sorted_by(((_, order)) => order).map(((event, _)) => event)).keys()
+}
+
+fn urgency(deadline: Day?, booking: Booking) -> (Int, Int) {
+  (if deadline is some(day) { day } else { latest_day + 1 }, booking.dates.opens)
 }
 
 // Each entry of `last_heard` is for one of the ladder's holds, and is no longer true of it.
@@ -204,7 +222,7 @@ pub fn changed_positions(before: Ladder, after: Ladder) -> List<HoldId> {
   claim result.all_distinct(id => id)
   claim every id: HoldId { result.has(id) == has_changed(before, after, id) }
 
-  // A hold's standing depends only on those that it overlaps, so most can be skipped.
+  // A hold's position depends only on those that it overlaps, so most can be skipped.
   disturbed = bookings_missing_from(before, after) + bookings_missing_from(after, before)
   prove every id, hold in after.holds {
     if before.holds.has(id) and not disturbed.any(booking => booking.overlaps(hold.booking)) {
@@ -214,6 +232,7 @@ pub fn changed_positions(before: Ladder, after: Ladder) -> List<HoldId> {
     prove hold.booking.overlaps(hold.booking)
     prove is_undisturbed(after, before, id)
     standing_is_local(after, before, id)
+    deadline_is_local(after, before, id)
   }
 
   var changed = List<HoldId>()
@@ -230,13 +249,17 @@ pub fn changed_positions(before: Ladder, after: Ladder) -> List<HoldId> {
   changed
 }
 
-// Returns the booking of each of `source`'s holds that `ladder` lacks, or has in another form.
+// Returns the booking of each of `source`'s holds that `ladder` lacks, or has in another form or
+// with another challenge.
 fn bookings_missing_from(ladder: Ladder, source: Ladder) -> List<Booking> {
   claim every id, hold in source.holds {
-    result.has(hold.booking) or (ladder.holds.get(id) is some(same) and same == hold)
+    result.has(hold.booking) or is_kept_on(ladder, source, id)
   }
 
   source.holds.filter_map((id, hold) => {
-    if ladder.holds.get(id) is some(same) and same == hold { none } else { hold.booking }
+    is_kept = ladder.holds.get(id) is some(same)
+      and same == hold
+      and ladder.challenges.get(hold.event) == source.challenges.get(hold.event)
+    if is_kept { none } else { hold.booking }
   })
 }

@@ -1,7 +1,7 @@
 // The lines that describe a hold or an event, and everyone who stands ahead of it.
 import extra/tui { Run, Style }
 import ./book { Book, Change, Event, is_for }
-import ./calls
+import ./calls { Position }
 import ./floor { Booking, Lane }
 import ./ladder { EventId, HoldId, obstructs, stands_between }
 import ./look
@@ -138,6 +138,7 @@ pub fn call(book: Book, event: EventId) -> List<Line> {
       lines.push([Run { text: "    Moved from {words.booking(book, heard.booking)}" }])
     }
 
+    lines.append(notice(heard, now))
     if now.standing is :reopened { lines.append(first_offer(book, id, now.booking)) }
     if now.standing is :first { is_first_somewhere = true }
   }
@@ -156,6 +157,27 @@ pub fn call(book: Book, event: EventId) -> List<Line> {
     lines.push([
       Run { text: "  The event isn't first yet for all of its other space.", style: look.warning },
     ])
+  }
+
+  lines
+}
+
+// What a call says of a hold's deadline. It never names the challenger.
+fn notice(heard: Position, now: Position) -> List<Line> {
+  deadline = now.deadline else {
+    return if heard.deadline is none { [] } else { [[Run { text: "    No longer challenged." }]] }
+  }
+
+  var lines: List<Line> = [
+    [
+      Run {
+        text: "    Challenged: sign or release by {words.date(deadline)}.",
+        style: look.warning,
+      },
+    ],
+  ]
+  if now.standing is not :first {
+    lines.push([Run { text: "    To sign, they must challenge those ahead." }])
   }
 
   lines

@@ -9,10 +9,12 @@ pub fn day(pattern: Str, number: Day) -> Text {
   zone.format(pattern, time.Date.from_day_number(number).start_of_day())
 }
 
+pub fn date(number: Day) -> Text { day("%-d %b %Y", number) }
+
 pub fn day_span(first: Day, last: Day) -> Text {
-  end = day("%-d %b %Y", last)
+  end = date(last)
   if first == last { return end }
-  if day("%Y", first) != day("%Y", last) { return "{day("%-d %b %Y", first)}–{end}" }
+  if day("%Y", first) != day("%Y", last) { return "{date(first)}–{end}" }
   if day("%b", first) != day("%b", last) { return "{day("%-d %b", first)}–{end}" }
   "{day("%-d", first)}–{end}"
 }

@@ -1,10 +1,18 @@
-// A hold's standing depends only on the holds that it overlaps. The call list relies on this.
+// A hold's standing and deadline depend only on the holds that it overlaps, and on their events'
+// challenges. The call list relies on this.
 part of ladder
+
+pub spec fn is_kept_on(ladder: Ladder, source: Ladder, id: HoldId) -> Bool {
+  source.holds.get(id) is some(hold)
+    and ladder.holds.get(id) is some(same)
+    and same == hold
+    and ladder.challenges.get(hold.event) == source.challenges.get(hold.event)
+}
 
 // Each of `source`'s holds that overlaps this booking is on `ladder` too, just as it is.
 pub spec fn has_neighbors_from(ladder: Ladder, source: Ladder, booking: Booking) -> Bool {
   every id, hold in source.holds {
-    if hold.booking.overlaps(booking) { ladder.holds.get(id) is some(same) and same == hold }
+    if hold.booking.overlaps(booking) { is_kept_on(ladder, source, id) }
   }
 }
 
@@ -27,6 +35,14 @@ pub proof fn standing_is_local(one: Ladder, other: Ladder, id: HoldId) {
   stands_no_better(other, one, id)
   prove every lane: Lane {
     rank_in(one.holds, one.holds[id], lane) == rank_in(other.holds, other.holds[id], lane)
+  }
+}
+
+pub proof fn deadline_is_local(one: Ladder, other: Ladder, id: HoldId) {
+  require is_undisturbed(one, other, id)
+
+  claim every deadline: Day? {
+    has_deadline(one, id, deadline) == has_deadline(other, id, deadline)
   }
 }
 
