@@ -15,6 +15,11 @@ import ./words
 // Each step keeps a whole book in memory.
 const max_undo_steps = 100
 
+// A challenge offers a deadline this many days from today.
+const usual_notice = 3
+
+const deadline_too_soon = "The deadline has to be today or later."
+
 // A change that was made, and the book as it was before. `told` has the calls that were ticked off
 // by this step, or by later ones that have been undone.
 type Step { description: Text, before: Frozen<Book>, told: List<Told> }
@@ -28,12 +33,14 @@ pub table Tab | title: Str {
   halls       | "Halls"
 }
 
-// A step that's waiting for a yes, with whom it would pass over and the calls that would follow.
+// A step that's waiting for a yes, with whom it would pass over, put on notice or release, and the
+// calls that would follow.
 pub data Question {
   title: Text,
   description: Text,
   changes: List<Change>,
   passed: List<Line>,
+  effects: List<Line>,
   calls: List<Line>,
 }
 
@@ -50,6 +57,7 @@ pub type Dialog =
   | form(Form)
   | move(Move)
   | go_to(Text)
+  | deadline(EventId, Text)
   | help
 
 // What the keys that ask no question would act on.
@@ -377,6 +385,26 @@ pub fn App.ask_to_release_hold(edit self, id: HoldId) {
   @ask("Release {subject}?", "Released {subject}.", [:release_hold(id)])
 }
 
+pub fn App.ask_for_deadline(edit self, event: EventId, today: Day) {
+  offered = Day(today + usual_notice)
+  _ = @preview([:challenge(event, offered)]) catch refused { return @complain(refused.message) }
+  @dialog = :deadline(event, "{time.Date.from_day_number(offered)}")
+}
+
+pub fn App.ask_to_challenge(edit self, event: EventId, typed: Str, today: Day) {
+  deadline = @read_day(typed) else return
+  if deadline < today { return @complain(deadline_too_soon) }
+
+  name = @book.events[event].name
+  date = words.date(deadline)
+  changes: List<Change> = [:challenge(event, deadline)]
+  if @book.ladder.challenges.has(event) {
+    @ask("Change {name}'s deadline to {date}?", "Changed {name}'s deadline to {date}.", changes)
+  } else {
+    @ask("Challenge for {name}, with a deadline of {date}?", "Challenged for {name}.", changes)
+  }
+}
+
 fn App.ask(edit self, title: Text, description: Text, changes: [Change]) {
   // **A third hold is shown before it's passed.**
   claim if changes is [:trade_places(rising, falling)] {
@@ -391,17 +419,24 @@ fn App.ask(edit self, title: Text, description: Text, changes: [Change]) {
   to_call = next.events_to_call().filter(event => affected.has(event))
   lines = to_call.flat_map(event => details.call(next, event))
   passed = changes.flat_map(change => details.passed_over(@book.value, change))
-  @dialog = :question(Question { title, description, changes, passed, calls: lines })
+  effects = changes.flat_map(change => details.effects(@book.value, change))
+  @dialog = :question(Question { title, description, changes, passed, effects, calls: lines })
   @notice = none
 }
 
 // A move or a trade stays on the ladder, as it does when there's nothing to ask.
-pub fn App.agree(edit self, question: Question) {
+pub fn App.agree(edit self, question: Question, today: Day) {
   claim if @notice is some(:done(_)) {
     last App.carry_out(_, _, made) returned true and made == question.changes
   }
 
   @dialog = none
+
+  // Midnight may have passed since the question was asked.
+  if question.changes is [:challenge(_, deadline)] and deadline < today {
+    return @complain(deadline_too_soon)
+  }
+
   if not @carry_out(question.description, question.changes) { return }
   match question.changes.last() {
     some(:move(id, _)) => @cursor.go_to_hold(@book.value, id)
@@ -474,7 +509,14 @@ pub fn App.finish_move(edit self, move: Move) {
 }
 
 pub fn App.go_to(edit self, typed: Str) {
-  date = time.Date.parse(typed.trim()) else return @complain("Write the date as YYYY-MM-DD.")
-  @cursor.move_days(@book.value, date.day_number() - @cursor.day)
+  day = @read_day(typed) else return
+  @cursor.move_days(@book.value, day - @cursor.day)
   @dialog = none
+}
+
+// Returns none if it has said what's wrong.
+fn App.read_day(edit self, typed: Str) -> Day? {
+  date = time.Date.parse(typed.trim())
+  if date is none { @complain("Write the date as YYYY-MM-DD.") }
+  date?.day_number()
 }

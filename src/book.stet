@@ -6,8 +6,8 @@ import ./calls {
 }
 import ./floor { Booking, Day, HallId, Lane, Space, max_rooms }
 import ./ladder {
-  EventId, Hold, HoldId, Ladder, Standing, can_challenge, can_confirm, comes_before, has_standing,
-  is_ahead, is_waiting, obstructs, stands_in,
+  EventId, Hold, HoldId, Ladder, Standing, blocks, can_challenge, can_confirm, comes_before,
+  has_standing, is_ahead, is_waiting, obstructs, stands_in,
 }
 
 part book/rules
@@ -150,6 +150,13 @@ fn Book.holds_in_the_way(self, ids: [HoldId]) -> List<HoldId> {
   }
 
   ids.flat_map(id => @ladder.in_the_way_of(id))
+}
+
+// Returns the holds that are ahead of any of an event's, from the earliest.
+pub fn Book.holds_ahead_of(self, event: EventId) -> List<HoldId> {
+  claim every id: HoldId { result.has(id) == blocks(@ladder.holds, id, event) }
+
+  @by_date(@ladder.blocking(event))
 }
 
 fn Book.by_date(self, ids: [HoldId]) -> List<HoldId> {

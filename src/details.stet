@@ -7,6 +7,8 @@ import ./ladder { EventId, HoldId, obstructs, stands_between }
 import ./look
 import ./words
 
+part details/challenges
+
 pub type Line = List<Run>
 
 pub fn heading(event: Event) -> Line {

@@ -7,6 +7,8 @@ pub const muted = Style { dim: true }
 pub const strong = Style { bold: true }
 pub const warning = Style { color: :red, bold: true }
 
+pub const notice_mark = "!"
+
 pub data Look { mark: Str, fill: Char, color: Color }
 
 pub fn of(standing: Standing) -> Look {

@@ -40,7 +40,7 @@ pub fn show(edit state: App, today: Day) {
   match state.tab {
     :ladder => ladder_tab(edit state, today)
     :calls => calls_tab(edit state)
-    :events => events_tab(edit state)
+    :events => events_tab(edit state, today)
     :halls => halls_tab(edit state)
   }
 
@@ -49,7 +49,7 @@ pub fn show(edit state: App, today: Day) {
   if ui.is_pressed(:char('q')) { ui.quit() }
   if ui.is_pressed(:char('?')) { state.dialog = :help }
   if state.dialog is none { status_line(state) } else { ui.label("") }
-  open_dialog(edit state)
+  open_dialog(edit state, today)
 }
 
 fn tab_bar(edit state: App) {
@@ -72,9 +72,10 @@ fn tab_bar(edit state: App) {
 }
 
 // The keys that act on a whole event, wherever it's selected.
-fn event_keys(edit state: App, event: EventId) {
+fn event_keys(edit state: App, event: EventId, today: Day) {
   if ui.is_pressed(:char('c'), help: "confirm") { state.ask_to_confirm(event) }
   if ui.is_pressed(:char('r'), help: "release") { state.ask_to_release(event) }
+  if ui.is_pressed(:char('h'), help: "challenge") { state.ask_for_deadline(event, today) }
 }
 
 fn status_line(state: App) {

@@ -2,15 +2,16 @@ part of view
 
 const dialog_width = ui.Length.percent(90)
 
-fn open_dialog(edit state: App) {
+fn open_dialog(edit state: App, today: Day) {
   dialog = state.dialog else return
   match dialog {
     :event_sheet(event) =>
       sheet_dialog(edit state, "Event", details.of_event(state.book.value, event))
     :call_sheet(event) => sheet_dialog(edit state, "Call", details.call(state.book.value, event))
-    :question(question) => question_dialog(edit state, question)
+    :question(question) => question_dialog(edit state, question, today)
     :form(form) => form_dialog(edit state, form)
     :go_to(typed) => go_to_dialog(edit state, typed)
+    :deadline(event, typed) => deadline_dialog(edit state, event, typed, today)
     :help => help_dialog(edit state)
     :move(_) => {}  // It has a screen of its own.
   }
@@ -31,20 +32,21 @@ fn scrolling_dialog(
 
 fn sheet_dialog(edit state: App, title: Str, lines: [Line]) {
   scrolling_dialog("sheet", title, () => {
-    for line in lines { ui.styled_text(line) }
+    show_lines(lines)
     if ui.is_pressed(:escape, help: "close") or ui.is_pressed(:enter) { state.dialog = none }
     ui.key_help()
   })
 }
 
-fn question_dialog(edit state: App, question: Question) {
+fn question_dialog(edit state: App, question: Question, today: Day) {
   scrolling_dialog("question", "y for yes, n for no", gap: 1, () => {
     ui.text(question.title, style: look.strong)
     section("That passes someone over:", look.warning, question.passed)
+    if not question.effects.is_empty() { ui.column(() => show_lines(question.effects)) }
     section("You'll have these calls to make:", look.muted, question.calls)
     if question.calls.is_empty() { ui.label("Nobody will need a call.", style: look.muted) }
 
-    if ui.is_pressed(:char('y')) { state.agree(question) }
+    if ui.is_pressed(:char('y')) { state.agree(question, today) }
     if ui.is_pressed(:char('n')) or ui.is_pressed(:escape) { state.dialog = none }
   })
 }
@@ -53,8 +55,12 @@ fn section(title: Str, style: Style, lines: [Line]) {
   if lines.is_empty() { return }
   ui.column(() => {
     ui.label(title, style: style)
-    for line in lines { ui.styled_text(line) }
+    show_lines(lines)
   })
+}
+
+fn show_lines(lines: [Line]) {
+  for line in lines { ui.styled_text(line) }
 }
 
 fn form_dialog(edit state: App, before: Form) {
@@ -86,6 +92,18 @@ fn go_to_dialog(edit state: App, before: Str) {
     if is_submitted { state.go_to(typed) }
     if ui.is_pressed(:escape) { state.dialog = none }
     problem_or_hint(state, "Enter go   Esc cancel")
+  })
+}
+
+fn deadline_dialog(edit state: App, event: EventId, before: Str, today: Day) {
+  ui.dialog("deadline", "Deadline", width: :fixed(64), () => {
+    ui.text("By when must those ahead of {state.book.events[event].name} sign or release?")
+    var typed: Text = before
+    is_submitted = ui.text_input("date", edit typed, placeholder: "YYYY-MM-DD")
+    state.dialog = :deadline(event, typed)
+    if is_submitted { state.ask_to_challenge(event, typed, today) }
+    if ui.is_pressed(:escape) { state.dialog = none }
+    problem_or_hint(state, "Ctrl-U clear   Enter accept   Esc cancel")
   })
 }
 

@@ -7,7 +7,7 @@ const event_columns = [
   ui.TableColumn { title: "Ahead of it", width: :weighted(3) },
 ]
 
-fn events_tab(edit state: App) {
+fn events_tab(edit state: App, today: Day) {
   book = state.book
   events = book.events_matching(state.search)
   ui.panel("Events", height: :fill, () => {
@@ -33,7 +33,7 @@ fn events_tab(edit state: App) {
   event = events.get(state.event_row) else return
   if ui.is_pressed(:enter, help: "show on the ladder") { state.show_on_ladder(event) }
   if ui.is_pressed(:char('i'), help: "details") { state.dialog = :event_sheet(event) }
-  event_keys(edit state, event)
+  event_keys(edit state, event, today)
 }
 
 fn search_box(edit state: App) {
@@ -48,10 +48,7 @@ fn search_box(edit state: App) {
 
 fn event_cell(book: Book, event: EventId, column: Size) {
   match column {
-    0 => ui.label(
-      words.day("%-d %b %Y", book.hold(book.holds_of(event)[0]).booking.dates.opens),
-      align: :right,
-    )
+    0 => ui.label(words.date(book.hold(book.holds_of(event)[0]).booking.dates.opens), align: :right)
     1 => ui.label(book.events[event].name)
     2 => ui.styled_text([look.badge(book.standing_of(event))], wraps: false)
     else => ui.label(book.events_in_the_way(event).map(other => book.events[other].name).join(", "))

@@ -10,6 +10,7 @@ const key_guide: [(Str, Str)] = [
   ("m  e", "move this hold with the arrows, or edit it in a form"),
   ("+  -", "trade ranks with the hold above or below, wherever they meet"),
   ("c  r", "confirm or release the whole event"),
+  ("h", "challenge those ahead of this event, or change its deadline"),
   ("x", "release just this hold"),
   ("b", "put a bumped hold back in line, at the back"),
   ("u  q", "undo, or quit. Every change is saved as you make it"),

@@ -23,7 +23,7 @@ fn ladder_tab(edit state: App, today: Day) {
     state.dialog = :form(forms.new_event(book.value, lane))
   }
 
-  if selected is some(id) { hold_keys(edit state, id) }
+  if selected is some(id) { hold_keys(edit state, id, today) }
 }
 
 fn welcome(edit state: App, today: Day) {
@@ -43,7 +43,7 @@ fn welcome(edit state: App, today: Day) {
   }
 }
 
-fn hold_keys(edit state: App, id: HoldId) {
+fn hold_keys(edit state: App, id: HoldId, today: Day) {
   event = state.book.hold(id).event
   is_bumped = state.book.hold(id).status is :bumped
   if ui.is_pressed(:char('+'), help: if is_bumped { "" } else { "raise" })
@@ -53,7 +53,7 @@ fn hold_keys(edit state: App, id: HoldId) {
 
   if ui.is_pressed(:char('-'), help: if is_bumped { "" } else { "lower" }) { state.rerank(:down) }
   if ui.is_pressed(:char('m'), help: "move") { state.try_move(id, state.book.hold(id).booking) }
-  event_keys(edit state, event)
+  event_keys(edit state, event, today)
   if ui.is_pressed(:char('e')) { state.dialog = :form(forms.edit_hold(state.book.value, id)) }
   if ui.is_pressed(:char('a')) { state.dialog = :form(forms.new_hold(state.book.value, id)) }
   if is_bumped and ui.is_pressed(:char('b'), help: "back in line") { state.put_back_in_line(id) }

@@ -1,0 +1,117 @@
+// Challenges at the keys. Each test starts from the sample, filled on 7 January 2027.
+import system { FakeDisk }
+import ./book { Book }
+import ./desk { Desk, clear, down, escape, home, january_7 }
+
+with Fs, Disk, FileInfo, FileControl = FakeDisk.new()
+
+fn saved() -> Book { Book.decode(Fs.files["book.json"]) }
+
+fn sample() -> Desk {
+  var desk = Desk.new(january_7)
+  desk.press("s")
+  desk
+}
+
+// Selects an event in the list of events.
+fn find(name: Str) -> Text { "3{escape}/{name}\r" }
+
+// The deadline is a day of January 2027.
+fn challenge(edit desk: Desk, name: Str, deadline: Int) {
+  desk.press("{find(name)}h{clear}2027-01-{deadline.zero_pad(2)}\r")
+  expect desk.is_asking()
+  desk.press("y")
+}
+
+fn wedding_challenges() -> Desk {
+  var desk = sample()
+  challenge(edit desk, "Wedding", 8)
+  desk
+}
+
+fn names_to_call() -> List<Text> {
+  book = saved()
+  book.events_to_call().map(event => book.events[event].name)
+}
+
+fn call_to(edit desk: Desk, name: Str) -> ignorable List<Text> {
+  row = names_to_call().find_where(each => each.contains(name)) else panic("{name} needs no call")
+  desk.press("2{home}{down.repeat(row)}")
+  desk.selected_lines()
+}
+
+fn tick_off(edit desk: Desk, name: Str) {
+  call_to(edit desk, name)
+  desk.press(" ")
+}
+
+test "a challenge asks for a deadline, names those ahead, and lists them to call" {
+  var desk = sample()
+  before = saved()
+  expect desk.press("{find("Wedding")}{each("", "\r")}h").contains("2027-01-10")
+  question = desk.press("{clear}2027-01-08\r")
+  expect question.contains("Dental Congress in Ballroom B-C, 10–11 Jan 2027")
+  expect question.contains("Chess Open in Ballroom C, 10–11 Jan 2027")
+  expect question.count("Challenged: sign or release by 8 Jan 2027.") == 2
+  desk.press("n")
+  expect saved() == before
+
+  desk.press("h{clear}2027-01-08\ry")
+  expect names_to_call() == ["Dental Congress", "Chess Open"] and desk.state.tab is :calls
+  for (name, heading, floor) in [
+    ("Dental", "Dental Congress · Tom Okafor · 555-0102", "Ballroom A-C, 9–11 Jan 2027 + 1 setup"),
+    ("Chess", "Chess Open · Mira Levin · 555-0103", "Ballroom C, 10–12 Jan 2027"),
+  ] {
+    expect call_to(edit desk, name) == [
+      heading,
+      "○ Still 2nd in line.",
+      floor,
+      "Challenged: sign or release by 8 Jan 2027.",
+      "To sign, they must challenge those ahead.",
+    ]
+  }
+
+  expect saved().ladder.holds == before.ladder.holds
+}
+
+test "h is refused on an event that isn't behind anyone" {
+  var desk = wedding_challenges()
+  expect desk.press("{find(each("Gala", "Boat"))}h").contains("nobody is ahead of that event")
+  expect desk.state.dialog is none
+}
+
+test "a deadline has to be a date, and today or later" {
+  var desk = sample()
+  desk.press("{find("Wedding")}h")
+  expect desk.press("{clear}2027-01-06\r").contains("has to be today or later")
+  expect desk.press("{clear}2027-02-30\r").contains("Write the date as")
+  expect not desk.is_asking()
+
+  // Midnight passes while the question is open.
+  desk.press("{clear}2027-01-07\r")
+  desk.today += 1
+  expect desk.press("y").contains("has to be today or later")
+    and saved().ladder.challenges.is_empty()
+}
+
+test "a client who may have heard of a challenge is told when it's undone" {
+  var desk = wedding_challenges()
+  tick_off(edit desk, "Dental")
+  desk.press("uu")
+  expect saved().ladder.challenges.is_empty() and names_to_call() == ["Dental Congress"]
+  expect call_to(edit desk, "Dental").last() == "No longer challenged."
+}
+
+test "a sale that bumps a hold on notice leaves the other's call on top" {
+  var desk = wedding_challenges()
+  desk.press("{find("Gala")}cy")
+  expect names_to_call() == ["Chess Open", "Hospital Gala", "Dental Congress", "Park Wedding"]
+  expect call_to(edit desk, "Chess")[1..] == [
+    "★ Now first in line (was 2nd in line).",
+    "Ballroom C, 10–12 Jan 2027",
+    "Challenged: sign or release by 8 Jan 2027.",
+  ]
+  expect call_to(edit desk, "Dental")[1..]
+    == ["× Bumped: the space is sold. Offer another.", "Ballroom A-C, 9–11 Jan 2027 + 1 setup"]
+  expect desk.press("{find("Dental")}h").contains("Can't challenge: its hold on Ballroom A-C")
+}
