@@ -18,6 +18,9 @@ pub data Scroll { first_day: Day, top_row: Size = 0 }
 // One rank of one room, with the hold that has it on each day.
 data Rung { hall: HallId, room: Room, rank: Size, is_bumped: Bool, holds: List<HoldId?> }
 
+// What a hold's bars show. It's worked out once for each frame.
+data Marks { standing: Standing, is_on_notice: Bool }
+
 type Row = heading(HallId) | rung(Rung)
 
 // The lanes of a `refused` booking are crossed out.
@@ -50,7 +53,7 @@ pub fn draw(
     keep_in_view(scroll.top_row, row_count, cursor_row, 0, max(rows.size, row_count) - 1)
 
   draw_days(edit frame, days, cursor.day, today)
-  var standings = Map<HoldId, Standing>()
+  var marks = Map<HoldId, Marks>()
   for at, row in rows[scroll.top_row..].first_items(row_count) {
     y = header_rows + at
     match row {
@@ -58,7 +61,7 @@ pub fn draw(
       :rung(rung) => {
         is_current = scroll.top_row + at == cursor_row
         draw_label(edit frame, y, book, rung, at == 0, is_current)
-        draw_bars(edit frame, y, book, rung, days, selected, edit standings)
+        draw_bars(edit frame, y, book, rung, days, selected, edit marks)
         if is_current and selected is none {
           frame.put(column_of(cursor_column), y, "  +  ", Style { reverse: true })
         }
@@ -165,17 +168,23 @@ fn draw_bars(
   rung: Rung,
   days: [Day],
   selected: HoldId?,
-  edit standings: Map<HoldId, Standing>,
+  edit marks: Map<HoldId, Marks>,
 ) {
   var start = 0
   for at, occupant in rung.holds {
     if occupant is none { frame.put(column_of(at) + 2, y, "·", look.muted) }
     if at + 1 < days.size and rung.holds[at + 1] == occupant { continue }
     if occupant is some(id) {
-      kind = look.of(standings.get_or_insert_by(id, () => book.ladder.standing(id)))
+      Marks { standing, is_on_notice } = marks.get_or_insert_by(id, () => Marks {
+        standing: book.ladder.standing(id),
+        is_on_notice: book.ladder.deadline(id) is not none,
+      })
+
+      kind = look.of(standing)
+      notice = if is_on_notice { look.notice_mark } else { "" }
       bar_days = days[start..at + 1]
       setup_days = bar_days.count(day => day < book.hold(id).booking.dates.opens)
-      text = bar(book.event_of(id).name, kind, bar_days.size, setup_days)
+      text = bar("{notice}{kind.mark}{book.event_of(id).name}", kind, bar_days.size, setup_days)
       frame.put(column_of(start), y, text, Style {
         color: kind.color,
         reverse: occupant == selected,
@@ -186,11 +195,11 @@ fn draw_bars(
   }
 }
 
-// The setup days are shaded. The name follows them, unless they're all that there is to draw.
-fn bar(name: Str, kind: look.Look, days: Int, setup_days: Int) -> Text {
+// The setup days are shaded. The label follows them, unless they're all that there is to draw.
+fn bar(label: Str, kind: look.Look, days: Int, setup_days: Int) -> Text {
   width = days * day_width - 1
   (shaded, fill) = if setup_days == days { (1, '░') } else { (setup_days * day_width, kind.fill) }
-  title = unicode.truncate("{kind.mark}{name}", width - shaded)
+  title = unicode.truncate(label, width - shaded)
   spaced = if unicode.display_width(title) < width - shaded { "{title} " } else { title }
   "░".repeat(shaded) + unicode.pad_end(spaced, width - shaded, fill)
 }

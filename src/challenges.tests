@@ -115,3 +115,27 @@ test "a sale that bumps a hold on notice leaves the other's call on top" {
     == ["× Bumped: the space is sold. Offer another.", "Ballroom A-C, 9–11 Jan 2027 + 1 setup"]
   expect desk.press("{find("Dental")}h").contains("Can't challenge: its hold on Ballroom A-C")
 }
+
+test "the ladder marks the holds on notice, and no others" {
+  var desk = wedding_challenges()
+  desk.session.resize((100, 40))
+  (ballroom, some(others)) =
+    desk.press("1").cut_text("Exhibit Hall") else panic("it shows both halls")
+  expect ballroom.contains("!○Dental") and ballroom.contains("!○Ch")
+  expect ballroom.count("!") == ballroom.count("!○De") + ballroom.count("!○Ch")
+  expect others.contains("★Dental") and not others.contains("!")
+}
+
+test "a sheet gives a hold's deadline and its challengers, and the event's own challenge" {
+  var desk = wedding_challenges()
+  challenge(edit desk, "Chess", 7)
+  congress = desk.press("{find("Dental")}i")
+  expect congress.count("On notice") == 1 and congress.contains("sign or release by 7 Jan 2027.")
+  expect congress.contains("challenged by Park Wedding, with a deadline of 8 Jan 2027")
+  expect congress.contains("challenged by Chess Open, with a deadline of 7 Jan 2027")
+  expect not congress.contains("Its own")
+
+  chess = desk.press("{escape}{find("Chess")}i")
+  expect chess.contains("Its own challenge has a deadline of 7 Jan 2027.")
+  expect chess.contains("sign or release by 8 Jan 2027.") and chess.count("challenged by") == 1
+}

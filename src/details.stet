@@ -107,11 +107,13 @@ pub fn of_event(book: Book, event: EventId) -> List<Line> {
   }
 
   var lines: List<Line> = [heading(book.events[event])]
+  lines.append(own_challenge(book, event))
   ids = book.holds_of(event)
   for at, id in ids {
     invariant every done in ids[..at] { names_all_ahead(lines, book, done) }
 
     lines.push(summary(book, id))
+    lines.append(challengers(book, id))
     lines.append(obstacles(book, id))
     if book.ladder.standing(id) is :reopened {
       lines.append(first_offer(book, id, book.hold(id).booking))

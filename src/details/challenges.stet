@@ -23,3 +23,26 @@ fn contested(book: Book, id: HoldId, event: EventId) -> List<Lane> {
     .flat_map(own => book.hold(id).lanes_ahead_of(book.hold(own)))
     .sorted_by(lane => (lane.room, lane.day))
 }
+
+fn own_challenge(book: Book, event: EventId) -> List<Line> {
+  deadline = book.ladder.challenges.get(event) else return []
+  [
+    [
+      Run {
+        text: "Its own challenge has a deadline of {words.date(deadline)}.",
+        style: look.strong,
+      },
+    ],
+  ]
+}
+
+// Returns a hold's deadline and each event that has challenged it, if it's on notice.
+fn challengers(book: Book, id: HoldId) -> List<Line> {
+  deadline = book.ladder.deadline(id) else return []
+  title = "  {look.notice_mark} On notice: sign or release by {words.date(deadline)}."
+  titled(title, book.ladder.challengers_of(id).map(event => [
+    Run { text: "    challenged by ", style: look.muted },
+    Run { text: book.events[event].name, style: look.strong },
+    Run { text: ", with a deadline of {words.date(book.ladder.challenges[event])}" },
+  ]))
+}

@@ -32,6 +32,7 @@ fn help_dialog(edit state: App) {
       guide_line("{kind.mark}Name {kind.fill}", Style { color: kind.color }, meaning)
     }
 
+    guide_line("{look.notice_mark}○Name", Style {}, "on notice, as it's ahead of a challenger")
     guide_line("░░░░░░░", Style {}, "setup days, which take up the floor like any other")
     if ui.is_pressed(:escape, help: "close") or ui.is_pressed(:char('?')) { state.dialog = none }
     ui.key_help()
