@@ -217,8 +217,12 @@ fn App.carry_out(edit self, description: Str, changes: [Change]) -> Bool {
     return false
   }
 
-  told =
-    changes.flat_map(change => if change is :tick_off(event) { before.news_for(event) } else { [] })
+  told = changes.flat_map(change => if change is :tick_off(event, _) {
+    before.news_for(event)
+  } else {
+    []
+  })
+
   @history.push(Step { description, before, told })
   if @history.size > max_undo_steps { _ = @history.remove(0) }
   @notice = :done(description)
@@ -445,8 +449,8 @@ pub fn App.agree(edit self, question: Question, today: Day) {
   }
 }
 
-pub fn App.tick_off(edit self, event: EventId) {
-  @perform("Ticked off the call about {@book.events[event].name}.", [:tick_off(event)])
+pub fn App.tick_off(edit self, event: EventId, today: Day) {
+  @perform("Ticked off the call about {@book.events[event].name}.", [:tick_off(event, today)])
 }
 
 // Goes to the event's first hold that's neither confirmed nor first, if it has one.

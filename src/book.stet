@@ -3,11 +3,12 @@ import json { Json }
 import unicode
 import ./calls {
   Calls, Position, Release, Told, believes, has_only_news, is_at, is_listed, is_new_release,
+  is_noted, recalls_warnings,
 }
 import ./floor { Booking, Day, HallId, Lane, Space, max_rooms }
 import ./ladder {
   EventId, Hold, HoldId, Ladder, Standing, blocks, can_challenge, can_confirm, comes_before,
-  has_standing, is_ahead, is_waiting, obstructs, stands_in,
+  has_deadline, has_standing, is_ahead, is_waiting, obstructs, stands_in,
 }
 
 part book/rules
@@ -44,7 +45,7 @@ pub type Change =
   | release_hold(HoldId)
   | challenge(EventId, deadline: Day)
   | withdraw(EventId)
-  | tick_off(EventId)
+  | tick_off(EventId, today: Day)
 
 pub type HallRefusal = name_taken | in_use
 
@@ -204,15 +205,16 @@ pub fn Book.after(self, change: Change) -> Book {
   }
 
   claim if succeeds { keeps_calls(self, result, change) }
+  claim if succeeds { keeps_warnings(self, result, change) }
   claim if succeeds { keeps_releases(self, result, change) }
   claim if succeeds { keeps_released_clients(self, result) }
   claim if succeeds and has_only_news(@calls, @ladder) {
     has_only_news(result.calls, result.ladder)
   }
 
-  claim if succeeds and change is :tick_off(_) { identical(result.ladder, @ladder) }
+  claim if succeeds and change is :tick_off(_, _) { identical(result.ladder, @ladder) }
   claim if change is :confirm(event) { succeeds == can_confirm(@ladder.holds, event) }
-  claim if change is :release(_) | :release_hold(_) | :trade_places(_, _) | :tick_off(_) {
+  claim if change is :release(_) | :release_hold(_) | :trade_places(_, _) | :tick_off(_, _) {
     succeeds
   }
 
@@ -285,20 +287,21 @@ fn Book.apply(edit self, change: Change) {
       and if succeeds { has_placed(old self, self, event, booking) }
   }
 
-  claim if change is :tick_off(_) { identical(@ladder, old @ladder) }
+  claim if change is :tick_off(_, _) { identical(@ladder, old @ladder) }
   claim if change is :confirm(event) { succeeds == can_confirm(old @ladder.holds, event) }
-  claim if change is :release(_) | :release_hold(_) | :trade_places(_, _) | :tick_off(_) {
+  claim if change is :release(_) | :release_hold(_) | :trade_places(_, _) | :tick_off(_, _) {
     succeeds
   }
 
-  claim change is :tick_off(_) or identical(@calls, old @calls)
+  claim keeps_warnings(old self, self, change)
+  claim change is :tick_off(_, _) or identical(@calls, old @calls)
   claim every id: HoldId {
-    is_ticked_off = change is :tick_off(event) and is_for(old self, id, event)
+    is_ticked_off = change is :tick_off(event, _) and is_for(old self, id, event)
     @calls.last_heard.get(id) == if is_ticked_off { none } else { (old @calls).last_heard.get(id) }
   }
 
   claim every release: Release {
-    is_ticked_off = change is :tick_off(event) and event == release.event
+    is_ticked_off = change is :tick_off(event, _) and event == release.event
     @calls.releases.has(release) == ((old @calls).releases.has(release) and not is_ticked_off)
   }
 
@@ -338,9 +341,10 @@ fn Book.apply(edit self, change: Change) {
     :release_hold(id) => @ladder.release_hold(id)
     :challenge(event, deadline) => @ladder.challenge(event, deadline)
     :withdraw(event) => @ladder.withdraw(event)
-    :tick_off(event) => {
+    :tick_off(event, today) => {
       @calls.tick_off_releases(event)
       ids = @holds_of(event)
+      @calls.note_deadlines(@ladder, ids, today)
       for at, id in ids {
         invariant every each: HoldId {
           @calls.last_heard.get(each)
@@ -402,4 +406,5 @@ fn Book.matches_up(self) -> Bool {
   @events_named() == Set.of(@events.keys())
     and @spaces_named().all(space => @has_room_for(space))
     and @calls.last_heard.all((id, _) => @ladder.holds.has(id))
+    and @calls.warnings.all((id, _) => @ladder.holds.has(id))
 }

@@ -16,7 +16,7 @@ test "an event leaves the book with its last hold" {
 test "a release puts the promoted client on the call list, until they're ticked off" {
   book = two_events().after(:release(EventId(1)))
   expect book.calls.last_heard.keys() == [HoldId(2)] and book.event_of(HoldId(2)).name == "Expo"
-  expect book.after(:tick_off(EventId(2))).calls.last_heard.is_empty()
+  expect book.after(:tick_off(EventId(2), 1)).calls.last_heard.is_empty()
 }
 
 test "the ladder's refusals come through" {
@@ -46,7 +46,7 @@ test "a hall stays while a call still has to name it" {
     .after(:add_hall(Hall { name: "Annex", rooms: 1 }))
     .after(:move(HoldId(1), booking("A", 10, 1, hall: 2)))
   expect book.after(:remove_hall(HallId(1))) fails :in_use
-  expect book.after(:tick_off(EventId(1))).after(:remove_hall(HallId(1))).halls.size == 1
+  expect book.after(:tick_off(EventId(1), 1)).after(:remove_hall(HallId(1))).halls.size == 1
 }
 
 test "an event is first only if all of its holds are" {
@@ -58,7 +58,7 @@ test "an event is first only if all of its holds are" {
 test "one call covers all of an event's holds" {
   book = two_events().after(:add_hold(EventId(1), booking("B", 20, 1))).after(:confirm(EventId(1)))
   expect book.events_to_call() == [EventId(1), EventId(2)]
-  expect book.after(:tick_off(EventId(1))).calls.last_heard.keys() == [HoldId(2)]
+  expect book.after(:tick_off(EventId(1), 1)).calls.last_heard.keys() == [HoldId(2)]
 }
 
 test "an event isn't first while one of its holds is out of line" {
@@ -136,7 +136,7 @@ test "a deadline that's set, changed or lifted is news, unless it's put back bef
   expect challenged().events_to_call() == [EventId(2), EventId(3)]
   expect challenged().after(:withdraw(EventId(4))).events_to_call().is_empty()
 
-  told = challenged().after(:tick_off(EventId(2))).after(:tick_off(EventId(3)))
+  told = challenged().after(:tick_off(EventId(2), 1)).after(:tick_off(EventId(3), 1))
   changed = told.after(each(:challenge(EventId(4), 6), :withdraw(EventId(4))))
   expect changed.events_to_call() == [EventId(2), EventId(3)]
   expect changed.after(:challenge(EventId(4), 5)).events_to_call().is_empty()
@@ -154,4 +154,29 @@ test "calls that give a deadline come first, from the earliest" {
     .after(:challenge(EventId(3), 6))
     .after(:challenge(EventId(5), 5))
   expect book.events_to_call() == [EventId(4), EventId(2), EventId(1)]
+}
+
+fn is_chess_told(book: Book) -> Bool { book.calls.told_in_time(book.ladder, HoldId(2)) }
+
+fn Book.call_chess(self, today: Day) -> Book { @after(:tick_off(EventId(2), today)) }
+
+test "a client is told in time by a call on or before the day of the deadline" {
+  expect not is_chess_told(challenged())
+  expect is_chess_told(challenged().call_chess(each(4, 5)))
+  expect not is_chess_told(challenged().call_chess(6))
+  expect not is_chess_told(challenged().after(:tick_off(EventId(3), 5)))
+}
+
+test "a late call that repeats the deadline leaves a client told in time" {
+  moved = challenged().call_chess(5).after(:move(HoldId(2), booking("C", 10, 2)))
+  expect moved.events_to_call().has(EventId(2)) and is_chess_told(moved.call_chess(6))
+}
+
+test "a client is told in time only of the present deadline, and until they hear otherwise" {
+  changed = challenged().call_chess(5).after(each(:challenge(EventId(4), 9), :withdraw(EventId(4))))
+  expect not is_chess_told(changed)
+  expect is_chess_told(changed.after(:challenge(EventId(4), 5)))
+
+  put_back = changed.call_chess(5).after(:challenge(EventId(4), 5))
+  expect not is_chess_told(put_back) and not is_chess_told(put_back.call_chess(6))
 }

@@ -25,6 +25,10 @@ pub spec fn is_at(ladder: Ladder, id: HoldId, place: Position) -> Bool {
     and has_deadline(ladder, id, place.deadline)
 }
 
+fn Position.repeats(self, warning: Warning) -> Bool {
+  @deadline == warning.deadline and not @is_released
+}
+
 pub fn position(ladder: Ladder, id: HoldId) -> Position {
   claim is_at(ladder, id, result)
   claim every place: Position { is_at(ladder, id, place) == (place == result) }
@@ -39,9 +43,14 @@ pub fn position(ladder: Ladder, id: HoldId) -> Position {
 // A hold that has left the ladder, and whose client hasn't been told.
 pub data Release { id: HoldId, event: EventId, heard: Position }
 
+// The deadline that a hold's client was last given in a call that's ticked off, and the day that
+// they first heard it.
+pub data Warning { deadline: Day, heard_on: Day }
+
 pub type Calls {
   pub readonly last_heard: Map<HoldId, Position>,
   pub readonly releases: List<Release> = [],
+  pub readonly warnings: Map<HoldId, Warning> = Map(),
 }
 
 pub Calls is Json
@@ -97,8 +106,72 @@ pub fn Calls.tick_off_releases(edit self, event: EventId) {
   @releases.retain(release => release.event != event)
 }
 
+// What a call about a hold leaves on record. One that repeats a deadline doesn't make it late.
+pub spec fn is_noted(before: Warning?, after: Warning?, deadline: Day?, today: Day) -> Bool {
+  day = deadline else return after is none
+  is_repeated = before is some(was) and was.deadline == day
+  if is_repeated { after == before } else { after == Warning { deadline: day, heard_on: today } }
+}
+
+// Records the deadlines in a call about these holds. It says nothing of one that isn't listed.
+pub fn Calls.note_deadlines(edit self, ladder: Ladder, ids: [HoldId], today: Day) {
+  claim every id: HoldId {
+    if ids.has(id) and @last_heard.has(id) {
+      every deadline: Day? {
+        if has_deadline(ladder, id, deadline) {
+          is_noted((old @warnings).get(id), @warnings.get(id), deadline, today)
+        }
+      }
+    } else {
+      @warnings.get(id) == (old @warnings).get(id)
+    }
+  }
+
+  for id in ids {
+    if @last_heard.has(id) { @note_deadline(id, ladder.deadline(id), today) }
+  }
+}
+
+fn Calls.note_deadline(edit self, id: HoldId, deadline: Day?, today: Day) {
+  claim is_noted((old @warnings).get(id), @warnings.get(id), deadline, today)
+  claim every each: HoldId {
+    each == id or @warnings.get(each) == (old @warnings).get(each)
+  }
+
+  day = deadline else return @warnings.retain((each, _) => each != id)
+  if not @has_warned(id, day) { @warnings[id] = Warning { deadline: day, heard_on: today } }
+}
+
+fn Calls.has_warned(self, id: HoldId, deadline: Day) -> Bool {
+  @warnings.get(id) is some(warning) and warning.deadline == deadline
+}
+
+pub spec fn is_told_in_time(calls: Calls, ladder: Ladder, id: HoldId) -> Bool {
+  calls.warnings.get(id) is some(warning)
+    and has_deadline(ladder, id, warning.deadline)
+    and warning.heard_on <= warning.deadline
+}
+
+pub fn Calls.told_in_time(self, ladder: Ladder, id: HoldId) -> Bool {
+  claim result == is_told_in_time(self, ladder, id)
+
+  warning = @warnings.get(id) else return false
+  ladder.deadline(id) == warning.deadline and warning.heard_on <= warning.deadline
+}
+
 // What a client heard in a call that was ticked off.
 pub data Told { id: HoldId, place: Position }
+
+// No warning is added, and one stays exactly if its client hasn't since been told otherwise.
+pub spec fn recalls_warnings(before: Calls, told: [Told], after: Calls) -> Bool {
+  every id: HoldId {
+    stands = before.warnings.get(id) is some(warning) and every each in told {
+      each.id != id or (each.place.deadline == warning.deadline and not each.place.is_released)
+    }
+
+    after.warnings.get(id) == if stands { before.warnings.get(id) } else { none }
+  }
+}
 
 // Lists each client who was told something that isn't so on this ladder.
 pub fn Calls.recall(edit self, ladder: Ladder, told: [Told]) {
@@ -110,7 +183,9 @@ pub fn Calls.recall(edit self, ladder: Ladder, told: [Told]) {
 
   claim every id, _ in (old @last_heard) { @last_heard.has(id) }
   claim if has_only_news(old self, ladder) { has_only_news(self, ladder) }
+  claim recalls_warnings(old self, told, self)
 
+  @warnings.retain((id, warning) => told.all(each => each.id != id or each.place.repeats(warning)))
   for each in told {
     if ladder.holds.has(each.id) and position(ladder, each.id) != each.place {
       @last_heard[each.id] = each.place
@@ -187,7 +262,12 @@ pub fn Calls.follow(edit self, before: Ladder, after: Ladder) {
     after.holds.has(id) and (is_new or (old @last_heard).get(id) == heard)
   }
 
+  claim every id: HoldId {
+    @warnings.get(id) == if after.holds.has(id) { (old @warnings).get(id) } else { none }
+  }
+
   @releases.append(@new_releases(before, after))
+  @warnings.retain((id, _) => after.holds.has(id))
   @last_heard.retain((id, _) => after.holds.has(id))
   spec kept = @last_heard
   changed = changed_positions(before, after)

@@ -139,3 +139,39 @@ test "a sheet gives a hold's deadline and its challengers, and the event's own c
   expect chess.contains("Its own challenge has a deadline of 7 Jan 2027.")
   expect chess.contains("sign or release by 8 Jan 2027.") and chess.count("challenged by") == 1
 }
+
+fn told_in_time() -> List<Text> {
+  book = saved()
+  ids = book.ladder.holds.keys().filter(id => book.calls.told_in_time(book.ladder, id))
+  ids.map(id => book.event_of(id).name)
+}
+
+test "an undone tick never makes a client told in time" {
+  var desk = wedding_challenges()
+  tick_off(edit desk, "Dental")
+  expect told_in_time() == ["Dental Congress"]
+  desk.press("u")
+  expect told_in_time().is_empty()
+  desk.press("u")
+  challenge(edit desk, "Wedding", 8)
+  expect told_in_time().is_empty()
+}
+
+test "a client who may have heard another deadline is no longer told in time" {
+  var desk = wedding_challenges()
+  tick_off(edit desk, "Dental")
+  challenge(edit desk, "Wedding", 12)
+  tick_off(edit desk, "Dental")
+  desk.press("u")
+  if each(true, false) { desk.press("u") } else { challenge(edit desk, "Wedding", 8) }
+  expect saved().ladder.challenges.values() == [january_7 + 1] and told_in_time().is_empty()
+}
+
+test "undoing a call that only repeated the deadline leaves its client told in time" {
+  var desk = wedding_challenges()
+  tick_off(edit desk, "Dental")
+  desk.press("{find("Gala")}ry")
+  tick_off(edit desk, "Dental")
+  desk.press("uu")
+  expect told_in_time() == ["Dental Congress"]
+}

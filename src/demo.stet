@@ -25,7 +25,7 @@ pub fn changes(today: Day) -> List<Change> {
     :add_event(event("Job Fair", "Ada Novak", 6), on(exhibit_hall, 0, 1, today + 1, 2, 0)),
     :add_event(event("Jazz Nights", "Lee Amari", 7), on(theater, 0, 0, today + 5, 3, 1)),
     :confirm(boat_show),
-    :tick_off(boat_show),
+    :tick_off(boat_show, today),
   ]
 }
 

@@ -15,7 +15,7 @@ test "a call gives a hold's deadline, and says when a notice that was heard of h
   expect said(book, 2)[2..]
     == ["Challenged: sign or release by 6 Jan 1970.", "To sign, they must challenge those ahead."]
 
-  sold = book.after(:tick_off(EventId(1))).after(:confirm(EventId(1)))
+  sold = book.after(:tick_off(EventId(1), 1)).after(:confirm(EventId(1)))
   expect said(sold, 1) == ["■ Confirmed.", "Ballroom A, 11 Jan 1970", "No longer challenged."]
   expect said(sold, 2) == ["× Bumped: the space is sold. Offer another.", "Ballroom A, 11 Jan 1970"]
 }

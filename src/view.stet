@@ -39,7 +39,7 @@ pub fn show(edit state: App, today: Day) {
   tab_bar(edit state)
   match state.tab {
     :ladder => ladder_tab(edit state, today)
-    :calls => calls_tab(edit state)
+    :calls => calls_tab(edit state, today)
     :events => events_tab(edit state, today)
     :halls => halls_tab(edit state)
   }

@@ -12,6 +12,7 @@ spec fn is_consistent(book: Book) -> Bool {
   (every event: EventId { book.events.has(event) == is_named(book, event) })
     and (every _, hold in book.ladder.holds { book.has_room_for(hold.booking.space) })
     and (every release in book.calls.releases { book.has_room_for(release.heard.booking.space) })
+    and (every id, _ in book.calls.warnings { book.ladder.holds.has(id) })
     and every id, heard in book.calls.last_heard {
       book.ladder.holds.has(id) and book.has_room_for(heard.booking.space)
     }
@@ -149,7 +150,7 @@ spec fn has_placed(before: Book, after: Book, event: Event, booking: Booking) ->
 // ticked off.
 spec fn keeps_calls(before: Book, after: Book, change: Change) -> Bool {
   every id, hold in after.ladder.holds {
-    if change is :tick_off(event) and event == hold.event {
+    if change is :tick_off(event, _) and event == hold.event {
       not after.calls.last_heard.has(id)
     } else {
       not before.ladder.holds.has(id) or every place: Position {
@@ -160,10 +161,27 @@ spec fn keeps_calls(before: Book, after: Book, change: Change) -> Bool {
   }
 }
 
+// The deadline that a client is on record as having heard changes only when a call about that hold
+// is ticked off.
+spec fn keeps_warnings(before: Book, after: Book, change: Change) -> Bool {
+  every id, hold in after.ladder.holds {
+    (was, now) = (before.calls.warnings.get(id), after.calls.warnings.get(id))
+    if change is :tick_off(event, today)
+        and event == hold.event
+        and before.calls.last_heard.has(id) {
+      every deadline: Day? {
+        if has_deadline(before.ladder, id, deadline) { is_noted(was, now, deadline, today) }
+      }
+    } else {
+      now == was
+    }
+  }
+}
+
 // A release is on the list exactly if its event was when it happened, and until that's ticked off.
 spec fn keeps_releases(before: Book, after: Book, change: Change) -> Bool {
   every release: Release {
-    is_ticked_off = change is :tick_off(event) and event == release.event
+    is_ticked_off = change is :tick_off(event, _) and event == release.event
     stays = before.calls.releases.has(release) and not is_ticked_off
     after.calls.releases.has(release)
       == (stays or is_new_release(before.calls, before.ladder, after.ladder, release))
@@ -181,10 +199,11 @@ spec fn keeps_released_clients(before: Book, after: Book) -> Bool {
 }
 
 // **Undo can't take back a phone call.** All is as it was, except that whoever has since been told
-// something else is on the list.
+// something else is on the list, and isn't told in time if that was about the deadline.
 pub spec fn restores(earlier: Book, told: [Told], book: Book) -> Bool {
   identical(book, Book { ..earlier, calls: book.calls })
     and book.calls.releases == earlier.calls.releases
+    and recalls_warnings(earlier.calls, told, book.calls)
     and (every id, _ in earlier.calls.last_heard { book.calls.last_heard.has(id) })
     and every each in told {
       not book.ladder.holds.has(each.id)

@@ -1,6 +1,6 @@
 part of view
 
-fn calls_tab(edit state: App) {
+fn calls_tab(edit state: App, today: Day) {
   book = state.book
   events = book.events_to_call()
   ui.panel("Clients to call: Space ticks one off", height: :fill, () => {
@@ -11,7 +11,7 @@ fn calls_tab(edit state: App) {
   })
 
   event = events.get(state.call_row) else return
-  if ui.is_pressed(:char(' '), help: "called") { state.tick_off(event) }
+  if ui.is_pressed(:char(' '), help: "called") { state.tick_off(event, today) }
   if ui.is_pressed(:enter, help: "show on the ladder") { state.show_on_ladder(event) }
 
   // The list can't scroll within a call that's taller than the screen.
