@@ -3,7 +3,7 @@ import json { Json }
 import unicode
 import ./calls {
   Calls, Position, Release, Told, believes, has_only_news, is_at, is_listed, is_new_release,
-  is_noted, recalls_warnings,
+  is_noted, recalls_warnings, warns_everyone,
 }
 import ./floor { Booking, Day, HallId, Lane, Space, max_rooms }
 import ./ladder {
@@ -212,6 +212,10 @@ pub fn Book.after(self, change: Change) -> Book {
     has_only_news(result.calls, result.ladder)
   }
 
+  claim if succeeds and warns_everyone(@calls, @ladder) {
+    warns_everyone(result.calls, result.ladder)
+  }
+
   claim if succeeds and change is :tick_off(_, _) { identical(result.ladder, @ladder) }
   claim if change is :confirm(event) { succeeds == can_confirm(@ladder.holds, event) }
   claim if change is :release(_) | :release_hold(_) | :trade_places(_, _) | :tick_off(_, _) {
@@ -249,6 +253,9 @@ pub fn Book.news_for(self, event: EventId) -> List<Told> {
 // fails if one of those calls named rooms that this book doesn't have.
 pub fn Book.restored(self, told: [Told]) -> Book {
   claim if succeeds { restores(self, told, result) and is_consistent(result) }
+  claim if succeeds and warns_everyone(@calls, @ladder) {
+    warns_everyone(result.calls, result.ladder)
+  }
 
   var next = copy self
   next.calls.recall(@ladder, told)

@@ -85,9 +85,27 @@ fn urgency(deadline: Day?, booking: Booking) -> (Int, Int) {
   (if deadline is some(day) { day } else { latest_day + 1 }, booking.dates.opens)
 }
 
-// Each entry of `last_heard` is for one of the ladder's holds, and is no longer true of it.
+// Each entry of `last_heard` is for one of the ladder's holds, and is no longer true of it, or
+// gives a deadline that its client heard only in a tick that was undone.
 pub spec fn has_only_news(calls: Calls, ladder: Ladder) -> Bool {
-  every id, heard in calls.last_heard { ladder.holds.has(id) and not is_at(ladder, id, heard) }
+  every id, heard in calls.last_heard {
+    ladder.holds.has(id) and not (is_at(ladder, id, heard) and is_on_record(calls, id, heard))
+  }
+}
+
+// If there's a deadline, it was given in a call that's ticked off.
+pub spec fn is_on_record(calls: Calls, id: HoldId, place: Position) -> Bool {
+  place.deadline is none
+    or (calls.warnings.get(id) is some(warning) and place.deadline == warning.deadline)
+}
+
+// **Nobody is on notice unawares.** They've been given the deadline, or they're on the list.
+pub spec fn warns_everyone(calls: Calls, ladder: Ladder) -> Bool {
+  every id, _ in ladder.holds {
+    every place: Position {
+      if is_at(ladder, id, place) { calls.last_heard.has(id) or is_on_record(calls, id, place) }
+    }
+  }
 }
 
 pub fn Calls.tick_off(edit self, id: HoldId) {
@@ -184,6 +202,7 @@ pub fn Calls.recall(edit self, ladder: Ladder, told: [Told]) {
   claim every id, _ in (old @last_heard) { @last_heard.has(id) }
   claim if has_only_news(old self, ladder) { has_only_news(self, ladder) }
   claim recalls_warnings(old self, told, self)
+  claim if warns_everyone(old self, ladder) { warns_everyone(self, ladder) }
 
   @warnings.retain((id, warning) => told.all(each => each.id != id or each.place.repeats(warning)))
   for each in told {
@@ -283,11 +302,20 @@ pub fn Calls.follow(edit self, before: Ladder, after: Ladder) {
     }
 
     invariant every each in changed[..at] {
-      if @last_heard.get(each) is some(place) { not is_at(after, each, place) }
+      if @last_heard.get(each) is some(place) {
+        not (is_at(after, each, place) and is_on_record(self, each, place))
+      }
     }
 
     heard = @last_heard.get(id) else position(before, id)
-    if heard == position(after, id) { @tick_off(id) } else { @last_heard[id] = heard }
+
+    // A deadline from an undone tick doesn't count as told, so its call has to be made again.
+    needs_warning = heard.deadline is some(day) and not @has_warned(id, day)
+    if heard == position(after, id) and not needs_warning {
+      @tick_off(id)
+    } else {
+      @last_heard[id] = heard
+    }
   }
 }
 

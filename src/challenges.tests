@@ -175,3 +175,13 @@ test "undoing a call that only repeated the deadline leaves its client told in t
   desk.press("uu")
   expect told_in_time() == ["Dental Congress"]
 }
+
+test "a deadline that was heard only in an undone tick is listed when it's set again" {
+  var desk = wedding_challenges()
+  tick_off(edit desk, "Dental")
+  desk.press("uu")
+  challenge(edit desk, "Wedding", 8)
+  expect call_to(edit desk, "Dental").has("Challenged: sign or release by 8 Jan 2027.")
+  desk.press(" ")
+  expect told_in_time() == ["Dental Congress"]
+}
