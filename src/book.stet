@@ -3,7 +3,7 @@ import json { Json }
 import unicode
 import ./calls {
   Calls, Position, Release, Told, believes, has_only_news, is_at, is_listed, is_new_release,
-  is_noted, recalls_warnings, warns_everyone,
+  is_noted, is_told_in_time, recalls_warnings, warns_everyone,
 }
 import ./floor { Booking, Day, HallId, Lane, Space, max_rooms }
 import ./ladder {
@@ -11,6 +11,7 @@ import ./ladder {
   has_deadline, has_standing, is_ahead, is_waiting, obstructs, stands_in,
 }
 
+part book/lapsing
 part book/rules
 
 pub type RoomCount = Int where 1 <= it <= max_rooms
@@ -45,6 +46,7 @@ pub type Change =
   | release_hold(HoldId)
   | challenge(EventId, deadline: Day)
   | withdraw(EventId)
+  | lapse(challenger: EventId, today: Day)
   | tick_off(EventId, today: Day)
 
 pub type HallRefusal = name_taken | in_use
@@ -185,7 +187,7 @@ pub fn Book.after(self, change: Change) -> Book {
   }
 
   claim if succeeds { keeps_bumped_order(@ladder, result.ladder) }
-  claim if succeeds { does_as_asked(@ladder, result.ladder, change) }
+  claim if succeeds { does_as_asked(self, result.ladder, change) }
   claim if succeeds { adds_only_as_asked(@ladder, result.ladder, change) }
   claim if succeeds { bumps_only_as_asked(@ladder, result.ladder, change) }
   claim if succeeds and change is :trade_places(rising, falling) {
@@ -194,6 +196,10 @@ pub fn Book.after(self, change: Change) -> Book {
 
   claim if succeeds { keeps_challenges(@ladder, result.ladder, change) }
   claim if change is :challenge(event, _) { succeeds == can_challenge(@ladder, event) }
+  claim if change is :lapse(event, today) {
+    succeeds == any id: HoldId { lapses(self, id, event, today) }
+  }
+
   claim if succeeds and change is :challenge(_, _) | :withdraw(_) {
     identical(result.ladder.holds, @ladder.holds)
   }
@@ -227,7 +233,7 @@ pub fn Book.after(self, change: Change) -> Book {
 
   var next = copy self
   next.apply(change)
-  next.calls.follow(@ladder, next.ladder)
+  next.calls.follow(@ladder, next.ladder, is_lapse: change is :lapse(_, _))
   prove if is_consistent(self) and suits(change, self) {
     every release in next.calls.releases {
       next.events.has(release.event) and next.has_room_for(release.heard.booking.space)
@@ -275,7 +281,7 @@ fn Book.apply(edit self, change: Change) {
   }
 
   claim if succeeds { keeps_bumped_order(old @ladder, @ladder) }
-  claim if succeeds { does_as_asked(old @ladder, @ladder, change) }
+  claim if succeeds { does_as_asked(old self, @ladder, change) }
   claim if succeeds { adds_only_as_asked(old @ladder, @ladder, change) }
   claim if succeeds { bumps_only_as_asked(old @ladder, @ladder, change) }
   claim if change is :trade_places(rising, falling) {
@@ -284,11 +290,18 @@ fn Book.apply(edit self, change: Change) {
 
   claim if succeeds { keeps_challenges(old @ladder, @ladder, change) }
   claim if change is :challenge(event, _) { succeeds == can_challenge(old @ladder, event) }
+  claim if change is :lapse(event, today) {
+    succeeds == any id: HoldId { lapses(old self, id, event, today) }
+  }
+
   claim if change is :challenge(_, _) | :withdraw(_) { identical(@ladder.holds, old @ladder.holds) }
 
   claim if succeeds { keeps_clients(old self, self, change) }
   claim every id, _ in (old @events) { @events.has(id) }
-  claim if change is :release(_) | :release_hold(_) { identical(@events, old @events) }
+  claim if change is :release(_) | :release_hold(_) | :lapse(_, _) {
+    identical(@events, old @events)
+  }
+
   claim if is_consistent(old self) and change is :add_event(event, booking) {
     succeeds == (old @ladder).sales_on(booking).is_empty()
       and if succeeds { has_placed(old self, self, event, booking) }
@@ -348,6 +361,7 @@ fn Book.apply(edit self, change: Change) {
     :release_hold(id) => @ladder.release_hold(id)
     :challenge(event, deadline) => @ladder.challenge(event, deadline)
     :withdraw(event) => @ladder.withdraw(event)
+    :lapse(event, today) => @ladder.release_holds(@lapsing(event, today))
     :tick_off(event, today) => {
       @calls.tick_off_releases(event)
       ids = @holds_of(event)

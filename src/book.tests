@@ -180,3 +180,23 @@ test "a client is told in time only of the present deadline, and until they hear
   put_back = changed.call_chess(5).after(:challenge(EventId(4), 5))
   expect not is_chess_told(put_back) and not is_chess_told(put_back.call_chess(6))
 }
+
+test "from the day after the deadline, those who were told in time lapse, and are listed" {
+  told = challenged().call_chess(5)
+  expect told.after(:lapse(EventId(4), 5)) fails LapseRefusal.too_soon(5)
+
+  lapsed = told.after(:lapse(EventId(4), 6))
+  expect lapsed.ladder.holds.keys() == [HoldId(1), HoldId(3), HoldId(4)]
+  expect lapsed.ladder.challenges == told.ladder.challenges
+  expect lapsed.releases_of(EventId(2)).map(release => release.missed) == [5]
+  expect lapsed.after(:lapse(EventId(4), 6)) fails LapseRefusal.all_stay([:not_told])
+  expect Book.decode(lapsed.encode()) == lapsed
+}
+
+test "a hold that's on notice only to another challenger doesn't lapse" {
+  var book = challenged().after(:challenge(EventId(3), 4))
+  for event in book.events_to_call() { book = book.after(:tick_off(event, 1)) }
+  lapsed = book.after(:lapse(EventId(4), 6))
+  expect lapsed.ladder.holds.keys() == [HoldId(1), HoldId(3), HoldId(4)]
+  expect lapsed.after(:lapse(EventId(4), 6)) fails LapseRefusal.all_stay([:own_challenge])
+}

@@ -1,6 +1,6 @@
 // The clients to call. A hold is on the list for as long as it differs from what its client last
 // heard, so the list is never out of date and nobody is on it twice for one hold. A hold that's
-// released while its event is on the list stays there until it's ticked off.
+// released while its event is on the list, or that lapses, stays there until it's ticked off.
 import json { Json }
 import ./floor { Booking, Day, latest_day }
 import ./ladder {
@@ -40,8 +40,9 @@ pub fn position(ladder: Ladder, id: HoldId) -> Position {
   }
 }
 
-// A hold that has left the ladder, and whose client hasn't been told.
-pub data Release { id: HoldId, event: EventId, heard: Position }
+// A hold that has left the ladder, and whose client hasn't been told. If it lapsed, `missed` is its
+// deadline.
+pub data Release { id: HoldId, event: EventId, heard: Position, missed: Day? = none }
 
 // The deadline that a hold's client was last given in a call that's ticked off, and the day that
 // they first heard it.
@@ -212,48 +213,63 @@ pub fn Calls.recall(edit self, ladder: Ladder, told: [Told]) {
   }
 }
 
-// The hold has gone while its event was on the list, and this is what its client last heard of it.
-pub spec fn is_new_release(calls: Calls, before: Ladder, after: Ladder, release: Release) -> Bool {
+// The hold has lapsed, or gone while its event was on the list, and this is what its client last
+// heard of it.
+pub spec fn is_new_release(
+  calls: Calls,
+  before: Ladder,
+  after: Ladder,
+  is_lapse: Bool,
+  release: Release,
+) -> Bool {
   before.holds.get(release.id) is some(hold)
     and hold.event == release.event
     and not after.holds.has(release.id)
-    and is_listed(calls, before, release.event)
+    and (is_lapse or is_listed(calls, before, release.event))
+    and (if is_lapse {
+      has_deadline(before, release.id, release.missed)
+    } else {
+      release.missed is none
+    })
     and believes(calls, before, release.id, release.heard)
 }
 
-fn Calls.new_releases(self, before: Ladder, after: Ladder) -> List<Release> {
+fn Calls.new_releases(self, before: Ladder, after: Ladder, is_lapse: Bool) -> List<Release> {
   claim every release: Release {
-    result.has(release) == is_new_release(self, before, after, release)
+    result.has(release) == is_new_release(self, before, after, is_lapse, release)
   }
 
   claim every id, hold in before.holds {
-    if not after.holds.has(id) and is_listed(self, before, hold.event) {
-      any release in result { release.event == hold.event }
+    if not after.holds.has(id) and (is_lapse or is_listed(self, before, hold.event)) {
+      any release in result { release.id == id and release.event == hold.event }
     }
   }
 
   listed = @events(before)
-  gone =
-    before.holds.keys().filter(id => not after.holds.has(id) and listed.has(before.holds[id].event))
+  gone = before.holds.keys()
+    .filter(id => not after.holds.has(id) and (is_lapse or listed.has(before.holds[id].event)))
   var releases = List<Release>()
   for at, id in gone {
     invariant every release: Release {
       releases.has(release)
-        == (gone[..at].has(release.id) and is_new_release(self, before, after, release))
+        == (gone[..at].has(release.id) and is_new_release(self, before, after, is_lapse, release))
     }
 
     invariant every done in gone[..at] {
-      any release in releases { release.event == before.holds[done].event }
+      any release in releases {
+        release.id == done and release.event == before.holds[done].event
+      }
     }
 
     heard = @last_heard.get(id) else position(before, id)
-    releases.push(Release { id, event: before.holds[id].event, heard })
+    missed = if is_lapse { before.deadline(id) } else { none }
+    releases.push(Release { id, event: before.holds[id].event, heard, missed })
   }
 
   releases
 }
 
-pub fn Calls.follow(edit self, before: Ladder, after: Ladder) {
+pub fn Calls.follow(edit self, before: Ladder, after: Ladder, is_lapse: Bool = false) {
   // **Nobody is left out.** No client is taken to know of the change.
   claim every id, _ in after.holds {
     every place: Position {
@@ -265,12 +281,13 @@ pub fn Calls.follow(edit self, before: Ladder, after: Ladder) {
 
   claim every release: Release {
     @releases.has(release)
-      == ((old @releases).has(release) or is_new_release(old self, before, after, release))
+      == ((old @releases).has(release)
+        or is_new_release(old self, before, after, is_lapse, release))
   }
 
   claim every id, hold in before.holds {
-    if not after.holds.has(id) and is_listed(old self, before, hold.event) {
-      any release in @releases { release.event == hold.event }
+    if not after.holds.has(id) and (is_lapse or is_listed(old self, before, hold.event)) {
+      any release in @releases { release.id == id and release.event == hold.event }
     }
   }
 
@@ -285,7 +302,7 @@ pub fn Calls.follow(edit self, before: Ladder, after: Ladder) {
     @warnings.get(id) == if after.holds.has(id) { (old @warnings).get(id) } else { none }
   }
 
-  @releases.append(@new_releases(before, after))
+  @releases.append(@new_releases(before, after, is_lapse))
   @warnings.retain((id, _) => after.holds.has(id))
   @last_heard.retain((id, _) => after.holds.has(id))
   spec kept = @last_heard

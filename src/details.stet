@@ -155,6 +155,9 @@ pub fn call(book: Book, event: EventId) -> List<Line> {
       },
     ])
     lines.push([Run { text: "    {words.booking(book, release.heard.booking)}" }])
+    if release.missed is some(deadline) {
+      lines.push([Run { text: "    Missed the deadline of {words.date(deadline)}." }])
+    }
   }
 
   if is_first_somewhere and book.standing_of(event) is not :first {

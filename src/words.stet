@@ -1,7 +1,7 @@
 // How rooms, days, standings and refusals are put into words.
 import time
 import zone
-import ./book { Book, HallRefusal }
+import ./book { Book, HallRefusal, LapseRefusal }
 import ./floor { Booking, Dates, Day, Lane, Room, Space }
 import ./ladder { HoldId, Refusal, Standing }
 
@@ -128,4 +128,18 @@ fn holder(book: Book, id: HoldId) -> Text {
 pub table hall_refusal(reason: HallRefusal) -> Str {
   :name_taken => "There's already a hall with that name."
   :in_use     => "That hall has holds, or a call to make about one."
+}
+
+pub fn lapse_refusal(reason: LapseRefusal) -> Text {
+  why: Text = match reason {
+    :no_challenge => "that event has no challenge"
+    :nobody_ahead => "nobody is ahead"
+    :too_soon(deadline) => "the deadline of {date(deadline)} hasn't passed"
+    :all_stay(reasons) if not reasons.has(:own_challenge) => "nobody who is ahead was told in time"
+    :all_stay(reasons) if not reasons.has(:not_told) =>
+      "each event ahead has a challenge of its own"
+    :all_stay(_) => "each event ahead either wasn't told in time or has a challenge of its own"
+  }
+
+  "Nothing can lapse, as {why}."
 }

@@ -60,10 +60,11 @@ spec fn keeps_bumped_order(before: Ladder, after: Ladder) -> Bool {
 }
 
 // A hold leaves, moves or is confirmed exactly when the change asks for that.
-spec fn does_as_asked(before: Ladder, after: Ladder, change: Change) -> Bool {
-  every id, was in before.holds {
+spec fn does_as_asked(before: Book, after: Ladder, change: Change) -> Bool {
+  every id, was in before.ladder.holds {
     is_released = (change is :release(event) and event == was.event)
       or (change is :release_hold(released) and released == id)
+      or (change is :lapse(challenger, today) and lapses(before, id, challenger, today))
     is_confirmed = was.status is :confirmed or (change is :confirm(event) and event == was.event)
     booking = if change is :move(moved, wanted) and moved == id { wanted } else { was.booking }
     if after.holds.get(id) is some(hold) {
@@ -178,13 +179,21 @@ spec fn keeps_warnings(before: Book, after: Book, change: Change) -> Bool {
   }
 }
 
-// A release is on the list exactly if its event was when it happened, and until that's ticked off.
+// A release is on the list exactly if it's a lapse or its event was listed when it happened, and
+// until that's ticked off.
 spec fn keeps_releases(before: Book, after: Book, change: Change) -> Bool {
   every release: Release {
     is_ticked_off = change is :tick_off(event, _) and event == release.event
     stays = before.calls.releases.has(release) and not is_ticked_off
     after.calls.releases.has(release)
-      == (stays or is_new_release(before.calls, before.ladder, after.ladder, release))
+      == (stays
+        or is_new_release(
+          before.calls,
+          before.ladder,
+          after.ladder,
+          change is :lapse(_, _),
+          release,
+        ))
   }
 }
 

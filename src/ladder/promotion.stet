@@ -50,7 +50,19 @@ pub fn Ladder.release_hold(edit self, id: HoldId) {
   claim keeps_order(old @holds, @holds)
   claim keeps_open(old @challenges, @challenges, @holds)
 
-  @holds.retain((other, _) => other != id)
+  @release_holds([id])
+}
+
+// Removes several holds at once, and leaves their events' others.
+pub fn Ladder.release_holds(edit self, ids: [HoldId]) {
+  claim every id: HoldId {
+    if ids.has(id) { not @holds.has(id) } else { identical(@holds.get(id), (old @holds).get(id)) }
+  }
+
+  claim keeps_order(old @holds, @holds)
+  claim keeps_open(old @challenges, @challenges, @holds)
+
+  @holds.retain((id, _) => not ids.has(id))
   close_finished(edit @challenges, @holds)
 }
 
