@@ -31,6 +31,7 @@ pub table Tab | title: Str {
   calls       | "Calls"
   events      | "Events"
   halls       | "Halls"
+  challenges  | "Challenges"
 }
 
 // A step that's waiting for a yes, with whom it would pass over, put on notice or release, and the
@@ -53,6 +54,7 @@ pub type Outcome = allowed(Frozen<Book>) | refused(Text)
 pub type Dialog =
   | event_sheet(EventId)
   | call_sheet(EventId)
+  | challenge_sheet(EventId)
   | question(Question)
   | form(Form)
   | move(Move)
@@ -79,6 +81,7 @@ pub type App {
   pub search: Text = "",
   pub is_searching: Bool = false,
   pub hall_row: Size = 0,
+  pub challenge_row: Size = 0,
   pub cursor: Cursor,
   pub scroll: Scroll,
   pub dialog: Dialog? = none,
@@ -106,7 +109,7 @@ fn App.selection(self) -> Selection? {
       event = try @book.events_to_call().get(@call_row)
       :call(event, details.call(@book.value, event))
     }
-    :events => none
+    :events | :challenges => none
     :halls => :hall(try @book.halls.values().get(@hall_row))
   }
 }
@@ -326,6 +329,7 @@ fn same_row<T: Equal>(row: Size, before: [T], after: [T]) -> Size {
 
 fn App.adopt(edit self, next: Frozen<Book>) {
   @cursor.carry_over(@book.value, next.value)
+  @challenge_row = same_row(@challenge_row, @book.challengers(), next.challengers())
   @book = next
 }
 
@@ -408,6 +412,13 @@ pub fn App.ask_to_challenge(edit self, event: EventId, typed: Str, today: Day) {
   } else {
     @ask("Challenge for {name}, with a deadline of {date}?", "Challenged for {name}.", changes)
   }
+}
+
+pub fn App.ask_to_withdraw(edit self, event: EventId) {
+  claim is_asking(self, :withdraw(event))
+
+  name = @book.events[event].name
+  @ask("Withdraw {name}'s challenge?", "Withdrew {name}'s challenge.", [:withdraw(event)])
 }
 
 fn App.ask(edit self, title: Text, description: Text, changes: [Change]) {

@@ -162,6 +162,19 @@ pub fn Book.holds_ahead_of(self, event: EventId) -> List<HoldId> {
   @by_date(@ladder.blocking(event))
 }
 
+// Returns the events that have an open challenge, from the earliest deadline.
+pub fn Book.challengers(self) -> List<EventId> {
+  @ladder.challenges.keys().sorted_by(event => @ladder.challenges[event])
+}
+
+pub type Progress = won | days_left(Int) | due_today | overdue
+
+pub fn Book.progress_of(self, challenger: EventId, today: Day) -> Progress {
+  if @ladder.blocking(challenger).is_empty() { return :won }
+  days = @ladder.challenges[challenger] - today
+  if days > 0 { :days_left(days) } else if days == 0 { :due_today } else { :overdue }
+}
+
 fn Book.by_date(self, ids: [HoldId]) -> List<HoldId> {
   ids.sorted_by(id => @hold(id).booking.dates.opens)
 }
@@ -224,7 +237,11 @@ pub fn Book.after(self, change: Change) -> Book {
 
   claim if succeeds and change is :tick_off(_, _) { identical(result.ladder, @ladder) }
   claim if change is :confirm(event) { succeeds == can_confirm(@ladder.holds, event) }
-  claim if change is :release(_) | :release_hold(_) | :trade_places(_, _) | :tick_off(_, _) {
+  claim if change is :release(_)
+      | :release_hold(_)
+      | :trade_places(_, _)
+      | :withdraw(_)
+      | :tick_off(_, _) {
     succeeds
   }
 
@@ -309,7 +326,11 @@ fn Book.apply(edit self, change: Change) {
 
   claim if change is :tick_off(_, _) { identical(@ladder, old @ladder) }
   claim if change is :confirm(event) { succeeds == can_confirm(old @ladder.holds, event) }
-  claim if change is :release(_) | :release_hold(_) | :trade_places(_, _) | :tick_off(_, _) {
+  claim if change is :release(_)
+      | :release_hold(_)
+      | :trade_places(_, _)
+      | :withdraw(_)
+      | :tick_off(_, _) {
     succeeds
   }
 

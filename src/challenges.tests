@@ -1,7 +1,7 @@
 // Challenges at the keys. Each test starts from the sample, filled on 7 January 2027.
 import system { FakeDisk }
 import ./book { Book }
-import ./desk { Desk, clear, down, escape, home, january_7 }
+import ./desk { Desk, clear, down, escape, home, january_7, page_down }
 
 with Fs, Disk, FileInfo, FileControl = FakeDisk.new()
 
@@ -184,4 +184,85 @@ test "a deadline that was heard only in an undone tick is listed when it's set a
   expect call_to(edit desk, "Dental").has("Challenged: sign or release by 8 Jan 2027.")
   desk.press(" ")
   expect told_in_time() == ["Dental Congress"]
+}
+
+test "the list has each challenge by deadline, with the holds ahead and who was told" {
+  var desk = wedding_challenges()
+  tick_off(edit desk, "Dental")
+  challenge(edit desk, "Job", 9)
+  desk.press("5")
+  expect desk.selected_lines() == [
+    "Park Wedding · Jo Park · 555-0104",
+    "Deadline 8 Jan 2027: 1 day left",
+    "! Dental Congress · Tom Okafor · 555-0102",
+    "Ballroom A-C, 9–11 Jan 2027 + 1 setup",
+    "Ahead in Ballroom B-C, 10–11 Jan 2027",
+    "Has until 8 Jan 2027: told in time",
+    "! Chess Open · Mira Levin · 555-0103",
+    "Ballroom C, 10–12 Jan 2027",
+    "Ahead in Ballroom C, 10–11 Jan 2027",
+    "Has until 8 Jan 2027: not told in time",
+  ]
+  desk.press(down)
+  expect desk.selected_lines()[..2]
+    == ["Job Fair · Ada Novak · 555-0106", "Deadline 9 Jan 2027: 2 days left"]
+
+  // The same challenge stays selected when its new deadline moves it up.
+  expect desk.press("h{clear}2027-01-07\r").contains("Change Job Fair's deadline to 7 Jan 2027?")
+  screen = desk.press("y5")
+  expect screen.lines()[2].contains("Job Fair") and desk.selected_lines()[1].ends_with("due today")
+  expect desk.press("\r").contains("○ 2nd in line  Exhibit Hall A-B")
+}
+
+test "i shows all of a challenge that's taller than the screen" {
+  var desk = wedding_challenges()
+  desk.session.resize((80, 10))
+  expect not desk.press("5").contains("Ballroom C, 10–12 Jan")
+  expect desk.press("i{page_down}").contains("Ballroom C, 10–12 Jan")
+}
+
+test "the tabs fit 80 columns, and count overdue challenges once midnight passes" {
+  var desk = wedding_challenges()
+  desk.today += 1
+  expect desk.press("5").contains("due today") and not desk.screen().contains("Challenges (")
+  desk.today += 1
+  expect desk.screen().contains("8 Jan 2027: overdue")
+  expect desk.screen().lines()[0].words().list().join(" ")
+    == "1 Ladder 2 Calls (2) 3 Events 4 Halls 5 Challenges (1) ? help q quit"
+  desk.session.resize((100, 24))
+  expect desk.screen().starts_with(" Hold Ladder   1 Ladder")
+}
+
+test "a challenge can be withdrawn, or won by a move" {
+  var desk = sample()
+  challenge(edit desk, "Job", 7)
+  expect names_to_call() == ["Dental Congress"]
+  expect call_to(edit desk, "Dental")[1..] == [
+    "★ Still first in line.",
+    "Exhibit Hall A, 9–11 Jan 2027 + 1 setup",
+    "Challenged: sign or release by 7 Jan 2027.",
+    "The event isn't first yet for all of its other space.",
+  ]
+  expect desk.press("5w").contains("Withdraw Job Fair's challenge?")
+  expect desk.press("n").contains("due today")
+  expect desk.press("wy").contains("No challenges.") and names_to_call().is_empty()
+
+  challenge(edit desk, "Job", 7)
+  tick_off(edit desk, "Dental")
+  desk.press("5\re\t\t\t\t{clear}B\r")
+  expect desk.press("5").contains("7 Jan 2027: won")
+  expect call_to(edit desk, "Dental")[3] == "No longer challenged."
+}
+
+test "a colleague sees a challenge, and stays on theirs when another comes before it" {
+  var mine = wedding_challenges(), theirs = Desk.new(january_7)
+  theirs.press("5")
+  challenge(edit mine, "Job", 7)
+  theirs.session.advance(2s)
+  expect theirs.screen().contains("Job Fair")
+  expect theirs.press("w").contains("Withdraw Park Wedding's challenge?")
+
+  // Both act at once, and the second is refused.
+  challenge(edit mine, "Wedding", 9)
+  expect theirs.press("y").contains("Not saved") and saved() == mine.state.book.value
 }

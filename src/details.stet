@@ -2,7 +2,7 @@
 import extra/tui { Run, Style }
 import ./book { Book, Change, Event, is_for }
 import ./calls { Position }
-import ./floor { Booking, Lane }
+import ./floor { Booking, Day, Lane }
 import ./ladder { EventId, HoldId, obstructs, stands_between }
 import ./look
 import ./words

@@ -19,11 +19,15 @@ part view/moving
 part view/calls_tab
 part view/events_tab
 part view/halls_tab
+part view/challenges_tab
 part view/dialogs
 part view/help
 
 // How often to look for what colleagues have saved.
 const refresh_period = 2s
+
+// On a narrower screen, the tabs need the room that the program's name would take.
+const columns_for_name = 100
 
 // This runs again after every key or timer, so change the state only inside a handler.
 pub fn show(edit state: App, today: Day) {
@@ -36,12 +40,13 @@ pub fn show(edit state: App, today: Day) {
 
   if state.dialog is some(:move(move)) { return move_screen(edit state, move, today) }
 
-  tab_bar(edit state)
+  tab_bar(edit state, today)
   match state.tab {
     :ladder => ladder_tab(edit state, today)
     :calls => calls_tab(edit state, today)
     :events => events_tab(edit state, today)
     :halls => halls_tab(edit state)
+    :challenges => challenges_tab(edit state, today)
   }
 
   if ui.is_pressed(:char('u'), help: "undo") { state.undo() }
@@ -52,10 +57,10 @@ pub fn show(edit state: App, today: Day) {
   open_dialog(edit state, today)
 }
 
-fn tab_bar(edit state: App) {
-  var runs: List<Run> = [Run { text: " Hold Ladder  ", style: look.strong }]
+fn tab_bar(edit state: App, today: Day) {
+  var runs = List<Run>()
   for at, tab in Tab.all {
-    count = if tab is :calls { state.book.events_to_call().size } else { 0 }
+    count = count_for(tab, state.book.value, today)
     text = if count > 0 { " {at + 1} {tab.title} ({count}) " } else { " {at + 1} {tab.title} " }
     runs.push(Run {
       text,
@@ -65,10 +70,20 @@ fn tab_bar(edit state: App) {
     if ui.is_pressed(:char(Char(u8(49 + at)))) { state.tab = tab }
   }
 
-  ui.row(() => {
-    ui.styled_text(runs, wraps: false, width: :fill)
-    ui.label("? help   q quit ", style: look.muted)
-  })
+  ui.with_size(height: :fixed(1), (columns, _) => ui.row(() => {
+    if columns >= columns_for_name { ui.label(" Hold Ladder  ", style: look.strong) }
+    ui.styled_text(runs, wraps: false)
+    ui.label("? help   q quit ", style: look.muted, align: :right, width: :fill)
+  }))
+}
+
+// How many things on a tab are waiting to be done.
+fn count_for(tab: Tab, book: Book, today: Day) -> Int {
+  match tab {
+    :calls => book.events_to_call().size
+    :challenges => book.challengers().count(event => book.progress_of(event, today) is :overdue)
+    :ladder | :events | :halls => 0
+  }
 }
 
 // The keys that act on a whole event, wherever it's selected.

@@ -1,7 +1,7 @@
 // How rooms, days, standings and refusals are put into words.
 import time
 import zone
-import ./book { Book, HallRefusal, LapseRefusal }
+import ./book { Book, HallRefusal, LapseRefusal, Progress }
 import ./floor { Booking, Dates, Day, Lane, Room, Space }
 import ./ladder { HoldId, Refusal, Standing }
 
@@ -90,6 +90,15 @@ pub fn standing(of_hold: Standing) -> Text {
     :behind(rank) => "{ordinal(rank)} in line"
     :bumped => "bumped"
     :reopened => "open again"
+  }
+}
+
+pub fn progress(of_challenge: Progress) -> Text {
+  match of_challenge {
+    :won => "won"
+    :days_left(days) => "{days.with_noun("day", "days")} left"
+    :due_today => "due today"
+    :overdue => "overdue"
   }
 }
 

@@ -46,3 +46,37 @@ fn challengers(book: Book, id: HoldId) -> List<Line> {
     Run { text: ", with a deadline of {words.date(book.ladder.challenges[event])}" },
   ]))
 }
+
+// Returns how a challenge stands, and each hold that's ahead.
+pub fn challenge(book: Book, event: EventId, today: Day) -> List<Line> {
+  progress = book.progress_of(event, today)
+  var lines: List<Line> = [
+    heading(book.events[event]),
+    [
+      Run { text: "  Deadline {words.date(book.ladder.challenges[event])}: " },
+      Run {
+        text: words.progress(progress),
+        style: if progress is :overdue { look.warning } else { look.strong },
+      },
+    ],
+  ]
+  for id in book.holds_ahead_of(event) { lines.append(challenged_hold(book, id, event)) }
+  lines
+}
+
+fn challenged_hold(book: Book, id: HoldId, challenger: EventId) -> List<Line> {
+  deadline = book.ladder.deadline(id) else panic("a hold that's ahead of a challenger is on notice")
+  told = if book.calls.told_in_time(book.ladder, id) {
+    Run { text: "told in time" }
+  } else {
+    Run { text: "not told in time", style: look.warning }
+  }
+
+  mark: Line = [Run { text: "  {look.notice_mark} ", style: look.muted }]
+  [
+    mark + heading(book.event_of(id)),
+    [Run { text: "    {words.booking(book, book.hold(id).booking)}" }],
+    [Run { text: "    Ahead in {words.lanes(book, contested(book, id, challenger))}" }],
+    [Run { text: "    Has until {words.date(deadline)}: " }, told],
+  ]
+}

@@ -5,9 +5,9 @@ fn calls_tab(edit state: App, today: Day) {
   events = book.events_to_call()
   ui.panel("Clients to call: Space ticks one off", height: :fill, () => {
     if events.is_empty() { return ui.text("Nobody needs a call.", style: look.muted) }
-    state.call_row = ui.list("calls", events.size, state.call_row, row => ui.column(() => {
-      for line in details.call(book.value, events[row]) { ui.styled_text(line) }
-    }))
+    state.call_row = ui.list("calls", events.size, state.call_row, row => {
+      ui.column(() => show_lines(details.call(book.value, events[row])))
+    })
   })
 
   event = events.get(state.call_row) else return

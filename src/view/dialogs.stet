@@ -8,6 +8,8 @@ fn open_dialog(edit state: App, today: Day) {
     :event_sheet(event) =>
       sheet_dialog(edit state, "Event", details.of_event(state.book.value, event))
     :call_sheet(event) => sheet_dialog(edit state, "Call", details.call(state.book.value, event))
+    :challenge_sheet(event) =>
+      sheet_dialog(edit state, "Challenge", details.challenge(state.book.value, event, today))
     :question(question) => question_dialog(edit state, question, today)
     :form(form) => form_dialog(edit state, form)
     :go_to(typed) => go_to_dialog(edit state, typed)

@@ -1,16 +1,17 @@
 part of view
 
 const key_guide: [(Str, Str)] = [
-  ("1 2 3 4", "the ladder, calls, events and halls"),
+  ("1 to 5", "the ladder, calls, events, halls and challenges"),
   ("Arrows", "days, rooms and ranks. Page Up and Page Down go by weeks"),
   ("t  g", "go to today, or to a date"),
   ("Enter", "the event's holds, and everyone ahead of them"),
-  ("i", "in a list, the whole call or event. Up and Down scroll it"),
+  ("i", "in a list, the whole of this one. Up and Down scroll it"),
   ("n  a", "a new event here, or another hold for this event"),
   ("m  e", "move this hold with the arrows, or edit it in a form"),
   ("+  -", "trade ranks with the hold above or below, wherever they meet"),
   ("c  r", "confirm or release the whole event"),
   ("h", "challenge those ahead of this event, or change its deadline"),
+  ("w", "in the list of challenges, withdraw this one"),
   ("x", "release just this hold"),
   ("b", "put a bumped hold back in line, at the back"),
   ("u  q", "undo, or quit. Every change is saved as you make it"),
