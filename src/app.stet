@@ -414,6 +414,11 @@ pub fn App.ask_to_challenge(edit self, event: EventId, typed: Str, today: Day) {
   }
 }
 
+pub fn App.ask_to_lapse(edit self, event: EventId, today: Day) {
+  name = @book.events[event].name
+  @ask("Let holds ahead of {name} lapse?", "Holds ahead of {name} lapsed.", [:lapse(event, today)])
+}
+
 pub fn App.ask_to_withdraw(edit self, event: EventId) {
   claim is_asking(self, :withdraw(event))
 

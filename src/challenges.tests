@@ -1,7 +1,8 @@
 // Challenges at the keys. Each test starts from the sample, filled on 7 January 2027.
 import system { FakeDisk }
 import ./book { Book }
-import ./desk { Desk, clear, down, escape, home, january_7, page_down }
+import ./desk { Desk, clear, down, escape, home, january_7, page_down, up }
+import ./ladder { Standing }
 
 with Fs, Disk, FileInfo, FileControl = FakeDisk.new()
 
@@ -265,4 +266,116 @@ test "a colleague sees a challenge, and stays on theirs when another comes befor
   // Both act at once, and the second is refused.
   challenge(edit mine, "Wedding", 9)
   expect theirs.press("y").contains("Not saved") and saved() == mine.state.book.value
+}
+
+fn tick_off_all(edit desk: Desk) { desk.press("2" + " ".repeat(names_to_call().size)) }
+
+// Opens the file on a day of January 2027.
+fn open_on(day: Int) -> Desk { Desk.new(january_7 + day - 7) }
+
+fn standings(name: Str) -> List<Standing> {
+  book = saved()
+  book.events_matching(name)
+    .flat_map(event => book.holds_of(event))
+    .map(id => book.ladder.standing(id))
+}
+
+test "those who were told in time lapse once the deadline has passed, in one step" {
+  var desk = wedding_challenges()
+  tick_off_all(edit desk)
+  before = saved()
+  desk = open_on(8)
+  refusal = desk.press("5l")
+  expect refusal.contains("due today")
+    and refusal.contains("the deadline of 8 Jan 2027 hasn't passed")
+
+  desk = open_on(9)
+  screen = desk.press("5")
+  expect screen.contains("overdue") and screen.contains("Challenges (1)")
+  question = desk.press("l")
+  expect question.contains("These go:") and not question.contains("These stay:")
+  expect question.contains("Dental Congress: Ballroom A-C")
+    and question.contains("Chess Open: Ballroom C")
+  expect question.count("Missed the deadline") == 2 and saved() == before
+
+  desk.press("y")
+  expect standings("Chess").is_empty() and standings("Dental") == [:first]
+  expect names_to_call() == ["Dental Congress", "Park Wedding", "Chess Open"]
+  for (name, client) in [("Dental", "Tom Okafor"), ("Chess", "Mira Levin")] {
+    call = call_to(edit desk, name)
+    expect call.size == 4 and call[0].contains(client)
+    expect call[1] == "Released (was 2nd in line)."
+      and call[3] == "Missed the deadline of 8 Jan 2027."
+  }
+
+  expect call_to(edit desk, "Wedding")[1] == "★ Now first in line (was 3rd in line)."
+  won = desk.press("5l")
+  expect won.contains(": won")
+    and not won.contains("Challenges (")
+    and won.contains("nobody is ahead")
+
+  desk.press("u")
+  expect saved() == before and names_to_call().is_empty()
+  expect desk.press("5ly5cy5").contains("No challenges.") and standings("Wedding") == [:confirmed]
+}
+
+test "a client who was told too late stays, until they miss a new deadline" {
+  var desk = wedding_challenges()
+  tick_off(edit desk, "Dental")
+  desk = open_on(9)
+  tick_off(edit desk, "Chess")
+  expect desk.press("5l").contains("Chess Open wasn't told in time: Ballroom C")
+  desk.press("y")
+  expect standings("Dental") == [:first] and standings("Chess") == [:first]
+  expect standings("Wedding") == [:behind(2)]
+  expect desk.press("5l").contains("nobody who is ahead was told in time")
+
+  desk.press("h{clear}2027-01-09\ry")
+  expect call_to(edit desk, "Chess").has("Challenged: sign or release by 9 Jan 2027.")
+  desk.press(" ")
+  desk = open_on(10)
+  desk.press("5ly")
+  expect standings("Chess").is_empty()
+}
+
+test "a client with a challenge of their own stays, and may sign first" {
+  var desk = wedding_challenges()
+  tick_off_all(edit desk)
+  challenge(edit desk, "Chess", 7)
+  expect names_to_call() == ["Dental Congress"]
+  expect call_to(edit desk, "Dental").has("Challenged: sign or release by 7 Jan 2027.")
+  desk.press(" ")
+
+  desk = open_on(9)
+  expect desk.press("5{down}l").contains("Chess Open has a challenge of its own: Ballroom C")
+  desk.press("y")
+  expect standings("Dental") == [:first] and standings("Chess") == [:first]
+  expect call_to(edit desk, "Dental").has("Missed the deadline of 7 Jan 2027.")
+  expect desk.press("5l").contains("each event ahead has a challenge of its own")
+  desk.press(up)
+  expect desk.selected_lines() == ["Chess Open · Mira Levin · 555-0103", "Deadline 7 Jan 2027: won"]
+  expect desk.press("cy5").contains("No challenges.") and standings("Wedding") == [:bumped]
+}
+
+test "a hold that gets ahead after the deadline is on notice, but doesn't lapse" {
+  var desk = sample()
+  challenge(edit desk, "Chess", 8)
+  tick_off(edit desk, "Dental")
+  desk = open_on(9)
+  expect desk.press("g2027-01-10\r{down.repeat(5)}+")
+    .contains("Park Wedding went ahead of Chess Open.")
+  expect call_to(edit desk, "Wedding").has("Challenged: sign or release by 8 Jan 2027.")
+  tick_off_all(edit desk)
+  expect desk.press("5l").contains("Park Wedding wasn't told in time")
+  desk.press("y")
+  expect standings("Dental") == [:first]
+  expect standings("Wedding") == [:first] and standings("Chess") == [:behind(2)]
+}
+
+test "nobody lapses by a tick that was undone" {
+  var desk = wedding_challenges()
+  tick_off(edit desk, "Dental")
+  desk.press("u")
+  desk = open_on(9)
+  expect desk.press("5l").contains("nobody who is ahead was told in time") and not desk.is_asking()
 }

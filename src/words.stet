@@ -1,7 +1,7 @@
 // How rooms, days, standings and refusals are put into words.
 import time
 import zone
-import ./book { Book, HallRefusal, LapseRefusal, Progress }
+import ./book { Book, HallRefusal, LapseRefusal, Progress, Reprieve }
 import ./floor { Booking, Dates, Day, Lane, Room, Space }
 import ./ladder { HoldId, Refusal, Standing }
 
@@ -137,6 +137,12 @@ fn holder(book: Book, id: HoldId) -> Text {
 pub table hall_refusal(reason: HallRefusal) -> Str {
   :name_taken => "There's already a hall with that name."
   :in_use     => "That hall has holds, or a call to make about one."
+}
+
+// This follows an event's name.
+pub table reprieve(reason: Reprieve) -> Str {
+  :own_challenge => " has a challenge of its own"
+  :not_told      => " wasn't told in time"
 }
 
 pub fn lapse_refusal(reason: LapseRefusal) -> Text {

@@ -7,8 +7,22 @@ pub fn effects(book: Book, change: Change) -> List<Line> {
     :challenge(event, _) => titled("On notice:", book.holds_ahead_of(event).map(id => {
       rival(book, look.notice_mark, id, contested(book, id, event))
     }))
+    :lapse(event, _) => {
+      ahead = book.holds_ahead_of(event)
+      going = ahead.filter(id => book.reprieve(id) is none).map(id => fate(book, id, ""))
+      staying =
+        ahead.filter_map(id => book.reprieve(id).map(why => fate(book, id, words.reprieve(why))))
+      titled("These go:", going) + titled("These stay:", staying)
+    }
     else => []
   }
+}
+
+fn fate(book: Book, id: HoldId, why: Str) -> Line {
+  [
+    Run { text: "  {book.event_of(id).name}", style: look.strong },
+    Run { text: "{why}: {words.booking(book, book.hold(id).booking)}" },
+  ]
 }
 
 fn titled(title: Str, lines: List<Line>) -> List<Line> {

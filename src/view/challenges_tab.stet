@@ -16,6 +16,7 @@ fn challenges_tab(edit state: App, today: Day) {
   event = events.get(state.challenge_row) else return
   if ui.is_pressed(:char('h'), help: "deadline") { state.ask_for_deadline(event, today) }
   if ui.is_pressed(:char('c'), help: "confirm") { state.ask_to_confirm(event) }
+  if ui.is_pressed(:char('l'), help: "lapse") { state.ask_to_lapse(event, today) }
   if ui.is_pressed(:char('w'), help: "withdraw") { state.ask_to_withdraw(event) }
   if ui.is_pressed(:enter, help: "ladder") { state.show_on_ladder(event) }
   if ui.is_pressed(:char('i'), help: "all") { state.dialog = :challenge_sheet(event) }

@@ -11,7 +11,7 @@ const key_guide: [(Str, Str)] = [
   ("+  -", "trade ranks with the hold above or below, wherever they meet"),
   ("c  r", "confirm or release the whole event"),
   ("h", "challenge those ahead of this event, or change its deadline"),
-  ("w", "in the list of challenges, withdraw this one"),
+  ("l  w", "on a challenge, let those ahead lapse, or withdraw it"),
   ("x", "release just this hold"),
   ("b", "put a bumped hold back in line, at the back"),
   ("u  q", "undo, or quit. Every change is saved as you make it"),
