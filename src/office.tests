@@ -1,18 +1,22 @@
 // Two people take turns at the keys, and the same work is done on paper. The file, the call list
 // and the screens all have to agree with the paper.
 import system { FakeDisk }
+import time
 import extra/term_ui as ui
 import ./book { Book }
 import ./calls { Position }
 import ./desk { Desk, clear, down, escape, home }
 import ./diary { Cell, Diary, Entry, cells_of, expect_agreement }
-import ./floor { Booking }
+import ./floor { Booking, Day }
 import ./ladder { HoldId, Standing }
 import ./samples { EventNumber, Step, Wanted, lane, pick, two_halls }
 
 with Fs, Disk, FileInfo, FileControl = FakeDisk.new()
 
-data News { booking: Booking, standing: Standing, is_released: Bool = false }
+data News { booking: Booking, standing: Standing, is_released: Bool = false, deadline: Day? = none }
+
+// A line in the phone log. It has no day if its tick was undone.
+data Said { id: HoldId, news: News, day: Day? }
 
 data Paper {
   diary: Diary = Diary {},
@@ -22,15 +26,53 @@ data Paper {
   released: Map<HoldId, Int> = Map(),
   // Calls are noted on the papers that are kept for undo too, since they can't be taken back.
   told_since: List<(HoldId, News)> = [],
+  phone_log: List<Said> = [],
+  challenges: Map<Int, Day> = Map(),
+  // The deadline of each released hold that lapsed.
+  missed: Map<HoldId, Day?> = Map(),
+}
+
+fn Paper.ahead_of(self, event: Int) -> List<HoldId> {
+  Set.of(@diary.of_event(event).flat_map(id => @diary.ahead_of(id).keys())).keys()
+}
+
+fn Paper.deadline(self, id: HoldId) -> Day? {
+  @challenges.filter((event, _) => @ahead_of(event).has(id)).values().min()
+}
+
+// Returns the days of the ticks that gave a hold's present deadline, since its client last heard
+// otherwise.
+fn Paper.days_warned(self, id: HoldId) -> List<Day> {
+  var days = List<Day>()
+  for said in @phone_log.filter(each => each.id == id) {
+    if said.news.is_released or said.news.deadline != @deadline(id) {
+      days.clear()
+    } else if said.day is some(day) {
+      days.push(day)
+    }
+  }
+
+  days
+}
+
+fn Paper.is_told_in_time(self, id: HoldId) -> Bool {
+  @deadline(id) is some(deadline) and @days_warned(id).any(day => day <= deadline)
+}
+
+fn Paper.can_wait(self, event: Int) -> Bool {
+  entries = @diary.of_event(event).map(id => @diary.entries[id])
+  not entries.any(entry => entry.is_bumped) and entries.any(entry => not entry.is_confirmed)
 }
 
 fn Paper.truth(self, id: HoldId) -> News {
   if @released.has(id) { return News { ..@told[id], is_released: true } }
-  News { booking: @bookings[id], standing: @diary.standing(id) }
+  News { booking: @bookings[id], standing: @diary.standing(id), deadline: @deadline(id) }
 }
 
 fn Paper.untold(self, event: Int) -> List<HoldId> {
-  @diary.of_event(event).filter(id => @told[id] != @truth(id))
+  @diary.of_event(event).filter(id => {
+    @told[id] != @truth(id) or (@deadline(id) is not none and @days_warned(id).is_empty())
+  })
 }
 
 fn Paper.events(self) -> List<Int> { Set.of(@diary.entries.map((_, entry) => entry.event)).keys() }
@@ -256,6 +298,7 @@ fn Office.phone(edit self, choice: u8) -> Bool {
   @desk.press(" ")
   for id in @paper.untold(event) + @paper.released_of(event) {
     @paper.told[id] = @paper.truth(id)
+    @paper.phone_log.push(Said { id, news: @paper.truth(id), day: @desk.today })
     for edit earlier in @past { earlier.told_since.push((id, @paper.truth(id))) }
   }
 
@@ -267,11 +310,80 @@ fn Office.undo(edit self) {
   @desk.press("u")
   @paper = @past.pop() else return
   for (id, news) in replace(edit @paper.told_since, []) {
-    if @paper.diary.entries.has(id) and news != @paper.truth(id) { @paper.told[id] = news }
+    if not @paper.diary.entries.has(id) { continue }
+    @paper.phone_log.push(Said { id, news, day: none })
+    if news != @paper.truth(id) { @paper.told[id] = news }
   }
 }
 
-type Action = step(Step) | sell(u8) | lose_sale(u8) | put_back(u8) | phone(u8) | undo | change_desks
+type DaysAhead = Int where 0 <= it <= 2
+
+fn Office.challenge(edit self, choice: u8, days: DaysAhead) -> Bool {
+  event = pick(@paper.events(), choice) else return false
+  ahead = @paper.ahead_of(event)
+  is_allowed = @paper.challenges.has(event) or (@paper.can_wait(event) and not ahead.is_empty())
+  @find_in_list("3", event)
+  @desk.press("h")
+  expect (@desk.state.dialog is not none) == is_allowed
+  if not is_allowed { return false }
+
+  deadline = Day(@desk.today + days)
+  question = @desk.press("{clear}{time.Date.from_day_number(deadline)}\r")
+  expect names_after("│   ! ", question)
+    == ahead.map(id => name(@paper.diary.entries[id].event)).sorted()
+  @desk.press("y")
+  @paper.challenges[event] = deadline
+  true
+}
+
+fn Office.withdraw(edit self, choice: u8) -> Bool {
+  event = pick(@paper.challenges.keys(), choice) else return false
+  @find_in_list("5", event)
+  @desk.press("wy")
+  @paper.challenges.swap_remove(event)
+  true
+}
+
+fn Office.lapse(edit self, choice: u8) -> Bool {
+  event = pick(@paper.challenges.keys(), choice) else return false
+  before = copy @paper
+  going = before.ahead_of(event).filter(id => {
+    before.challenges[event] < @desk.today
+      and before.is_told_in_time(id)
+      and not before.challenges.has(before.diary.entries[id].event)
+  })
+
+  @find_in_list("5", event)
+  @desk.session.resize((80, 100))
+  question = @desk.press("l")
+  @desk.session.resize((80, 24))
+  expect @desk.is_asking() == not going.is_empty()
+  if going.is_empty() { return false }
+
+  expect question.count("wasn't told in time") + question.count("has a challenge of its own")
+    == before.ahead_of(event).size - going.size
+  @desk.press("y")
+  for id in going {
+    @paper.diary.erase(id)
+    @paper.released[id] = before.diary.entries[id].event
+    @paper.missed[id] = before.deadline(id)
+  }
+
+  true
+}
+
+type Action =
+  | step(Step)
+  | sell(u8)
+  | lose_sale(u8)
+  | put_back(u8)
+  | phone(u8)
+  | undo
+  | change_desks
+  | challenge(u8, DaysAhead)
+  | withdraw(u8)
+  | lapse(u8)
+  | next_day
 
 fn Office.act(edit self, action: Action) {
   // The paper knows an event by its name, so a released one gets its call before that's used again.
@@ -295,6 +407,14 @@ fn Office.act(edit self, action: Action) {
     }
     :put_back(choice) => @put_back_in_line(choice)
     :phone(choice) => @phone(choice)
+    :challenge(choice, days) => @challenge(choice, days)
+    :withdraw(choice) => @withdraw(choice)
+    :lapse(choice) => @lapse(choice)
+    :next_day => {
+      @desk.today += 1
+      @idle_desk.today += 1
+      false
+    }
     :undo => {
       @undo()
       false
@@ -309,6 +429,7 @@ fn Office.act(edit self, action: Action) {
     }
   }
 
+  @paper.challenges = @paper.challenges.filter((event, _) => @paper.can_wait(event))
   if is_made { @past.push(before) }
 }
 
@@ -325,11 +446,24 @@ fn Office.check_file(self) {
   for release in book.calls.releases {
     expect book.events[release.event].name == name(@paper.released[release.id])
     expect as_news(release.heard) == @paper.told[release.id]
+    expect release.missed == (@paper.missed.get(release.id) else none)
+  }
+
+  expect book.ladder.challenges.map((event, day) => (book.events[event].name, day)).sorted()
+    == @paper.challenges.map((event, day) => (name(event), day)).sorted()
+  for id, _ in @paper.diary.entries {
+    expect book.ladder.deadline(id) == @paper.deadline(id)
+    expect book.calls.told_in_time(book.ladder, id) == @paper.is_told_in_time(id)
   }
 }
 
 fn as_news(heard: Position) -> News {
-  News { booking: heard.booking, standing: heard.standing, is_released: heard.is_released }
+  News {
+    booking: heard.booking,
+    standing: heard.standing,
+    is_released: heard.is_released,
+    deadline: heard.deadline,
+  }
 }
 
 fn Office.check_screens(edit self) {
@@ -341,8 +475,12 @@ fn Office.check_screens(edit self) {
       expect calendar.contains("{mark}{name(event)}") == marks.has(mark)
     }
 
+    is_marked = ["★", "○"].any(mark => calendar.contains("!{mark}{name(event)}"))
+    expect is_marked == @paper.diary.of_event(event).any(id => @paper.deadline(id) is not none)
     @check_event(event)
   }
+
+  for event, deadline in copy @paper.challenges { @check_challenge(event, deadline) }
 
   for event in @paper.to_call() { @check_call(event) }
 }
@@ -364,6 +502,16 @@ fn Office.check_event(edit self, event: Int) {
   }
 }
 
+fn Office.check_challenge(edit self, event: Int, deadline: Day) {
+  @find_in_list("5", event)
+  item = ui.highlighted_text(@desk.frame())
+  ahead = @paper.ahead_of(event)
+  expect names_after("! ", item) == ahead.map(id => name(@paper.diary.entries[id].event)).sorted()
+  expect item.count(": told in time") == ahead.count(id => @paper.is_told_in_time(id))
+  expect item.contains(": won") == ahead.is_empty()
+  expect item.contains(": overdue") == (not ahead.is_empty() and deadline < @desk.today)
+}
+
 fn Office.check_call(edit self, event: Int) {
   @find_in_list("2", event)
   call = ui.highlighted_text(@desk.frame())
@@ -376,13 +524,20 @@ fn Office.check_call(edit self, event: Int) {
     == released.sorted()
   expect call.count("Moved from")
     == @paper.untold(event).count(id => @paper.told[id].booking != @paper.bookings[id])
+  on_notice = @paper.untold(event).filter(id => @paper.deadline(id) is not none)
+  expect call.count("Challenged: sign or release") == on_notice.size
+  expect call.count("must challenge") == on_notice.count(id => @paper.diary.standing(id) != :first)
+  expect call.count("No longer challenged") == @paper.untold(event)
+    .count(id => @paper.told[id].deadline is not none and not on_notice.has(id))
+  expect call.count("Missed the deadline")
+    == @paper.released_of(event).count(id => @paper.missed.has(id))
   expect call.contains("isn't first yet")
     == (marks.has("★") and @paper.worst_standing(event) is not :first)
 }
 
 test "the keys and the screens agree with the work on paper" (
   opening: [(EventNumber, Wanted); 6],
-  actions: [Action; 24],
+  actions: [Action; 36],
 ) {
   Fs.files["book.json"] = two_halls().encode()
   var office = Office { desk: Desk.new(), idle_desk: Desk.new() }
@@ -418,4 +573,32 @@ test "trades and a fallen sale in a crowded hall agree with the work on paper" (
   office.check_screens()
   for choice in comebacks { office.act(:put_back(choice)) }
   office.check_file()
+}
+
+// A run of any actions seldom gets as far as a lapse.
+test "challenges in a crowded hall agree with the work on paper" (
+  opening: [Wanted; 5],
+  rounds: [(u8, DaysAhead, [u8; 3], Action, Action); 4],
+) {
+  Fs.files["book.json"] = two_halls().encode()
+  var office = Office { desk: Desk.new(), idle_desk: Desk.new() }
+  for at, wanted in opening {
+    office.act(:step(:place(at + 1, Wanted { ..wanted, hall_choice: 0, opens: 3 })))
+  }
+
+  for (challenger, days, calls, early, late) in rounds {
+    phoning = calls.map(choice => Action.phone(choice))
+    for action in [Action.challenge(challenger, days)]
+        + phoning
+        + [early, :next_day, late, :lapse(challenger)] {
+      office.act(action)
+      office.check_file()
+    }
+  }
+
+  office.check_screens()
+  while not office.past.is_empty() {
+    office.undo()
+    office.check_file()
+  }
 }
