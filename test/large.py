@@ -13,7 +13,7 @@ import termios
 import time
 
 TODAY = int(time.time() // 86400)
-DOWN, RIGHT, PAGE_DOWN = "\x1b[B", "\x1b[C", "\x1b[6~"
+DOWN, RIGHT, PAGE_DOWN, END = "\x1b[B", "\x1b[C", "\x1b[6~", "\x1b[F"
 
 
 def booking(hall, first_room, last_room, opens, days, setup_days):
@@ -23,7 +23,7 @@ def booking(hall, first_room, last_room, opens, days, setup_days):
     }
 
 
-def write_book(halls, rooms, bookings):
+def write_book(halls, rooms, bookings, challengers=()):
     numbered = list(enumerate(bookings, 1))
     book = {
         "halls": [[n, {"name": f"Hall {n}", "rooms": rooms}] for n in range(1, halls + 1)],
@@ -34,6 +34,7 @@ def write_book(halls, rooms, bookings):
                 for n, each in numbered
             ],
             "next_number": len(bookings) + 1,
+            "challenges": [[n, TODAY - 2] for n in challengers],
         },
         "calls": {"last_heard": []},
     }
@@ -104,6 +105,32 @@ def try_each_question(halls, rooms, days, others):
     assert run("put it back", f"{DOWN}by")[4] == "tentative"
 
 
+def let_time_pass(days):
+    """Moves every deadline and tick in the file that far into the past."""
+    with open("book.json") as file:
+        book = json.load(file)
+    for challenge in book["ladder"]["challenges"]:
+        challenge[1] -= days
+    for _, warning in book["calls"]["warnings"]:
+        warning["deadline"] -= days
+        warning["heard_on"] -= days
+    with open("book.json", "w") as file:
+        json.dump(book, file)
+
+
+def try_a_challenge(halls, rooms, days, others, challengers):
+    """Hold 3 challenges the two ahead of it. The other challengers are overdue."""
+    leaders = [booking(1, 0, rooms - 1, TODAY, days, days)] * 3
+    write_book(halls, rooms, leaders + others, challengers)
+    run(f"browse 30 keys, with {len(challengers)} challenges overdue", (DOWN + RIGHT + PAGE_DOWN) * 10)
+    run("challenge, and tick off two calls", f"{DOWN * 2}h\ry  ")
+    run("read the challenges, withdraw one and undo", f"5{DOWN * 3}i\rwyu")
+    let_time_pass(5)
+    statuses = run("lapse", f"5{END}ly")
+    assert 1 not in statuses and 2 not in statuses and len(statuses) == len(others) + 1
+    assert run("confirm the challenger", f"5{END}cy")[3] == "confirmed"
+
+
 chance = random.Random(1)
 bookings = [booking(1, 0, 0, TODAY, 2, 1), booking(1, 0, 3, TODAY, 3, 1)]
 while len(bookings) < 10_000:
@@ -114,8 +141,11 @@ print("10,000 holds on 8 halls")
 write_book(8, 4, bookings)
 try_each_command(len(bookings))
 try_each_question(8, 4, 3, bookings[4:])
+later = [each for each in bookings if each["dates"]["opens"] > TODAY + 10]
+try_a_challenge(8, 4, 3, later, range(len(later) - 200, len(later)))
 
 print("5 holds, each on 26 rooms for 366 days and 366 setup days")
 write_book(1, 26, [booking(1, 0, 25, TODAY, 366, 366)] * 5)
 try_each_command(5)
 try_each_question(1, 26, 366, [booking(1, 0, 25, TODAY, 366, 366)])
+try_a_challenge(1, 26, 366, [booking(1, 0, 25, TODAY, 366, 366)] * 2, [])
