@@ -258,6 +258,8 @@ pub fn App.complain(edit self, message: Str) { @notice = :problem(message) }
 
 // The screen changes only once the file has.
 fn App.save(edit self, next: Frozen<Book>) {
+  claim if succeeds { identical(@book, next) }
+
   @file.save(next.value) catch e {
     is_a_change = @book.value != next.value
     @read_changes() catch unreadable { fail Refused { message: "Couldn't save: {unreadable}" } }
@@ -328,6 +330,13 @@ fn same_row<T: Equal>(row: Size, before: [T], after: [T]) -> Size {
 }
 
 fn App.adopt(edit self, next: Frozen<Book>) {
+  claim identical(self, App {
+    ..old self,
+    book: next,
+    cursor: @cursor,
+    challenge_row: @challenge_row,
+  })
+
   @cursor.carry_over(@book.value, next.value)
   @challenge_row = same_row(@challenge_row, @book.challengers(), next.challengers())
   @book = next

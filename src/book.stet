@@ -3,12 +3,12 @@ import json { Json }
 import unicode
 import ./calls {
   Calls, Position, Release, Told, believes, has_only_news, is_at, is_listed, is_new_release,
-  is_noted, is_told_in_time, recalls_warnings, warns_everyone,
+  is_noted, is_told_in_time, recalls_warnings, spares_newcomers, warns_everyone,
 }
 import ./floor { Booking, Day, HallId, Lane, Space, max_rooms }
 import ./ladder {
   EventId, Hold, HoldId, Ladder, Standing, blocks, can_challenge, can_confirm, comes_before,
-  has_deadline, has_standing, is_ahead, is_waiting, obstructs, stands_in,
+  has_bought, has_deadline, has_standing, is_ahead, is_waiting, obstructs, stands_in,
 }
 
 part book/lapsing
@@ -227,6 +227,7 @@ pub fn Book.after(self, change: Change) -> Book {
   claim if succeeds { keeps_warnings(self, result, change) }
   claim if succeeds { keeps_releases(self, result, change) }
   claim if succeeds { keeps_released_clients(self, result) }
+  claim if succeeds and change is :lapse(_, _) { lists_all_lapsed(@ladder, result) }
   claim if succeeds and has_only_news(@calls, @ladder) {
     has_only_news(result.calls, result.ladder)
   }
@@ -250,11 +251,24 @@ pub fn Book.after(self, change: Change) -> Book {
 
   var next = copy self
   next.apply(change)
+  spec applied = next
   next.calls.follow(@ladder, next.ladder, is_lapse: change is :lapse(_, _))
+  prove every release in next.calls.releases {
+    applied.calls.releases.has(release)
+      or (@ladder.holds.get(release.id) is some(was)
+        and was.event == release.event
+        and (applied.calls.last_heard.get(release.id) == release.heard
+          or release.heard.booking == was.booking))
+  }
+
   prove if is_consistent(self) and suits(change, self) {
     every release in next.calls.releases {
       next.events.has(release.event) and next.has_room_for(release.heard.booking.space)
     }
+  }
+
+  prove if is_consistent(self) and suits(change, self) {
+    every event: EventId { not is_named(next, event) or next.events.has(event) }
   }
 
   named = next.events_named()
@@ -335,6 +349,8 @@ fn Book.apply(edit self, change: Change) {
   }
 
   claim keeps_warnings(old self, self, change)
+  claim if warns_everyone(old @calls, old @ladder) { warns_everyone(@calls, old @ladder) }
+  claim if succeeds { spares_newcomers(old @ladder, @ladder) }
   claim change is :tick_off(_, _) or identical(@calls, old @calls)
   claim every id: HoldId {
     is_ticked_off = change is :tick_off(event, _) and is_for(old self, id, event)
@@ -347,10 +363,15 @@ fn Book.apply(edit self, change: Change) {
   }
 
   claim if succeeds and is_consistent(old self) and suits(change, old self) {
-    (every _, hold in @ladder.holds {
+    every _, hold in @ladder.holds {
       @events.has(hold.event) and @has_room_for(hold.booking.space)
-    })
-      and (every _, was in (old @ladder).holds { @has_room_for(was.booking.space) })
+    }
+  } by {
+    cases change
+  }
+
+  claim if succeeds and is_consistent(old self) {
+    (every _, was in (old @ladder).holds { @has_room_for(was.booking.space) })
       and (every release in @calls.releases { @has_room_for(release.heard.booking.space) })
       and every _, heard in @calls.last_heard { @has_room_for(heard.booking.space) }
   } by {
@@ -370,6 +391,16 @@ fn Book.apply(edit self, change: Change) {
     }
     :add_event(event, booking) => {
       id = EventId(next_number(@events.map((each, _) => Int(each))))
+      prove not @events.has(id)
+      prove if is_consistent(self) {
+        every _, hold in @ladder.holds { hold.event != id }
+      }
+
+      prove if is_consistent(self) {
+        @ladder.sales_on(booking).is_empty()
+          == every _, other in @ladder.holds { not has_bought(other, booking) }
+      }
+
       _ = @ladder.place(id, booking)
       @events[id] = event
     }
@@ -384,18 +415,49 @@ fn Book.apply(edit self, change: Change) {
     :withdraw(event) => @ladder.withdraw(event)
     :lapse(event, today) => @ladder.release_holds(@lapsing(event, today))
     :tick_off(event, today) => {
-      @calls.tick_off_releases(event)
-      ids = @holds_of(event)
-      @calls.note_deadlines(@ladder, ids, today)
-      for at, id in ids {
-        invariant every each: HoldId {
-          @calls.last_heard.get(each)
-            == if ids[..at].has(each) { none } else { (old @calls).last_heard.get(each) }
-        }
+      spec was_consistent = is_consistent(self)
+      @tick_off(event, today)
+      prove if was_consistent {
+        every _, was in @ladder.holds { @has_room_for(was.booking.space) }
+      }
 
-        @calls.tick_off(id)
+      prove if was_consistent {
+        every release in @calls.releases { @has_room_for(release.heard.booking.space) }
+      }
+
+      prove if was_consistent {
+        every _, heard in @calls.last_heard { @has_room_for(heard.booking.space) }
       }
     }
+  }
+}
+
+fn Book.tick_off(edit self, event: EventId, today: Day) {
+  claim identical(self, Book { ..old self, calls: @calls })
+  claim keeps_warnings(old self, self, :tick_off(event, today))
+  claim every id: HoldId {
+    @calls.last_heard.get(id)
+      == if is_for(self, id, event) { none } else { (old @calls).last_heard.get(id) }
+  }
+
+  claim every release: Release {
+    @calls.releases.has(release) == ((old @calls).releases.has(release) and release.event != event)
+  }
+
+  claim if warns_everyone(old @calls, @ladder) { warns_everyone(@calls, @ladder) }
+  claim every id, heard in @calls.last_heard { (old @calls).last_heard.get(id) == heard }
+  claim every release in @calls.releases { (old @calls).releases.has(release) }
+
+  @calls.tick_off_releases(event)
+  ids = @holds_of(event)
+  @calls.note_deadlines(@ladder, ids, today)
+  for at, id in ids {
+    invariant every each: HoldId {
+      @calls.last_heard.get(each)
+        == if ids[..at].has(each) { none } else { (old @calls).last_heard.get(each) }
+    }
+
+    @calls.tick_off(id)
   }
 }
 

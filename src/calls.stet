@@ -4,8 +4,8 @@
 import json { Json }
 import ./floor { Booking, Day, latest_day }
 import ./ladder {
-  EventId, HoldId, Ladder, Standing, deadline_is_local, has_deadline, has_standing, is_kept_on,
-  is_undisturbed, standing_is_local,
+  EventId, HoldId, Ladder, Standing, blocks, deadline_is_local, has_deadline, has_standing,
+  is_kept_on, is_undisturbed, standing_is_local,
 }
 
 // What a client needs to know about a hold. If they've heard that it's released, this has where it
@@ -102,6 +102,7 @@ pub spec fn is_on_record(calls: Calls, id: HoldId, place: Position) -> Bool {
 
 // **Nobody is on notice unawares.** They've been given the deadline, or they're on the list.
 pub spec fn warns_everyone(calls: Calls, ladder: Ladder) -> Bool {
+  opaque
   every id, _ in ladder.holds {
     every place: Position {
       if is_at(ladder, id, place) { calls.last_heard.has(id) or is_on_record(calls, id, place) }
@@ -183,6 +184,7 @@ pub data Told { id: HoldId, place: Position }
 
 // No warning is added, and one stays exactly if its client hasn't since been told otherwise.
 pub spec fn recalls_warnings(before: Calls, told: [Told], after: Calls) -> Bool {
+  opaque
   every id: HoldId {
     stands = before.warnings.get(id) is some(warning) and every each in told {
       each.id != id or (each.place.deadline == warning.deadline and not each.place.is_released)
@@ -241,7 +243,7 @@ fn Calls.new_releases(self, before: Ladder, after: Ladder, is_lapse: Bool) -> Li
 
   claim every id, hold in before.holds {
     if not after.holds.has(id) and (is_lapse or is_listed(self, before, hold.event)) {
-      any release in result { release.id == id and release.event == hold.event }
+      any release in result { release.id == id }
     }
   }
 
@@ -256,9 +258,7 @@ fn Calls.new_releases(self, before: Ladder, after: Ladder, is_lapse: Bool) -> Li
     }
 
     invariant every done in gone[..at] {
-      any release in releases {
-        release.id == done and release.event == before.holds[done].event
-      }
+      any release in releases { release.id == done }
     }
 
     heard = @last_heard.get(id) else position(before, id)
@@ -267,6 +267,14 @@ fn Calls.new_releases(self, before: Ladder, after: Ladder, is_lapse: Bool) -> Li
   }
 
   releases
+}
+
+// A hold that has just been placed isn't on notice.
+pub spec fn spares_newcomers(before: Ladder, after: Ladder) -> Bool {
+  opaque
+  every id, _ in after.holds {
+    every event: EventId { before.holds.has(id) or not blocks(after.holds, id, event) }
+  }
 }
 
 pub fn Calls.follow(edit self, before: Ladder, after: Ladder, is_lapse: Bool = false) {
@@ -287,7 +295,11 @@ pub fn Calls.follow(edit self, before: Ladder, after: Ladder, is_lapse: Bool = f
 
   claim every id, hold in before.holds {
     if not after.holds.has(id) and (is_lapse or is_listed(old self, before, hold.event)) {
-      any release in @releases { release.id == id and release.event == hold.event }
+      any release in @releases {
+        release.id == id
+          and release.event == hold.event
+          and (not is_lapse or has_deadline(before, id, release.missed))
+      }
     }
   }
 
@@ -300,6 +312,10 @@ pub fn Calls.follow(edit self, before: Ladder, after: Ladder, is_lapse: Bool = f
 
   claim every id: HoldId {
     @warnings.get(id) == if after.holds.has(id) { (old @warnings).get(id) } else { none }
+  }
+
+  claim if warns_everyone(old self, before) and spares_newcomers(before, after) {
+    warns_everyone(self, after)
   }
 
   @releases.append(@new_releases(before, after, is_lapse))
@@ -321,6 +337,12 @@ pub fn Calls.follow(edit self, before: Ladder, after: Ladder, is_lapse: Bool = f
     invariant every each in changed[..at] {
       if @last_heard.get(each) is some(place) {
         not (is_at(after, each, place) and is_on_record(self, each, place))
+      }
+    }
+
+    invariant every each in changed[..at] {
+      every place: Position {
+        if is_at(after, each, place) { @last_heard.has(each) or is_on_record(self, each, place) }
       }
     }
 

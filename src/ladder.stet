@@ -128,6 +128,10 @@ pub fn Ladder.place(edit self, event: EventId, booking: Booking) -> HoldId {
     }
   }
 
+  claim if succeeds {
+    every challenger: EventId { not blocks(@holds, result, challenger) }
+  }
+
   for other_id, other in @holds {
     if not other.occupies(booking) { continue }
     if other.event == event { fail Refusal.already_held(other_id) }

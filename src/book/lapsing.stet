@@ -16,6 +16,7 @@ pub fn Book.reprieve(self, id: HoldId) -> Reprieve? {
 }
 
 pub spec fn lapses(book: Book, id: HoldId, challenger: EventId, today: Day) -> Bool {
+  opaque
   book.ladder.challenges.get(challenger) is some(deadline)
     and deadline < today
     and book.ladder.holds.get(id) is some(hold)
@@ -61,4 +62,21 @@ pub proof fn no_hold_lapses_unfairly(before: Book, challenger: EventId, today: D
             and release.missed == warning.deadline
         })
   }
+
+  prove if before.after(:lapse(challenger, today)) returns after {
+    after.ladder.holds.has(id) or lapses(before, id, challenger, today)
+  }
+
+  if lapses(before, id, challenger, today) { lapses_only_when_due(before, id, challenger, today) }
+}
+
+proof fn lapses_only_when_due(book: Book, id: HoldId, challenger: EventId, today: Day) {
+  require lapses(book, id, challenger, today)
+
+  claim blocks(book.ladder.holds, id, challenger) and book.ladder.holds[id].status is :tentative
+  claim book.calls.warnings.get(id) is some(warning)
+    and warning.heard_on <= warning.deadline < today
+    and every deadline: Day? {
+      not has_deadline(book.ladder, id, deadline) or deadline == warning.deadline
+    }
 }

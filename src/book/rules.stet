@@ -120,6 +120,7 @@ spec fn has_traded(before: Ladder, after: Ladder, rising: HoldId, falling: HoldI
 // A challenge is opened, changed or withdrawn only when that's asked for. Otherwise it stays for
 // just as long as its event is waiting.
 spec fn keeps_challenges(before: Ladder, after: Ladder, change: Change) -> Bool {
+  opaque
   every event: EventId {
     after.challenges.get(event) == match change {
       :challenge(challenger, deadline) if challenger == event => some(deadline)
@@ -165,6 +166,7 @@ spec fn keeps_calls(before: Book, after: Book, change: Change) -> Bool {
 // The deadline that a client is on record as having heard changes only when a call about that hold
 // is ticked off.
 spec fn keeps_warnings(before: Book, after: Book, change: Change) -> Bool {
+  opaque
   every id, hold in after.ladder.holds {
     (was, now) = (before.calls.warnings.get(id), after.calls.warnings.get(id))
     if change is :tick_off(event, today)
@@ -203,6 +205,16 @@ spec fn keeps_released_clients(before: Book, after: Book) -> Bool {
     if not after.ladder.holds.has(id) and is_listed(before.calls, before.ladder, was.event) {
       is_listed(after.calls, after.ladder, was.event)
         and after.events.get(was.event) == before.events.get(was.event)
+    }
+  }
+}
+
+// **Nobody lapses unawares.** Each hold that has gone has a call, with the deadline that it missed.
+spec fn lists_all_lapsed(before: Ladder, after: Book) -> Bool {
+  opaque
+  every id, was in before.holds {
+    after.ladder.holds.has(id) or any release in after.calls.releases {
+      release.id == id and release.event == was.event and has_deadline(before, id, release.missed)
     }
   }
 }

@@ -34,6 +34,7 @@ fn close_finished(edit challenges: Map<EventId, Day>, holds: Map<HoldId, Hold>) 
 
 // The hold is ahead of one of the event's holds, in some lane.
 pub spec fn blocks(holds: Map<HoldId, Hold>, id: HoldId, event: EventId) -> Bool {
+  opaque
   holds.get(id) is some(hold) and any _, other in holds {
     other.event == event and any lane: Lane { is_ahead(hold, other, lane) }
   }
@@ -44,7 +45,36 @@ pub fn Ladder.blocking(self, event: EventId) -> List<HoldId> {
   claim every id: HoldId { result.has(id) == blocks(@holds, id, event) }
 
   own = @holds.filter_map((id, hold) => if hold.event == event { id } else { none })
-  Set.of(own.flat_map(id => @ahead_of(id))).keys()
+  prove every id: HoldId {
+    own.has(id) == (@holds.get(id) is some(hold) and hold.event == event)
+  }
+
+  @ahead_of_any(own)
+}
+
+fn Ladder.ahead_of_any(self, ids: [HoldId]) -> List<HoldId> {
+  proved require every id in ids { @holds.has(id) }
+
+  claim every other: HoldId {
+    result.has(other)
+      == (@holds.has(other) and any id in ids {
+        any lane: Lane { is_ahead(@holds[other], @holds[id], lane) }
+      })
+  }
+
+  var found = Set<HoldId>()
+  for at, id in ids {
+    invariant every other: HoldId {
+      found.has(other)
+        == (@holds.has(other) and any done in ids[..at] {
+          any lane: Lane { is_ahead(@holds[other], @holds[done], lane) }
+        })
+    }
+
+    found.extend(@ahead_of(id))
+  }
+
+  found.keys()
 }
 
 // Returns the events whose challenges put this hold on notice.
@@ -88,6 +118,7 @@ pub fn Ladder.deadline(self, id: HoldId) -> Day? {
 }
 
 pub spec fn can_challenge(ladder: Ladder, event: EventId) -> Bool {
+  opaque
   ladder.challenges.has(event)
     or (is_waiting(ladder.holds, event) and any id: HoldId { blocks(ladder.holds, id, event) })
 }

@@ -44,6 +44,31 @@ pub proof fn deadline_is_local(one: Ladder, other: Ladder, id: HoldId) {
   claim every deadline: Day? {
     has_deadline(one, id, deadline) == has_deadline(other, id, deadline)
   }
+
+  blocks_the_same(one, other, id)
+  blocks_the_same(other, one, id)
+}
+
+// Whichever challenge a hold blocks on `source`, it blocks on `ladder`.
+proof fn blocks_the_same(ladder: Ladder, source: Ladder, id: HoldId) {
+  require ladder.holds.has(id), source.holds.has(id), ladder.holds[id] == source.holds[id]
+  require has_neighbors_from(ladder, source, source.holds[id].booking)
+
+  claim every event: EventId {
+    if blocks(source.holds, id, event) {
+      blocks(ladder.holds, id, event)
+        and ladder.challenges.get(event) == source.challenges.get(event)
+    }
+  }
+
+  prove every other_id, other in source.holds {
+    every lane: Lane {
+      if is_ahead(source.holds[id], other, lane) {
+        is_kept_on(ladder, source, other_id)
+          and is_ahead(ladder.holds[id], ladder.holds[other_id], lane)
+      }
+    }
+  }
 }
 
 // Whatever is in a hold's way on `source` is in its way on `ladder`.

@@ -100,6 +100,11 @@ pub fn Ladder.confirm(edit self, event: EventId) {
     }
   }
 
+  // A bumped hold stays so.
+  claim every id, hold in (old @holds) {
+    hold.status is not :bumped or @holds[id].status is :bumped
+  }
+
   // Nobody is bumped who wasn't in the way.
   claim every id, hold in (old @holds) {
     if hold.status is :tentative and @holds[id].status is :bumped {
