@@ -63,10 +63,6 @@ pub proof fn no_hold_lapses_unfairly(before: Book, challenger: EventId, today: D
         })
   }
 
-  prove if before.after(:lapse(challenger, today)) returns after {
-    after.ladder.holds.has(id) or lapses(before, id, challenger, today)
-  }
-
   if lapses(before, id, challenger, today) { lapses_only_when_due(before, id, challenger, today) }
 }
 

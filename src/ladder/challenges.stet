@@ -45,10 +45,6 @@ pub fn Ladder.blocking(self, event: EventId) -> List<HoldId> {
   claim every id: HoldId { result.has(id) == blocks(@holds, id, event) }
 
   own = @holds.filter_map((id, hold) => if hold.event == event { id } else { none })
-  prove every id: HoldId {
-    own.has(id) == (@holds.get(id) is some(hold) and hold.event == event)
-  }
-
   @ahead_of_any(own)
 }
 

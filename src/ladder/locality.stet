@@ -33,9 +33,6 @@ pub proof fn standing_is_local(one: Ladder, other: Ladder, id: HoldId) {
 
   stands_no_better(one, other, id)
   stands_no_better(other, one, id)
-  prove every lane: Lane {
-    rank_in(one.holds, one.holds[id], lane) == rank_in(other.holds, other.holds[id], lane)
-  }
 }
 
 pub proof fn deadline_is_local(one: Ladder, other: Ladder, id: HoldId) {
