@@ -75,9 +75,14 @@ pub fn Calls.events(self, ladder: Ladder) -> List<EventId> {
   claim result.all_distinct(event => event)
   claim every event: EventId { result.has(event) == is_listed(self, ladder, event) }
 
-  held = @last_heard.map(
-    (id, _) => (ladder.holds[id].event, urgency(ladder.deadline(id), ladder.holds[id].booking))
-  )
+  // This runs for every frame, so it looks up only the deadlines that there may be.
+  challenged = ladder.challenged_floor()
+  held = @last_heard.map((id, _) => {
+    hold = ladder.holds[id]
+    is_near = challenged.any(booking => booking.overlaps(hold.booking))
+    (hold.event, urgency(if is_near { ladder.deadline(id) } else { none }, hold.booking))
+  })
+
   released = @releases.map(release => (release.event, urgency(none, release.heard.booking)))
   Set.of((held + released).sorted_by(((_, order)) => order).map(((event, _)) => event)).keys()
 }

@@ -113,6 +113,12 @@ pub fn Ladder.deadline(self, id: HoldId) -> Day? {
   @challengers_of(id).map(event => @challenges[event]).min()
 }
 
+// Returns the bookings of the challengers' holds. Only a hold that overlaps one can be on notice.
+pub fn Ladder.challenged_floor(self) -> List<Booking> {
+  if @challenges.is_empty() { return [] }
+  @holds.filter_map((_, hold) => if @challenges.has(hold.event) { hold.booking } else { none })
+}
+
 pub spec fn can_challenge(ladder: Ladder, event: EventId) -> Bool {
   opaque
   ladder.challenges.has(event)
