@@ -49,7 +49,7 @@
 - A call about a hold on notice says "Challenged: sign or release by 8 Jan 2027.", and doesn't name the challenger. If that hold isn't first, it adds "To sign, they must challenge those ahead." If a notice that the client heard of ends and the hold remains, even as confirmed or bumped, it says "No longer challenged."
 - An event's sheet gives its own challenge, and the deadline and the challengers of each hold on notice.
 - A client was *told in time* if they heard the hold's present deadline in a call that was ticked off on or before that day, and haven't heard otherwise since. A later call that repeats the deadline changes nothing.
-- An undone tick never makes a client told in time. So if a deadline that they heard only in such a call is set again, they stay on the list to hear it.
+- An undone tick never makes a client told in time. So if a deadline is set again that they heard only in such a call, or that such a call took back, they stay on the list to hear it.
 - Nothing lapses by itself. From the day after a challenge's deadline, `l` releases each hold ahead of the challenger whose client was told in time, unless that hold's event has an open challenge of its own. Those events keep their other holds, and the challenge stays open.
 - `l` asks first, with who goes, who stays and why, and the calls. If nothing can lapse, it's refused with the reason. It's one step to undo.
 - Each lapsed hold gets a release call, which adds "Missed the deadline of 8 Jan 2027." with that hold's own deadline.

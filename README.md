@@ -16,16 +16,20 @@ Press `s` to fill that new file with a sample, then `c` and `y` to confirm the g
 
 The Dental Congress leads in room B, but it isn't first, because the gala is ahead of it in room A. `★` is first everywhere, `○` is behind someone, `■` is confirmed, `×` is bumped by a confirmed event, and `░` is a setup day.
 
+A client who's ready to sign can challenge. The holds ahead are then on notice, marked `!`, and their clients must sign or release by a deadline. Once that has passed, you can let the holds of those who were told in time lapse. Nothing lapses by itself.
+
 | Key | What it does |
 |-|-|
-| `1` `2` `3` `4` | The ladder, the calls to make (Space ticks one off), the events (`/` searches) and the halls |
+| `1` to `5` | The ladder, the calls to make (Space ticks one off), the events (`/` searches), the halls and the challenges |
 | Arrows, Page Up, Page Down, `t`, `g` | Move by a day, a rank or a week, go to today, or go to a date |
 | Enter | Show the event's holds, and everyone ahead of each |
-| `i` | In the list of calls or events, show the whole of this one |
+| `i` | In the list of calls, events or challenges, show the whole of this one |
 | `n`, `a`, `e` | Place a hold for a new event, add one to this event, or edit this one |
 | `m` | Move the hold, and see where it would stand. Arrows slide it. `w`, `d` and `s` add a room, a day and a setup day, and their capitals take one away |
 | `+`, `-` | Trade ranks with the hold above or below. It asks first if that would pass a third hold in another lane |
 | `c`, `r`, `x` | Confirm the event, release it, or release just this hold |
+| `h` | Challenge those ahead of this event, or change its deadline |
+| `l`, `w` | In the list of challenges, let the holds that missed the deadline lapse, or withdraw the challenge |
 | `b` | Put a bumped hold back in line. Like `m` and `e`, it asks first if another is owed the first offer |
 | `u`, `q` | Undo, or quit |
 | `!` | Write the file again, if it was deleted while you had it open |
@@ -47,15 +51,24 @@ The proofs cover calls that return. They don't rule out a panic, and lookups by 
 - A lane's bumped holds are listed in the order of their old places. Those that are owed an offer before one of them are exactly the holds that are open again and come before it on that floor.
 - A new or moved hold is last in each lane that it joins, and keeps its place in each that it stays in. A trade of ranks swaps just those two holds.
 
-**Every change to the book** (src/book.stet, src/book/rules.stet and src/calls.stet). Undo isn't one of these, and has its own rule below.
+**Every change to the book** (src/book.stet, src/book/ and src/calls.stet). Undo isn't one of these, and has its own rule below.
 
 - Nobody passes a hold that stays in its lane, except by a trade of ranks. That puts the rising hold ahead of the falling one wherever they meet, and alters no other hold, though they may pass one that's between them.
 - Bumped holds keep their order among themselves in every lane, as they're bumped and for as long as they stay so.
 - A hold is released, moved or confirmed exactly when the change asks for that. None appears that wasn't asked for. One is bumped only when an event that overlaps it is confirmed, and is back in line exactly when it's moved or put back.
 - A new event is refused exactly when some of its floor is sold, and otherwise gets its hold. An event's name, client and phone number change only when it's edited.
-- When a hold's standing, rooms or days change, its event is on the call list until it's ticked off, or the hold is again as its client last heard. A tick clears just that event. No change makes a call with nothing new to say about a hold that's on the ladder.
-- A released hold goes on the call list exactly if its event was on it, with what its client last heard, and stays until that event is ticked off. The event keeps its name, client and phone number.
+- When a hold's standing, rooms, days or deadline change, its event is on the call list until it's ticked off, or the hold is again as its client last heard. A tick clears just that event. No change makes a call with nothing new to say about a hold that's on the ladder, except to repeat a deadline that no tick has on record.
+- A released hold goes on the call list exactly if it lapsed or its event was on it, with what its client last heard, and stays until that event is ticked off. The event keeps its name, client and phone number.
 - A change that names the book's own rooms and events leaves its halls, events, holds and calls matching up, as a file's have to.
+
+**Challenges** (src/ladder/challenges.stet, src/book/ and src/calls.stet), for the date that each change is given as today
+
+- A challenge can be opened exactly when its event is behind someone and has no bumped hold. It stays, with the deadline last given, until it's withdrawn or the event has a bumped hold or no tentative one. Opening, changing or withdrawing it alters no hold.
+- A hold has a deadline exactly while it's ahead of a challenger's hold, and that's the earliest of those challenges'.
+- A lapse releases exactly the holds that are ahead of the challenger, whose client was told in time and whose event has no challenge, and only once the deadline has passed. It's refused exactly when there are none. The rest keep their order.
+- No hold lapses on or before the deadline that its client is on record as having heard, or if they first heard it after that day. Each that lapses is on the call list, with that deadline.
+- That record changes only when a call about the hold is ticked off. Undo adds nothing to the record of the book that it brings back, and strikes out a deadline if a tick that it has kept said otherwise.
+- If each client on notice is on record as having heard their deadline or is on the call list, that's still so after any change or undo.
 
 **An event** (src/book.stet and src/details.stet)
 
@@ -64,7 +77,7 @@ The proofs cover calls that return. They don't rule out a panic, and lookups by 
 
 **Asking and saving** (src/app.stet, src/book_file.stet and src/main.stet)
 
-- The question before a confirmation or a release holds just that change, for the event or the hold that it was given.
+- The question before a confirmation, a release or a withdrawal holds just that change, for the event or the hold that it was given.
 - A trade that would pass a third hold in line, or a return ahead of a hold that's owed an offer, is never made at once.
 - The question before a trade holds just that trade, and its lines name the event of every hold between the two. A yes that succeeds makes just the changes that its question holds.
 - A change or an undo is reported as made only if the book that's then shown was given to a save that succeeded. A change that fails leaves the book as it was, or shows one just read from the file.
@@ -73,6 +86,7 @@ The proofs cover calls that return. They don't rule out a panic, and lookups by 
 
 ## What's only tested
 - The screen, the keys and the forms, which is to say that the book is given what you typed or selected, and that its answers are what's drawn. That includes the words of a call, the names after "Offer it first to", the rooms and days in a question, that only `y` says yes, scrolling, the order of the lists and the search.
+- Today's date, that a deadline is today or later, the questions before a challenge and a lapse, the `!` marks, the deadlines on a sheet, and the list of challenges with its count.
 - Which book and which ticks undo keeps, which calls a question shows, and that a trade or a return opens a question exactly when it would pass someone over. src/office.tests checks these and the main keys and screens against a paper diary, on generated steps in two halls and at two desks.
 - That a colleague's change doesn't turn your next key on another hold, call or hall (src/colleagues.tests).
 - That a save remembers the right bytes, reaches the disk and reads back the same, with a full or failing disk, a power cut, a damaged file and colleagues who save at once.
