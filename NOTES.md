@@ -1,8 +1,10 @@
 # Notes
 
 ## Open questions for the owner
-1. **Should a challenge that's won or overdue still shield its event from lapsing?** Here any open challenge does, as the ticket says. So a client who challenges and then never signs can't lapse until I withdraw that challenge, and nor can two who challenge each other.
-2. **Should an undone tick count as hearing otherwise?** It may have been a real call. So here, if it gave another deadline, lifted the notice or told of a release, that client is no longer told in time, and their hold can't lapse until they're called again by its deadline.
+The ticket says that clearing makes no calls, and that a cleared event is gone from every tab. In two cases that would break rule 5 or 8, so there the rules win, and the question shows the calls.
+
+1. **Should a client who stays be called if clearing changes their standing or deadline?** Here they are. On 10 January the sample's gala is over but the congress isn't, and clearing the gala makes it first. The other ways are to promote it silently, or to keep the gala until the congress is over too.
+2. **Should clearing drop a call that I still owe to a cleared event?** Here it doesn't. The holds go, but the client stays on the Calls tab and in the file until I tick them off. The call says "Released", even if the event took place.
 
 ## Rules that must always hold
 1. Two confirmed events never share any floor on the same day, setup days included.
@@ -14,6 +16,9 @@
 7. No hold lapses unless it's ahead of the challenger, its deadline has passed, and its client was told in time.
 8. Every client whose deadline is set, changed or lifted, or whose hold lapses, is on my list to call until I tick them off.
 9. A challenge never changes the order of the holds that remain.
+10. An event with a hold on or after the date that I give is never cleared, and loses no hold.
+11. No event is cleared unless the question named it and I said yes.
+12. One undo brings back every cleared event, with each hold in its old places.
 
 ## Other rules that a user would notice
 - A hall divides into 1 to 26 rooms in a row, lettered from A. A hold takes neighboring rooms of one hall, for 1 to 366 days and 0 to 366 setup days. Other shapes are several holds of one event. Past dates are allowed.
@@ -50,8 +55,15 @@
 - An event's sheet gives its own challenge, and the deadline and the challengers of each hold on notice.
 - A client was *told in time* if they heard the hold's present deadline in a call that was ticked off on or before that day, and haven't heard otherwise since. A later call that repeats the deadline changes nothing.
 - An undone tick never makes a client told in time. So if a deadline is set again that they heard only in such a call, or that such a call took back, they stay on the list to hear it.
-- Nothing lapses by itself. From the day after a challenge's deadline, `l` releases each hold ahead of the challenger whose client was told in time, unless that hold's event has an open challenge of its own. Those events keep their other holds, and the challenge stays open.
+- An undone tick does count as hearing otherwise, if it gave another deadline, lifted the notice or told of a release.
+- Nothing lapses by itself. From the day after a challenge's deadline, `l` releases each hold ahead of the challenger whose client was told in time, unless that hold's event has an open challenge of its own, even one that's won or overdue. Those events keep their other holds, and the challenge stays open.
 - `l` asks first, with who goes, who stays and why, and the calls. If nothing can lapse, it's refused with the reason. It's one step to undo.
 - Each lapsed hold gets a release call, which adds "Missed the deadline of 8 Jan 2027." with that hold's own deadline.
 - Challenges are listed by deadline. Each is "won" if nobody is ahead, and otherwise "2 days left", "due today" or "overdue". Under it is each hold ahead, with its event, client, phone, rooms, days and whether they were told in time. The tab's title counts those that are overdue, and keeps up when midnight passes.
 - The tabs fit 80 columns. The program's name is beside them only on a wider screen.
+
+### Clearing
+- `o` asks for a date, today or earlier, and offers today. It clears each event whose holds all ended before that date, whatever their standing and whatever the search shows, along with its challenge. The halls stay.
+- The question counts the events, and names each with its standing, in the order of the Events tab. If there are none, the date is refused with the reason, and I can type another.
+- Clearing makes no call to a cleared event. For a call that's already owed to one, and for the holds that remain, it counts as a release.
+- An event with no hold left, which shows only in its call, isn't counted or cleared.
