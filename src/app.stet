@@ -1,6 +1,6 @@
 // The state of the interface, and what the user can do to it. It doesn't know which key does what.
 import time
-import ./book { Book, Change, Hall, HallRefusal, LapseRefusal, restores }
+import ./book { Book, Change, Hall, HallRefusal, LapseRefusal, NothingToClear, restores }
 import ./book_file { BookFile, Outdated }
 import ./calendar { Scroll }
 import ./calls { Told }
@@ -131,6 +131,7 @@ fn App.preview(self, changes: [Change]) -> Book {
         Refusal(reason) => words.refusal(next, reason)
         HallRefusal(reason) => words.hall_refusal(reason)
         LapseRefusal(reason) => words.lapse_refusal(reason)
+        NothingToClear(reason) => words.nothing_to_clear(reason.cutoff)
       }
 
       fail Refused { message }

@@ -11,6 +11,7 @@ import ./ladder {
   has_bought, has_deadline, has_standing, is_ahead, is_waiting, obstructs, stands_in,
 }
 
+part book/clearing
 part book/lapsing
 part book/rules
 
@@ -47,6 +48,7 @@ pub type Change =
   | challenge(EventId, deadline: Day)
   | withdraw(EventId)
   | lapse(challenger: EventId, today: Day)
+  | clear(cutoff: Day)
   | tick_off(EventId, today: Day)
 
 pub type HallRefusal = name_taken | in_use
@@ -414,6 +416,11 @@ fn Book.apply(edit self, change: Change) {
     :challenge(event, deadline) => @ladder.challenge(event, deadline)
     :withdraw(event) => @ladder.withdraw(event)
     :lapse(event, today) => @ladder.release_holds(@lapsing(event, today))
+    :clear(cutoff) => {
+      ids = @holds_to_clear(cutoff)
+      if ids.is_empty() { fail NothingToClear { cutoff } }
+      @ladder.release_holds(ids)
+    }
     :tick_off(event, today) => {
       spec was_consistent = is_consistent(self)
       @tick_off(event, today)

@@ -200,3 +200,43 @@ test "a hold that's on notice only to another challenger doesn't lapse" {
   expect lapsed.ladder.holds.keys() == [HoldId(1), HoldId(3), HoldId(4)]
   expect lapsed.after(:lapse(EventId(4), 6)) fails LapseRefusal.all_stay([:own_challenge])
 }
+
+test "an event is cleared from the day after its last hold ends" {
+  expect two_events().after(:clear(10)) fails NothingToClear { cutoff: 10 }
+  expect two_events().after(:clear(11)).events.keys() == [EventId(2)]
+
+  emptied = two_events().after(:clear(12))
+  expect emptied.events.is_empty() and emptied.halls == two_events().halls
+  expect emptied.after(:clear(12)) fails NothingToClear { cutoff: 12 }
+}
+
+test "an event with a later hold keeps its earlier one too" {
+  book = two_events().after(:add_hold(EventId(1), booking("B", 21, 1, setup_days: 1)))
+  expect book.after(:clear(each(12, 20, 21))).ladder.holds.keys() == [HoldId(1), HoldId(3)]
+}
+
+test "clearing lists a client who stays, if it changes their standing" {
+  expect two_events().after(:clear(11)).events_to_call() == [EventId(2)]
+
+  reopened = two_events()
+    .after(:confirm(EventId(1)))
+    .after(:tick_off(EventId(1), 1))
+    .after(:tick_off(EventId(2), 1))
+    .after(:clear(11))
+  expect reopened.standing_of(EventId(2)) == :reopened and reopened.events_to_call() == [EventId(2)]
+}
+
+test "clearing a challenger lists a client who stays, as it lifts their deadline" {
+  book = book_of([("Expo", booking("A", 10, 2)), ("Gala", booking("A", 10, 1))])
+    .after(:challenge(EventId(2), 5))
+    .after(:tick_off(EventId(1), 1))
+    .after(:clear(11))
+  expect book.ladder.challenges.is_empty() and book.events_to_call() == [EventId(1)]
+}
+
+test "clearing drops no call that's owed, and passes over an event with no hold left" {
+  book = challenged().after(:clear(11))
+  expect book.ladder.holds.is_empty() and book.events.keys() == [EventId(2), EventId(3)]
+  expect book.events_to_call() == [EventId(2), EventId(3)] and Book.decode(book.encode()) == book
+  expect book.after(:clear(11)) fails NothingToClear { cutoff: 11 }
+}

@@ -158,3 +158,7 @@ pub fn lapse_refusal(reason: LapseRefusal) -> Text {
 
   "Nothing can lapse, as {why}."
 }
+
+pub fn nothing_to_clear(cutoff: Day) -> Text {
+  "Nothing to clear, as no event ended before {date(cutoff)}."
+}
