@@ -34,8 +34,8 @@ pub table Tab | title: Str {
   challenges  | "Challenges"
 }
 
-// A step that's waiting for a yes, with whom it would pass over, put on notice or release, and the
-// calls that would follow.
+// A step that's waiting for a yes, with whom it would pass over, put on notice, release or clear,
+// and the calls that would follow.
 pub data Question {
   title: Text,
   description: Text,
@@ -60,6 +60,7 @@ pub type Dialog =
   | move(Move)
   | go_to(Text)
   | deadline(EventId, Text)
+  | cutoff(Text)
   | help
 
 // What the keys that ask no question would act on.
@@ -434,6 +435,19 @@ pub fn App.ask_to_withdraw(edit self, event: EventId) {
 
   name = @book.events[event].name
   @ask("Withdraw {name}'s challenge?", "Withdrew {name}'s challenge.", [:withdraw(event)])
+}
+
+pub fn App.ask_for_cutoff(edit self, today: Day) {
+  @dialog = :cutoff("{time.Date.from_day_number(today)}")
+}
+
+pub fn App.ask_to_clear(edit self, typed: Str, today: Day) {
+  cutoff = @read_day(typed) else return
+  if cutoff > today { return @complain("The date has to be today or earlier.") }
+
+  count = @book.events_to_clear(cutoff).size
+  subject = "{count.with_noun("event", "events")} that ended before {words.date(cutoff)}"
+  @ask("Clear {subject}?", "Cleared {subject}.", [:clear(cutoff)])
 }
 
 fn App.ask(edit self, title: Text, description: Text, changes: [Change]) {

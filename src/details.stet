@@ -100,6 +100,20 @@ pub spec fn names_all_between(lines: [Line], book: Book, rising: HoldId, falling
   }
 }
 
+// Returns a line for each event that would be cleared, with its standing.
+fn cleared(book: Book, cutoff: Day) -> List<Line> {
+  book.events_to_clear(cutoff).map(event => with_standing(book, event))
+}
+
+fn with_standing(book: Book, event: EventId) -> Line {
+  [
+    Run { text: "  " },
+    Run { text: book.events[event].name, style: look.strong },
+    Run { text: ": " },
+    look.badge(book.standing_of(event)),
+  ]
+}
+
 pub fn of_event(book: Book, event: EventId) -> List<Line> {
   // **Nobody who is ahead is hidden.**
   claim every id: HoldId {

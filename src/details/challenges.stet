@@ -1,7 +1,7 @@
 // The lines that describe a challenge, and the holds that it puts on notice.
 part of details
 
-// Returns whom a change to a challenge would touch, under their own titles.
+// Returns whom a challenge, a lapse or a clearing would touch, under their own titles.
 pub fn effects(book: Book, change: Change) -> List<Line> {
   match change {
     :challenge(event, _) => titled("On notice:", book.holds_ahead_of(event).map(id => {
@@ -14,6 +14,7 @@ pub fn effects(book: Book, change: Change) -> List<Line> {
         ahead.filter_map(id => book.reprieve(id).map(why => fate(book, id, words.reprieve(why))))
       titled("These go:", going) + titled("These stay:", staying)
     }
+    :clear(cutoff) => titled("These go:", cleared(book, cutoff))
     else => []
   }
 }

@@ -14,6 +14,7 @@ fn open_dialog(edit state: App, today: Day) {
     :form(form) => form_dialog(edit state, form)
     :go_to(typed) => go_to_dialog(edit state, typed)
     :deadline(event, typed) => deadline_dialog(edit state, event, typed, today)
+    :cutoff(typed) => cutoff_dialog(edit state, typed, today)
     :help => help_dialog(edit state)
     :move(_) => {}  // It has a screen of its own.
   }
@@ -104,6 +105,18 @@ fn deadline_dialog(edit state: App, event: EventId, before: Str, today: Day) {
     is_submitted = ui.text_input("date", edit typed, placeholder: "YYYY-MM-DD")
     state.dialog = :deadline(event, typed)
     if is_submitted { state.ask_to_challenge(event, typed, today) }
+    if ui.is_pressed(:escape) { state.dialog = none }
+    problem_or_hint(state, "Ctrl-U clear   Enter accept   Esc cancel")
+  })
+}
+
+fn cutoff_dialog(edit state: App, before: Str, today: Day) {
+  ui.dialog("cutoff", "Clear out events that are over", width: :fixed(64), () => {
+    ui.text("Clear each event whose holds all ended before which date?")
+    var typed: Text = before
+    is_submitted = ui.text_input("date", edit typed, placeholder: "YYYY-MM-DD")
+    state.dialog = :cutoff(typed)
+    if is_submitted { state.ask_to_clear(typed, today) }
     if ui.is_pressed(:escape) { state.dialog = none }
     problem_or_hint(state, "Ctrl-U clear   Enter accept   Esc cancel")
   })

@@ -30,6 +30,7 @@ fn events_tab(edit state: App, today: Day) {
 
   if ui.is_pressed(:char('/'), help: "find") { state.is_searching = true }
   if ui.is_pressed(:escape) { (state.search, state.is_searching) = ("", false) }
+  if ui.is_pressed(:char('o'), help: "clear") { state.ask_for_cutoff(today) }
   event = events.get(state.event_row) else return
   if ui.is_pressed(:enter, help: "show on the ladder") { state.show_on_ladder(event) }
   if ui.is_pressed(:char('i'), help: "details") { state.dialog = :event_sheet(event) }

@@ -9,11 +9,11 @@ const key_guide: [(Str, Str)] = [
   ("n  a", "a new event here, or another hold for this event"),
   ("m  e", "move this hold with the arrows, or edit it in a form"),
   ("+  -", "trade ranks with the hold above or below, wherever they meet"),
-  ("c  r", "confirm or release the whole event"),
+  ("c  r  x", "confirm the event, release it, or release just this hold"),
   ("h", "challenge those ahead of this event, or change its deadline"),
   ("l  w", "on a challenge, let those ahead lapse, or withdraw it"),
-  ("x", "release just this hold"),
   ("b", "put a bumped hold back in line, at the back"),
+  ("o", "in the list of events, clear out those that are over"),
   ("u  q", "undo, or quit. Every change is saved as you make it"),
 ]
 
