@@ -232,13 +232,13 @@ fn Office.rerank(edit self, id: HoldId, choice: u8) -> Bool {
   true
 }
 
-// The question has to show each call that the release would add or alter.
-fn Office.release(edit self, key: Str, holds: [HoldId]) {
+// Returns the question, which has to show each call that the release would add or alter.
+fn Office.release(edit self, key: Str, holds: [HoldId]) -> ignorable Text {
   before = copy @paper
-  owner = before.diary.entries[holds[0]].event
-  for id in holds {
+  owners = holds.map(id => before.diary.entries[id].event)
+  for at, id in holds {
     @paper.diary.erase(id)
-    if before.to_call().has(owner) { @paper.released[id] = owner }
+    if before.to_call().has(owners[at]) { @paper.released[id] = owners[at] }
   }
 
   @desk.session.resize((80, 100))
@@ -247,10 +247,11 @@ fn Office.release(edit self, key: Str, holds: [HoldId]) {
   for event in before.clients() {
     has_moved = @paper.diary.of_event(event).any(id => @paper.truth(id) != before.truth(id))
     expect question.contains("│ {name(event)} ")
-      == ((event == owner or has_moved) and @paper.to_call().has(event))
+      == ((owners.has(event) or has_moved) and @paper.to_call().has(event))
   }
 
   @desk.press("y")
+  question
 }
 
 // Takes a step at the keys and on paper. Returns whether it's one that can be undone.
@@ -372,6 +373,34 @@ fn Office.lapse(edit self, choice: u8) -> Bool {
   true
 }
 
+fn Paper.last_day(self, event: Int) -> Int {
+  cells = @diary.of_event(event).flat_map(id => @diary.entries[id].cells)
+  cells.map(((_, _, day)) => day).max() else panic("an event has a hold")
+}
+
+// The date is counted from the first day that an event ends, so that some events usually stay.
+fn Office.clear_out(edit self, days: DaysAhead) -> Bool {
+  before = copy @paper
+  first_end = before.events().map(event => before.last_day(event)).min() else return false
+  cutoff = Day(first_end + days)
+  going = before.events().filter(event => before.last_day(event) < cutoff)
+  keys = "3o{clear}{time.Date.from_day_number(cutoff)}\r"
+  if going.is_empty() {
+    expect @desk.press(keys).contains("Nothing to clear")
+    @desk.press(escape)
+    return false
+  }
+
+  question = @release(keys, going.flat_map(event => before.diary.of_event(event)))
+  expect question.contains("Clear {going.size} event")
+  for event in before.events() {
+    (mark, standing) = badge(before.worst_standing(event))
+    expect question.contains("{name(event)}: {mark} {standing}") == going.has(event)
+  }
+
+  true
+}
+
 type Action =
   | step(Step)
   | sell(u8)
@@ -383,6 +412,7 @@ type Action =
   | challenge(u8, DaysAhead)
   | withdraw(u8)
   | lapse(u8)
+  | clear_out(DaysAhead)
   | next_day
 
 fn Office.act(edit self, action: Action) {
@@ -410,6 +440,7 @@ fn Office.act(edit self, action: Action) {
     :challenge(choice, days) => @challenge(choice, days)
     :withdraw(choice) => @withdraw(choice)
     :lapse(choice) => @lapse(choice)
+    :clear_out(days) => @clear_out(days)
     :next_day => {
       @desk.today += 1
       @idle_desk.today += 1
@@ -594,6 +625,29 @@ test "challenges in a crowded hall agree with the work on paper" (
       office.act(action)
       office.check_file()
     }
+  }
+
+  office.check_screens()
+  while not office.past.is_empty() {
+    office.undo()
+    office.check_file()
+  }
+}
+
+// A run of any actions seldom clears a challenger or a sale from under a hold that stays.
+test "clearing a crowded hall agrees with the work on paper" (
+  opening: [(EventNumber, Wanted); 7],
+  rounds: [(u8, Bool, [u8; 3], Action, DaysAhead); 3],
+) {
+  Fs.files["book.json"] = two_halls().encode()
+  var office = Office { desk: Desk.new(), idle_desk: Desk.new() }
+  for (event, wanted) in opening { office.act(:step(:place(event, wanted))) }
+  for (choice, is_sale, calls, other, days) in rounds {
+    office.act(if is_sale { :sell(choice) } else { :challenge(choice, 1) })
+    for call in calls { office.act(:phone(call)) }
+    office.act(other)
+    office.act(:clear_out(days))
+    office.check_file()
   }
 
   office.check_screens()
