@@ -13,7 +13,8 @@ import termios
 import time
 
 TODAY = int(time.time() // 86400)
-DOWN, RIGHT, PAGE_DOWN, END = "\x1b[B", "\x1b[C", "\x1b[6~", "\x1b[F"
+DATE = time.strftime("%Y-%m-%d", time.gmtime(TODAY * 86400))
+DOWN, RIGHT, PAGE_DOWN, END, CLEAR = "\x1b[B", "\x1b[C", "\x1b[6~", "\x1b[F", "\x15"
 
 
 def booking(hall, first_room, last_room, opens, days, setup_days):
@@ -67,8 +68,7 @@ def run(title, keys):
             assert output, screen
 
         # It may be midnight by now, so go to the day that the book was made for.
-        day = time.strftime("%Y-%m-%d", time.gmtime(TODAY * 86400))
-        os.write(keyboard, f"g{day}\r{keys}q".encode())
+        os.write(keyboard, f"g{DATE}\r{keys}q".encode())
         while output := read():
             screen += output
         assert program.wait() == 0 and b"Panic" not in screen, screen[-2000:]
@@ -131,6 +131,16 @@ def try_a_challenge(halls, rooms, days, others, challengers):
     assert run("confirm the challenger", f"5{END}cy")[3] == "confirmed"
 
 
+def try_clearing(halls, rooms, bookings, days_ago):
+    """Moves every hold that far into the past."""
+    moved = [{**each, "dates": {**each["dates"], "opens": each["dates"]["opens"] - days_ago}} for each in bookings]
+    staying = {n for n, each in enumerate(moved, 1) if each["dates"]["opens"] + each["dates"]["days"] > TODAY}
+    write_book(halls, rooms, moved)
+    ask = f"3o{CLEAR}{DATE}\r"
+    assert len(run(f"clear {len(moved) - len(staying)} events, and undo", f"{ask}yu")) == len(moved)
+    assert set(run("page through the question, and clear them", f"{ask}{PAGE_DOWN * 10}y")) == staying
+
+
 chance = random.Random(1)
 bookings = [booking(1, 0, 0, TODAY, 2, 1), booking(1, 0, 3, TODAY, 3, 1)]
 while len(bookings) < 10_000:
@@ -143,9 +153,12 @@ try_each_command(len(bookings))
 try_each_question(8, 4, 3, bookings[4:])
 later = [each for each in bookings if each["dates"]["opens"] > TODAY + 10]
 try_a_challenge(8, 4, 3, later, range(len(later) - 200, len(later)))
+try_clearing(8, 4, bookings, 365)
+try_clearing(8, 4, bookings, 3660)
 
 print("5 holds, each on 26 rooms for 366 days and 366 setup days")
 write_book(1, 26, [booking(1, 0, 25, TODAY, 366, 366)] * 5)
 try_each_command(5)
 try_each_question(1, 26, 366, [booking(1, 0, 25, TODAY, 366, 366)])
 try_a_challenge(1, 26, 366, [booking(1, 0, 25, TODAY, 366, 366)] * 2, [])
+try_clearing(1, 26, [booking(1, 0, 25, TODAY + n, 366, 366) for n in range(5)], 368)
