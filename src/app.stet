@@ -5,7 +5,7 @@ import ./book_file { BookFile, Outdated }
 import ./calendar { Scroll }
 import ./calls { Told }
 import ./cursor { Cursor }
-import ./details { Line, names_all_between }
+import ./details { Line, names_all_between, names_all_cleared }
 import ./floor { Booking, Day }
 import ./forms { Field, Form }
 import ./ladder { EventId, HoldId, Refusal, can_confirm, is_owed_first, stands_between }
@@ -217,6 +217,13 @@ fn App.carry_out(edit self, description: Str, changes: [Change]) -> Bool {
     or identical(@book, old @book)
     or (last BookFile.read_if_changed returned some(theirs) and identical(theirs, @book.value))
 
+  // **One undo brings it all back.**
+  claim if result {
+    @history.last() is some(step)
+      and identical(step.before, old @book)
+      and (changes is not [:clear(_)] or step.told.is_empty())
+  }
+
   before = @book
   @save(Frozen.of(@preview(changes))) catch refused {
     @notice = :problem(refused.message)
@@ -299,6 +306,8 @@ pub fn App.recreate_file(edit self) {
 // Picks up what colleagues have saved. It waits for a dialog to close, so that nobody agrees to one
 // thing and gets another.
 pub fn App.refresh(edit self) {
+  claim (old @dialog) is none or identical(self, old self)
+
   if @dialog is not none { return }
   @read_changes() catch e { @complain("Can't read the book: {e}") }
 }
@@ -442,6 +451,13 @@ pub fn App.ask_for_cutoff(edit self, today: Day) {
 }
 
 pub fn App.ask_to_clear(edit self, typed: Str, today: Day) {
+  claim identical(@book, old @book)
+  claim identical(@dialog, old @dialog)
+    or (@dialog is some(:question(question))
+      and question.changes is [:clear(day)]
+      and day <= today
+      and names_all_cleared(question.effects, @book.value, day))
+
   cutoff = @read_day(typed) else return
   if cutoff > today { return @complain("The date has to be today or earlier.") }
 
@@ -456,6 +472,14 @@ fn App.ask(edit self, title: Text, description: Text, changes: [Change]) {
     @dialog is some(:question(question))
       and question.changes == changes
       and names_all_between(question.passed, @book.value, rising, falling)
+  }
+
+  // **An event is named before it's cleared.**
+  claim if changes is [:clear(cutoff)] {
+    identical(@dialog, old @dialog)
+      or (@dialog is some(:question(question))
+        and question.changes == changes
+        and names_all_cleared(question.effects, @book.value, cutoff))
   }
 
   next = @preview(changes) catch refused { return @complain(refused.message) }

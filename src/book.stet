@@ -5,7 +5,7 @@ import ./calls {
   Calls, Position, Release, Told, believes, has_only_news, is_at, is_listed, is_new_release,
   is_noted, is_told_in_time, recalls_warnings, spares_newcomers, warns_everyone,
 }
-import ./floor { Booking, Day, HallId, Lane, Space, max_rooms }
+import ./floor { Booking, Day, HallId, Lane, Space, max_rooms, needs }
 import ./ladder {
   EventId, Hold, HoldId, Ladder, Standing, blocks, can_challenge, can_confirm, comes_before,
   has_bought, has_deadline, has_standing, is_ahead, is_waiting, obstructs, stands_in,
@@ -215,6 +215,12 @@ pub fn Book.after(self, change: Change) -> Book {
     succeeds == any id: HoldId { lapses(self, id, event, today) }
   }
 
+  claim if change is :clear(cutoff) {
+    succeeds == any id: HoldId { is_cleared(self, id, cutoff) }
+  }
+
+  claim if succeeds and change is :clear(_) { only_removes(self, result) }
+
   claim if succeeds and change is :challenge(_, _) | :withdraw(_) {
     identical(result.ladder.holds, @ladder.holds)
   }
@@ -292,6 +298,7 @@ pub fn Book.news_for(self, event: EventId) -> List<Told> {
 // fails if one of those calls named rooms that this book doesn't have.
 pub fn Book.restored(self, told: [Told]) -> Book {
   claim if succeeds { restores(self, told, result) and is_consistent(result) }
+  claim if told.is_empty() and is_consistent(self) { succeeds }
   claim if succeeds and warns_everyone(@calls, @ladder) {
     warns_everyone(result.calls, result.ladder)
   }
@@ -327,11 +334,17 @@ fn Book.apply(edit self, change: Change) {
     succeeds == any id: HoldId { lapses(old self, id, event, today) }
   }
 
+  claim if change is :clear(cutoff) {
+    succeeds == any id: HoldId { is_cleared(old self, id, cutoff) }
+  }
+
+  claim if change is :clear(_) { only_removes(old self, self) }
+
   claim if change is :challenge(_, _) | :withdraw(_) { identical(@ladder.holds, old @ladder.holds) }
 
   claim if succeeds { keeps_clients(old self, self, change) }
   claim every id, _ in (old @events) { @events.has(id) }
-  claim if change is :release(_) | :release_hold(_) | :lapse(_, _) {
+  claim if change is :release(_) | :release_hold(_) | :lapse(_, _) | :clear(_) {
     identical(@events, old @events)
   }
 
@@ -419,6 +432,7 @@ fn Book.apply(edit self, change: Change) {
     :clear(cutoff) => {
       ids = @holds_to_clear(cutoff)
       if ids.is_empty() { fail NothingToClear { cutoff } }
+      prove is_cleared(self, ids[0], cutoff)
       @ladder.release_holds(ids)
     }
     :tick_off(event, today) => {

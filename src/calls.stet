@@ -209,6 +209,7 @@ pub fn Calls.recall(edit self, ladder: Ladder, told: [Told]) {
 
   claim every id, _ in (old @last_heard) { @last_heard.has(id) }
   claim if has_only_news(old self, ladder) { has_only_news(self, ladder) }
+  claim if told.is_empty() { identical(@last_heard, old @last_heard) }
   claim recalls_warnings(old self, told, self)
   claim if warns_everyone(old self, ladder) { warns_everyone(self, ladder) }
 

@@ -1,6 +1,6 @@
 // The lines that describe a hold or an event, and everyone who stands ahead of it.
 import extra/tui { Run, Style }
-import ./book { Book, Change, Event, is_for }
+import ./book { Book, Change, Event, is_cleared, is_for }
 import ./calls { Position }
 import ./floor { Booking, Day, Lane }
 import ./ladder { EventId, HoldId, obstructs, stands_between }
@@ -100,12 +100,26 @@ pub spec fn names_all_between(lines: [Line], book: Book, rising: HoldId, falling
   }
 }
 
+pub spec fn names_all_cleared(lines: [Line], book: Book, cutoff: Day) -> Bool {
+  every id: HoldId {
+    if is_cleared(book, id, cutoff) {
+      any line in lines { names(line, book, id) }
+    }
+  }
+}
+
 // Returns a line for each event that would be cleared, with its standing.
 fn cleared(book: Book, cutoff: Day) -> List<Line> {
+  claim names_all_cleared(result, book, cutoff)
+
   book.events_to_clear(cutoff).map(event => with_standing(book, event))
 }
 
 fn with_standing(book: Book, event: EventId) -> Line {
+  claim every id: HoldId {
+    if is_for(book, id, event) { names(result, book, id) }
+  }
+
   [
     Run { text: "  " },
     Run { text: book.events[event].name, style: look.strong },

@@ -65,6 +65,7 @@ spec fn does_as_asked(before: Book, after: Ladder, change: Change) -> Bool {
     is_released = (change is :release(event) and event == was.event)
       or (change is :release_hold(released) and released == id)
       or (change is :lapse(challenger, today) and lapses(before, id, challenger, today))
+      or (change is :clear(cutoff) and is_cleared(before, id, cutoff))
     is_confirmed = was.status is :confirmed or (change is :confirm(event) and event == was.event)
     booking = if change is :move(moved, wanted) and moved == id { wanted } else { was.booking }
     if after.holds.get(id) is some(hold) {
@@ -217,6 +218,13 @@ spec fn lists_all_lapsed(before: Ladder, after: Book) -> Bool {
       release.id == id and release.event == was.event and has_deadline(before, id, release.missed)
     }
   }
+}
+
+// Clearing leaves the halls, and each hold that remains, just as they were.
+spec fn only_removes(before: Book, after: Book) -> Bool {
+  opaque
+  identical(after.halls, before.halls)
+    and every id, hold in after.ladder.holds { identical(before.ladder.holds.get(id), some(hold)) }
 }
 
 // **Undo can't take back a phone call.** All is as it was, except that whoever has since been told

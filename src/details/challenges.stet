@@ -3,6 +3,8 @@ part of details
 
 // Returns whom a challenge, a lapse or a clearing would touch, under their own titles.
 pub fn effects(book: Book, change: Change) -> List<Line> {
+  claim if change is :clear(cutoff) { names_all_cleared(result, book, cutoff) }
+
   match change {
     :challenge(event, _) => titled("On notice:", book.holds_ahead_of(event).map(id => {
       rival(book, look.notice_mark, id, contested(book, id, event))
