@@ -18,6 +18,8 @@ The Dental Congress leads in room B, but it isn't first, because the gala is ahe
 
 A client who's ready to sign can challenge. The holds ahead are then on notice, marked `!`, and their clients must sign or release by a deadline. Once that has passed, you can let the holds of those who were told in time lapse. Nothing lapses by itself.
 
+Events that are over can be cleared out in one step. That makes no calls, unless it changes the standing or deadline of a hold that stays. A call that you already owed to a cleared event stays until you tick it off.
+
 | Key | What it does |
 |-|-|
 | `1` to `5` | The ladder, the calls to make (Space ticks one off), the events (`/` searches), the halls and the challenges |
@@ -31,6 +33,7 @@ A client who's ready to sign can challenge. The holds ahead are then on notice, 
 | `h` | Challenge those ahead of this event, or change its deadline |
 | `l`, `w` | In the list of challenges, let the holds that missed the deadline lapse, or withdraw the challenge |
 | `b` | Put a bumped hold back in line. Like `m` and `e`, it asks first if another is owed the first offer |
+| `o` | In the list of events, clear out those whose holds all ended before a date. It names them and asks first |
 | `u`, `q` | Undo, or quit |
 | `!` | Write the file again, if it was deleted while you had it open |
 
@@ -70,6 +73,14 @@ The proofs cover calls that return. They don't rule out a panic, and lookups by 
 - That record changes only when a call about the hold is ticked off. Undo adds nothing to the record of the book that it brings back, and strikes out a deadline if a tick that it has kept said otherwise.
 - If each client on notice is on record as having heard their deadline or is on the call list, that's still so after any change or undo.
 
+**Clearing** (src/book/clearing.stet, src/book.stet and src/app.stet)
+
+- It removes exactly the events whose holds all ended before the date, and is refused exactly when there are none. The halls and the other holds stay as they were.
+- An event that needs any floor on or after that date keeps every hold, in its places, and its name, client and phone number.
+- Unless a call was already owed to it, a cleared event leaves the book with its challenge, and gets no call.
+- Its question holds just that change, for the date that's given as today or an earlier one, and its lines name every event that goes. The regular look for a colleague's change alters nothing while a question is open.
+- It keeps the book from just before it as the last step to undo, with no ticks. Such a book can always be restored, though saving it may fail.
+
 **An event** (src/book.stet and src/details.stet)
 
 - It stands where its worst hold does, and is first exactly when it can be confirmed.
@@ -87,7 +98,8 @@ The proofs cover calls that return. They don't rule out a panic, and lookups by 
 ## What's only tested
 - The screen, the keys and the forms, which is to say that the book is given what you typed or selected, and that its answers are what's drawn. That includes the words of a call, the names after "Offer it first to", the rooms and days in a question, that only `y` says yes, scrolling, the order of the lists and the search.
 - Today's date, that a deadline is today or later, the questions before a challenge and a lapse, the `!` marks, the deadlines on a sheet, and the list of challenges with its count.
-- Which book and which ticks undo keeps, which calls a question shows, and that a trade or a return opens a question exactly when it would pass someone over. src/office.tests checks these and the main keys and screens against a paper diary, on generated steps in two halls and at two desks.
+- The count, the standings and the order in the question before clearing.
+- Which earlier books and which ticks undo keeps, which calls a question shows, and that a trade or a return opens a question exactly when it would pass someone over. src/office.tests checks these and the main keys and screens against a paper diary, on generated steps in two halls and at two desks.
 - That a colleague's change doesn't turn your next key on another hold, call or hall (src/colleagues.tests).
 - That a save remembers the right bytes, reaches the disk and reads back the same, with a full or failing disk, a power cut, a damaged file and colleagues who save at once.
 - Size: test/large.py runs the main commands on 10,000 holds, and on holds of the largest size.
