@@ -75,10 +75,10 @@ The proofs cover calls that return. They don't rule out a panic, and lookups by 
 
 **Clearing** (src/book/clearing.stet, src/book.stet and src/app.stet)
 
-- It removes exactly the events whose holds all ended before the date, and is refused exactly when there are none. The halls and the other holds stay as they were.
+- It takes off the ladder exactly the events whose holds all ended before the date, and is refused exactly when there are none. The halls and the other holds stay as they were.
 - An event that needs any floor on or after that date keeps every hold, in its places, and its name, client and phone number.
 - Unless a call was already owed to it, a cleared event leaves the book with its challenge, and gets no call.
-- Its question holds just that change, for the date that's given as today or an earlier one, and its lines name every event that goes. The regular look for a colleague's change alters nothing while a question is open.
+- If a question opens, it holds just that change, for a date no later than the one given as today, and its lines name every event that goes. The regular look for a colleague's change alters nothing while a question is open.
 - It keeps the book from just before it as the last step to undo, with no ticks. Such a book can always be restored, though saving it may fail.
 
 **An event** (src/book.stet and src/details.stet)
@@ -98,7 +98,7 @@ The proofs cover calls that return. They don't rule out a panic, and lookups by 
 ## What's only tested
 - The screen, the keys and the forms, which is to say that the book is given what you typed or selected, and that its answers are what's drawn. That includes the words of a call, the names after "Offer it first to", the rooms and days in a question, that only `y` says yes, scrolling, the order of the lists and the search.
 - Today's date, that a deadline is today or later, the questions before a challenge and a lapse, the `!` marks, the deadlines on a sheet, and the list of challenges with its count.
-- The count, the standings and the order in the question before clearing.
+- That `o` opens its question for the date that you typed, and that question's count, standings and order.
 - Which earlier books and which ticks undo keeps, which calls a question shows, and that a trade or a return opens a question exactly when it would pass someone over. src/office.tests checks these and the main keys and screens against a paper diary, on generated steps in two halls and at two desks.
 - That a colleague's change doesn't turn your next key on another hold, call or hall (src/colleagues.tests).
 - That a save remembers the right bytes, reaches the disk and reads back the same, with a full or failing disk, a power cut, a damaged file and colleagues who save at once.
