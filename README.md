@@ -42,7 +42,7 @@ The up and down arrows, Page Up and Page Down scroll a question or a sheet that'
 Each change is saved as you make it. Several people on one machine can have the file open, and they see each other's changes within two seconds, or once their dialog closes.
 
 ## What's proved
-The proofs cover calls that return. They don't rule out a panic, and lookups by id and overflow are checked at run time.
+The proofs don't rule out a panic. Overflow and lookups by id are checked as the program runs.
 
 **The ladder** (src/floor.stet, src/ladder.stet and src/ladder/), including one that's read from a file. A file is checked as it's read, and refused if it breaks the first of these.
 
@@ -54,13 +54,14 @@ The proofs cover calls that return. They don't rule out a panic, and lookups by 
 - A lane's bumped holds are listed in the order of their old places. Those that are owed an offer before one of them are exactly the holds that are open again and come before it on that floor.
 - A new or moved hold is last in each lane that it joins, and keeps its place in each that it stays in. A trade of ranks swaps just those two holds.
 
-**Every change to the book** (src/book.stet, src/book/ and src/calls.stet). Undo isn't one of these, and has its own rule below.
+**Every change to the book** (src/book.stet, src/book/ and src/calls.stet). Undo isn't one of these, and has its own rules below. What a client "last heard" is what the book has noted, and after an undo that may come from a tick that was a slip.
 
 - Nobody passes a hold that stays in its lane, except by a trade of ranks. That puts the rising hold ahead of the falling one wherever they meet, and alters no other hold, though they may pass one that's between them.
 - Bumped holds keep their order among themselves in every lane, as they're bumped and for as long as they stay so.
 - A hold is released, moved or confirmed exactly when the change asks for that. None appears that wasn't asked for. One is bumped only when an event that overlaps it is confirmed, and is back in line exactly when it's moved or put back.
 - A new event is refused exactly when some of its floor is sold, and otherwise gets its hold. An event's name, client and phone number change only when it's edited.
-- When a hold's standing, rooms, days or deadline change, its event is on the call list until it's ticked off, or the hold is again as its client last heard. A tick clears just that event. No change makes a call with nothing new to say about a hold that's on the ladder, except to repeat a deadline that no tick has on record.
+- When a hold's standing, rooms, days or deadline change, its event is on the call list until it's ticked off, or the hold is again as its client last heard. A tick clears just that event.
+- No change makes a call with nothing new to say about a hold that's on the ladder, except to repeat a deadline that no tick has on record.
 - A released hold goes on the call list exactly if it lapsed or its event was on it, with what its client last heard, and stays until that event is ticked off. The event keeps its name, client and phone number.
 - A change that names the book's own rooms and events leaves its halls, events, holds and calls matching up, as a file's have to.
 
@@ -75,11 +76,12 @@ The proofs cover calls that return. They don't rule out a panic, and lookups by 
 
 **Clearing** (src/book/clearing.stet, src/book.stet and src/app.stet)
 
-- It takes off the ladder exactly the events whose holds all ended before the date, and is refused exactly when there are none. The halls and the other holds stay as they were.
-- An event that needs any floor on or after that date keeps every hold, in its places, and its name, client and phone number.
+- It takes off the ladder exactly the events whose holds all ended before the date, and is refused exactly when there are none. The halls stay.
+- An event that needs any floor on or after that date keeps every hold, and its name, client and phone number.
+- The holds that stay keep their rooms, days and order. Their standing or deadline can change, even on days that are past, and that makes a call.
 - Unless a call was already owed to it, a cleared event leaves the book with its challenge, and gets no call.
-- If a question opens, it holds just that change, for a date no later than the one given as today, and its lines name every event that goes. The regular look for a colleague's change alters nothing while a question is open.
-- It keeps the book from just before it as the last step to undo, with no ticks. Such a book can always be restored, though saving it may fail.
+- Its question is for just that clearing, with a date of today or earlier, and names every event that goes. While a question is open, the check for a colleague's changes alters nothing.
+- The book from just before it is kept as the next step to undo. That `u` then succeeds is only tested. Undo ends when you quit or a colleague saves, and the cleared events are then gone for good.
 
 **An event** (src/book.stet and src/details.stet)
 
@@ -92,7 +94,8 @@ The proofs cover calls that return. They don't rule out a panic, and lookups by 
 - A trade that would pass a third hold in line, or a return ahead of a hold that's owed an offer, is never made at once.
 - The question before a trade holds just that trade, and its lines name the event of every hold between the two. A yes that succeeds makes just the changes that its question holds.
 - A change or an undo is reported as made only if the book that's then shown was given to a save that succeeded. A change that fails leaves the book as it was, or shows one just read from the file.
-- Undo brings back the book that it kept, with all of that book's calls. Of the ticks that it has kept since, each that told a client something else puts them on the list too.
+- An undo that's reported as made brings back the earlier book, and everyone who was on its call list.
+- It also lists each client who was told something else in a tick that was undone, if that book has their hold. Undoing the placing of a hold drops any call about it.
 - Only that save writes files. It refuses if the file that it remembers has gone or has other bytes, and reading a colleague's change leaves nothing to undo.
 
 ## What's only tested
