@@ -8,6 +8,7 @@ import ./view { show }
 pub const up = "\x1b[A"
 pub const down = "\x1b[B"
 pub const right = "\x1b[C"
+pub const left = "\x1b[D"
 pub const page_down = "\x1b[6~"
 pub const escape = "\x1b"
 pub const home = "\x1b[H"

@@ -1,0 +1,65 @@
+// A tick that's undone may have been a real call, or a slip. Each test starts from the sample,
+// filled on 7 January 2027.
+import system { FakeDisk }
+import ./book { Book }
+import ./desk { Desk, down, home, january_7, left, right }
+
+with Fs, Disk, FileInfo, FileControl = FakeDisk.new()
+
+fn sample() -> Desk {
+  var desk = Desk.new(january_7)
+  desk.press("s")
+  desk
+}
+
+fn names_to_call() -> List<Text> {
+  book = Book.decode(Fs.files["book.json"])
+  book.events_to_call().map(event => book.events[event].name)
+}
+
+// Returns what a call says after its heading, to someone who has just opened the file.
+fn call_in_row(row: Int) -> List<Text> {
+  var desk = Desk.new(january_7)
+  desk.press("2{down.repeat(row)}")
+  copy desk.selected_lines()[1..]
+}
+
+test "a client whose tick was undone is told of a sale that's made again" {
+  var desk = sample()
+  question = desk.press("cy{down} uu1c")
+  names: List<Text> = ["Hospital Gala", "Dental Congress", "Chess Open", "Park Wedding"]
+  expect names.all(name => question.contains("{name} · "))
+  desk.press("y")
+  expect names_to_call() == names
+  expect call_in_row(1)[0] == "× Bumped: the space is sold. Offer another."
+  expect desk.press("    ").contains("Nobody needs a call.")
+}
+
+test "a client whose tick was undone is told of a promotion that's made again" {
+  var desk = sample()
+  desk.press("ry uu3{home}ry")
+  expect names_to_call() == ["Dental Congress"]
+  expect call_in_row(0)[0] == "★ Now first in line (was 2nd in line)."
+}
+
+test "a client is told of a move, after calls about it and its reverse are both undone" {
+  var desk = sample()
+  (later, earlier) = ("1m{right}\r", "1m{left}\r")
+  desk.press("3/Boat\r\r{later}2 {earlier}2 uuuu{later}")
+  expect names_to_call() == ["Boat Show"]
+  expect call_in_row(0) == [
+    "■ Still confirmed.",
+    "Exhibit Hall A-B, 15–17 Jan 2027 + 2 setup",
+    "Moved from Exhibit Hall A-B, 14–16 Jan 2027 + 2 setup",
+  ]
+  expect desk.press("2 {later}{earlier}2").contains("Nobody needs a call.")
+}
+
+test "clients whose ticks were undone are told when the challenge is withdrawn by hand" {
+  var desk = sample()
+  expect desk.press("3/Wedding\rh\ry5wy2").contains("Nobody needs a call.")
+  expect desk.press("3h\ry  uu5w").count("No longer challenged.") == 2
+  desk.press("y")
+  expect names_to_call() == ["Dental Congress", "Chess Open"]
+  expect call_in_row(each(0, 1)).last() == "No longer challenged."
+}
