@@ -27,6 +27,8 @@ data Paper {
   // Calls are noted on the papers that are kept for undo too, since they can't be taken back.
   told_since: List<(HoldId, News)> = [],
   phone_log: List<Said> = [],
+  // Once a tick is undone, its client may believe what it said or what they'd heard before.
+  unsure: Map<HoldId, List<News>> = Map(),
   challenges: Map<Int, Day> = Map(),
   // The deadline of each released hold that lapsed.
   missed: Map<HoldId, Day?> = Map(),
@@ -71,9 +73,13 @@ fn Paper.truth(self, id: HoldId) -> News {
 
 fn Paper.untold(self, event: Int) -> List<HoldId> {
   @diary.of_event(event).filter(id => {
-    @told[id] != @truth(id) or (@deadline(id) is not none and @days_warned(id).is_empty())
+    @told[id] != @truth(id)
+      or @unsure.has(id)
+      or (@deadline(id) is not none and @days_warned(id).is_empty())
   })
 }
+
+fn Paper.beliefs(self, id: HoldId) -> List<News> { @unsure.get(id) else [@told[id]] }
 
 fn Paper.events(self) -> List<Int> { Set.of(@diary.entries.map((_, entry) => entry.event)).keys() }
 
@@ -299,6 +305,7 @@ fn Office.phone(edit self, choice: u8) -> Bool {
   @desk.press(" ")
   for id in @paper.untold(event) + @paper.released_of(event) {
     @paper.told[id] = @paper.truth(id)
+    @paper.unsure.swap_remove(id)
     @paper.phone_log.push(Said { id, news: @paper.truth(id), day: @desk.today })
     for edit earlier in @past { earlier.told_since.push((id, @paper.truth(id))) }
   }
@@ -313,6 +320,7 @@ fn Office.undo(edit self) {
   for (id, news) in replace(edit @paper.told_since, []) {
     if not @paper.diary.entries.has(id) { continue }
     @paper.phone_log.push(Said { id, news, day: none })
+    @paper.unsure[id] = @paper.beliefs(id) + [news]
     if news != @paper.truth(id) { @paper.told[id] = news }
   }
 }
@@ -553,13 +561,19 @@ fn Office.check_call(edit self, event: Int) {
     @paper.released_of(event).map(id => "Released (was {badge(@paper.told[id].standing).1}).")
   expect @desk.selected_lines().filter(line => line.starts_with("Released")).sorted()
     == released.sorted()
-  expect call.count("Moved from")
-    == @paper.untold(event).count(id => @paper.told[id].booking != @paper.bookings[id])
+  expect call.count("Moved from") == @paper.untold(event)
+    .count(id => @paper.beliefs(id).any(news => news.booking != @paper.bookings[id]))
+  expect call.count("Still ") == @paper.untold(event).count(id => {
+    @paper.beliefs(id)
+      .all(news => news.standing == @paper.diary.standing(id) and not news.is_released)
+  })
+
   on_notice = @paper.untold(event).filter(id => @paper.deadline(id) is not none)
   expect call.count("Challenged: sign or release") == on_notice.size
   expect call.count("must challenge") == on_notice.count(id => @paper.diary.standing(id) != :first)
-  expect call.count("No longer challenged") == @paper.untold(event)
-    .count(id => @paper.told[id].deadline is not none and not on_notice.has(id))
+  expect call.count("No longer challenged") == @paper.untold(event).count(
+    id => @paper.beliefs(id).any(news => news.deadline is not none) and not on_notice.has(id)
+  )
   expect call.count("Missed the deadline")
     == @paper.released_of(event).count(id => @paper.missed.has(id))
   expect call.contains("isn't first yet")
@@ -655,4 +669,31 @@ test "clearing a crowded hall agrees with the work on paper" (
     office.undo()
     office.check_file()
   }
+}
+
+type Undos = Int where 1 <= it <= 6
+
+// A run of any actions seldom undoes a tick, and then brings its hold back to where it has been.
+test "changes that are told, undone and made again agree with the work on paper" (
+  opening: [Wanted; 4],
+  rounds: [([(Step, u8); 2], Bool, Undos, Action); 3],
+) {
+  Fs.files["book.json"] = two_halls().encode()
+  var office = Office { desk: Desk.new(), idle_desk: Desk.new() }
+  for at, wanted in opening {
+    office.act(:step(:place(at + 1, Wanted { ..wanted, hall_choice: 0, opens: 3 })))
+  }
+
+  for (steps, has_challenge, undos, other) in rounds {
+    var actions: List<Action> = if has_challenge { [:challenge(steps[0].1, 1)] } else { [] }
+    for (step, call) in steps { actions.extend([:step(step), :phone(call)]) }
+    actions.grow_by(undos, :undo)
+    actions.extend([:step(steps[0].0), :withdraw(0), other])
+    for action in actions {
+      office.act(action)
+      office.check_file()
+    }
+  }
+
+  office.check_screens()
 }
