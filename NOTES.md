@@ -19,6 +19,7 @@ The ticket says that clearing makes no calls, and that a cleared event is gone f
 10. An event with a hold on or after the date that I give is never cleared, and loses no hold.
 11. No event is cleared unless the question named it and I said yes.
 12. One undo brings back every cleared event, with each hold in its old places.
+13. A client whose tick I undo stays listed until I tick them off again, unless I undo the placing of their hold.
 
 ## Other rules that a user would notice
 - A hall divides into 1 to 26 rooms in a row, lettered from A. A hold takes neighboring rooms of one hall, for 1 to 366 days and 0 to 366 setup days. Other shapes are several holds of one event. Past dates are allowed.
@@ -34,13 +35,13 @@ The ticket says that clearing makes no calls, and that a cleared event is gone f
 - A moved hold keeps its place in the lanes that it stays in. So two holds can each lead somewhere, and then neither is first until they trade ranks.
 - A trade applies in every lane where the falling hold is ahead of the rising one. A hold that's in line between them keeps its rank, and the trade asks first, with its event, the rooms and days, and the calls that would follow. Any other trade is made at once, even across a bumped hold's old place.
 - A confirmed hold can move, but only onto floor that nobody else is in line for.
-- A client is on the call list while a hold's standing, rooms, days or deadline differ from what they last heard. A change that's put back before the call needs none. Placing a hold makes no call to its own client.
+- A client is on the call list while a hold's standing, rooms, days or deadline differ from what they last heard. A change that's put back before the call needs none, unless their tick was undone. Placing a hold makes no call to its own client.
 - Calls that give a deadline to meet come first, earliest first. Otherwise they're in order of date, whoever is owed the first offer.
 - If an event is on the call list when any of its holds is released, it stays there until it's ticked off, with its name, client and phone. The call gives the standing, rooms and days that the client last heard for each such hold, and the question before the release shows it. If the event isn't on the list, its client gets no call about the release, unless the hold has lapsed.
 - A released hold takes no floor, and shows only in that call. So does an event with no hold left, and Enter on its call says that there's nothing to show.
 - A hall can't be removed or divided again while a hold or a pending call names it. Halls' names differ by more than case.
-- Undo goes back through the last 100 changes of this run, including calls that were ticked off, and never past a colleague's change. Nor does it take away a hall or rooms that a call would still have to name. It never asks, even when it takes back a trade or a sale.
-- A tick that's undone may have been a real call. So the call goes back on the list, and if the change before it is undone too, its client is listed to hear that. If that was a release, and the hold is released again, the call gives the standing that they'd heard before it.
+- Undo goes back through the last 100 changes of this run, including calls that were ticked off, and never past a colleague's change. Nor does it take away a hall or rooms that a call may still have to name. It never asks, even when it takes back a trade or a sale.
+- A tick that's undone may have been a real call or a slip, so its client may believe what it said or what they'd heard before. Their call says how things stand now, and corrects either: it gives a standing that "was", a "Moved from" or "No longer challenged." if any of those beliefs calls for one. If the tick told of a release that's then undone, and the hold is released again, the call gives the standing that they'd heard before it.
 - A change is refused if a colleague has saved since the screen was last brought up to date, which doesn't happen while a dialog or a move is open. What was typed for a new event or hall is kept for another try.
 - When a colleague's change arrives, the same hold, call, event, hall or challenge stays selected, or if that has gone, whichever now has its row. If the selected call or hall has changed or gone, or the selected hold has moved, gone or has another line in its lane, the very next key can't change the book.
 - If the file is moved or deleted while it's open, changes are refused until it's back or `!` writes it again. That writes what this screen shows, which may lack a colleague's last change.
@@ -54,7 +55,7 @@ The ticket says that clearing makes no calls, and that a cleared event is gone f
 - A call about a hold on notice says "Challenged: sign or release by 8 Jan 2027.", and doesn't name the challenger. If that hold isn't first, it adds "To sign, they must challenge those ahead." If a notice that the client heard of ends and the hold remains, even as confirmed or bumped, it says "No longer challenged."
 - An event's sheet gives its own challenge, and the deadline and the challengers of each hold on notice.
 - A client was *told in time* if they heard the hold's present deadline in a call that was ticked off on or before that day, and haven't heard otherwise since. A later call that repeats the deadline changes nothing.
-- An undone tick never makes a client told in time. So if a deadline is set again that they heard only in such a call, or that such a call took back, they stay on the list to hear it.
+- An undone tick never makes a client told in time.
 - An undone tick does count as hearing otherwise, if it gave another deadline, lifted the notice or told of a release.
 - Nothing lapses by itself. From the day after a challenge's deadline, `l` releases each hold ahead of the challenger whose client was told in time, unless that hold's event has an open challenge of its own, even one that's won or overdue. Those events keep their other holds, and the challenge stays open.
 - `l` asks first, with who goes, who stays and why, and the calls. If nothing can lapse, it's refused with the reason. It's one step to undo.

@@ -232,6 +232,7 @@ pub fn Book.after(self, change: Change) -> Book {
   }
 
   claim if succeeds { keeps_calls(self, result, change) }
+  claim if succeeds { keeps_doubts(self, result, change) }
   claim if succeeds { keeps_warnings(self, result, change) }
   claim if succeeds { keeps_releases(self, result, change) }
   claim if succeeds { keeps_released_clients(self, result) }
@@ -486,18 +487,20 @@ fn next_number(taken: [Int]) -> Int { (taken.max() else 0) + 1 }
 
 fn Book.is_in_use(self, hall: HallId) -> Bool { @spaces_named().any(space => space.hall == hall) }
 
-// A call that's still to be made says where its hold used to be.
+// A call that's still to be made says where its client may think that the hold is.
 fn Book.spaces_named(self) -> List<Space> {
   claim every space: Space {
     result.has(space)
       == ((any _, hold in @ladder.holds { hold.booking.space == space })
         or (any release in @calls.releases { release.heard.booking.space == space })
+        or (any doubt in @calls.doubts { doubt.place.booking.space == space })
         or any _, heard in @calls.last_heard { heard.booking.space == space })
   }
 
   @ladder.holds.map((_, hold) => hold.booking.space)
     + @calls.last_heard.map((_, heard) => heard.booking.space)
     + @calls.releases.map(release => release.heard.booking.space)
+    + @calls.doubts.map(doubt => doubt.place.booking.space)
 }
 
 fn Book.put_hall(edit self, id: HallId, hall: Hall) {
@@ -531,5 +534,6 @@ fn Book.matches_up(self) -> Bool {
   @events_named() == Set.of(@events.keys())
     and @spaces_named().all(space => @has_room_for(space))
     and @calls.last_heard.all((id, _) => @ladder.holds.has(id))
+    and @calls.doubts.all(doubt => @calls.last_heard.has(doubt.id))
     and @calls.warnings.all((id, _) => @ladder.holds.has(id))
 }

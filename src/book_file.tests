@@ -79,6 +79,14 @@ test "a file that breaks the rules is refused" {
   expect edited(`"rooms":3`, `"rooms":2`) fails Inconsistent {}
 }
 
+test "a file is refused if a client whose tick was undone isn't listed" {
+  sold = rivals().after(:confirm(EventId(1))).after(:tick_off(EventId(2), 1))
+  in_doubt = sold.restored(sold.news_for(EventId(1))).encode()
+  expect Book.decode(in_doubt).calls.doubts.size == 2
+  unlisted = in_doubt.replace(`"last_heard":[[1,`, `"last_heard":[[2,`)
+  expect Book.decode(unlisted) fails Inconsistent {}
+}
+
 // The first version wrote this. It has a sale, a bumped hold, a trade of ranks and calls to make.
 const sample: [u8] = embed "golden/book.json"
 

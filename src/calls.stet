@@ -1,6 +1,7 @@
 // The clients to call. A hold is on the list for as long as it differs from what its client last
 // heard, so the list is never out of date and nobody is on it twice for one hold. A hold that's
-// released while its event is on the list, or that lapses, stays there until it's ticked off.
+// released while its event is on the list, that lapses or whose tick is undone stays there until
+// it's ticked off.
 import json { Json }
 import ./floor { Booking, Day, latest_day }
 import ./ladder {
@@ -48,10 +49,16 @@ pub data Release { id: HoldId, event: EventId, heard: Position, missed: Day? = n
 // they first heard it.
 pub data Warning { deadline: Day, heard_on: Day }
 
+// What a client heard, or may have heard, about a hold.
+pub data Told { id: HoldId, place: Position }
+
 pub type Calls {
   pub readonly last_heard: Map<HoldId, Position>,
   pub readonly releases: List<Release> = [],
   pub readonly warnings: Map<HoldId, Warning> = Map(),
+  // An undone tick may have been a real call or a slip, so this has both what it said and what its
+  // client had heard before.
+  pub readonly doubts: List<Told> = [],
 }
 
 pub Calls is Json
@@ -61,6 +68,17 @@ pub fn Calls.new() -> Calls { Calls { last_heard: Map() } }
 // Where a hold's client thinks that it is. One who isn't on the list is taken to know the truth.
 pub spec fn believes(calls: Calls, ladder: Ladder, id: HoldId, place: Position) -> Bool {
   if calls.last_heard.get(id) is some(heard) { place == heard } else { is_at(ladder, id, place) }
+}
+
+pub spec fn is_in_doubt(calls: Calls, id: HoldId) -> Bool {
+  any doubt in calls.doubts { doubt.id == id }
+}
+
+// Returns all that a hold's client may believe, ending with what they last heard. It's empty if the
+// hold isn't on the list.
+pub fn Calls.beliefs(self, id: HoldId) -> List<Position> {
+  heard = @last_heard.get(id) else return []
+  @doubts.filter(doubt => doubt.id == id).map(doubt => doubt.place) + [heard]
 }
 
 // What it means for an event to be on the list.
@@ -91,11 +109,13 @@ fn urgency(deadline: Day?, booking: Booking) -> (Int, Int) {
   (if deadline is some(day) { day } else { latest_day + 1 }, booking.dates.opens)
 }
 
-// Each entry of `last_heard` is for one of the ladder's holds, and is no longer true of it, or
-// gives a deadline that its client heard only in a tick that was undone.
+// Each entry of `last_heard` is for one of the ladder's holds, and is no longer true of it, is in
+// doubt or gives a deadline that no tick has on record.
 pub spec fn has_only_news(calls: Calls, ladder: Ladder) -> Bool {
   every id, heard in calls.last_heard {
-    ladder.holds.has(id) and not (is_at(ladder, id, heard) and is_on_record(calls, id, heard))
+    ladder.holds.has(id)
+      and (is_in_doubt(calls, id)
+        or not (is_at(ladder, id, heard) and is_on_record(calls, id, heard)))
   }
 }
 
@@ -120,6 +140,11 @@ pub fn Calls.tick_off(edit self, id: HoldId) {
     @last_heard.get(each) == if each == id { none } else { (old @last_heard).get(each) }
   }
 
+  claim every doubt: Told {
+    @doubts.has(doubt) == ((old @doubts).has(doubt) and doubt.id != id)
+  }
+
+  @doubts.retain(doubt => doubt.id != id)
   @last_heard.retain((each, _) => each != id)
 }
 
@@ -184,9 +209,6 @@ pub fn Calls.told_in_time(self, ladder: Ladder, id: HoldId) -> Bool {
   ladder.deadline(id) == warning.deadline and warning.heard_on <= warning.deadline
 }
 
-// What a client heard in a call that was ticked off.
-pub data Told { id: HoldId, place: Position }
-
 // No warning is added, and one stays exactly if its client hasn't since been told otherwise.
 pub spec fn recalls_warnings(before: Calls, told: [Told], after: Calls) -> Bool {
   opaque
@@ -199,25 +221,30 @@ pub spec fn recalls_warnings(before: Calls, told: [Told], after: Calls) -> Bool 
   }
 }
 
-// Lists each client who was told something that isn't so on this ladder.
+// Lists each client whose tick has been undone, if this ladder has their hold.
 pub fn Calls.recall(edit self, ladder: Ladder, told: [Told]) {
   claim every each in told {
-    if ladder.holds.has(each.id) and not is_at(ladder, each.id, each.place) {
-      @last_heard.has(each.id)
-    }
+    if ladder.holds.has(each.id) { @doubts.has(each) }
   }
 
+  claim every doubt in (old @doubts) { @doubts.has(doubt) }
   claim every id, _ in (old @last_heard) { @last_heard.has(id) }
   claim if has_only_news(old self, ladder) { has_only_news(self, ladder) }
-  claim if told.is_empty() { identical(@last_heard, old @last_heard) }
+  claim if told.is_empty() {
+    identical(@last_heard, old @last_heard) and @doubts == old @doubts
+  }
+
   claim recalls_warnings(old self, told, self)
   claim if warns_everyone(old self, ladder) { warns_everyone(self, ladder) }
 
   @warnings.retain((id, warning) => told.all(each => each.id != id or each.place.repeats(warning)))
   for each in told {
-    if ladder.holds.has(each.id) and position(ladder, each.id) != each.place {
-      @last_heard[each.id] = each.place
-    }
+    if not ladder.holds.has(each.id) { continue }
+    now = position(ladder, each.id)
+    heard = @last_heard.get(each.id) else now
+    @last_heard[each.id] = if each.place == now { heard } else { each.place }
+    @doubts.push_unique(Told { id: each.id, place: heard })
+    @doubts.push_unique(each)
   }
 }
 
@@ -320,12 +347,21 @@ pub fn Calls.follow(edit self, before: Ladder, after: Ladder, is_lapse: Bool = f
     @warnings.get(id) == if after.holds.has(id) { (old @warnings).get(id) } else { none }
   }
 
+  claim every doubt: Told {
+    @doubts.has(doubt) == ((old @doubts).has(doubt) and after.holds.has(doubt.id))
+  }
+
+  claim every doubt in @doubts {
+    if (old @last_heard).has(doubt.id) { @last_heard.has(doubt.id) }
+  }
+
   claim if warns_everyone(old self, before) and spares_newcomers(before, after) {
     warns_everyone(self, after)
   }
 
   @releases.append(@new_releases(before, after, is_lapse))
   @warnings.retain((id, _) => after.holds.has(id))
+  @doubts.retain(doubt => after.holds.has(doubt.id))
   @last_heard.retain((id, _) => after.holds.has(id))
   spec kept = @last_heard
   changed = changed_positions(before, after)
@@ -342,7 +378,8 @@ pub fn Calls.follow(edit self, before: Ladder, after: Ladder, is_lapse: Bool = f
 
     invariant every each in changed[..at] {
       if @last_heard.get(each) is some(place) {
-        not (is_at(after, each, place) and is_on_record(self, each, place))
+        is_in_doubt(self, each)
+          or not (is_at(after, each, place) and is_on_record(self, each, place))
       }
     }
 
@@ -354,9 +391,11 @@ pub fn Calls.follow(edit self, before: Ladder, after: Ladder, is_lapse: Bool = f
 
     heard = @last_heard.get(id) else position(before, id)
 
-    // A deadline from an undone tick doesn't count as told, so its call has to be made again.
+    // A deadline that no tick has on record doesn't count as told, so its call has to be made.
     needs_warning = heard.deadline is some(day) and not @has_warned(id, day)
-    if heard == position(after, id) and not needs_warning {
+    if heard == position(after, id)
+        and not needs_warning
+        and not @doubts.any(doubt => doubt.id == id) {
       @tick_off(id)
     } else {
       @last_heard[id] = heard

@@ -151,12 +151,14 @@ pub fn of_event(book: Book, event: EventId) -> List<Line> {
   lines
 }
 
-// Returns whom to call about an event, and what to say.
+// Returns whom to call about an event, and what to say. It corrects whatever they may believe.
 pub fn call(book: Book, event: EventId) -> List<Line> {
   var lines: List<Line> = [heading(book.events[event])], is_first_somewhere = false
   for id in book.holds_of(event) {
-    heard = book.calls.last_heard.get(id) else continue
+    beliefs = book.calls.beliefs(id)
+    if beliefs.is_empty() { continue }
     now = calls.position(book.ladder, id)
+    heard = beliefs.last_where(each => each.is_released or each.standing != now.standing) else now
     was = if heard.is_released { none } else { some(heard.standing) }
     kind = look.of(now.standing)
     lines.push([
@@ -166,11 +168,11 @@ pub fn call(book: Book, event: EventId) -> List<Line> {
       },
     ])
     lines.push([Run { text: "    {words.booking(book, now.booking)}" }])
-    if heard.booking != now.booking {
-      lines.push([Run { text: "    Moved from {words.booking(book, heard.booking)}" }])
+    if beliefs.last_where(each => each.booking != now.booking) is some(elsewhere) {
+      lines.push([Run { text: "    Moved from {words.booking(book, elsewhere.booking)}" }])
     }
 
-    lines.append(notice(heard, now))
+    lines.append(notice(beliefs, now))
     if now.standing is :reopened { lines.append(first_offer(book, id, now.booking)) }
     if now.standing is :first { is_first_somewhere = true }
   }
@@ -198,9 +200,10 @@ pub fn call(book: Book, event: EventId) -> List<Line> {
 }
 
 // What a call says of a hold's deadline. It never names the challenger.
-fn notice(heard: Position, now: Position) -> List<Line> {
+fn notice(beliefs: [Position], now: Position) -> List<Line> {
   deadline = now.deadline else {
-    return if heard.deadline is none { [] } else { [[Run { text: "    No longer challenged." }]] }
+    if beliefs.all(each => each.deadline is none) { return [] }
+    return [[Run { text: "    No longer challenged." }]]
   }
 
   var lines: List<Line> = [

@@ -299,10 +299,12 @@ fn Office.put_back_in_line(edit self, choice: u8) -> Bool {
   is_back
 }
 
-fn Office.phone(edit self, choice: u8) -> Bool {
-  event = pick(@paper.to_call(), choice) else return false
+// It keeps its own paper for undo, as the call has to be noted on that one too.
+fn Office.phone(edit self, choice: u8) {
+  event = pick(@paper.to_call(), choice) else return
   @find_in_list("2", event)
   @desk.press(" ")
+  @past.push(@paper)
   for id in @paper.untold(event) + @paper.released_of(event) {
     @paper.told[id] = @paper.truth(id)
     @paper.unsure.swap_remove(id)
@@ -311,7 +313,6 @@ fn Office.phone(edit self, choice: u8) -> Bool {
   }
 
   @paper.released.retain((_, each) => each != event)
-  true
 }
 
 fn Office.undo(edit self) {
@@ -444,7 +445,7 @@ fn Office.act(edit self, action: Action) {
       @take_step(:release(EventNumber(sale.event)))
     }
     :put_back(choice) => @put_back_in_line(choice)
-    :phone(choice) => @phone(choice)
+    :phone(choice) => return @phone(choice)
     :challenge(choice, days) => @challenge(choice, days)
     :withdraw(choice) => @withdraw(choice)
     :lapse(choice) => @lapse(choice)

@@ -2,7 +2,7 @@
 // filled on 7 January 2027.
 import system { FakeDisk }
 import ./book { Book }
-import ./desk { Desk, down, home, january_7, left, right }
+import ./desk { Desk, down, home, january_7, left, right, up }
 
 with Fs, Disk, FileInfo, FileControl = FakeDisk.new()
 
@@ -62,4 +62,34 @@ test "clients whose ticks were undone are told when the challenge is withdrawn b
   desk.press("y")
   expect names_to_call() == ["Dental Congress", "Chess Open"]
   expect call_in_row(each(0, 1)).last() == "No longer challenged."
+}
+
+test "a call corrects what the client had heard before the tick, and what the tick said" {
+  var desk = sample()
+  desk.press("3/Jazz\r\rm{right}\r2 u3cy")
+  expect call_in_row(0) == [
+    "■ Confirmed.",
+    "Theater, 13–15 Jan 2027 + 1 setup",
+    "Moved from Theater, 12–14 Jan 2027 + 1 setup",
+  ]
+
+  desk.press("1m{left}\r")
+  expect call_in_row(0)[2] == "Moved from Theater, 13–15 Jan 2027 + 1 setup"
+}
+
+test "a hall stays while a client may think that their hold is there" {
+  var desk = sample()
+  desk.press("4nAnnex\t1\r3/Jazz\r\rm{down}\r2 u1m{up}\r")
+  expect call_in_row(0)[2] == "Moved from Annex, 12–14 Jan 2027 + 1 setup"
+  expect desk.press("4{down.repeat(3)}x").contains("or a call to make about one")
+  expect desk.press("2 4x").contains("Removed Annex.")
+}
+
+test "undoing the placing of a hold drops its call, which the next hold doesn't inherit" {
+  var desk = sample()
+  desk.press("g2027-03-01\rnPoetry\rcy uu")
+  expect names_to_call() == ["Poetry"]
+  desk.press("u1nProse\r")
+  expect names_to_call().is_empty()
+  expect desk.press("u").contains("Undone: Placed a hold for Prose.") and names_to_call().is_empty()
 }

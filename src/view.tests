@@ -398,8 +398,10 @@ test "clients who were told of a sale are called again when it's undone" {
 
 test "a tick that's undone stays undone, when undo goes on to another change" {
   var desk = desk_with(rivals().after(:confirm(EventId(1))))
+  before = saved()
   expect desk.press("4nAnnex\t1\r2 uu").contains("Undone: Added Annex.")
-  expect saved() == rivals().after(:confirm(EventId(1)))
+  expect saved().calls.last_heard == before.calls.last_heard
+  expect saved().after(:tick_off(EventId(1), 10)) == before.after(:tick_off(EventId(1), 10))
 }
 
 test "undo doesn't take away a hall that a client has been told of" {

@@ -12,6 +12,9 @@ spec fn is_consistent(book: Book) -> Bool {
   (every event: EventId { book.events.has(event) == is_named(book, event) })
     and (every _, hold in book.ladder.holds { book.has_room_for(hold.booking.space) })
     and (every release in book.calls.releases { book.has_room_for(release.heard.booking.space) })
+    and (every doubt in book.calls.doubts {
+      book.calls.last_heard.has(doubt.id) and book.has_room_for(doubt.place.booking.space)
+    })
     and (every id, _ in book.calls.warnings { book.ladder.holds.has(id) })
     and every id, heard in book.calls.last_heard {
       book.ladder.holds.has(id) and book.has_room_for(heard.booking.space)
@@ -164,6 +167,16 @@ spec fn keeps_calls(before: Book, after: Book, change: Change) -> Bool {
   }
 }
 
+// A doubt arises only by undo, and lasts until its event is ticked off or its hold has gone.
+spec fn keeps_doubts(before: Book, after: Book, change: Change) -> Bool {
+  opaque
+  every doubt: Told {
+    is_ticked_off = change is :tick_off(event, _) and is_for(before, doubt.id, event)
+    after.calls.doubts.has(doubt)
+      == (before.calls.doubts.has(doubt) and after.ladder.holds.has(doubt.id) and not is_ticked_off)
+  }
+}
+
 // The deadline that a client is on record as having heard changes only when a call about that hold
 // is ticked off.
 spec fn keeps_warnings(before: Book, after: Book, change: Change) -> Bool {
@@ -227,17 +240,17 @@ spec fn only_removes(before: Book, after: Book) -> Bool {
     and every id, hold in after.ladder.holds { identical(before.ladder.holds.get(id), some(hold)) }
 }
 
-// **Undo can't take back a phone call.** All is as it was, except that whoever has since been told
-// something else is on the list, and isn't told in time if that was about the deadline.
+// **Undo can't take back a phone call.** All is as it was, except that whoever has since been
+// ticked off is in doubt, and so on the list, and isn't told in time if they heard of another
+// deadline.
 pub spec fn restores(earlier: Book, told: [Told], book: Book) -> Bool {
   identical(book, Book { ..earlier, calls: book.calls })
     and book.calls.releases == earlier.calls.releases
     and recalls_warnings(earlier.calls, told, book.calls)
     and (every id, _ in earlier.calls.last_heard { book.calls.last_heard.has(id) })
+    and (every doubt in earlier.calls.doubts { book.calls.doubts.has(doubt) })
     and every each in told {
-      not book.ladder.holds.has(each.id)
-        or is_at(book.ladder, each.id, each.place)
-        or book.calls.last_heard.has(each.id)
+      not book.ladder.holds.has(each.id) or book.calls.doubts.has(each)
     }
 }
 
@@ -254,5 +267,21 @@ pub proof fn no_client_is_left_in_the_dark(
     if after.ladder.holds.has(id) and not is_at(after.ladder, id, told) {
       after.calls.last_heard.get(id) == told and is_for(after, id, before.ladder.holds[id].event)
     }
+  }
+}
+
+// Nor may a client whose tick was undone leave the list by anything but another tick.
+pub proof fn only_a_tick_settles_a_doubt(
+  before: Book,
+  change: Change,
+  doubt: Told,
+  event: EventId,
+) {
+  require is_consistent(before), before.calls.doubts.has(doubt), is_for(before, doubt.id, event)
+  require not (change is :tick_off(ticked, _) and ticked == event)
+
+  claim if before.after(change) returns after {
+    is_listed(after.calls, after.ladder, event)
+      and (after.calls.doubts.has(doubt) or not after.ladder.holds.has(doubt.id))
   }
 }
