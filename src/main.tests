@@ -43,3 +43,13 @@ test "a file that isn't a book is left alone" {
   expect main() == 1 and Fs.files["book.json"] == "shopping list"
   expect Log.lines.any(line => line.contains("can't read the book"))
 }
+
+test "an Alt key doesn't close a form or quit" {
+  run_as_written()
+  Stdin.after(1s, "nAnnex")
+  Stdin.after(2s, each("\x1bq", "\x1bb", "\x1b\x1b"))
+  Stdin.after(3s, "\t2\r")
+  Stdin.after(4s, "q")
+  expect main() == 0
+  expect Fs.files.get("book.json") is some(saved) and saved.contains("Annex")
+}
