@@ -3,16 +3,19 @@ import extra/term_ui as ui
 import extra/tui { Frame }
 import ./app { App }
 import ./floor { Day }
-import ./view { show }
+import ./view { options, show }
 
 pub const up = "\x1b[A"
 pub const down = "\x1b[B"
 pub const right = "\x1b[C"
 pub const left = "\x1b[D"
 pub const page_down = "\x1b[6~"
-pub const escape = "\x1b"
 pub const home = "\x1b[H"
 pub const clear = "\x15"
+
+// A key straight after Esc is an Alt key, so `press` waits at this mark.
+const pause = "⏸"
+pub const escape = "\x1b{pause}"
 
 // 7 January 2027.
 pub const january_7 = 20_825
@@ -35,7 +38,7 @@ pub fn Desk.screen(edit self) -> Text { @frame().text() }
 
 // Returns the screen after the keys.
 pub fn Desk.press(edit self, keys: Str) -> ignorable Text {
-  @session.send_keys(keys, uses_alt: false)
+  for burst in keys.split_text(pause) { @session.send_keys(burst, uses_alt: options.uses_alt) }
   @screen()
 }
 

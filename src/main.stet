@@ -28,10 +28,8 @@ fn today(local: Zone) -> Day { local.to_local(Clock.now()).date.day_number() }
 
 // Takes over the terminal, runs the view until it ends, and then puts the terminal back.
 fn run_on_screen(edit state: App, local: Zone) -> ui.Ending {
-  // With the mouse left alone, a phone number can be selected and copied.
-  options = ui.Options { uses_mouse: false, uses_alt: false }
   (ending, received) = terminal.full_screen(time_to_stop, screen => with ScreenIo = screen.io() {
-    ui.run(edit state, options, (edit draft, edit provider) => with ui.View = edit provider {
+    ui.run(edit state, view.options, (edit draft, edit provider) => with ui.View = edit provider {
       view.show(edit draft, today(local))
     })
   })

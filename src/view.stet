@@ -23,6 +23,9 @@ part view/challenges_tab
 part view/dialogs
 part view/help
 
+// With the mouse left alone, a phone number can be selected and copied.
+pub const options = ui.Options { uses_mouse: false, uses_alt: false }
+
 // How often to look for what colleagues have saved.
 const refresh_period = 2s
 
