@@ -20,6 +20,7 @@ The ticket says that clearing makes no calls, and that a cleared event is gone f
 11. No event is cleared unless the question named it and I said yes.
 12. One undo brings back every cleared event, with each hold in its old places.
 13. A client whose tick I undo stays listed until I tick them off again, unless I undo the placing of their hold.
+14. No Alt key changes the book, closes a form or quits.
 
 ## Other rules that a user would notice
 - A hall divides into 1 to 26 rooms in a row, lettered from A. A hold takes neighboring rooms of one hall, for 1 to 366 days and 0 to 366 setup days. Other shapes are several holds of one event. Past dates are allowed.
@@ -43,7 +44,7 @@ The ticket says that clearing makes no calls, and that a cleared event is gone f
 - Undo goes back through the last 100 changes of this run, including calls that were ticked off, and never past a colleague's change. Nor does it take away a hall or rooms that a call may still have to name. It never asks, even when it takes back a trade or a sale.
 - A tick that's undone may have been a real call or a slip, so its client may believe what it said or what they'd heard before. Their call says how things stand now, and corrects either: it gives a standing that "was", a "Moved from" or "No longer challenged." if any of those beliefs calls for one. If the tick told of a release that's then undone, and the hold is released again, the call gives the standing that they'd heard before it.
 - A change is refused if a colleague has saved since the screen was last brought up to date, which doesn't happen while a dialog or a move is open. What was typed for a new event or hall is kept for another try.
-- When a colleague's change arrives, the same hold, call, event, hall or challenge stays selected, or if that has gone, whichever now has its row. If the selected call or hall has changed or gone, or the selected hold has moved, gone or has another line in its lane, the very next key can't change the book.
+- When a colleague's change arrives, the same hold, call, event, hall or challenge stays selected, or if that has gone, whichever now has its row. If the selected call or hall has changed or gone, or the selected hold has moved, gone or has another line in its lane, the very next key can't change the book. An Alt key doesn't count as that key, or clear a message.
 - If the file is moved or deleted while it's open, changes are refused until it's back or `!` writes it again. That writes what this screen shows, which may lack a colleague's last change.
 - If the disk reports an error once a change is already in the file, the change is shown with a warning, and undo starts afresh.
 

@@ -41,6 +41,8 @@ Events that are over can be cleared out in one step. That makes no calls, unless
 
 The up and down arrows, Page Up and Page Down scroll a question or a sheet that's taller than the screen.
 
+While you type, Alt-B, Alt-F, Alt-Left and Alt-Right move by a word, and Alt-D and Alt-Backspace cut one. Otherwise an Alt key does nothing. A terminal sends Alt as Esc, so a key that arrives within 50 ms of Esc is taken as an Alt key.
+
 Each change is saved as you make it. Several people on one machine can have the file open, and they see each other's changes within two seconds, or once their dialog closes.
 
 ## What's proved
@@ -105,6 +107,7 @@ The proofs don't rule out a panic. Overflow and lookups by id are checked as the
 - Today's date, that a deadline is today or later, the questions before a challenge and a lapse, the `!` marks, the deadlines on a sheet, and the list of challenges with its count.
 - That `o` opens its question for the date that you typed, and that question's count, standings and order.
 - Which earlier books and which ticks undo keeps, which calls a question shows, and that a trade or a return opens a question exactly when it would pass someone over. src/office.tests checks these and the main keys and screens against a paper diary, on generated steps in two halls and at two desks.
+- That no Alt key changes the book, closes a form or quits (src/alt_keys.tests and src/main.tests).
 - That a colleague's change doesn't turn your next key on another hold, call or hall (src/colleagues.tests).
 - That a save remembers the right bytes, reaches the disk and reads back the same, with a full or failing disk, a power cut, a damaged file and colleagues who save at once.
 - Size: test/large.py runs the main commands on 10,000 holds, and on holds of the largest size.

@@ -1,6 +1,7 @@
 // A terminal sends Alt and a key as Esc and that key. Each test starts from the sample, filled on
 // 7 January 2027.
 import system { FakeDisk }
+import extra/term_ui as ui
 import ./desk { Desk, down, escape, home, january_7, left, page_down, right, up }
 
 with Fs, Disk, FileInfo, FileControl = FakeDisk.new()
@@ -65,7 +66,7 @@ test "on any screen, an Alt key at most moves or edits within the text" {
   var shown = desk.press(screen.keys)
   expect screen.hint is none or shown.contains(screen.hint else "")
   (file, focus) = (copy Fs.files["book.json"], desk.session.focused_name())
-  selected = desk.selected_lines()
+  selected = ui.highlighted_text(desk.frame())
   for key in alt_keys() {
     after = desk.press(key)
     expect Fs.files["book.json"] == file and not desk.session.has_quit()
@@ -75,7 +76,13 @@ test "on any screen, an Alt key at most moves or edits within the text" {
       shown = after
     } else {
       expect after == shown
-      if screen.hint is none { expect desk.selected_lines() == selected }
+      if screen.hint is none { expect ui.highlighted_text(desk.frame()) == selected }
     }
   }
+}
+
+test "Alt-B, Alt-F, Alt-D and Alt-Backspace move by a word or cut one" {
+  var desk = Desk.new(january_7)
+  expect desk.press("se{alt("b")}Winter ").contains("Hospital Winter Gala")
+  expect desk.press("{alt("d")}Ball{home}{alt("f")}{alt("\x7f")}City").contains("City Winter Ball ")
 }

@@ -48,7 +48,9 @@ test "Space doesn't tick off the next client when a colleague has ticked off min
   mine.press("2")
   theirs.press("2 ")
   catch_up(edit mine)
-  mine.press(" ")
+
+  // An Alt key does nothing, so it isn't the key that's refused.
+  mine.press("{each("", "\x1bb", "\x1bq")} ")
   expect saved().events_to_call() == [EventId(3), EventId(4)]
 }
 

@@ -11,6 +11,7 @@ import extra/term_ui as ui
 import ./app { App }
 import ./book_file { BookFile }
 import ./floor { Day }
+import ./keyboard { AltEscape }
 import ./view
 
 // Nothing is written but by the save that looks for a colleague's change first.
@@ -29,9 +30,11 @@ fn today(local: Zone) -> Day { local.to_local(Clock.now()).date.day_number() }
 // Takes over the terminal, runs the view until it ends, and then puts the terminal back.
 fn run_on_screen(edit state: App, local: Zone) -> ui.Ending {
   (ending, received) = terminal.full_screen(time_to_stop, screen => with ScreenIo = screen.io() {
-    ui.run(edit state, view.options, (edit draft, edit provider) => with ui.View = edit provider {
-      view.show(edit draft, today(local))
-    })
+    with ScreenIo = AltEscape {} {
+      ui.run(edit state, view.options, (edit draft, edit provider) => with ui.View = edit provider {
+        view.show(edit draft, today(local))
+      })
+    }
   })
 
   // If a signal stopped the program, it exits by that signal once main has returned.

@@ -53,3 +53,11 @@ test "an Alt key doesn't close a form or quit" {
   expect main() == 0
   expect Fs.files.get("book.json") is some(saved) and saved.contains("Annex")
 }
+
+test "Esc by itself closes a form" {
+  run_as_written()
+  Stdin.after(1s, "nAnnex")
+  Stdin.after(2s, "\x1b")
+  Stdin.after(2100ms, "q")
+  expect main() == 0 and not Fs.files.has("book.json")
+}

@@ -24,7 +24,10 @@ part view/dialogs
 part view/help
 
 // With the mouse left alone, a phone number can be selected and copied.
-pub const options = ui.Options { uses_mouse: false, uses_alt: false }
+pub const options = ui.Options { uses_mouse: false }
+
+// With Alt, these move by a word or cut one.
+const word_keys: List<Key> = [:char('b'), :char('f'), :left, :right, :char('d'), :backspace]
 
 // How often to look for what colleagues have saved.
 const refresh_period = 2s
@@ -34,7 +37,9 @@ const columns_for_name = 100
 
 // This runs again after every key or timer, so change the state only inside a handler.
 pub fn show(edit state: App, today: Day) {
-  ui.intercept_keys(_ => {
+  ui.intercept_keys(event => {
+    // An Alt key does nothing, unless it's one that a text input knows. It even leaves the notice.
+    if event is :key(key, mods) and mods.has_alt { return not word_keys.has(key) }
     state.begin_key()
     false
   })

@@ -15,6 +15,7 @@ import time
 TODAY = int(time.time() // 86400)
 DATE = time.strftime("%Y-%m-%d", time.gmtime(TODAY * 86400))
 DOWN, RIGHT, PAGE_DOWN, END, CLEAR = "\x1b[B", "\x1b[C", "\x1b[6~", "\x1b[F", "\x15"
+ESCAPE = "\x1b[27u"  # Unlike a bare Esc, this can be typed ahead without making the next key Alt.
 
 
 def booking(hall, first_room, last_room, opens, days, setup_days):
@@ -86,7 +87,7 @@ def try_each_command(count):
     run("open", "")
     run("browse 30 keys", (DOWN + RIGHT + PAGE_DOWN) * 10)
     run("list and search the events", f"3{DOWN * 5}/event 1\r")
-    run("try a move", "mwdsSDW\x1b")
+    run("try a move", f"mwdsSDW{ESCAPE}")
     assert len(run("place a hold", "nNew\r")) == count + 1
     statuses = run("rerank, confirm and tick off", f"{DOWN}+cy ")
     assert statuses[1] == "bumped" and statuses[2] == "confirmed"
