@@ -379,3 +379,29 @@ test "nobody lapses by a tick that was undone" {
   desk = open_on(9)
   expect desk.press("5l").contains("nobody who is ahead was told in time") and not desk.is_asking()
 }
+
+// Returns the keys that fill in a form from its Hall on, for Ballroom A on a day of March 2027.
+fn in_march(day: Int) -> Text {
+  "{clear}Ballroom\t{clear}A\t{clear}2027-03-{day.zero_pad(2)}\t{clear}1\t{clear}0\r"
+}
+
+test "a deadline is at the top of a call that's taller than the screen" {
+  var desk = sample()
+  desk.press("nTenant\t\t\t{in_march(1)}")
+  for day in 2..=14 { desk.press("a{in_march(day)}") }
+  desk.press("cy1a{in_march(20)}nRival\t\t\t{in_march(20)}h\ry")
+  expect call_to(edit desk, "Tenant")[..4] == [
+    "Tenant",
+    "★ Still first in line.",
+    "Ballroom A, 20 Mar 2027",
+    "Challenged: sign or release by 10 Jan 2027.",
+  ]
+
+  // It's so when the selection comes down to it, too.
+  challenge(edit desk, "Job", 8)
+  expect call_to(edit desk, "Tenant").has("Challenged: sign or release by 10 Jan 2027.")
+
+  desk.session.resize((80, 60))
+  dates = call_to(edit desk, "Tenant").filter(line => line.starts_with("Ballroom"))
+  expect dates[1..] == List.filled_by(14, at => "Ballroom A, {at + 1} Mar 2027")
+}
