@@ -37,7 +37,7 @@ The ticket says that clearing makes no calls, and that a cleared event is gone f
 - A trade applies in every lane where the falling hold is ahead of the rising one. A hold that's in line between them keeps its rank, and the trade asks first, with its event, the rooms and days, and the calls that would follow. Any other trade is made at once, even across a bumped hold's old place.
 - A confirmed hold can move, but only onto floor that nobody else is in line for.
 - A client is on the call list while a hold's standing, rooms, days or deadline differ from what they last heard. A change that's put back before the call needs none, unless their tick was undone. Placing a hold makes no call to its own client.
-- Calls that give a deadline to meet come first, earliest first. Otherwise they're in order of date, whoever is owed the first offer.
+- Calls that give a deadline to meet come first, earliest first. Otherwise they're in order of date, whoever is owed the first offer. The holds within a call are in that order too, and those that have left the ladder come last.
 - If an event is on the call list when any of its holds is released, it stays there until it's ticked off, with its name, client and phone. The call gives the standing, rooms and days that the client last heard for each such hold, and the question before the release shows it. If the event isn't on the list, its client gets no call about the release, unless the hold has lapsed.
 - A released hold takes no floor, and shows only in that call. So does an event with no hold left, and Enter on its call says that there's nothing to show.
 - A hall can't be removed or divided again while a hold or a pending call names it. Halls' names differ by more than case.

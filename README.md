@@ -18,6 +18,8 @@ The Dental Congress leads in room B, but it isn't first, because the gala is ahe
 
 A client who's ready to sign can challenge. The holds ahead are then on notice, marked `!`, and their clients must sign or release by a deadline. Once that has passed, you can let the holds of those who were told in time lapse. Nothing lapses by itself.
 
+Within a call, the holds with a deadline to meet come first, earliest first. A tick covers the whole call, even a part that's below the screen, so read a long one with `i`.
+
 The book can't know whether a tick that you undo was a real call. So its client stays listed until you tick them off again, whatever is changed, undone or put back, and the call says how things stand now. The one limit is that undoing the placing of a hold drops the call about it.
 
 Events that are over can be cleared out in one step. That makes no calls, unless it changes the standing or deadline of a hold that stays. A call that you already owed to a cleared event stays until you tick it off.

@@ -74,11 +74,9 @@ pub spec fn is_in_doubt(calls: Calls, id: HoldId) -> Bool {
   any doubt in calls.doubts { doubt.id == id }
 }
 
-// Returns all that a hold's client may believe, ending with what they last heard. It's empty if the
-// hold isn't on the list.
+// Returns all that a listed hold's client may believe, ending with what they last heard.
 pub fn Calls.beliefs(self, id: HoldId) -> List<Position> {
-  heard = @last_heard.get(id) else return []
-  @doubts.filter(doubt => doubt.id == id).map(doubt => doubt.place) + [heard]
+  @doubts.filter(doubt => doubt.id == id).map(doubt => doubt.place) + [@last_heard[id]]
 }
 
 // What it means for an event to be on the list.
@@ -105,7 +103,8 @@ pub fn Calls.events(self, ladder: Ladder) -> List<EventId> {
   Set.of((held + released).sorted_by(((_, order)) => order).map(((event, _)) => event)).keys()
 }
 
-fn urgency(deadline: Day?, booking: Booking) -> (Int, Int) {
+// Sorts by deadline, with those that have none last, and then by date.
+pub fn urgency(deadline: Day?, booking: Booking) -> (Int, Int) {
   (if deadline is some(day) { day } else { latest_day + 1 }, booking.dates.opens)
 }
 

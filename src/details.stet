@@ -154,10 +154,13 @@ pub fn of_event(book: Book, event: EventId) -> List<Line> {
 // Returns whom to call about an event, and what to say. It corrects whatever they may believe.
 pub fn call(book: Book, event: EventId) -> List<Line> {
   var lines: List<Line> = [heading(book.events[event])], is_first_somewhere = false
-  for id in book.holds_of(event) {
+  listed = book.holds_of(event)
+    .filter(id => book.calls.last_heard.has(id))
+    .map(id => (id, calls.position(book.ladder, id)))
+
+  // The end of a long call is off the screen, so the deadlines come first.
+  for (id, now) in listed.sorted_by(((_, place)) => calls.urgency(place.deadline, place.booking)) {
     beliefs = book.calls.beliefs(id)
-    if beliefs.is_empty() { continue }
-    now = calls.position(book.ladder, id)
     heard = beliefs.last_where(each => each.is_released or each.standing != now.standing) else now
     was = if heard.is_released { none } else { some(heard.standing) }
     kind = look.of(now.standing)
