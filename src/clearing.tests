@@ -140,6 +140,26 @@ test "the question shows the call to a client whom clearing promotes" {
   expect desk.selected_lines()[1] == "★ Now first in line (was 2nd in line)."
 }
 
+// On 10 March 2026, Gala 2026 is ahead of Dentists, who have a hold a year later too.
+const returning_client = "g2026-03-10\rnGala 2026\rnDentists\ra\t\t{clear}2027-03-10\r3/2026\r"
+
+test "clearing makes no call about a day that's past" {
+  var desk = sample_on(7, after_keys: "{returning_client}{each("cy  ", "")}")
+  question = desk.press("3o\r")
+  expect question.contains("Clear 1 event") and question.contains("Gala 2026: ")
+  expect question.contains("Nobody will need a call.")
+  expect desk.press("y2").contains("Nobody needs a call.") and saved().events_to_call().is_empty()
+  expect not names_left().has("Gala 2026")
+  expect saved().holds_of(saved().events_matching("Dentists")[0]).size == 2
+}
+
+test "clearing a sale makes no call to offer the floor that it used" {
+  var desk = sample_on(10, after_keys: "cy    ")
+  expect named_in(desk.press("3o\r")) == ["Hospital Gala: ■ confirmed", "Job Fair: ○ 2nd in line"]
+  expect desk.press("y2").contains("Nobody needs a call.")
+  expect desk.press("u").contains("Undone: Cleared") and saved().events_to_call().is_empty()
+}
+
 test "a call that's owed to a cleared event stays, until it's ticked off" {
   var desk = sample_on(15, after_keys: "3/Jazz\rcy")
   question = desk.press("3o\r")
