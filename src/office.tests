@@ -238,14 +238,17 @@ fn Office.rerank(edit self, id: HoldId, choice: u8) -> Bool {
   true
 }
 
-// Returns the question, which has to show each call that the release would add or alter.
-fn Office.release(edit self, key: Str, holds: [HoldId]) -> ignorable Text {
+// Returns the question, which has to show each call that the release would add or alter. A clearing
+// has a cutoff.
+fn Office.release(edit self, key: Str, holds: [HoldId], cutoff: Day? = none) -> ignorable Text {
   before = copy @paper
   owners = holds.map(id => before.diary.entries[id].event)
   for at, id in holds {
     @paper.diary.erase(id)
     if before.to_call().has(owners[at]) { @paper.released[id] = owners[at] }
   }
+
+  if cutoff is some(date) { @paper.pass_over_the_past(before, date) }
 
   @desk.session.resize((80, 100))
   question = @desk.press(key)
@@ -387,6 +390,15 @@ fn Paper.last_day(self, event: Int) -> Int {
   cells.map(((_, _, day)) => day).max() else panic("an event has a hold")
 }
 
+// After a clearing, nobody has to be told the new standing of a hold that's bumped or over.
+fn Paper.pass_over_the_past(edit self, before: Paper, cutoff: Day) {
+  for id, entry in copy @diary.entries {
+    is_past = entry.is_bumped or entry.cells.all(((_, _, day)) => day < cutoff)
+    was_owed = before.untold(entry.event).has(id)
+    if is_past and not was_owed and @deadline(id) == before.deadline(id) { @told[id] = @truth(id) }
+  }
+}
+
 // The date is counted from the first day that an event ends, so that some events usually stay.
 fn Office.clear_out(edit self, days: DaysAhead) -> Bool {
   before = copy @paper
@@ -400,7 +412,7 @@ fn Office.clear_out(edit self, days: DaysAhead) -> Bool {
     return false
   }
 
-  question = @release(keys, going.flat_map(event => before.diary.of_event(event)))
+  question = @release(keys, going.flat_map(event => before.diary.of_event(event)), cutoff)
   expect question.contains("Clear {going.size} event")
   for event in before.events() {
     (mark, standing) = badge(before.worst_standing(event))
@@ -670,6 +682,40 @@ test "clearing a crowded hall agrees with the work on paper" (
     office.undo()
     office.check_file()
   }
+}
+
+// A run of any actions seldom clears an event from in front of a client who is up to date.
+test "clearing in front of returning clients agrees with the work on paper" (
+  opening: [(Wanted, Bool); 5],
+  before_calls: [Action; 2],
+  is_sale: Bool,
+  calls: [u8; 4],
+  days: DaysAhead,
+) {
+  Fs.files["book.json"] = two_halls().encode()
+  var office = Office { desk: Desk.new(), idle_desk: Desk.new() }
+  for at, (wanted, returns) in opening {
+    early = Wanted {
+      ..wanted,
+      hall_choice: 0,
+      opens: 1,
+      days: if at == 0 { 1 } else { wanted.days },
+    }
+
+    office.act(:step(:place(at + 1, early)))
+    if returns and at > 0 {
+      office.act(:step(:place(at + 1, Wanted { ..wanted, opens: 5, setup_days: 0 })))
+    }
+  }
+
+  office.act(if is_sale { :step(:confirm(1)) } else { :challenge(calls[0], 1) })
+  for action in before_calls { office.act(action) }
+  for call in calls { office.act(:phone(call)) }
+  office.act(:clear_out(max(days, 1)))
+  office.check_file()
+  office.check_screens()
+  office.undo()
+  office.check_file()
 }
 
 type Undos = Int where 1 <= it <= 6
