@@ -1,17 +1,15 @@
 # Notes
 
 ## Open questions for the owner
-The ticket says that clearing makes no calls, and that a cleared event is gone from every tab. In two cases that would break rule 5 or 8, so there the rules win, and the question shows the calls.
-
-1. **Should a client who stays be called if clearing changes their standing or deadline?** Here they are. On 10 January the sample's gala is over but the congress isn't, and clearing the gala makes it first. The other ways are to promote it silently, or to keep the gala until the congress is over too.
-2. **Should clearing drop a call that I still owe to a cleared event?** Here it doesn't. The holds go, but the client stays on the Calls tab and in the file until I tick them off. The call says "Released", even if the event took place.
+1. **Should clearing drop a call that I still owe to a cleared event?** Here it doesn't. The holds go, but the client stays on the Calls tab and in the file until I tick them off. The call says "Released", even if the event took place.
+2. **Should a call that I already owe about a bumped hold keep its words, when the sale is cleared?** The ticket says that such calls "are as before", which I took to mean that they work as they did. So the call gives the hold's new standing, "The space they lost is open again. Offer a new place in line.", even if those days are past. The other way is to go on saying "Bumped".
 
 ## Rules that must always hold
 1. Two confirmed events never share any floor on the same day, setup days included.
 2. A hold is called first only if it leads for every room and day that it needs, and I see everyone who stands ahead of it.
 3. Confirming or releasing an event never changes the order of the holds that remain in line, or that of the bumped holds among themselves.
 4. Nobody jumps the line. A hold joins each lane at the back, and passes another only when I rerank it. A trade never passes a third hold unless I was shown that hold and said yes.
-5. Every client whose standing has changed is on my list to call, until I tick them off. A release never takes its own client off that list.
+5. Every client whose standing has changed is on my list to call, until I tick them off, with the one exception in rule 15. A release never takes its own client off that list.
 6. A change that the screen shows as made is saved, and never overwrites a colleague's.
 7. No hold lapses unless it's ahead of the challenger, its deadline has passed, and its client was told in time.
 8. Every client whose deadline is set, changed or lifted, or whose hold lapses, is on my list to call until I tick them off.
@@ -21,6 +19,7 @@ The ticket says that clearing makes no calls, and that a cleared event is gone f
 12. One undo brings back every cleared event, with each hold in its old places.
 13. A client whose tick I undo stays listed until I tick them off again, unless I undo the placing of their hold.
 14. No Alt key changes the book, closes a form or quits.
+15. Clearing makes no new call about a hold that's bumped or ended before my date, unless its deadline changes.
 
 ## Other rules that a user would notice
 - A hall divides into 1 to 26 rooms in a row, lettered from A. A hold takes neighboring rooms of one hall, for 1 to 366 days and 0 to 366 setup days. Other shapes are several holds of one event. Past dates are allowed.
@@ -67,5 +66,6 @@ The ticket says that clearing makes no calls, and that a cleared event is gone f
 ### Clearing
 - `o` asks for a date, today or earlier, and offers today. It clears each event whose holds all ended before that date, whatever their standing and whatever the search shows, along with its challenge. The halls stay.
 - The question counts the events, and names each with its standing, in the order of the Events tab. If there are none, the date is refused with the reason, and I can type another.
-- Clearing makes no call to a cleared event. For a call that's already owed to one, and for the holds that remain, it counts as a release.
+- Clearing makes no call to a cleared event. For a call that's already owed to one, it counts as a release.
+- A hold that stays may show a new standing. If that makes no call, its client is taken to know it, so a later call starts from there. A hold that's already on the call list is treated as after any other change.
 - An event with no hold left, which shows only in its call, isn't counted or cleared.

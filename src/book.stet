@@ -2,8 +2,8 @@
 import json { Json }
 import unicode
 import ./calls {
-  Calls, Position, Release, Told, believes, has_only_news, is_at, is_listed, is_new_release,
-  is_noted, is_told_in_time, recalls_warnings, spares_newcomers, warns_everyone,
+  Calls, Cause, Position, Release, Told, believes, has_only_news, is_at, is_housekeeping, is_listed,
+  is_new_release, is_noted, is_told_in_time, recalls_warnings, spares_newcomers, warns_everyone,
 }
 import ./floor { Booking, Day, HallId, Lane, Space, max_rooms, needs }
 import ./ladder {
@@ -50,6 +50,14 @@ pub type Change =
   | lapse(challenger: EventId, today: Day)
   | clear(cutoff: Day)
   | tick_off(EventId, today: Day)
+
+fn cause_of(change: Change) -> Cause {
+  match change {
+    :lapse(_, _) => :lapse
+    :clear(cutoff) => :clearing(cutoff)
+    else => :other
+  }
+}
 
 pub type HallRefusal = name_taken | in_use
 
@@ -261,7 +269,7 @@ pub fn Book.after(self, change: Change) -> Book {
   var next = copy self
   next.apply(change)
   spec applied = next
-  next.calls.follow(@ladder, next.ladder, is_lapse: change is :lapse(_, _))
+  next.calls.follow(@ladder, next.ladder, cause_of(change))
   prove every release in next.calls.releases {
     applied.calls.releases.has(release)
       or (@ladder.holds.get(release.id) is some(was)

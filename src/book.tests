@@ -215,7 +215,7 @@ test "an event with a later hold keeps its earlier one too" {
   expect book.after(:clear(each(12, 20, 21))).ladder.holds.keys() == [HoldId(1), HoldId(3)]
 }
 
-test "clearing lists a client who stays, if it changes their standing" {
+test "clearing lists a client who stays if it promotes them, but not if they were bumped" {
   expect two_events().after(:clear(11)).events_to_call() == [EventId(2)]
 
   reopened = two_events()
@@ -223,7 +223,35 @@ test "clearing lists a client who stays, if it changes their standing" {
     .after(:tick_off(EventId(1), 1))
     .after(:tick_off(EventId(2), 1))
     .after(:clear(11))
-  expect reopened.standing_of(EventId(2)) == :reopened and reopened.events_to_call() == [EventId(2)]
+  expect reopened.standing_of(EventId(2)) == :reopened and reopened.events_to_call().is_empty()
+}
+
+// Expo is behind Gala on day 10, and has a hold on day 30 too.
+fn returning() -> Book {
+  book_of([("Gala", booking("A", 10, 1)), ("Expo", booking("A", 10, 2))])
+    .after(:add_hold(EventId(2), booking("A", 30, 1)))
+}
+
+test "a promotion by clearing is news up to the hold's last day" {
+  expect returning().after(:clear(11)).events_to_call() == [EventId(2)]
+  expect returning().after(:clear(12)).events_to_call().is_empty()
+}
+
+test "clearing lists a hold that's over, only if its deadline changes" {
+  book = returning().after(:add_event(Event { name: "Fair" }, booking("A", 10, 1)))
+  told = book
+    .after(:challenge(EventId(3), 5))
+    .after(:tick_off(EventId(1), 1))
+    .after(:tick_off(EventId(2), 1))
+  expect told.after(:clear(12)).events_to_call() == [EventId(2)]
+
+  kept = told.after(:add_hold(EventId(3), booking("B", 30, 1))).after(:clear(12))
+  expect kept.events_to_call().is_empty() and kept.calls.told_in_time(kept.ladder, HoldId(2))
+}
+
+test "clearing keeps a call that's owed about a hold that's over" {
+  book = returning().after(:confirm(EventId(1))).after(:tick_off(EventId(1), 1))
+  expect book.events_to_call() == [EventId(2)] and book.after(:clear(12)).calls == book.calls
 }
 
 test "clearing a challenger lists a client who stays, as it lifts their deadline" {

@@ -1,7 +1,7 @@
 // The clients to call. A hold is on the list for as long as it differs from what its client last
 // heard, so the list is never out of date and nobody is on it twice for one hold. A hold that's
 // released while its event is on the list, that lapses or whose tick is undone stays there until
-// it's ticked off.
+// it's ticked off. Only clearing can change a standing without a call.
 import json { Json }
 import ./floor { Booking, Day, latest_day }
 import ./ladder {
@@ -247,20 +247,23 @@ pub fn Calls.recall(edit self, ladder: Ladder, told: [Told]) {
   }
 }
 
+// The kinds of change that have rules of their own for calls.
+pub type Cause = lapse | clearing(cutoff: Day) | other
+
 // The hold has lapsed, or gone while its event was on the list, and this is what its client last
 // heard of it.
 pub spec fn is_new_release(
   calls: Calls,
   before: Ladder,
   after: Ladder,
-  is_lapse: Bool,
+  cause: Cause,
   release: Release,
 ) -> Bool {
   before.holds.get(release.id) is some(hold)
     and hold.event == release.event
     and not after.holds.has(release.id)
-    and (is_lapse or is_listed(calls, before, release.event))
-    and (if is_lapse {
+    and (cause is :lapse or is_listed(calls, before, release.event))
+    and (if cause is :lapse {
       has_deadline(before, release.id, release.missed)
     } else {
       release.missed is none
@@ -268,25 +271,26 @@ pub spec fn is_new_release(
     and believes(calls, before, release.id, release.heard)
 }
 
-fn Calls.new_releases(self, before: Ladder, after: Ladder, is_lapse: Bool) -> List<Release> {
+fn Calls.new_releases(self, before: Ladder, after: Ladder, cause: Cause) -> List<Release> {
   claim every release: Release {
-    result.has(release) == is_new_release(self, before, after, is_lapse, release)
+    result.has(release) == is_new_release(self, before, after, cause, release)
   }
 
   claim every id, hold in before.holds {
-    if not after.holds.has(id) and (is_lapse or is_listed(self, before, hold.event)) {
+    if not after.holds.has(id) and (cause is :lapse or is_listed(self, before, hold.event)) {
       any release in result { release.id == id }
     }
   }
 
   listed = @events(before)
-  gone = before.holds.keys()
-    .filter(id => not after.holds.has(id) and (is_lapse or listed.has(before.holds[id].event)))
+  gone = before.holds.keys().filter(
+    id => not after.holds.has(id) and (cause is :lapse or listed.has(before.holds[id].event))
+  )
   var releases = List<Release>()
   for at, id in gone {
     invariant every release: Release {
       releases.has(release)
-        == (gone[..at].has(release.id) and is_new_release(self, before, after, is_lapse, release))
+        == (gone[..at].has(release.id) and is_new_release(self, before, after, cause, release))
     }
 
     invariant every done in gone[..at] {
@@ -294,7 +298,7 @@ fn Calls.new_releases(self, before: Ladder, after: Ladder, is_lapse: Bool) -> Li
     }
 
     heard = @last_heard.get(id) else position(before, id)
-    missed = if is_lapse { before.deadline(id) } else { none }
+    missed = if cause is :lapse { before.deadline(id) } else { none }
     releases.push(Release { id, event: before.holds[id].event, heard, missed })
   }
 
@@ -309,11 +313,41 @@ pub spec fn spares_newcomers(before: Ladder, after: Ladder) -> Bool {
   }
 }
 
-pub fn Calls.follow(edit self, before: Ladder, after: Ladder, is_lapse: Bool = false) {
-  // **Nobody is left out.** No client is taken to know of the change.
+// The one change of standing that isn't news: clearing made it, to a hold that's bumped or over and
+// isn't on the list, and left its deadline alone.
+pub spec fn is_housekeeping(
+  calls: Calls,
+  before: Ladder,
+  after: Ladder,
+  cause: Cause,
+  id: HoldId,
+) -> Bool {
+  cause is :clearing(cutoff)
+    and not calls.last_heard.has(id)
+    and before.holds.get(id) is some(hold)
+    and (hold.status is :bumped or hold.booking.dates.opens + hold.booking.dates.days <= cutoff)
+    and any deadline: Day? {
+      has_deadline(before, id, deadline) and has_deadline(after, id, deadline)
+    }
+}
+
+fn Calls.needs_no_call(self, before: Ladder, after: Ladder, cause: Cause, id: HoldId) -> Bool {
+  claim result == is_housekeeping(self, before, after, cause, id)
+
+  :clearing(cutoff) = cause else return false
+  hold = before.holds[id]
+  not @last_heard.has(id)
+    and (hold.status is :bumped or hold.booking.dates.last_day() < cutoff)
+    and before.deadline(id) == after.deadline(id)
+}
+
+pub fn Calls.follow(edit self, before: Ladder, after: Ladder, cause: Cause = :other) {
+  // **Nobody is left out.** No client is taken to know of the change, unless it's housekeeping.
   claim every id, _ in after.holds {
     every place: Position {
-      if before.holds.has(id) {
+      if is_housekeeping(old self, before, after, cause, id) {
+        not @last_heard.has(id)
+      } else if before.holds.has(id) {
         believes(self, after, id, place) == believes(old self, before, id, place)
       }
     }
@@ -321,16 +355,15 @@ pub fn Calls.follow(edit self, before: Ladder, after: Ladder, is_lapse: Bool = f
 
   claim every release: Release {
     @releases.has(release)
-      == ((old @releases).has(release)
-        or is_new_release(old self, before, after, is_lapse, release))
+      == ((old @releases).has(release) or is_new_release(old self, before, after, cause, release))
   }
 
   claim every id, hold in before.holds {
-    if not after.holds.has(id) and (is_lapse or is_listed(old self, before, hold.event)) {
+    if not after.holds.has(id) and (cause is :lapse or is_listed(old self, before, hold.event)) {
       any release in @releases {
         release.id == id
           and release.event == hold.event
-          and (not is_lapse or has_deadline(before, id, release.missed))
+          and (cause is not :lapse or has_deadline(before, id, release.missed))
       }
     }
   }
@@ -358,12 +391,13 @@ pub fn Calls.follow(edit self, before: Ladder, after: Ladder, is_lapse: Bool = f
     warns_everyone(self, after)
   }
 
-  @releases.append(@new_releases(before, after, is_lapse))
+  changed =
+    changed_positions(before, after).filter(id => not @needs_no_call(before, after, cause, id))
+  @releases.append(@new_releases(before, after, cause))
   @warnings.retain((id, _) => after.holds.has(id))
   @doubts.retain(doubt => after.holds.has(doubt.id))
   @last_heard.retain((id, _) => after.holds.has(id))
   spec kept = @last_heard
-  changed = changed_positions(before, after)
   for at, id in changed {
     invariant every each: HoldId {
       changed[..at].has(each) or @last_heard.get(each) == kept.get(each)

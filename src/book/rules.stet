@@ -153,10 +153,11 @@ spec fn has_placed(before: Book, after: Book, event: Event, booking: Booking) ->
 }
 
 // **Nobody is left off the call list.** What a client is taken to know changes only when they're
-// ticked off.
+// ticked off, or by housekeeping.
 spec fn keeps_calls(before: Book, after: Book, change: Change) -> Bool {
   every id, hold in after.ladder.holds {
-    if change is :tick_off(event, _) and event == hold.event {
+    if (change is :tick_off(event, _) and event == hold.event)
+        or is_housekeeping(before.calls, before.ladder, after.ladder, cause_of(change), id) {
       not after.calls.last_heard.has(id)
     } else {
       not before.ladder.holds.has(id) or every place: Position {
@@ -203,13 +204,7 @@ spec fn keeps_releases(before: Book, after: Book, change: Change) -> Bool {
     stays = before.calls.releases.has(release) and not is_ticked_off
     after.calls.releases.has(release)
       == (stays
-        or is_new_release(
-          before.calls,
-          before.ladder,
-          after.ladder,
-          change is :lapse(_, _),
-          release,
-        ))
+        or is_new_release(before.calls, before.ladder, after.ladder, cause_of(change), release))
   }
 }
 
@@ -254,7 +249,8 @@ pub spec fn restores(earlier: Book, told: [Told], book: Book) -> Bool {
     }
 }
 
-// The harm that must never happen: a client's hold changes, and nobody is told to call them.
+// The harm that must never happen: a client's hold changes, and nobody is told to call them. The
+// one exception is a hold that's bumped or over, when others are cleared.
 pub proof fn no_client_is_left_in_the_dark(
   before: Book,
   change: Change,
@@ -262,6 +258,9 @@ pub proof fn no_client_is_left_in_the_dark(
   told: Position,
 ) {
   require is_at(before.ladder, id, told), not before.calls.last_heard.has(id)
+  require if change is :clear(cutoff) {
+    before.ladder.holds[id].status is not :bumped and told.booking.dates.last_day() >= cutoff
+  }
 
   claim if before.after(change) returns after {
     if after.ladder.holds.has(id) and not is_at(after.ladder, id, told) {
