@@ -170,6 +170,37 @@ test "a call that's owed to a cleared event stays, until it's ticked off" {
   expect names_left() == ["Boat Show"]
 }
 
+// Returns what the calls on a screen say of each hold that has left the ladder.
+fn farewells(screen: Str) -> List<Text> {
+  screen.split_text("│").filter(line => line.contains(" (was ")).map(line => "{line.trim()}")
+}
+
+test "a call about a cleared hold says that it's over, and an earlier release keeps its words" {
+  var desk = sample_on(13, after_keys: "cy3/Wedding\rry")
+  desk.session.resize((80, 40))
+  expected: List<Text> = [
+    "Over and cleared (was first in line).",
+    "Over and cleared (was 2nd in line).",
+    "Over and cleared (was first in line).",
+    "Over and cleared (was 2nd in line).",
+  ]
+  expect farewells(desk.press("3o\r")) == expected
+  desk.press("y")
+
+  desk = open_on(13)
+  expect farewells(desk.press("2")).sorted()
+    == (expected + ["Released (was 3rd in line)."]).sorted()
+  expect desk.selected_lines()[..2] == ["Hospital Gala · Ines Duarte · 555-0101", expected[0]]
+  expect desk.press("    ").contains("Nobody needs a call.")
+}
+
+test "a client who may have heard of a clearing isn't said to have been released" {
+  var desk = sample_on(13, after_keys: "cy")
+  expect desk.press("3o\ry{down}{down} uu").contains("Undone: Cleared")
+  expect desk.selected_lines()[..2]
+    == ["Chess Open · Mira Levin · 555-0103", "★ Now first in line (was over and cleared)."]
+}
+
 test "a yes clears nothing if a colleague has changed the book since the question" {
   var mine = sample_on(13), theirs = open_on(13)
   mine.press("3o\r")
