@@ -13,7 +13,13 @@ import ./samples { EventNumber, Step, Wanted, lane, pick, two_halls }
 
 with Fs, Disk, FileInfo, FileControl = FakeDisk.new()
 
-data News { booking: Booking, standing: Standing, is_released: Bool = false, deadline: Day? = none }
+data News {
+  booking: Booking,
+  standing: Standing,
+  is_released: Bool = false,
+  is_cleared: Bool = false,
+  deadline: Day? = none,
+}
 
 // A line in the phone log. It has no day if its tick was undone.
 data Said { id: HoldId, news: News, day: Day? }
@@ -32,6 +38,7 @@ data Paper {
   challenges: Map<Int, Day> = Map(),
   // The deadline of each released hold that lapsed.
   missed: Map<HoldId, Day?> = Map(),
+  cleared: Set<HoldId> = Set(),
 }
 
 fn Paper.ahead_of(self, event: Int) -> List<HoldId> {
@@ -67,7 +74,10 @@ fn Paper.can_wait(self, event: Int) -> Bool {
 }
 
 fn Paper.truth(self, id: HoldId) -> News {
-  if @released.has(id) { return News { ..@told[id], is_released: true } }
+  if @released.has(id) {
+    return News { ..@told[id], is_released: true, is_cleared: @cleared.has(id) }
+  }
+
   News { booking: @bookings[id], standing: @diary.standing(id), deadline: @deadline(id) }
 }
 
@@ -248,7 +258,10 @@ fn Office.release(edit self, key: Str, holds: [HoldId], cutoff: Day? = none) -> 
     if before.to_call().has(owners[at]) { @paper.released[id] = owners[at] }
   }
 
-  if cutoff is some(date) { @paper.pass_over_the_past(before, date) }
+  if cutoff is some(date) {
+    @paper.cleared.extend(holds)
+    @paper.pass_over_the_past(before, date)
+  }
 
   @desk.session.resize((80, 100))
   question = @desk.press(key)
@@ -570,10 +583,19 @@ fn Office.check_call(edit self, event: Int) {
   marks = @paper.untold(event).map(id => badge(@paper.diary.standing(id)).0)
   for mark in ["■", "★", "○", "×"] { expect call.count(mark) == marks.count(each => each == mark) }
   expect names_after("Offer it first to", call) == @paper.first_offers(@paper.untold(event))
-  released =
-    @paper.released_of(event).map(id => "Released (was {badge(@paper.told[id].standing).1}).")
-  expect @desk.selected_lines().filter(line => line.starts_with("Released")).sorted()
-    == released.sorted()
+  farewells = @paper.released_of(event).map(id => {
+    fate = if @paper.cleared.has(id) { "Over and cleared" } else { "Released" }
+    "{fate} (was {badge(@paper.told[id].standing).1})."
+  })
+
+  expect @desk.selected_lines()
+      .filter(line => line.starts_with("Released") or line.starts_with("Over"))
+      .sorted()
+    == farewells.sorted()
+  beliefs = @paper.untold(event).flat_map(id => @paper.beliefs(id))
+  expect not call.contains("(was released)")
+    or beliefs.any(news => news.is_released and not news.is_cleared)
+  expect not call.contains("(was over and cleared)") or beliefs.any(news => news.is_cleared)
   expect call.count("Moved from") == @paper.untold(event)
     .count(id => @paper.beliefs(id).any(news => news.booking != @paper.bookings[id]))
   expect call.count("Still ") == @paper.untold(event).count(id => {
