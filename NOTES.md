@@ -1,8 +1,7 @@
 # Notes
 
 ## Open questions for the owner
-1. **Should clearing drop a call that I still owe to a cleared event?** Here it doesn't. The holds go, but the client stays on the Calls tab and in the file until I tick them off. The call says "Released", even if the event took place.
-2. **Should a call that I already owe about a bumped hold keep its words, when the sale is cleared?** The ticket says that such calls "are as before", which I took to mean that they work as they did. So the call gives the hold's new standing, "The space they lost is open again. Offer a new place in line.", even if those days are past. The other way is to go on saying "Bumped".
+1. **Should a call that I already owe about a bumped hold keep its words, when the sale is cleared?** The ticket says that such calls "are as before", which I took to mean that they work as they did. So the call gives the hold's new standing, "The space they lost is open again. Offer a new place in line.", even if those days are past. The other way is to go on saying "Bumped".
 
 ## Rules that must always hold
 1. Two confirmed events never share any floor on the same day, setup days included.
@@ -66,6 +65,6 @@
 ### Clearing
 - `o` asks for a date, today or earlier, and offers today. It clears each event whose holds all ended before that date, whatever their standing and whatever the search shows, along with its challenge. The halls stay.
 - The question counts the events, and names each with its standing, in the order of the Events tab. If there are none, the date is refused with the reason, and I can type another.
-- Clearing makes no call to a cleared event. For a call that's already owed to one, it counts as a release.
+- Clearing makes no call to a cleared event. For a call that's already owed to one, it counts as a release, but each hold that it takes reads "Over and cleared (was first in line).", with the standing that the client last heard. A hold that was released or lapsed earlier keeps its words. If that call is ticked off and the clearing is undone, the next call's "was" is "over and cleared".
 - A hold that stays may show a new standing. If that makes no call, its client is taken to know it, so a later call starts from there. A hold that's already on the call list is treated as after any other change.
 - An event with no hold left, which shows only in its call, isn't counted or cleared.

@@ -22,7 +22,7 @@ Within a call, the holds with a deadline to meet come first, earliest first. A t
 
 The book can't know whether a tick that you undo was a real call. So its client stays listed until you tick them off again, whatever is changed, undone or put back, and the call says how things stand now. The one limit is that undoing the placing of a hold drops the call about it.
 
-Events that are over can be cleared out in one step. That makes a call only if it changes the deadline of a hold that stays, or promotes one that runs to your date or later. A hold that's bumped or has ended may show a new standing, with no call. A call that you already owed to a cleared event stays until you tick it off.
+Events that are over can be cleared out in one step. That makes a call only if it changes the deadline of a hold that stays, or promotes one that runs to your date or later. A hold that's bumped or has ended may show a new standing, with no call. A call that you already owed to a cleared event stays until you tick it off, and says "Over and cleared".
 
 | Key | What it does |
 |-|-|

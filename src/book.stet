@@ -298,8 +298,11 @@ pub fn Book.news_for(self, event: EventId) -> List<Told> {
   held = @holds_of(event)
     .filter(id => @calls.last_heard.has(id))
     .map(id => Told { id, place: calls.position(@ladder, id) })
-  released = @releases_of(event)
-    .map(release => Told { id: release.id, place: Position { ..release.heard, is_released: true } })
+  released = @releases_of(event).map(release => Told {
+    id: release.id,
+    place: Position { ..release.heard, is_released: true, is_cleared: release.is_cleared },
+  })
+
   held + released
 }
 

@@ -16,11 +16,14 @@ pub data Position {
   standing: Standing,
   is_released: Bool = false,
   deadline: Day? = none,
+  // They've heard that it was clearing that released it.
+  is_cleared: Bool = false,
 }
 
 pub spec fn is_at(ladder: Ladder, id: HoldId, place: Position) -> Bool {
   ladder.holds.get(id) is some(hold)
     and not place.is_released
+    and not place.is_cleared
     and hold.booking == place.booking
     and has_standing(ladder.holds, id, place.standing)
     and has_deadline(ladder, id, place.deadline)
@@ -43,7 +46,13 @@ pub fn position(ladder: Ladder, id: HoldId) -> Position {
 
 // A hold that has left the ladder, and whose client hasn't been told. If it lapsed, `missed` is its
 // deadline.
-pub data Release { id: HoldId, event: EventId, heard: Position, missed: Day? = none }
+pub data Release {
+  id: HoldId,
+  event: EventId,
+  heard: Position,
+  missed: Day? = none,
+  is_cleared: Bool = false,
+}
 
 // The deadline that a hold's client was last given in a call that's ticked off, and the day that
 // they first heard it.
@@ -268,6 +277,7 @@ pub spec fn is_new_release(
     } else {
       release.missed is none
     })
+    and release.is_cleared == (cause is :clearing(_))
     and believes(calls, before, release.id, release.heard)
 }
 
@@ -299,7 +309,8 @@ fn Calls.new_releases(self, before: Ladder, after: Ladder, cause: Cause) -> List
 
     heard = @last_heard.get(id) else position(before, id)
     missed = if cause is :lapse { before.deadline(id) } else { none }
-    releases.push(Release { id, event: before.holds[id].event, heard, missed })
+    is_cleared = cause is :clearing(_)
+    releases.push(Release { id, event: before.holds[id].event, heard, missed, is_cleared })
   }
 
   releases

@@ -162,11 +162,10 @@ pub fn call(book: Book, event: EventId) -> List<Line> {
   for (id, now) in listed.sorted_by(((_, place)) => calls.urgency(place.deadline, place.booking)) {
     beliefs = book.calls.beliefs(id)
     heard = beliefs.last_where(each => each.is_released or each.standing != now.standing) else now
-    was = if heard.is_released { none } else { some(heard.standing) }
     kind = look.of(now.standing)
     lines.push([
       Run {
-        text: "  {kind.mark} {words.news(was, now.standing)}",
+        text: "  {kind.mark} {words.news(heard, now.standing)}",
         style: Style { color: kind.color },
       },
     ])
@@ -181,11 +180,9 @@ pub fn call(book: Book, event: EventId) -> List<Line> {
   }
 
   for release in book.releases_of(event) {
+    fate = if release.is_cleared { "Over and cleared" } else { "Released" }
     lines.push([
-      Run {
-        text: "  Released (was {words.standing(release.heard.standing)}).",
-        style: look.warning,
-      },
+      Run { text: "  {fate} (was {words.standing(release.heard.standing)}).", style: look.warning },
     ])
     lines.push([Run { text: "    {words.booking(book, release.heard.booking)}" }])
     if release.missed is some(deadline) {

@@ -527,6 +527,7 @@ fn as_news(heard: Position) -> News {
     booking: heard.booking,
     standing: heard.standing,
     is_released: heard.is_released,
+    is_cleared: heard.is_cleared,
     deadline: heard.deadline,
   }
 }

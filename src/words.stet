@@ -2,6 +2,7 @@
 import time
 import zone
 import ./book { Book, HallRefusal, LapseRefusal, Progress, Reprieve }
+import ./calls { Position }
 import ./floor { Booking, Dates, Day, Lane, Room, Space }
 import ./ladder { HoldId, Refusal, Standing }
 
@@ -102,12 +103,19 @@ pub fn progress(of_challenge: Progress) -> Text {
   }
 }
 
-// What to tell a client who last heard one thing, now that another is so. `heard` is none if they
-// heard of a release that has since been undone.
-pub fn news(heard: Standing?, now: Standing) -> Text {
-  was = heard.map(standing) else "released"
+// What to tell a client who last heard one thing, now that another is so. They may have heard of a
+// release or a clearing that has since been undone.
+pub fn news(heard: Position, now: Standing) -> Text {
+  was: Text = if heard.is_cleared {
+    "over and cleared"
+  } else if heard.is_released {
+    "released"
+  } else {
+    standing(heard.standing)
+  }
+
   match now {
-    _ if heard == now => "Still {standing(now)}."
+    _ if heard.standing == now and not heard.is_released => "Still {standing(now)}."
     :confirmed => "Confirmed."
     :bumped => "Bumped: the space is sold. Offer another."
     :reopened => "The space they lost is open again. Offer a new place in line."

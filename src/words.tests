@@ -21,6 +21,7 @@ test "lanes are described as blocks, which leave out the gaps" {
 }
 
 test "the news says what has changed" {
-  expect news(:behind(3), :first) == "Now first in line (was 3rd in line)."
-  expect news(:behind(3), :behind(3)) == "Still 3rd in line."
+  heard = Position { booking: samples.booking("A", 10, 1), standing: :behind(3) }
+  expect news(heard, :first) == "Now first in line (was 3rd in line)."
+  expect news(heard, :behind(3)) == "Still 3rd in line."
 }
