@@ -60,15 +60,16 @@ The proofs don't rule out a panic. Overflow and lookups by id are checked as the
 - A lane's bumped holds are listed in the order of their old places. Those that are owed an offer before one of them are exactly the holds that are open again and come before it on that floor.
 - A new or moved hold is last in each lane that it joins, and keeps its place in each that it stays in. A trade of ranks swaps just those two holds.
 
-**Every change to the book** (src/book.stet, src/book/ and src/calls.stet). Undo isn't one of these, and has its own rules below. What a client "last heard" is what the book has noted, and after an undo that may come from a tick that was a slip.
+**Every change to the book** (src/book.stet, src/book/ and src/calls.stet). Undo isn't one of these, and has its own rules below. What a client "last heard" is what the book has noted. After an undo that may come from a tick that was a slip, and after a clearing it may be a new standing that made no call.
 
 - Nobody passes a hold that stays in its lane, except by a trade of ranks. That puts the rising hold ahead of the falling one wherever they meet, and alters no other hold, though they may pass one that's between them.
 - Bumped holds keep their order among themselves in every lane, as they're bumped and for as long as they stay so.
 - A hold is released, moved or confirmed exactly when the change asks for that. None appears that wasn't asked for. One is bumped only when an event that overlaps it is confirmed, and is back in line exactly when it's moved or put back.
 - A new event is refused exactly when some of its floor is sold, and otherwise gets its hold. An event's name, client and phone number change only when it's edited.
-- When a hold's standing, rooms, days or deadline change, its event is on the call list until it's ticked off, or the hold is again as its client last heard. A tick clears just that event.
-- No change makes a call with nothing new to say about a hold that's on the ladder, except to repeat a deadline that no tick has on record.
-- A released hold goes on the call list exactly if it lapsed or its event was on it, with what its client last heard, and stays until that event is ticked off. The event keeps its name, client and phone number.
+- When a hold's standing, rooms, days or deadline change, its event is on the call list until it's ticked off, or the hold is again as its client last heard. The one exception is under Clearing. A tick clears just that event.
+- Once undo has noted that a client's tick was undone, no change takes them off the list but another tick, even if their hold is put back, released or cleared.
+- No change makes a call with nothing new to say about a hold that's on the ladder, except to repeat a deadline that no tick has on record, or to keep a client listed whose tick was undone.
+- A released hold goes on the call list exactly if it lapsed or its event was on it, with what its client last heard, and stays until that event is ticked off. It's marked as cleared exactly if clearing took it. The event keeps its name, client and phone number.
 - A change that names the book's own rooms and events leaves its halls, events, holds and calls matching up, as a file's have to.
 
 **Challenges** (src/ladder/challenges.stet, src/book/ and src/calls.stet), for the date that each change is given as today
@@ -84,7 +85,8 @@ The proofs don't rule out a panic. Overflow and lookups by id are checked as the
 
 - It takes off the ladder exactly the events whose holds all ended before the date, and is refused exactly when there are none. The halls stay.
 - An event that needs any floor on or after that date keeps every hold, and its name, client and phone number.
-- The holds that stay keep their rooms, days and order. Their standing or deadline can change, even on days that are past, and that makes a call.
+- The holds that stay keep their rooms, days and order. Their standing or deadline can change, even on days that are past.
+- If a hold that stays is bumped or ended before the date, and isn't on the call list, clearing lists it exactly if its deadline changes. For any other hold that stays, the usual rule for calls holds.
 - Unless a call was already owed to it, a cleared event leaves the book with its challenge, and gets no call.
 - Its question is for just that clearing, with a date of today or earlier, and names every event that goes. While a question is open, the check for a colleague's changes alters nothing.
 - The book from just before it is kept as the next step to undo. That `u` then succeeds is only tested. Undo ends when you quit or a colleague saves, and the cleared events are then gone for good.
@@ -101,11 +103,11 @@ The proofs don't rule out a panic. Overflow and lookups by id are checked as the
 - The question before a trade holds just that trade, and its lines name the event of every hold between the two. A yes that succeeds makes just the changes that its question holds.
 - A change or an undo is reported as made only if the book that's then shown was given to a save that succeeded. A change that fails leaves the book as it was, or shows one just read from the file.
 - An undo that's reported as made brings back the earlier book, and everyone who was on its call list.
-- It also lists each client who was told something else in a tick that was undone, if that book has their hold. Undoing the placing of a hold drops any call about it.
+- It also lists and notes each client in the undone ticks that it has kept, if that book has their hold. That it keeps them all is only tested. Undoing the placing of a hold drops any call about it.
 - Only that save writes files. It refuses if the file that it remembers has gone or has other bytes, and reading a colleague's change leaves nothing to undo.
 
 ## What's only tested
-- The screen, the keys and the forms, which is to say that the book is given what you typed or selected, and that its answers are what's drawn. That includes the words of a call, the names after "Offer it first to", the rooms and days in a question, that only `y` says yes, scrolling, the order of the lists and the search.
+- The screen, the keys and the forms, which is to say that the book is given what you typed or selected, and that its answers are what's drawn. That includes the words of a call and the order of its holds, the names after "Offer it first to", the rooms and days in a question, that only `y` says yes, scrolling, the order of the lists and the search.
 - Today's date, that a deadline is today or later, the questions before a challenge and a lapse, the `!` marks, the deadlines on a sheet, and the list of challenges with its count.
 - That `o` opens its question for the date that you typed, and that question's count, standings and order.
 - Which earlier books and which ticks undo keeps, which calls a question shows, and that a trade or a return opens a question exactly when it would pass someone over. src/office.tests checks these and the main keys and screens against a paper diary, on generated steps in two halls and at two desks.

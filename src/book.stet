@@ -389,6 +389,12 @@ fn Book.apply(edit self, change: Change) {
     @calls.releases.has(release) == ((old @calls).releases.has(release) and not is_ticked_off)
   }
 
+  claim every doubt: Told {
+    is_ticked_off = change is :tick_off(event, _) and is_for(old self, doubt.id, event)
+    @calls.doubts.has(doubt) == ((old @calls).doubts.has(doubt) and not is_ticked_off)
+  }
+
+  claim if has_only_news(old @calls, old @ladder) { has_only_news(@calls, old @ladder) }
   claim if succeeds and is_consistent(old self) and suits(change, old self) {
     every _, hold in @ladder.holds {
       @events.has(hold.event) and @has_room_for(hold.booking.space)
@@ -400,6 +406,7 @@ fn Book.apply(edit self, change: Change) {
   claim if succeeds and is_consistent(old self) {
     (every _, was in (old @ladder).holds { @has_room_for(was.booking.space) })
       and (every release in @calls.releases { @has_room_for(release.heard.booking.space) })
+      and (every doubt in @calls.doubts { @has_room_for(doubt.place.booking.space) })
       and every _, heard in @calls.last_heard { @has_room_for(heard.booking.space) }
   } by {
     cases change
@@ -459,6 +466,10 @@ fn Book.apply(edit self, change: Change) {
       }
 
       prove if was_consistent {
+        every doubt in @calls.doubts { @has_room_for(doubt.place.booking.space) }
+      }
+
+      prove if was_consistent {
         every _, heard in @calls.last_heard { @has_room_for(heard.booking.space) }
       }
     }
@@ -477,6 +488,12 @@ fn Book.tick_off(edit self, event: EventId, today: Day) {
     @calls.releases.has(release) == ((old @calls).releases.has(release) and release.event != event)
   }
 
+  claim every doubt: Told {
+    @calls.doubts.has(doubt)
+      == ((old @calls).doubts.has(doubt) and not is_for(self, doubt.id, event))
+  }
+
+  claim if has_only_news(old @calls, @ladder) { has_only_news(@calls, @ladder) }
   claim if warns_everyone(old @calls, @ladder) { warns_everyone(@calls, @ladder) }
   claim every id, heard in @calls.last_heard { (old @calls).last_heard.get(id) == heard }
   claim every release in @calls.releases { (old @calls).releases.has(release) }
@@ -488,6 +505,10 @@ fn Book.tick_off(edit self, event: EventId, today: Day) {
     invariant every each: HoldId {
       @calls.last_heard.get(each)
         == if ids[..at].has(each) { none } else { (old @calls).last_heard.get(each) }
+    }
+
+    invariant every doubt: Told {
+      @calls.doubts.has(doubt) == ((old @calls).doubts.has(doubt) and not ids[..at].has(doubt.id))
     }
 
     @calls.tick_off(id)

@@ -246,7 +246,11 @@ pub fn Calls.recall(edit self, ladder: Ladder, told: [Told]) {
   claim if warns_everyone(old self, ladder) { warns_everyone(self, ladder) }
 
   @warnings.retain((id, warning) => told.all(each => each.id != id or each.place.repeats(warning)))
-  for each in told {
+  for at, each in told {
+    invariant every done in told[..at] {
+      if ladder.holds.has(done.id) { @last_heard.has(done.id) }
+    }
+
     if not ladder.holds.has(each.id) { continue }
     now = position(ladder, each.id)
     heard = @last_heard.get(each.id) else now
@@ -344,12 +348,15 @@ pub spec fn is_housekeeping(
 
 fn Calls.needs_no_call(self, before: Ladder, after: Ladder, cause: Cause, id: HoldId) -> Bool {
   claim result == is_housekeeping(self, before, after, cause, id)
+  claim if result and warns_everyone(self, before) {
+    every place: Position { not is_at(after, id, place) or is_on_record(self, id, place) }
+  }
 
   :clearing(cutoff) = cause else return false
   hold = before.holds[id]
   not @last_heard.has(id)
     and (hold.status is :bumped or hold.booking.dates.last_day() < cutoff)
-    and before.deadline(id) == after.deadline(id)
+    and position(before, id).deadline == after.deadline(id)
 }
 
 pub fn Calls.follow(edit self, before: Ladder, after: Ladder, cause: Cause = :other) {
@@ -408,6 +415,7 @@ pub fn Calls.follow(edit self, before: Ladder, after: Ladder, cause: Cause = :ot
   @warnings.retain((id, _) => after.holds.has(id))
   @doubts.retain(doubt => after.holds.has(doubt.id))
   @last_heard.retain((id, _) => after.holds.has(id))
+  prove every id, _ in after.holds { is_in_doubt(self, id) == is_in_doubt(old self, id) }
   spec kept = @last_heard
   for at, id in changed {
     invariant every each: HoldId {
@@ -440,7 +448,7 @@ pub fn Calls.follow(edit self, before: Ladder, after: Ladder, cause: Cause = :ot
     if heard == position(after, id)
         and not needs_warning
         and not @doubts.any(doubt => doubt.id == id) {
-      @tick_off(id)
+      @last_heard.retain((each, _) => each != id)
     } else {
       @last_heard[id] = heard
     }

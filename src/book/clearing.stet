@@ -78,14 +78,27 @@ pub proof fn a_cleared_event_is_gone(before: Book, cutoff: Day, event: EventId) 
 
 // Nobody is called to be offered days that are past, or floor that a cleared event has used. Such a
 // hold is news exactly if its deadline changes.
-pub proof fn clearing_offers_nothing_past(before: Book, cutoff: Day, id: HoldId, deadline: Day?) {
-  require before.ladder.holds.has(id), not before.calls.last_heard.has(id)
-  require has_deadline(before.ladder, id, deadline)
-  require before.ladder.holds[id].status is :bumped
-    or before.ladder.holds[id].booking.dates.last_day() < cutoff
+pub proof fn clearing_offers_nothing_past(before: Book, cutoff: Day, id: HoldId, was: Position) {
+  require is_consistent(before), is_at(before.ladder, id, was), not before.calls.last_heard.has(id)
+  require before.ladder.holds[id].status is :bumped or was.booking.dates.last_day() < cutoff
 
   claim if before.after(:clear(cutoff)) returns after {
     after.calls.last_heard.has(id)
-      == (after.ladder.holds.has(id) and not has_deadline(after.ladder, id, deadline))
+      == (after.ladder.holds.has(id) and not has_deadline(after.ladder, id, was.deadline))
+  }
+
+  prove every deadline: Day? {
+    if has_deadline(before.ladder, id, deadline) { deadline == was.deadline }
+  }
+
+  if before.after(:clear(cutoff)) returns after {
+    prove if after.ladder.holds.has(id) and not after.calls.last_heard.has(id) {
+      is_housekeeping(before.calls, before.ladder, after.ladder, :clearing(cutoff), id)
+        or is_at(after.ladder, id, was)
+    }
+
+    prove if after.ladder.holds.has(id) and has_deadline(after.ladder, id, was.deadline) {
+      is_housekeeping(before.calls, before.ladder, after.ladder, :clearing(cutoff), id)
+    }
   }
 }

@@ -245,7 +245,8 @@ pub spec fn restores(earlier: Book, told: [Told], book: Book) -> Bool {
     and (every id, _ in earlier.calls.last_heard { book.calls.last_heard.has(id) })
     and (every doubt in earlier.calls.doubts { book.calls.doubts.has(doubt) })
     and every each in told {
-      not book.ladder.holds.has(each.id) or book.calls.doubts.has(each)
+      not book.ladder.holds.has(each.id)
+        or (book.calls.doubts.has(each) and book.calls.last_heard.has(each.id))
     }
 }
 
