@@ -91,6 +91,7 @@ def try_each_command(count):
     assert len(run("place a hold", "nNew\r")) == count + 1
     statuses = run("rerank, confirm and tick off", f"{DOWN}+cy ")
     assert statuses[1] == "bumped" and statuses[2] == "confirmed"
+    assert run("undo a tick, and tick off again", "2 u ") == statuses
     assert run("release and undo", "ryu") == statuses
     assert 2 not in run("release", "ry")
 
@@ -142,6 +143,21 @@ def try_clearing(halls, rooms, bookings, days_ago):
     assert set(run("page through the question, and clear them", f"{ask}{PAGE_DOWN * 10}y")) == staying
 
 
+def try_a_tenant(bookings, count):
+    """Gives the first event that many holds, one a week, in a hall of its own."""
+    write_book(9, 4, [booking(9, 0, 0, TODAY + 7 * n, 1, 0) for n in range(count)] + bookings)
+    with open("book.json") as file:
+        book = json.load(file)
+    for _, hold in book["ladder"]["holds"][:count]:
+        hold["event"] = 1
+    book["events"][:count] = [[1, {"name": "Tenant"}]]
+    with open("book.json", "w") as file:
+        json.dump(book, file)
+    run(f"confirm {count} holds, undo the tick and the sale, and confirm again", "3/Tenant\rcy uu3cy")
+    with open("book.json") as file:
+        assert len(json.load(file)["calls"]["last_heard"]) == count
+
+
 chance = random.Random(1)
 bookings = [booking(1, 0, 0, TODAY, 2, 1), booking(1, 0, 3, TODAY, 3, 1)]
 while len(bookings) < 10_000:
@@ -154,6 +170,7 @@ try_each_command(len(bookings))
 try_each_question(8, 4, 3, bookings[4:])
 later = [each for each in bookings if each["dates"]["opens"] > TODAY + 10]
 try_a_challenge(8, 4, 3, later, range(len(later) - 200, len(later)))
+try_a_tenant(bookings, 520)
 try_clearing(8, 4, bookings, 365)
 try_clearing(8, 4, bookings, 3660)
 
