@@ -52,6 +52,12 @@ pub type Change =
   | tick_off(EventId, today: Day)
 
 fn cause_of(change: Change) -> Cause {
+  // The rules in book/rules use this too, so it's held to its meaning here.
+  claim (result is :lapse) == (change is :lapse(_, _))
+  claim every day: Day {
+    (result == :clearing(day)) == (change is :clear(cutoff) and cutoff == day)
+  }
+
   match change {
     :lapse(_, _) => :lapse
     :clear(cutoff) => :clearing(cutoff)
@@ -406,8 +412,13 @@ fn Book.apply(edit self, change: Change) {
   claim if succeeds and is_consistent(old self) {
     (every _, was in (old @ladder).holds { @has_room_for(was.booking.space) })
       and (every release in @calls.releases { @has_room_for(release.heard.booking.space) })
-      and (every doubt in @calls.doubts { @has_room_for(doubt.place.booking.space) })
       and every _, heard in @calls.last_heard { @has_room_for(heard.booking.space) }
+  } by {
+    cases change
+  }
+
+  claim if succeeds and is_consistent(old self) {
+    every doubt in (old @calls).doubts { @has_room_for(doubt.place.booking.space) }
   } by {
     cases change
   }
@@ -466,7 +477,7 @@ fn Book.apply(edit self, change: Change) {
       }
 
       prove if was_consistent {
-        every doubt in @calls.doubts { @has_room_for(doubt.place.booking.space) }
+        every doubt in (old @calls).doubts { @has_room_for(doubt.place.booking.space) }
       }
 
       prove if was_consistent {
