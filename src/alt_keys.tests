@@ -2,15 +2,15 @@
 // 7 January 2027.
 import system { FakeDisk }
 import extra/term_ui as ui
-import ./desk { Desk, down, escape, home, january_7, left, page_down, right, up }
+import ./desk { down, escape, home, left, page_down, right, sample, up }
 
 with Fs, Disk, FileInfo, FileControl = FakeDisk.new()
 
 fn alt(key: Str) -> Text { "\x1b{key}" }
 
 test "Alt keys leave a form, the ladder and a question as they were" {
-  var desk = Desk.new(january_7)
-  ladder = desk.press("scy3ry3{down}\r")
+  var desk = sample()
+  ladder = desk.press("cy3ry3{down}\r")
   expect ladder.contains("× open again  Ballroom A-C")
   before = copy Fs.files["book.json"]
 
@@ -59,8 +59,8 @@ fn alt_keys() -> List<Text> {
 fn edits_text(key: Str) -> Bool { key == alt("d") or key == alt("\x7f") }
 
 test "on any screen, an Alt key at most moves or edits within the text" {
-  var desk = Desk.new(january_7)
-  desk.press("scy3ry3/Job\rh\ry3{escape}/Dental\r\r3{escape}")
+  var desk = sample()
+  desk.press("cy3ry3/Job\rh\ry3{escape}/Dental\r\r3{escape}")
   desk.session.resize((80, 16))
   screen = each(Screen.all)
   var shown = desk.press(screen.keys)
@@ -82,7 +82,7 @@ test "on any screen, an Alt key at most moves or edits within the text" {
 }
 
 test "Alt-B, Alt-F, Alt-D and Alt-Backspace move by a word or cut one" {
-  var desk = Desk.new(january_7)
-  expect desk.press("se{alt("b")}Winter ").contains("Hospital Winter Gala")
+  var desk = sample()
+  expect desk.press("e{alt("b")}Winter ").contains("Hospital Winter Gala")
   expect desk.press("{alt("d")}Ball{home}{alt("f")}{alt("\x7f")}City").contains("City Winter Ball ")
 }

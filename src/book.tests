@@ -1,9 +1,5 @@
 import ./ladder { Refusal }
-import ./samples { book_of, booking }
-
-fn two_events() -> Book {
-  book_of([("Gala", booking("A", 10, 1)), ("Expo", booking("A-C", 10, 2))])
-}
+import ./samples { book_of, booking, two_events }
 
 test "an event leaves the book with its last hold" {
   book = two_events().after(:add_hold(EventId(1), booking("B", 5, 1)))

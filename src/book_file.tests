@@ -4,16 +4,12 @@ import system { FakeDisk }
 import tasks
 import ./book { Hall, Inconsistent }
 import ./ladder { EventId, HoldId }
-import ./samples { book_of, booking }
+import ./samples { book_of, booking, two_events }
 
 with Fs, Disk, FileInfo, FileControl = FakeDisk.new()
 
-fn rivals() -> Book {
-  book_of([("Gala", booking("A", 10, 1)), ("Expo", booking("A-C", 10, 2))])
-}
-
 test "a saved book reads back the same" {
-  book = rivals()
+  book = two_events()
     .after(:trade_places(HoldId(2), HoldId(1)))
     .after(:confirm(EventId(2)))
     .after(:add_hold(EventId(1), booking("B", 20, 1, setup_days: 2)))
@@ -25,9 +21,9 @@ test "a saved book reads back the same" {
 
 test "a save is refused until a colleague's has been read" {
   var mine = open("book.json").0, theirs = open("book.json").0
-  theirs.save(rivals())
+  theirs.save(two_events())
   expect mine.save(book_of([])) fails Outdated {}
-  expect mine.read_if_changed() == rivals()
+  expect mine.read_if_changed() == two_events()
   mine.save(book_of([]))
   expect theirs.read_if_changed() == book_of([])
 }
@@ -53,7 +49,7 @@ test "a power cut during a save leaves the old book or the new one" {
   file.save(book_of([]))
   Disk.power_loss_after = each(0..12)
   is_saved = {
-    file.save(rivals())
+    file.save(two_events())
     true
   } catch _ {
     false
@@ -61,11 +57,11 @@ test "a power cut during a save leaves the old book or the new one" {
 
   Disk.restart(each(0..6))
   found = open("book.json").1
-  expect found == rivals() or (found == book_of([]) and not is_saved)
+  expect found == two_events() or (found == book_of([]) and not is_saved)
 }
 
 fn edited(from: Str, to: Str) -> Book {
-  text = rivals().encode().into_text() else panic("JSON is text")
+  text = two_events().encode().into_text() else panic("JSON is text")
   expect text.contains(from)
   Book.decode(text.replace(from, to))
 }
@@ -80,7 +76,7 @@ test "a file that breaks the rules is refused" {
 }
 
 test "a file is refused if a client whose tick was undone isn't listed" {
-  sold = rivals().after(:confirm(EventId(1))).after(:tick_off(EventId(2), 1))
+  sold = two_events().after(:confirm(EventId(1))).after(:tick_off(EventId(2), 1))
   in_doubt = sold.restored(sold.news_for(EventId(1))).encode()
   expect Book.decode(in_doubt).calls.doubts.size == 2
   unlisted = in_doubt.replace(`"last_heard":[[1,`, `"last_heard":[[2,`)

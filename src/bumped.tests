@@ -1,7 +1,6 @@
 // When a sale falls through, the clients whom it bumped are owed an offer in their old order.
 import system { FakeDisk }
-import ./book { Book }
-import ./desk { Desk, clear, down, escape, january_7, right, up }
+import ./desk { Desk, clear, down, escape, open_on, right, saved, up }
 
 with Fs, Disk, FileInfo, FileControl = FakeDisk.new()
 
@@ -10,12 +9,12 @@ const go_to_march_10 = "1g2028-03-10\r"
 // Auto, Crafts and Books stood in that order, and Auto was confirmed and then released. The cursor
 // is at the top of their lane.
 fn fallen_sale() -> Desk {
-  var earlier = Desk.new(january_7)
+  var earlier = open_on(7)
   earlier.press("nHall\t1\r{go_to_march_10}nAuto\rnBooks\rnCrafts\r")
   expect earlier.press("+").contains("Crafts went ahead of Books.")
   expect earlier.press("3cy   ").contains("Nobody needs a call.")
 
-  var desk = Desk.new(january_7)
+  var desk = open_on(7)
   expect desk.press("{go_to_march_10}ry").contains("Released Auto.")
   desk.press("1")
   desk
@@ -27,8 +26,6 @@ test "the ladder shows bumped holds in the order that they stood in" {
   expect rows.size == 2 and rows[0].contains("×Cra") and rows[1].contains("×Boo")
   expect desk.press("\r").contains("│ Crafts") and desk.press("\r{down}\r").contains("│ Books")
 }
-
-fn saved() -> Book { Book.decode(Fs.files["book.json"]) }
 
 test "the call and the sheet say who is owed the first offer" {
   var desk = fallen_sale()
@@ -48,7 +45,7 @@ test "a change in who is owed the first offer makes no call" {
 }
 
 test "a hold that's still bumped is owed no offer" {
-  var desk = Desk.new(january_7)
+  var desk = open_on(7)
   desk.press("nHall\t2\r{go_to_march_10}")
   for (name, rooms) in [("Auto", "A"), ("Darts", "B"), ("Crafts", "A-B"), ("Books", "A")] {
     desk.press("n{name}\t\t\t\t{clear}{rooms}\r")

@@ -1,7 +1,7 @@
 import ./ladder { EventId }
 import ./samples { book_of, booking }
 
-fn rivals() -> Book {
+fn staggered_holds() -> Book {
   book_of([
     ("Gala", booking("A", 3, 2)),
     ("Dental Expo", booking("A-C", 3, 3, setup_days: 1)),
@@ -16,7 +16,7 @@ fn drawn(book: Book, cursor: Cursor, size: (Int, Int)) -> List<Text> {
 }
 
 test "each hold is drawn at its rank, and is starred only if it leads everywhere" {
-  expect drawn(rivals(), Cursor { day: 3 }, (50, 8)) == [
+  expect drawn(staggered_holds(), Cursor { day: 3 }, (50, 8)) == [
     "        Jan 1970",
     "        Fr 2  Sa 3  Su 4  Mo 5  Tu 6  We 7  Th 8",
     "Ballroom",
@@ -29,7 +29,7 @@ test "each hold is drawn at its rank, and is starred only if it leads everywhere
 }
 
 test "a bumped hold is drawn below the ranks" {
-  expect drawn(rivals().after(:confirm(EventId(1))), Cursor { day: 3 }, (50, 9))[3..] == [
+  expect drawn(staggered_holds().after(:confirm(EventId(1))), Cursor { day: 3 }, (50, 9))[3..] == [
     "›A 1st    ·     ·   ■Gala ═════   ·     ·     ·",
     "   out    ·   ░░░░░░×Dental Expo ┄┄┄┄   ·     ·",
     " B 1st    ·     ·     ·     ·     ·     ·     ·",
@@ -40,13 +40,13 @@ test "a bumped hold is drawn below the ranks" {
 }
 
 test "the window scrolls to the cursor" {
-  lines = drawn(rivals(), Cursor { day: 400, row: 2 }, (50, 4))
+  lines = drawn(staggered_holds(), Cursor { day: 400, row: 2 }, (50, 4))
   expect lines[0].contains("Feb 1971") and lines[1].contains("Fr 5") and lines[1].contains("↑ more")
   expect lines[3].starts_with("›C 1st")
 }
 
 test "it draws at any size, up to the ends of the calendar" (columns: u8, rows: u8, day: Day) {
   for each in [day, earliest_day, latest_day, 3] {
-    _ = drawn(rivals(), Cursor { day: each }, (Int(columns), Int(rows)))
+    _ = drawn(staggered_holds(), Cursor { day: each }, (Int(columns), Int(rows)))
   }
 }

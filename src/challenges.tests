@@ -1,18 +1,11 @@
 // Challenges at the keys. Each test starts from the sample, filled on 7 January 2027.
 import system { FakeDisk }
-import ./book { Book }
-import ./desk { Desk, clear, down, escape, home, january_7, page_down, up }
+import ./desk {
+  Desk, clear, down, escape, home, january_7, names_to_call, open_on, page_down, sample, saved, up,
+}
 import ./ladder { Standing }
 
 with Fs, Disk, FileInfo, FileControl = FakeDisk.new()
-
-fn saved() -> Book { Book.decode(Fs.files["book.json"]) }
-
-fn sample() -> Desk {
-  var desk = Desk.new(january_7)
-  desk.press("s")
-  desk
-}
 
 // Selects an event in the list of events.
 fn find(name: Str) -> Text { "3{escape}/{name}\r" }
@@ -28,11 +21,6 @@ fn wedding_challenges() -> Desk {
   var desk = sample()
   challenge(edit desk, "Wedding", 8)
   desk
-}
-
-fn names_to_call() -> List<Text> {
-  book = saved()
-  book.events_to_call().map(event => book.events[event].name)
 }
 
 fn call_to(edit desk: Desk, name: Str) -> ignorable List<Text> {
@@ -256,11 +244,10 @@ test "a challenge can be withdrawn, or won by a move" {
 }
 
 test "a colleague sees a challenge, and stays on theirs when another comes before it" {
-  var mine = wedding_challenges(), theirs = Desk.new(january_7)
+  var mine = wedding_challenges(), theirs = open_on(7)
   theirs.press("5")
   challenge(edit mine, "Job", 7)
-  theirs.session.advance(2s)
-  expect theirs.screen().contains("Job Fair")
+  expect theirs.catch_up().contains("Job Fair")
   expect theirs.press("w").contains("Withdraw Park Wedding's challenge?")
 
   // Both act at once, and the second is refused.
@@ -269,9 +256,6 @@ test "a colleague sees a challenge, and stays on theirs when another comes befor
 }
 
 fn tick_off_all(edit desk: Desk) { desk.press("2" + " ".repeat(names_to_call().size)) }
-
-// Opens the file on a day of January 2027.
-fn open_on(day: Int) -> Desk { Desk.new(january_7 + day - 7) }
 
 fn standings(name: Str) -> List<Standing> {
   book = saved()

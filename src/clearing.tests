@@ -1,19 +1,13 @@
 // Clearing out events at the keys. Each test starts from the sample, filled on 7 January 2027.
 import system { FakeDisk }
-import ./book { Book }
-import ./desk { Desk, clear, down, escape, january_7, page_down }
+import ./desk { Desk, clear, down, escape, open_on, page_down, sample, saved }
 
 with Fs, Disk, FileInfo, FileControl = FakeDisk.new()
 
-fn saved() -> Book { Book.decode(Fs.files["book.json"]) }
-
-// Opens the file on a day of January 2027.
-fn open_on(day: Int) -> Desk { Desk.new(january_7 + day - 7) }
-
 // The keys are pressed on 7 January.
 fn sample_on(day: Int, after_keys: Str = "") -> Desk {
-  var desk = open_on(7)
-  desk.press("s{after_keys}")
+  var desk = sample()
+  desk.press(after_keys)
   open_on(day)
 }
 
@@ -208,8 +202,7 @@ test "a yes clears nothing if a colleague has changed the book since the questio
   // They give a named event a hold to come, or add one that's over and wasn't named.
   theirs.press(each("3\ra\t\t{clear}2027-02-01\r", "g2027-01-01\rnLate Entry\r"))
   before = saved()
-  mine.session.advance(2s)
-  expect named_in(mine.screen()) == first_five
+  expect named_in(mine.catch_up()) == first_five
   expect mine.press("y").contains("Not saved")
   mine.press("y")
   expect saved() == before

@@ -2,7 +2,7 @@
 import system { FakeDisk }
 import ./app { App, Notice }
 import ./book { Book, Event, Hall }
-import ./desk { Desk, clear, down, escape, right }
+import ./desk { Desk, clear, desk_with, down, escape, right, saved }
 import ./ladder { EventId }
 import ./samples { booking }
 
@@ -24,22 +24,14 @@ fn two_desks() -> (Desk, Desk) {
     book = book.after(:add_event(Event { name }, booking(rooms, 10, 1, hall: 2)))
   }
 
-  Fs.files["book.json"] = book.after(:release(EventId(1))).encode()
-  (Desk.new(), Desk.new())
-}
-
-fn saved() -> Book { Book.decode(Fs.files["book.json"]) }
-
-fn catch_up(edit desk: Desk) {
-  desk.session.advance(2s)
-  _ = desk.screen()
+  (desk_with(book.after(:release(EventId(1)))), Desk.new())
 }
 
 test "the cursor stays on its hold when a colleague removes a hall above it" {
   var (mine, theirs) = two_desks()
   mine.press(down)
   theirs.press("4x")
-  catch_up(edit mine)
+  mine.catch_up()
   expect mine.press("-").contains("Expo went ahead of Gala.")
 }
 
@@ -47,7 +39,7 @@ test "Space doesn't tick off the next client when a colleague has ticked off min
   var (mine, theirs) = two_desks()
   mine.press("2")
   theirs.press("2 ")
-  catch_up(edit mine)
+  mine.catch_up()
 
   // An Alt key does nothing, so it isn't the key that's refused.
   mine.press("{each("", "\x1bb", "\x1bq")} ")
@@ -59,7 +51,7 @@ test "Space doesn't tick off news that arrived while I was on the phone" {
   expect mine.press("2i").contains("Now first in line")
   expect theirs.press("{down}{down}+cy").contains("Confirmed Expo.")
   mine.press(escape)
-  catch_up(edit mine)
+  mine.catch_up()
   expect mine.press(" ").contains("changed what you had selected")
   expect saved().events_to_call().has(EventId(2))
   expect mine.press(" ").contains("Ticked off the call about Gala.")
@@ -125,7 +117,7 @@ test "whatever a colleague does, my key does what it would have done, or nothing
     for (errand, row) in meanwhile { run_errand(errand, row) }
     before = saved()
     if is_retry and before != mine.state.book.value { press_and_agree(edit mine, shortcut.key) }
-    catch_up(edit mine)
+    mine.catch_up()
     shown = mine.selected_lines()
     press_and_agree(edit mine, shortcut.key)
     if saved() != before {

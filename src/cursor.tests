@@ -2,12 +2,12 @@ import ./floor { latest_day }
 import ./ladder { EventId }
 import ./samples { book_of, booking }
 
-fn rivals() -> Book {
+fn room_c_free() -> Book {
   book_of([("Gala", booking("A", 10, 1)), ("Expo", booking("A-B", 10, 2))])
 }
 
 test "Down visits each hold of a lane and then the next room, and Up comes back the same way" {
-  book = rivals()
+  book = room_c_free()
   var cursor = Cursor { day: 10 }, visited = List<Cursor>()
   for _ in 0..4 {
     visited.push(cursor)
@@ -23,12 +23,12 @@ test "Down visits each hold of a lane and then the next room, and Up comes back 
 
 test "the cursor follows a hold whose rank differs from day to day" {
   var cursor = Cursor { day: 11 }
-  cursor.move_days(rivals(), -1)
-  expect cursor.place == 1 and cursor.hold(rivals()) == HoldId(2)
+  cursor.move_days(room_c_free(), -1)
+  expect cursor.place == 1 and cursor.hold(room_c_free()) == HoldId(2)
 }
 
 test "a bumped hold can be picked below the one that bumped it" {
-  book = rivals().after(:confirm(EventId(1)))
+  book = room_c_free().after(:confirm(EventId(1)))
   var cursor = Cursor { day: 0, row: 2 }
   cursor.go_to_hold(book, HoldId(2))
   expect cursor == Cursor { day: 10, row: 0, place: 1 }

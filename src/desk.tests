@@ -1,7 +1,9 @@
 // Runs the view with no terminal, on book.json in a test's fake disk.
+import io
 import extra/term_ui as ui
 import extra/tui { Frame }
 import ./app { App }
+import ./book { Book }
 import ./floor { Day }
 import ./view { options, show }
 
@@ -30,6 +32,21 @@ pub fn Desk.new(today: Day = 10) -> Desk {
   desk
 }
 
+pub fn desk_with(book: Book) -> Desk {
+  io.save("book.json", book.encode())
+  Desk.new()
+}
+
+// Opens the file on a day of January 2027.
+pub fn open_on(day: Int) -> Desk { Desk.new(january_7 + day - 7) }
+
+// Fills a new file with the sample, on 7 January 2027.
+pub fn sample() -> Desk {
+  var desk = open_on(7)
+  desk.press("s")
+  desk
+}
+
 pub fn Desk.frame(edit self) -> Frame {
   @session.render((edit provider) => with ui.View = edit provider { show(edit @state, @today) })
 }
@@ -42,9 +59,22 @@ pub fn Desk.press(edit self, keys: Str) -> ignorable Text {
   @screen()
 }
 
+// Returns the screen once it has had time to show what colleagues have saved.
+pub fn Desk.catch_up(edit self) -> ignorable Text {
+  @session.advance(2s)
+  @screen()
+}
+
 pub fn Desk.is_asking(self) -> Bool { @state.dialog is some(:question(_)) }
 
 // Returns the selected item of a list. The first highlighted line is the tab's own title.
 pub fn Desk.selected_lines(edit self) -> List<Text> {
   ui.highlighted_text(@frame()).lines()[1..].map(line => "{line.trim()}")
+}
+
+pub fn saved() -> Book { Book.decode(io.read("book.json")) }
+
+pub fn names_to_call() -> List<Text> {
+  book = saved()
+  book.events_to_call().map(event => book.events[event].name)
 }

@@ -3,9 +3,8 @@
 import system { FakeDisk }
 import time
 import extra/term_ui as ui
-import ./book { Book }
 import ./calls { Position }
-import ./desk { Desk, clear, down, escape, home }
+import ./desk { Desk, clear, down, escape, home, saved }
 import ./diary { Cell, Diary, Entry, cells_of, expect_agreement }
 import ./floor { Booking, Day }
 import ./ladder { HoldId, Standing }
@@ -488,8 +487,7 @@ fn Office.act(edit self, action: Action) {
       swap(edit @desk, edit @idle_desk)
       swap(edit @past, edit @idle_past)
       if @desk.state.book.value != @idle_desk.state.book.value { @past.clear() }
-      @desk.session.advance(2s)
-      _ = @desk.screen()
+      @desk.catch_up()
       false
     }
   }
@@ -499,7 +497,7 @@ fn Office.act(edit self, action: Action) {
 }
 
 fn Office.check_file(self) {
-  book = Book.decode(Fs.files["book.json"])
+  book = saved()
   expect book == @desk.state.book.value
   expect_agreement(book.ladder, @paper.diary)
 

@@ -1,19 +1,13 @@
 // A client who is on the call list stays there when their holds are released.
 import system { FakeDisk }
-import ./book { Book }
-import ./desk { Desk, down, escape, january_7, up }
+import ./desk { Desk, down, escape, names_to_call, open_on, sample, up }
 
 with Fs, Disk, FileInfo, FileControl = FakeDisk.new()
 
-fn names_to_call() -> List<Text> {
-  book = Book.decode(Fs.files["book.json"])
-  book.events_to_call().map(event => book.events[event].name)
-}
-
 // In the sample, the gala is confirmed and then the congress is released. Its call is the third.
 fn released_congress() -> Desk {
-  var desk = Desk.new(january_7)
-  expect desk.press("scy3{down}{down}ry").contains("Released Dental Congress.")
+  var desk = sample()
+  expect desk.press("cy3{down}{down}ry").contains("Released Dental Congress.")
   desk
 }
 
@@ -22,7 +16,7 @@ test "a released client's call stays, in the file too, until it's ticked off" {
   expect names_to_call()
     == ["Hospital Gala", "Job Fair", "Dental Congress", "Chess Open", "Park Wedding"]
 
-  var desk = Desk.new(january_7)
+  var desk = open_on(7)
   desk.press("2{down}{down}")
   expect desk.selected_lines() == [
     "Dental Congress · Tom Okafor · 555-0102",
@@ -58,8 +52,8 @@ test "a client who may have heard of a release is told when it's undone" {
 }
 
 test "a released event keeps its call and its hall, but no floor" {
-  var desk = Desk.new(january_7)
-  expect desk.press("s3/Jazz\rcy3ry").contains("Released (was first in line).")
+  var desk = sample()
+  expect desk.press("3/Jazz\rcy3ry").contains("Released (was first in line).")
   expect desk.press("4{down}{down}x").contains("That hall has holds, or a call to make")
   expect desk.press("1g2027-01-12\r{down.repeat(9)}nPoetry\r")
     .contains("★ first in line  Theater, 12 Jan 2027")

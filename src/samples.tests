@@ -82,6 +82,20 @@ pub fn book_of(events: [(Str, Booking)]) -> Book {
   book
 }
 
+// Gala has a third of the ballroom, and is ahead of Expo, which wants it whole.
+pub fn two_events() -> Book {
+  book_of([("Gala", booking("A", 10, 1)), ("Expo", booking("A-C", 10, 2))])
+}
+
+// The ballroom is held whole, between holds on two of its thirds.
+pub fn three_events() -> Book {
+  book_of([
+    ("Gala", booking("A", 10, 1)),
+    ("Expo", booking("A-C", 11, 2, setup_days: 1)),
+    ("Chess", booking("C", 12, 1)),
+  ])
+}
+
 // A book with no events, and room for any Wanted.
 pub fn two_halls() -> Book {
   book_of([]).after(:add_hall(Hall { name: "Annex", rooms: 3 }))

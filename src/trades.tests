@@ -1,13 +1,10 @@
 // Two holds trade ranks wherever they meet, and somewhere a third may stand between them.
 import system { FakeDisk }
-import ./book { Book }
-import ./desk { Desk, down, january_7, up }
+import ./desk { Desk, desk_with, down, january_7, names_to_call, open_on, sample, saved, up }
 import ./ladder { EventId }
 import ./samples { book_of, booking, lane }
 
 with Fs, Disk, FileInfo, FileControl = FakeDisk.new()
-
-fn saved() -> Book { Book.decode(Fs.files["book.json"]) }
 
 fn names_in_ballroom_c() -> List<Text> {
   book = saved()
@@ -16,8 +13,8 @@ fn names_in_ballroom_c() -> List<Text> {
 
 // The cursor is on the sample's wedding, in Ballroom B on 10 January.
 fn at_the_wedding() -> Desk {
-  var desk = Desk.new(january_7)
-  desk.press("sg2027-01-10\r{down}{down}")
+  var desk = sample()
+  desk.press("g2027-01-10\r{down}{down}")
   desk
 }
 
@@ -36,8 +33,7 @@ test "a trade that would pass a third hold asks first" {
   expect desk.press("{key}y").contains("Park Wedding went ahead of Dental Congress.")
   expect desk.state.tab is :ladder
   expect names_in_ballroom_c() == ["Park Wedding", "Chess Open", "Dental Congress"]
-  expect saved().events_to_call().map(event => saved().events[event].name)
-    == ["Dental Congress", "Park Wedding"]
+  expect names_to_call() == ["Dental Congress", "Park Wedding"]
 }
 
 test "a trade between neighbors in every lane is made at once" {
@@ -53,13 +49,12 @@ test "a trade asks nothing about a hold that's out of line" {
     ("Expo", booking("A-B", 10, 1)),
     ("Fair", booking("B", 10, 1)),
   ])
-  Fs.files["book.json"] = book.after(:confirm(EventId(1))).encode()
-  var desk = Desk.new()
+  var desk = desk_with(book.after(:confirm(EventId(1))))
   expect desk.press("{down}{down}-").contains("Fair went ahead of Chess.")
 }
 
 test "a yes doesn't count once a colleague has changed the line" {
-  var mine = at_the_wedding(), theirs = Desk.new(january_7)
+  var mine = at_the_wedding(), theirs = open_on(7)
   mine.press("+")
   expect theirs.press("3/Chess\rry").contains("Released Chess Open.")
   expect mine.press("y").contains("Not saved")

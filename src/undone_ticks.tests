@@ -1,25 +1,13 @@
 // A tick that's undone may have been a real call, or a slip. Each test starts from the sample,
 // filled on 7 January 2027.
 import system { FakeDisk }
-import ./book { Book }
-import ./desk { Desk, down, home, january_7, left, right, up }
+import ./desk { down, home, left, names_to_call, open_on, right, sample, up }
 
 with Fs, Disk, FileInfo, FileControl = FakeDisk.new()
 
-fn sample() -> Desk {
-  var desk = Desk.new(january_7)
-  desk.press("s")
-  desk
-}
-
-fn names_to_call() -> List<Text> {
-  book = Book.decode(Fs.files["book.json"])
-  book.events_to_call().map(event => book.events[event].name)
-}
-
 // Returns what a call says after its heading, to someone who has just opened the file.
 fn call_in_row(row: Int) -> List<Text> {
-  var desk = Desk.new(january_7)
+  var desk = open_on(7)
   desk.press("2{down.repeat(row)}")
   copy desk.selected_lines()[1..]
 }

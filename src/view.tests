@@ -1,27 +1,13 @@
 // A Desk runs the view with no terminal, on a book in a fake disk.
 import io
 import system { FakeDisk }
-import ./desk { Desk, clear, down, escape, january_7, page_down, right, up }
-import ./samples { book_of, booking }
+import ./desk { Desk, clear, desk_with, down, escape, open_on, page_down, right, saved, up }
+import ./samples { book_of, booking, three_events }
 
 with Fs, Disk, FileInfo, FileControl = FakeDisk.new()
 
-fn desk_with(book: Book) -> Desk {
-  Fs.files["book.json"] = book.encode()
-  Desk.new()
-}
-
-// The ballroom is held whole, between holds on two of its thirds.
-fn rivals() -> Book {
-  book_of([
-    ("Gala", booking("A", 10, 1)),
-    ("Expo", booking("A-C", 11, 2, setup_days: 1)),
-    ("Chess", booking("C", 12, 1)),
-  ])
-}
-
 test "the panel shows the hold under the cursor, and who is ahead of it" {
-  var desk = desk_with(rivals())
+  var desk = desk_with(three_events())
   expect desk.screen().contains("★ first in line  Ballroom A, 11 Jan 1970")
 
   screen = desk.press(right)
@@ -42,10 +28,8 @@ test "Enter shows everyone ahead, when the panel hasn't room for them" {
   expect not desk.press(escape).contains("behind Four")
 }
 
-fn saved() -> Book { Book.decode(Fs.files["book.json"]) }
-
 test "+ and - trade ranks, and the cursor stays with its hold" {
-  var desk = desk_with(rivals())
+  var desk = desk_with(three_events())
   screen = desk.press("{down}+")
   expect screen.contains("Expo went ahead of Gala.")
     and screen.contains("★ first in line  Ballroom A-C")
@@ -57,49 +41,48 @@ test "+ and - trade ranks, and the cursor stays with its hold" {
 }
 
 test "u undoes one step at a time, in the file too" {
-  var desk = desk_with(rivals())
+  var desk = desk_with(three_events())
   expect desk.press("-+u").contains("Undone: Gala went ahead of Expo.")
   expect saved().ladder.standing(HoldId(2)) == :first
-  expect desk.press("uu").contains("nothing to undo") and saved() == rivals()
+  expect desk.press("uu").contains("nothing to undo") and saved() == three_events()
 }
 
 test "a change that can't be saved isn't shown as made" {
-  var desk = desk_with(rivals())
+  var desk = desk_with(three_events())
   Fs.free_bytes = 0
   expect desk.press("-").contains("Couldn't save")
-  expect desk.state.book.value == rivals() and saved() == rivals()
+  expect desk.state.book.value == three_events() and saved() == three_events()
 }
 
 test "a colleague's change appears by itself, and can't be undone from here" {
-  var mine = desk_with(rivals()), theirs = Desk.new()
+  var mine = desk_with(three_events()), theirs = Desk.new()
   mine.press("-+")
-  theirs.session.advance(refresh_period)
-  _ = theirs.screen()
+  theirs.catch_up()
   theirs.press("-")
-  mine.session.advance(refresh_period)
-  expect mine.screen().contains("○ 2nd in line  Ballroom A, 11 Jan")
+  expect mine.catch_up().contains("○ 2nd in line  Ballroom A, 11 Jan")
   expect mine.press("u").contains("nothing to undo")
 }
 
 test "a change to a book that's out of date is refused" {
-  var mine = desk_with(rivals()), theirs = Desk.new()
+  var mine = desk_with(three_events()), theirs = Desk.new()
   theirs.press("-")
   expect mine.press("-").contains("Not saved, as someone else")
   expect saved() == theirs.state.book.value and mine.state.book.value == saved()
 }
 
 test "a file that's damaged while it's open isn't written over" {
-  var desk = desk_with(rivals())
+  var desk = desk_with(three_events())
   Fs.files["book.json"] = copy "oops".bytes
   expect desk.press("-").contains("Couldn't save") and Fs.files["book.json"] == "oops"
-  desk.session.advance(refresh_period)
-  expect desk.screen().contains("Can't read the book") and desk.state.book.value == rivals()
+  expect desk.catch_up().contains("Can't read the book") and desk.state.book.value == three_events()
 }
 
 test "confirming shows the calls that it leads to, and then lists them" {
-  var desk = desk_with(rivals())
+  var desk = desk_with(three_events())
   question = desk.press("c")
-  expect question.contains("Confirm Gala?") and question.contains("Bumped") and saved() == rivals()
+  expect question.contains("Confirm Gala?")
+    and question.contains("Bumped")
+    and saved() == three_events()
 
   screen = desk.press("y")
   expect screen.contains("Calls (3)") and screen.contains("Chess · Chess Inc · 555-0103")
@@ -110,37 +93,36 @@ test "confirming shows the calls that it leads to, and then lists them" {
 }
 
 test "an event that isn't first can't be confirmed" {
-  var desk = desk_with(rivals())
+  var desk = desk_with(three_events())
   expect desk.press("{down}c").contains("Can't confirm: it's 2nd in line for Ballroom A-C")
   desk.press("y")
-  expect saved() == rivals()
+  expect saved() == three_events()
 }
 
 test "releasing promotes the next in line, but only after a yes" {
-  var desk = desk_with(rivals())
+  var desk = desk_with(three_events())
   desk.press("rn")
-  expect saved() == rivals()
+  expect saved() == three_events()
   expect desk.press("ry").contains("Now first in line") and saved().events_to_call() == [EventId(2)]
 }
 
 test "releasing a sale warns of that, and lists those who were bumped" {
-  var desk = desk_with(rivals())
+  var desk = desk_with(three_events())
   expect desk.press("cy   1r").contains("Release the CONFIRMED event Gala (1 hold)?")
   expect desk.press("y").contains("open again")
 }
 
 test "a call doesn't let a client think that the whole event is first" {
-  var desk = desk_with(rivals().after(:add_hold(EventId(3), booking("A", 10, 1))))
+  var desk = desk_with(three_events().after(:add_hold(EventId(3), booking("A", 10, 1))))
   desk.press("{down}xy")
   expect desk.screen().contains("Now first in line") and desk.screen().contains("isn't first yet")
 }
 
 test "two people can't sell the same floor at once" {
-  var mine = desk_with(rivals()), theirs = Desk.new()
+  var mine = desk_with(three_events()), theirs = Desk.new()
   mine.press("c")
   theirs.press("{down}+cy")
-  mine.session.advance(refresh_period)
-  expect mine.screen().contains("Confirm Gala?")
+  expect mine.catch_up().contains("Confirm Gala?")
   expect mine.press("y").contains("Not saved")
   expect saved().standing_of(EventId(1)) == :bumped
     and saved().standing_of(EventId(2)) == :confirmed
@@ -162,14 +144,14 @@ test "the focus goes to the field that's wrong" {
 }
 
 test "halls can be renamed, and removed if nobody holds them" {
-  var desk = desk_with(rivals())
+  var desk = desk_with(three_events())
   expect desk.press("4e{clear}Grand\r").contains("Edited Grand.")
   expect desk.press("x").contains("That hall has holds")
   expect desk.press("nAnnex\t1\r{down}x").contains("Removed Annex.")
 }
 
 test "a new event starts at the cursor, and joins the back of the line" {
-  var desk = desk_with(rivals())
+  var desk = desk_with(three_events())
   screen = desk.press("nWedding\tJo Park\t555-0199\t\t{clear}\t\t{clear}2\t{clear}1\r")
   expect screen.contains("Wedding · Jo Park · 555-0199")
   expect screen.contains("3rd in line  Ballroom A-C, 11–12 Jan 1970 + 1 setup")
@@ -177,13 +159,13 @@ test "a new event starts at the cursor, and joins the back of the line" {
 }
 
 test "a form that's refused stays open, and says why" {
-  var desk = desk_with(rivals().after(:confirm(EventId(1))))
+  var desk = desk_with(three_events().after(:confirm(EventId(1))))
   expect desk.press("nWedding\r").contains("That's sold to Gala")
   expect desk.press("\t\t\t\t{clear}b\r").contains("★ first in line  Ballroom B, 11 Jan")
 }
 
 test "what's typed for a new event survives a colleague's change" {
-  var mine = desk_with(rivals()), theirs = Desk.new()
+  var mine = desk_with(three_events()), theirs = Desk.new()
   mine.press("nWedding")
   theirs.press("-")
   expect mine.press("\r").contains("Not saved")
@@ -192,30 +174,30 @@ test "what's typed for a new event survives a colleague's change" {
 }
 
 test "an event can have several holds, and they're confirmed together" {
-  var desk = desk_with(rivals())
+  var desk = desk_with(three_events())
   desk.press("a\t\t{clear}1970-03-01\rcy")
   expect saved().holds_of(EventId(1)).map(id => saved().ladder.standing(id))
     == [:confirmed, :confirmed]
 }
 
 test "editing a hold's rooms moves it, and the call says from where" {
-  var desk = desk_with(rivals())
+  var desk = desk_with(three_events())
   expect desk.press("e\t\t\t\t{clear}B\r").contains("2nd in line  Ballroom B, 11 Jan")
   expect desk.press("2").contains("Moved from Ballroom A, 11 Jan 1970")
 }
 
 test "a bumped hold gets back in line by b, and not by an edit of its phone number" {
-  var desk = desk_with(rivals().after(:confirm(EventId(1))))
+  var desk = desk_with(three_events().after(:confirm(EventId(1))))
   expect desk.press("{down}b").contains("That's sold to Gala")
   expect desk.press("{up}ry1e\t\t9\r").contains("× open again")
   expect desk.press("b").contains("behind Chess")
 }
 
 test "a move is shown before it's made, and only where it ends counts" {
-  var desk = desk_with(rivals())
+  var desk = desk_with(three_events())
   screen = desk.press("m{down}")
   expect screen.contains("2nd in line  Ballroom B, 11 Jan") and screen.contains("behind Expo")
-  expect saved() == rivals()
+  expect saved() == three_events()
 
   // It has passed through another room, but hasn't lost its place in this one.
   expect desk.press("{up}s\r").contains("★ first in line  Ballroom A, 11 Jan 1970 + 1 setup")
@@ -223,20 +205,20 @@ test "a move is shown before it's made, and only where it ends counts" {
 }
 
 test "Esc leaves a hold where it was" {
-  var desk = desk_with(rivals())
+  var desk = desk_with(three_events())
   desk.press("m{right}wd{escape}")
-  expect saved() == rivals() and desk.state.dialog is none
+  expect saved() == three_events() and desk.state.dialog is none
 }
 
 test "a bumped hold can be moved clear of the sale, but not left on it" {
-  var desk = desk_with(rivals().after(:confirm(EventId(1))))
+  var desk = desk_with(three_events().after(:confirm(EventId(1))))
   screen = desk.press("{down}m\r")
   expect screen.contains("That's sold to Gala") and screen.contains("×××××")
   expect desk.press("S\r").contains("Moved Expo to Ballroom A-C, 12–13 Jan 1970.")
 }
 
 test "the list of events says who is really first" {
-  var desk = desk_with(rivals())
+  var desk = desk_with(three_events())
   rows = desk.press("3").lines().map(line => line.replace("│", "").words().list().join(" "))
   expect rows[3..6] == [
     "11 Jan 1970 Gala ★ first in line",
@@ -248,20 +230,20 @@ test "the list of events says who is really first" {
 }
 
 test "an event can be found by its client, and shown on the ladder" {
-  var desk = desk_with(rivals())
+  var desk = desk_with(three_events())
   expect not desk.press("3/chess inc\r").contains("Gala")
   expect desk.press("\r").contains("Ballroom C, Tue 13 Jan 1970")
   expect desk.press("3{escape}").contains("Gala")
 }
 
 test "g goes to a date" {
-  var desk = desk_with(rivals())
+  var desk = desk_with(three_events())
   expect desk.press("g2031-02-30\r").contains("Write the date as")
   expect desk.press("{clear}2031-02-03\r").contains("Ballroom A, Mon 3 Feb 2031")
 }
 
 test "? explains the keys and the marks" {
-  var desk = desk_with(rivals())
+  var desk = desk_with(three_events())
   expect desk.press("?").contains("first for every room and day")
   expect not desk.press(escape).contains("Keys and marks")
 }
@@ -290,7 +272,7 @@ test "whatever is pressed, at any size, the screen shows what's saved" (
 }
 
 test "undo can't wipe out a colleague's change that hasn't been shown yet" {
-  var mine = desk_with(rivals())
+  var mine = desk_with(three_events())
   mine.press("-")
   var theirs = Desk.new()
   theirs.press("cy")
@@ -299,7 +281,7 @@ test "undo can't wipe out a colleague's change that hasn't been shown yet" {
 }
 
 test "undo goes back through the last 100 changes" {
-  var desk = desk_with(rivals())
+  var desk = desk_with(three_events())
   desk.press("-" + "+-".repeat(50))
   expect desk.press("u".repeat(100)).contains("Undone")
   expect desk.press("u").contains("nothing to undo")
@@ -307,13 +289,13 @@ test "undo goes back through the last 100 changes" {
 }
 
 test "the sheet and the list of events show who is ahead of a later hold" {
-  var desk = desk_with(rivals().after(:add_hold(EventId(1), booking("C", 12, 1))))
+  var desk = desk_with(three_events().after(:add_hold(EventId(1), booking("C", 12, 1))))
   expect desk.press("3").contains("Expo, Chess")
   expect desk.press("i").contains("behind Chess in Ballroom C, 13 Jan 1970")
 }
 
 test "x releases just the hold under the cursor, and r releases its whole event" {
-  var desk = desk_with(rivals().after(:add_hold(EventId(1), booking("B", 5, 1))))
+  var desk = desk_with(three_events().after(:add_hold(EventId(1), booking("B", 5, 1))))
   desk.press("xy")
   expect saved().holds_of(EventId(1)) == [HoldId(4)]
   desk.press("u1{up}ry")
@@ -321,35 +303,33 @@ test "x releases just the hold under the cursor, and r releases its whole event"
 }
 
 test "Space ticks off the client who is selected" {
-  var desk = desk_with(rivals().after(:confirm(EventId(1))))
+  var desk = desk_with(three_events().after(:confirm(EventId(1))))
   expect desk.press("2{down} ").contains("Ticked off the call about Expo.")
   expect saved().events_to_call() == [EventId(1), EventId(3)]
 }
 
 test "the client on the phone stays selected while a colleague ticks off another" {
-  var mine = desk_with(rivals().after(:confirm(EventId(1)))), theirs = Desk.new()
+  var mine = desk_with(three_events().after(:confirm(EventId(1)))), theirs = Desk.new()
   mine.press("2{down}")
   theirs.press("2 ")
-  mine.session.advance(refresh_period)
-  expect mine.screen().contains("Calls (2)")
+  expect mine.catch_up().contains("Calls (2)")
   mine.press(" ")
   expect saved().events_to_call() == [EventId(3)]
 }
 
 test "a tick that's refused as out of date is tried again on the same client" {
-  var mine = desk_with(rivals().after(:confirm(EventId(1)))), theirs = Desk.new()
+  var mine = desk_with(three_events().after(:confirm(EventId(1)))), theirs = Desk.new()
   theirs.press("2 ")
   expect mine.press("2{down} ").contains("Not saved")
   expect mine.press(" ").contains("Ticked off the call about Expo.")
 }
 
 test "an event or a hall stays selected when a colleague removes one above it" {
-  var mine = desk_with(rivals())
+  var mine = desk_with(three_events())
   mine.press("4nEast\t1\rnWest\t1\rnNorth\t1\r{down}{down}3{down}")
   var theirs = Desk.new()
   theirs.press("ry4{down}x")
-  mine.session.advance(refresh_period)
-  expect not mine.screen().contains("Gala")
+  expect not mine.catch_up().contains("Gala")
   expect mine.press("r").contains("Release the event Expo")
   expect mine.press("n4x").contains("Removed West.")
 }
@@ -371,7 +351,7 @@ test "a sheet or a call that's taller than the screen can be read to its end" {
 }
 
 test "floor can't be sold again because the file has been moved away" {
-  var mine = desk_with(rivals()), theirs = Desk.new()
+  var mine = desk_with(three_events()), theirs = Desk.new()
   mine.press("c")
   expect theirs.press("{down}+cy").contains("Confirmed Expo.")
   io.rename("book.json", "moved.json")
@@ -380,24 +360,23 @@ test "floor can't be sold again because the file has been moved away" {
 }
 
 test "! writes a deleted file again, and never one that's there" {
-  var mine = desk_with(rivals()), theirs = Desk.new()
+  var mine = desk_with(three_events()), theirs = Desk.new()
   io.remove("book.json")
-  mine.session.advance(refresh_period)
-  expect mine.screen().contains("the file has gone")
-  expect mine.press("!").contains("Wrote the file again") and saved() == rivals()
+  expect mine.catch_up().contains("the file has gone")
+  expect mine.press("!").contains("Wrote the file again") and saved() == three_events()
   expect mine.press("cy").contains("Confirmed Gala.")
   expect theirs.press("!").contains("nothing was written") and saved() == mine.state.book.value
 }
 
 test "clients who were told of a sale are called again when it's undone" {
-  var desk = desk_with(rivals())
+  var desk = desk_with(three_events())
   expect desk.press("cy  uuu").contains("Undone: Confirmed Gala.")
   expect saved().events_to_call() == [EventId(1), EventId(2)]
   expect desk.screen().contains("Now first in line (was confirmed).")
 }
 
 test "a tick that's undone stays undone, when undo goes on to another change" {
-  var desk = desk_with(rivals().after(:confirm(EventId(1))))
+  var desk = desk_with(three_events().after(:confirm(EventId(1))))
   before = saved()
   expect desk.press("4nAnnex\t1\r2 uu").contains("Undone: Added Annex.")
   expect saved().calls.last_heard == before.calls.last_heard
@@ -405,14 +384,14 @@ test "a tick that's undone stays undone, when undo goes on to another change" {
 }
 
 test "undo doesn't take away a hall that a client has been told of" {
-  var desk = desk_with(rivals())
+  var desk = desk_with(three_events())
   desk.press("4nAnnex\t1\r1m{down.repeat(3)}\r2 ")
   expect desk.press("uu").contains("Moved from Annex, 11 Jan 1970")
   expect desk.press("u").contains("Can't undo any further") and saved().halls.size == 2
 }
 
 test "a release doesn't silently drop a call that hasn't been made" {
-  var desk = desk_with(rivals().after(:confirm(EventId(1))))
+  var desk = desk_with(three_events().after(:confirm(EventId(1))))
   question = desk.press("{down}{each("x", "r")}")
   expect not question.contains("Nobody will need a call.")
   expect question.contains("Expo · Expo Inc") and question.contains("Released (was 2nd in line).")
@@ -420,7 +399,7 @@ test "a release doesn't silently drop a call that hasn't been made" {
 }
 
 test "an event isn't placed twice when its save fails after taking effect" {
-  var desk = desk_with(rivals())
+  var desk = desk_with(three_events())
   Disk.syncs_before_failure = 1
   desk.press("nWedding\r")
   Disk.syncs_before_failure = none
@@ -429,7 +408,7 @@ test "an event isn't placed twice when its save fails after taking effect" {
 }
 
 test "wherever a save or an undo fails, the screen says what's in the file" {
-  var desk = desk_with(rivals())
+  var desk = desk_with(three_events())
   desk.press("-")
   before = saved()
   Disk.failing_changes = [each(0..12)]
@@ -439,7 +418,7 @@ test "wherever a save or an undo fails, the screen says what's in the file" {
 }
 
 test "the arrows scroll a question that's taller than the screen" {
-  var desk = Desk.new(january_7)
+  var desk = open_on(7)
   desk.session.resize((80, 16))
   top = desk.press("sc")
   last_line = "Ballroom B-C, 10–11 Jan 2027"
