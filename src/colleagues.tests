@@ -1,12 +1,83 @@
-// A colleague's change can arrive between my choosing something and my pressing a key.
+// Several people have the file open. A colleague's change can arrive at any time, even between my
+// choosing something and my pressing a key.
 import system { FakeDisk }
 import ./app { App, Notice }
 import ./book { Book, Event, Hall }
 import ./desk { Desk, clear, desk_with, down, escape, right, saved }
-import ./ladder { EventId }
-import ./samples { booking }
+import ./ladder { EventId, HoldId }
+import ./samples { booking, lane, three_events }
 
 with Fs, Disk, FileInfo, FileControl = FakeDisk.new()
+
+test "a colleague's change appears by itself, and can't be undone from here" {
+  var mine = desk_with(three_events()), theirs = Desk.new()
+  mine.press("-+")
+  theirs.catch_up()
+  theirs.press("-")
+  expect mine.catch_up().contains("○ 2nd in line  Ballroom A, 11 Jan")
+  expect mine.press("u").contains("nothing to undo")
+}
+
+test "a change to a book that's out of date is refused" {
+  var mine = desk_with(three_events()), theirs = Desk.new()
+  theirs.press("-")
+  expect mine.press("-").contains("Not saved, as someone else")
+  expect saved() == theirs.state.book.value and mine.state.book.value == saved()
+}
+
+test "two people can't sell the same floor at once" {
+  var mine = desk_with(three_events()), theirs = Desk.new()
+  mine.press("c")
+  theirs.press("{down}+cy")
+  expect mine.catch_up().contains("Confirm Gala?")
+  expect mine.press("y").contains("Not saved")
+  expect saved().standing_of(EventId(1)) == :bumped
+    and saved().standing_of(EventId(2)) == :confirmed
+}
+
+test "undo can't wipe out a colleague's change that hasn't been shown yet" {
+  var mine = desk_with(three_events())
+  mine.press("-")
+  var theirs = Desk.new()
+  theirs.press("cy")
+  expect mine.press("u").contains("Not saved") and saved() == theirs.state.book.value
+  expect mine.press("u").contains("nothing to undo")
+}
+
+test "what's typed for a new event survives a colleague's change" {
+  var mine = desk_with(three_events()), theirs = Desk.new()
+  mine.press("nWedding")
+  theirs.press("-")
+  expect mine.press("\r").contains("Not saved")
+  expect mine.press("\r").contains("Placed a hold for Wedding.")
+  expect saved().ladder.line(lane("A", 10)) == [HoldId(2), HoldId(1), HoldId(4)]
+}
+
+test "the client on the phone stays selected while a colleague ticks off another" {
+  var mine = desk_with(three_events().after(:confirm(EventId(1)))), theirs = Desk.new()
+  mine.press("2{down}")
+  theirs.press("2 ")
+  expect mine.catch_up().contains("Calls (2)")
+  mine.press(" ")
+  expect saved().events_to_call() == [EventId(3)]
+}
+
+test "a tick that's refused as out of date is tried again on the same client" {
+  var mine = desk_with(three_events().after(:confirm(EventId(1)))), theirs = Desk.new()
+  theirs.press("2 ")
+  expect mine.press("2{down} ").contains("Not saved")
+  expect mine.press(" ").contains("Ticked off the call about Expo.")
+}
+
+test "an event or a hall stays selected when a colleague removes one above it" {
+  var mine = desk_with(three_events())
+  mine.press("4nEast\t1\rnWest\t1\rnNorth\t1\r{down}{down}3{down}")
+  var theirs = Desk.new()
+  theirs.press("ry4{down}x")
+  expect not mine.catch_up().contains("Gala")
+  expect mine.press("r").contains("Release the event Expo")
+  expect mine.press("n4x").contains("Removed West.")
+}
 
 // The ballroom lies between halls that nobody holds. Gala, Expo and Chess each need a call.
 fn two_desks() -> (Desk, Desk) {

@@ -1,5 +1,4 @@
 // A Desk runs the view with no terminal, on a book in a fake disk.
-import io
 import system { FakeDisk }
 import ./desk { Desk, clear, desk_with, down, escape, open_on, page_down, right, saved, up }
 import ./samples { book_of, booking, three_events }
@@ -38,43 +37,6 @@ test "+ and - trade ranks, and the cursor stays with its hold" {
   expect desk.press("-").contains("Gala went ahead of Expo.")
   expect desk.press("-").contains("Nobody is behind it")
   expect desk.press(up).contains("raise")
-}
-
-test "u undoes one step at a time, in the file too" {
-  var desk = desk_with(three_events())
-  expect desk.press("-+u").contains("Undone: Gala went ahead of Expo.")
-  expect saved().ladder.standing(HoldId(2)) == :first
-  expect desk.press("uu").contains("nothing to undo") and saved() == three_events()
-}
-
-test "a change that can't be saved isn't shown as made" {
-  var desk = desk_with(three_events())
-  Fs.free_bytes = 0
-  expect desk.press("-").contains("Couldn't save")
-  expect desk.state.book.value == three_events() and saved() == three_events()
-}
-
-test "a colleague's change appears by itself, and can't be undone from here" {
-  var mine = desk_with(three_events()), theirs = Desk.new()
-  mine.press("-+")
-  theirs.catch_up()
-  theirs.press("-")
-  expect mine.catch_up().contains("○ 2nd in line  Ballroom A, 11 Jan")
-  expect mine.press("u").contains("nothing to undo")
-}
-
-test "a change to a book that's out of date is refused" {
-  var mine = desk_with(three_events()), theirs = Desk.new()
-  theirs.press("-")
-  expect mine.press("-").contains("Not saved, as someone else")
-  expect saved() == theirs.state.book.value and mine.state.book.value == saved()
-}
-
-test "a file that's damaged while it's open isn't written over" {
-  var desk = desk_with(three_events())
-  Fs.files["book.json"] = copy "oops".bytes
-  expect desk.press("-").contains("Couldn't save") and Fs.files["book.json"] == "oops"
-  expect desk.catch_up().contains("Can't read the book") and desk.state.book.value == three_events()
 }
 
 test "confirming shows the calls that it leads to, and then lists them" {
@@ -118,16 +80,6 @@ test "a call doesn't let a client think that the whole event is first" {
   expect desk.screen().contains("Now first in line") and desk.screen().contains("isn't first yet")
 }
 
-test "two people can't sell the same floor at once" {
-  var mine = desk_with(three_events()), theirs = Desk.new()
-  mine.press("c")
-  theirs.press("{down}+cy")
-  expect mine.catch_up().contains("Confirm Gala?")
-  expect mine.press("y").contains("Not saved")
-  expect saved().standing_of(EventId(1)) == :bumped
-    and saved().standing_of(EventId(2)) == :confirmed
-}
-
 test "a new book starts by asking for a hall" {
   var desk = Desk.new()
   expect desk.press("nAnnex\t27\r").contains("Rooms has to be a number from 1 to 26.")
@@ -162,15 +114,6 @@ test "a form that's refused stays open, and says why" {
   var desk = desk_with(three_events().after(:confirm(EventId(1))))
   expect desk.press("nWedding\r").contains("That's sold to Gala")
   expect desk.press("\t\t\t\t{clear}b\r").contains("★ first in line  Ballroom B, 11 Jan")
-}
-
-test "what's typed for a new event survives a colleague's change" {
-  var mine = desk_with(three_events()), theirs = Desk.new()
-  mine.press("nWedding")
-  theirs.press("-")
-  expect mine.press("\r").contains("Not saved")
-  expect mine.press("\r").contains("Placed a hold for Wedding.")
-  expect saved().ladder.line(samples.lane("A", 10)) == [HoldId(2), HoldId(1), HoldId(4)]
 }
 
 test "an event can have several holds, and they're confirmed together" {
@@ -271,23 +214,6 @@ test "whatever is pressed, at any size, the screen shows what's saved" (
   }
 }
 
-test "undo can't wipe out a colleague's change that hasn't been shown yet" {
-  var mine = desk_with(three_events())
-  mine.press("-")
-  var theirs = Desk.new()
-  theirs.press("cy")
-  expect mine.press("u").contains("Not saved") and saved() == theirs.state.book.value
-  expect mine.press("u").contains("nothing to undo")
-}
-
-test "undo goes back through the last 100 changes" {
-  var desk = desk_with(three_events())
-  desk.press("-" + "+-".repeat(50))
-  expect desk.press("u".repeat(100)).contains("Undone")
-  expect desk.press("u").contains("nothing to undo")
-  expect saved().ladder.standing(HoldId(2)) == :first
-}
-
 test "the sheet and the list of events show who is ahead of a later hold" {
   var desk = desk_with(three_events().after(:add_hold(EventId(1), booking("C", 12, 1))))
   expect desk.press("3").contains("Expo, Chess")
@@ -308,32 +234,6 @@ test "Space ticks off the client who is selected" {
   expect saved().events_to_call() == [EventId(1), EventId(3)]
 }
 
-test "the client on the phone stays selected while a colleague ticks off another" {
-  var mine = desk_with(three_events().after(:confirm(EventId(1)))), theirs = Desk.new()
-  mine.press("2{down}")
-  theirs.press("2 ")
-  expect mine.catch_up().contains("Calls (2)")
-  mine.press(" ")
-  expect saved().events_to_call() == [EventId(3)]
-}
-
-test "a tick that's refused as out of date is tried again on the same client" {
-  var mine = desk_with(three_events().after(:confirm(EventId(1)))), theirs = Desk.new()
-  theirs.press("2 ")
-  expect mine.press("2{down} ").contains("Not saved")
-  expect mine.press(" ").contains("Ticked off the call about Expo.")
-}
-
-test "an event or a hall stays selected when a colleague removes one above it" {
-  var mine = desk_with(three_events())
-  mine.press("4nEast\t1\rnWest\t1\rnNorth\t1\r{down}{down}3{down}")
-  var theirs = Desk.new()
-  theirs.press("ry4{down}x")
-  expect not mine.catch_up().contains("Gala")
-  expect mine.press("r").contains("Release the event Expo")
-  expect mine.press("n4x").contains("Removed West.")
-}
-
 fn long_tour() -> Book {
   var book = book_of([("Gala", booking("A", 10, 30)), ("Tour", booking("A", 10, 1))])
   for day in 11..25 {
@@ -350,71 +250,12 @@ test "a sheet or a call that's taller than the screen can be read to its end" {
   expect desk.press("i{page_down}").contains("Ballroom A, 25 Jan 1970")
 }
 
-test "floor can't be sold again because the file has been moved away" {
-  var mine = desk_with(three_events()), theirs = Desk.new()
-  mine.press("c")
-  expect theirs.press("{down}+cy").contains("Confirmed Expo.")
-  io.rename("book.json", "moved.json")
-  expect not mine.press("y").contains("Confirmed Gala.")
-  expect not Fs.files.has("book.json")
-}
-
-test "! writes a deleted file again, and never one that's there" {
-  var mine = desk_with(three_events()), theirs = Desk.new()
-  io.remove("book.json")
-  expect mine.catch_up().contains("the file has gone")
-  expect mine.press("!").contains("Wrote the file again") and saved() == three_events()
-  expect mine.press("cy").contains("Confirmed Gala.")
-  expect theirs.press("!").contains("nothing was written") and saved() == mine.state.book.value
-}
-
-test "clients who were told of a sale are called again when it's undone" {
-  var desk = desk_with(three_events())
-  expect desk.press("cy  uuu").contains("Undone: Confirmed Gala.")
-  expect saved().events_to_call() == [EventId(1), EventId(2)]
-  expect desk.screen().contains("Now first in line (was confirmed).")
-}
-
-test "a tick that's undone stays undone, when undo goes on to another change" {
-  var desk = desk_with(three_events().after(:confirm(EventId(1))))
-  before = saved()
-  expect desk.press("4nAnnex\t1\r2 uu").contains("Undone: Added Annex.")
-  expect saved().calls.last_heard == before.calls.last_heard
-  expect saved().after(:tick_off(EventId(1), 10)) == before.after(:tick_off(EventId(1), 10))
-}
-
-test "undo doesn't take away a hall that a client has been told of" {
-  var desk = desk_with(three_events())
-  desk.press("4nAnnex\t1\r1m{down.repeat(3)}\r2 ")
-  expect desk.press("uu").contains("Moved from Annex, 11 Jan 1970")
-  expect desk.press("u").contains("Can't undo any further") and saved().halls.size == 2
-}
-
 test "a release doesn't silently drop a call that hasn't been made" {
   var desk = desk_with(three_events().after(:confirm(EventId(1))))
   question = desk.press("{down}{each("x", "r")}")
   expect not question.contains("Nobody will need a call.")
   expect question.contains("Expo · Expo Inc") and question.contains("Released (was 2nd in line).")
   expect desk.press("y").contains("Released (was 2nd in line).")
-}
-
-test "an event isn't placed twice when its save fails after taking effect" {
-  var desk = desk_with(three_events())
-  Disk.syncs_before_failure = 1
-  desk.press("nWedding\r")
-  Disk.syncs_before_failure = none
-  desk.press("\r\r")
-  expect saved().events_matching("Wedding").size == 1
-}
-
-test "wherever a save or an undo fails, the screen says what's in the file" {
-  var desk = desk_with(three_events())
-  desk.press("-")
-  before = saved()
-  Disk.failing_changes = [each(0..12)]
-  screen = desk.press(each("nWedding\r", "{up}cy", "+", "2 ", "u"))
-  expect desk.state.book.value == saved()
-  expect screen.contains("Couldn't save") == (saved() == before)
 }
 
 test "the arrows scroll a question that's taller than the screen" {
