@@ -243,6 +243,17 @@ test "a challenge can be withdrawn, or won by a move" {
   expect call_to(edit desk, "Dental")[3] == "No longer challenged."
 }
 
+test "c confirms the challenger who is selected" {
+  var desk = wedding_challenges()
+  challenge(edit desk, "Job", 9)
+  desk.press("{find("Job")}\re\t\t\t\t{clear}B\r5{home}{down}")
+  expect desk.selected_lines() == ["Job Fair · Ada Novak · 555-0106", "Deadline 9 Jan 2027: won"]
+  expect desk.press("c").contains("Confirm Job Fair?")
+  expect desk.press("y").contains("Confirmed Job Fair.") and standings("Job") == [:confirmed]
+  book = saved()
+  expect book.challengers().map(event => book.events[event].name) == ["Park Wedding"]
+}
+
 test "a colleague sees a challenge, and stays on theirs when another comes before it" {
   var mine = wedding_challenges(), theirs = open_on(7)
   theirs.press("5")

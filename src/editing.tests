@@ -1,6 +1,6 @@
 // Adding halls, and placing, editing, moving and reranking holds, at the keys.
 import system { FakeDisk }
-import ./desk { Desk, clear, desk_with, down, escape, right, saved, up }
+import ./desk { Desk, clear, desk_with, down, escape, right, sample, saved, up }
 import ./ladder { EventId, HoldId }
 import ./samples { booking, three_events }
 
@@ -54,6 +54,20 @@ test "editing a hold's rooms moves it, and the call says from where" {
   expect desk.press("2").contains("Moved from Ballroom A, 11 Jan 1970")
 }
 
+test "a confirmed event is refused another sale, floor that's held, and its own floor" {
+  var desk = sample()
+  before = saved()
+  expect desk.press("3/Boat\r\rc").contains("That event is already confirmed.")
+
+  // A form wraps its message.
+  moved = desk.press("e\t\t\t{clear}Theater\t{clear}A\r")
+  expect moved.contains("A confirmed hold needs free floor, and Jazz Nights (Theater,")
+  expect moved.contains("12–14 Jan 2027 + 1 setup) is there.")
+  added = desk.press("{escape}a\r")
+  expect added.contains("This event already holds Exhibit Hall A-B, 14–16 Jan 2027 +")
+  expect added.contains("│ 2 setup.") and saved() == before
+}
+
 test "a move is shown before it's made, and only where it ends counts" {
   var desk = desk_with(three_events())
   screen = desk.press("m{down}")
@@ -95,4 +109,12 @@ test "+ and - trade ranks, and the cursor stays with its hold" {
   expect desk.press("-").contains("Gala went ahead of Expo.")
   expect desk.press("-").contains("Nobody is behind it")
   expect desk.press(up).contains("raise")
+}
+
+test "a bumped hold can't be reranked" {
+  var desk = sample()
+  expect desk.press("cy3/Dental\r\r").contains("× bumped")
+  before = copy Fs.files["book.json"]
+  expect desk.press(each("+", "-")).contains("A bumped hold isn't in line.")
+  expect Fs.files["book.json"] == before
 }

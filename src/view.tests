@@ -1,6 +1,6 @@
 // Looking around: the panel, the sheets, the lists, the help and scrolling.
 import system { FakeDisk }
-import ./desk { Desk, clear, desk_with, down, escape, open_on, page_down, right, saved, up }
+import ./desk { Desk, clear, desk_with, down, escape, open_on, page_down, right, sample, saved, up }
 import ./samples { book_of, booking, three_events }
 
 with Fs, Disk, FileInfo, FileControl = FakeDisk.new()
@@ -52,10 +52,29 @@ test "an event can be found by its client, and shown on the ladder" {
   expect desk.press("3{escape}").contains("Gala")
 }
 
+test "an event can be found by its phone number" {
+  var desk = sample()
+  rows = desk.press("3/0104\r").lines().filter(line => line.contains("2027")).map(line => "{line}")
+  expect rows.size == 1 and rows[0].contains("Park Wedding")
+}
+
 test "g goes to a date" {
   var desk = desk_with(three_events())
   expect desk.press("g2031-02-30\r").contains("Write the date as")
   expect desk.press("{clear}2031-02-03\r").contains("Ballroom A, Mon 3 Feb 2031")
+}
+
+test "a prompt keeps what isn't a date, and opens afresh after Esc" {
+  var desk = sample()
+  before = copy Fs.files["book.json"]
+  (approach, key, offered) =
+    each(("1", "g", "YYYY-MM-DD"), ("3/Wedding\r", "h", "2027-01-10"), ("3", "o", "2027-01-07"))
+  fresh = desk.press("{approach}{key}")
+  expect fresh.contains("│ {offered} ")
+
+  refusal = desk.press("{clear}soon\r")
+  expect refusal.contains("│ soon ") and refusal.contains("Write the date as YYYY-MM-DD.")
+  expect desk.press("{escape}{key}") == fresh and Fs.files["book.json"] == before
 }
 
 test "? explains the keys and the marks" {
