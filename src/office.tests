@@ -1,27 +1,23 @@
-// Two people take turns at the keys, and the same work is done on paper. The file, the call list
-// and the screens all have to agree with the paper.
-import system { FakeDisk }
+// Two people take turns at the keys, and the same work is done on paper. office_checks.tests
+// compares the two, and workdays.tests has the tests.
 import time
 import extra/term_ui as ui
-import ./calls { Position }
-import ./desk { Desk, clear, down, escape, home, saved }
+import ./desk { Desk, clear, desk_with, down, escape, home }
 import ./diary { Cell, Diary, Entry, cells_of, expect_agreement }
 import ./floor { Booking, Day }
 import ./ladder { HoldId, Standing }
-import ./paper { News, Paper, Said, name }
+import ./paper { Paper, Said, name }
 import ./samples { EventNumber, Step, Wanted, lane, pick, two_halls }
-
-with Fs, Disk, FileInfo, FileControl = FakeDisk.new()
 
 fn is_name(word: Str) -> Bool { word.size == 2 and word[0] == 'E' }
 
 // Returns the names that follow a phrase, on each line of the screen that has it.
-fn names_after(phrase: Str, screen: Str) -> List<Text> {
+pub fn names_after(phrase: Str, screen: Str) -> List<Text> {
   rest = screen.lines().filter_map(line => line.cut_text(phrase).1).join(" ").replace(",", "")
   rest.words().filter(is_name).map(word => "{word}").sorted()
 }
 
-table badge(standing: Standing) -> (Str, Text) {
+pub table badge(standing: Standing) -> (Str, Text) {
   :confirmed    => ("■", "confirmed")
   :first        => ("★", "first in line")
   :behind(2)    => ("○", "2nd in line")
@@ -42,13 +38,30 @@ fn typed(wanted: Wanted) -> Text {
   "{clear}{fields.replace("\t", "\t{clear}")}\r"
 }
 
-type Office {
+pub data Office {
   desk: Desk,
   idle_desk: Desk,
   paper: Paper = Paper {},
   // The papers that undo can go back to, at each desk.
   past: List<Paper> = [],
   idle_past: List<Paper> = [],
+}
+
+// An office with two halls, which has tried to place each of these holds.
+pub fn Office.new(opening: [(EventNumber, Wanted)]) -> Office {
+  var office = Office { desk: desk_with(two_halls()), idle_desk: Desk.new() }
+  for (event, wanted) in opening { office.act(:step(:place(event, wanted))) }
+  office
+}
+
+// Each hold is for an event of its own, and they all open in one hall on one day.
+pub fn Office.crowded(opening: [Wanted]) -> Office {
+  var office = Office.new([])
+  for at, wanted in opening {
+    office.act(:step(:place(at + 1, Wanted { ..wanted, hall_choice: 0, opens: 3 })))
+  }
+
+  office
 }
 
 // Puts the cursor on a hold in one of its lanes, and returns that lane.
@@ -62,7 +75,7 @@ fn Office.select(edit self, id: HoldId, choice: u8 = 0) -> ignorable Cell {
 }
 
 // Goes down a tab's list until the screen shows the event as selected.
-fn Office.find_in_list(edit self, tab: Str, event: Int) {
+pub fn Office.find_in_list(edit self, tab: Str, event: Int) {
   @desk.press("{tab}{home}")
   for _ in @paper.clients() {
     // A row's own name comes before those that are ahead of it.
@@ -203,7 +216,7 @@ fn Office.phone(edit self, choice: u8) {
   @paper.released.retain((_, each) => each != event)
 }
 
-fn Office.undo(edit self) {
+pub fn Office.undo(edit self) {
   @desk.press("u")
   @paper = @past.pop() else return
   for (id, news) in replace(edit @paper.told_since, []) {
@@ -214,7 +227,7 @@ fn Office.undo(edit self) {
   }
 }
 
-type DaysAhead = Int where 0 <= it <= 2
+pub type DaysAhead = Int where 0 <= it <= 2
 
 fn Office.challenge(edit self, choice: u8, days: DaysAhead) -> Bool {
   event = pick(@paper.events(), choice) else return false
@@ -293,7 +306,7 @@ fn Office.clear_out(edit self, days: DaysAhead) -> Bool {
   true
 }
 
-type Action =
+pub type Action =
   | step(Step)
   | sell(u8)
   | lose_sale(u8)
@@ -307,7 +320,7 @@ type Action =
   | clear_out(DaysAhead)
   | next_day
 
-fn Office.act(edit self, action: Action) {
+pub fn Office.act(edit self, action: Action) {
   // The paper knows an event by its name, so a released one gets its call before that's used again.
   if action is :step(:place(event, _) | :place_more(event, _))
       and not @paper.events().has(event)
@@ -353,274 +366,4 @@ fn Office.act(edit self, action: Action) {
 
   @paper.challenges = @paper.challenges.filter((event, _) => @paper.can_wait(event))
   if is_made { @past.push(before) }
-}
-
-fn Office.check_file(self) {
-  book = saved()
-  expect book == @desk.state.book.value
-  expect_agreement(book.ladder, @paper.diary)
-
-  untold = @paper.events().flat_map(event => @paper.untold(event))
-  expect book.calls.last_heard.keys().sorted() == untold.sorted()
-  expect book.calls.last_heard.all((id, heard) => as_news(heard) == @paper.told[id])
-
-  expect book.calls.releases.map(release => release.id).sorted() == @paper.released.keys().sorted()
-  for release in book.calls.releases {
-    expect book.events[release.event].name == name(@paper.released[release.id])
-    expect as_news(release.heard) == @paper.told[release.id]
-    expect release.missed == (@paper.missed.get(release.id) else none)
-  }
-
-  expect book.ladder.challenges.map((event, day) => (book.events[event].name, day)).sorted()
-    == @paper.challenges.map((event, day) => (name(event), day)).sorted()
-  for id, _ in @paper.diary.entries {
-    expect book.ladder.deadline(id) == @paper.deadline(id)
-    expect book.calls.told_in_time(book.ladder, id) == @paper.is_told_in_time(id)
-  }
-}
-
-fn as_news(heard: Position) -> News {
-  News {
-    booking: heard.booking,
-    standing: heard.standing,
-    is_released: heard.is_released,
-    is_cleared: heard.is_cleared,
-    deadline: heard.deadline,
-  }
-}
-
-fn Office.check_screens(edit self) {
-  @desk.session.resize((100, 100))
-  calendar = @desk.press("1g1969-12-31\r")
-  for event in @paper.events() {
-    marks = @paper.diary.of_event(event).map(id => badge(@paper.diary.standing(id)).0)
-    for mark in ["■", "★", "○", "×"] {
-      expect calendar.contains("{mark}{name(event)}") == marks.has(mark)
-    }
-
-    is_marked = ["★", "○"].any(mark => calendar.contains("!{mark}{name(event)}"))
-    expect is_marked == @paper.diary.of_event(event).any(id => @paper.deadline(id) is not none)
-    @check_event(event)
-  }
-
-  for event, deadline in copy @paper.challenges { @check_challenge(event, deadline) }
-
-  for event in @paper.to_call() { @check_call(event) }
-}
-
-fn Office.check_event(edit self, event: Int) {
-  @find_in_list("3", event)
-  row = ui.highlighted_text(@desk.frame())
-  (mark, standing) = badge(@paper.worst_standing(event))
-  expect row.contains("{mark} {standing}")
-
-  sheet = @desk.press("i")
-  @desk.press(escape)
-  expect names_after("Offer it first to", sheet)
-    == @paper.first_offers(@paper.diary.of_event(event))
-  for other in @paper.events().filter(each => each != event).map(name) {
-    times = @paper.rivals(event).count(rival => rival == other)
-    expect row.contains(other) == (times > 0)
-    expect sheet.count("behind {other}") + sheet.count("sold to {other}") == times
-  }
-}
-
-fn Office.check_challenge(edit self, event: Int, deadline: Day) {
-  @find_in_list("5", event)
-  item = ui.highlighted_text(@desk.frame())
-  ahead = @paper.ahead_of(event)
-  expect names_after("! ", item) == ahead.map(id => name(@paper.diary.entries[id].event)).sorted()
-  expect item.count(": told in time") == ahead.count(id => @paper.is_told_in_time(id))
-  expect item.contains(": won") == ahead.is_empty()
-  expect item.contains(": overdue") == (not ahead.is_empty() and deadline < @desk.today)
-}
-
-fn Office.check_call(edit self, event: Int) {
-  @find_in_list("2", event)
-  call = ui.highlighted_text(@desk.frame())
-  marks = @paper.untold(event).map(id => badge(@paper.diary.standing(id)).0)
-  for mark in ["■", "★", "○", "×"] { expect call.count(mark) == marks.count(each => each == mark) }
-  expect names_after("Offer it first to", call) == @paper.first_offers(@paper.untold(event))
-  farewells = @paper.released_of(event).map(id => {
-    fate = if @paper.cleared.has(id) { "Over and cleared" } else { "Released" }
-    "{fate} (was {badge(@paper.told[id].standing).1})."
-  })
-
-  expect @desk.selected_lines()
-      .filter(line => line.starts_with("Released") or line.starts_with("Over"))
-      .sorted()
-    == farewells.sorted()
-  beliefs = @paper.untold(event).flat_map(id => @paper.beliefs(id))
-  expect not call.contains("(was released)")
-    or beliefs.any(news => news.is_released and not news.is_cleared)
-  expect not call.contains("(was over and cleared)") or beliefs.any(news => news.is_cleared)
-  expect call.count("Moved from") == @paper.untold(event)
-    .count(id => @paper.beliefs(id).any(news => news.booking != @paper.bookings[id]))
-  expect call.count("Still ") == @paper.untold(event).count(id => {
-    @paper.beliefs(id)
-      .all(news => news.standing == @paper.diary.standing(id) and not news.is_released)
-  })
-
-  on_notice = @paper.untold(event).filter(id => @paper.deadline(id) is not none)
-  expect call.count("Challenged: sign or release") == on_notice.size
-  expect call.count("must challenge") == on_notice.count(id => @paper.diary.standing(id) != :first)
-  expect call.count("No longer challenged") == @paper.untold(event).count(
-    id => @paper.beliefs(id).any(news => news.deadline is not none) and not on_notice.has(id)
-  )
-  expect call.count("Missed the deadline")
-    == @paper.released_of(event).count(id => @paper.missed.has(id))
-  expect call.contains("isn't first yet")
-    == (marks.has("★") and @paper.worst_standing(event) is not :first)
-}
-
-test "the keys and the screens agree with the work on paper" (
-  opening: [(EventNumber, Wanted); 6],
-  actions: [Action; 36],
-) {
-  Fs.files["book.json"] = two_halls().encode()
-  var office = Office { desk: Desk.new(), idle_desk: Desk.new() }
-  for (event, wanted) in opening { office.act(:step(:place(event, wanted))) }
-  for action in actions {
-    office.act(action)
-    office.check_file()
-  }
-
-  office.check_screens()
-  while not office.past.is_empty() {
-    office.undo()
-    office.check_file()
-  }
-}
-
-// A run of any actions seldom gets lines this long, or several holds open again at once.
-test "trades and a fallen sale in a crowded hall agree with the work on paper" (
-  opening: [Wanted; 6],
-  trades: [(u8, u8); 6],
-  sale: u8,
-  comebacks: [u8; 3],
-) {
-  Fs.files["book.json"] = two_halls().encode()
-  var office = Office { desk: Desk.new(), idle_desk: Desk.new() }
-  for at, wanted in opening {
-    office.act(:step(:place(at + 1, Wanted { ..wanted, hall_choice: 0, opens: 3 })))
-  }
-
-  for (hold, choice) in trades { office.act(:step(:trade(hold, choice))) }
-  office.act(:sell(sale))
-  office.act(:lose_sale(0))
-  office.check_screens()
-  for choice in comebacks { office.act(:put_back(choice)) }
-  office.check_file()
-}
-
-// A run of any actions seldom gets as far as a lapse.
-test "challenges in a crowded hall agree with the work on paper" (
-  opening: [Wanted; 5],
-  rounds: [(u8, DaysAhead, [u8; 3], Action, Action); 4],
-) {
-  Fs.files["book.json"] = two_halls().encode()
-  var office = Office { desk: Desk.new(), idle_desk: Desk.new() }
-  for at, wanted in opening {
-    office.act(:step(:place(at + 1, Wanted { ..wanted, hall_choice: 0, opens: 3 })))
-  }
-
-  for (challenger, days, calls, early, late) in rounds {
-    phoning = calls.map(choice => Action.phone(choice))
-    for action in [Action.challenge(challenger, days)]
-        + phoning
-        + [early, :next_day, late, :lapse(challenger)] {
-      office.act(action)
-      office.check_file()
-    }
-  }
-
-  office.check_screens()
-  while not office.past.is_empty() {
-    office.undo()
-    office.check_file()
-  }
-}
-
-// A run of any actions seldom clears a challenger or a sale from under a hold that stays.
-test "clearing a crowded hall agrees with the work on paper" (
-  opening: [(EventNumber, Wanted); 7],
-  rounds: [(u8, Bool, [u8; 3], Action, DaysAhead); 3],
-) {
-  Fs.files["book.json"] = two_halls().encode()
-  var office = Office { desk: Desk.new(), idle_desk: Desk.new() }
-  for (event, wanted) in opening { office.act(:step(:place(event, wanted))) }
-  for (choice, is_sale, calls, other, days) in rounds {
-    office.act(if is_sale { :sell(choice) } else { :challenge(choice, 1) })
-    for call in calls { office.act(:phone(call)) }
-    office.act(other)
-    office.act(:clear_out(days))
-    office.check_file()
-  }
-
-  office.check_screens()
-  while not office.past.is_empty() {
-    office.undo()
-    office.check_file()
-  }
-}
-
-// A run of any actions seldom clears an event from in front of a client who is up to date.
-test "clearing in front of returning clients agrees with the work on paper" (
-  opening: [(Wanted, Bool); 5],
-  before_calls: [Action; 2],
-  is_sale: Bool,
-  calls: [u8; 4],
-  days: DaysAhead,
-) {
-  Fs.files["book.json"] = two_halls().encode()
-  var office = Office { desk: Desk.new(), idle_desk: Desk.new() }
-  for at, (wanted, returns) in opening {
-    early = Wanted {
-      ..wanted,
-      hall_choice: 0,
-      opens: 1,
-      days: if at == 0 { 1 } else { wanted.days },
-    }
-
-    office.act(:step(:place(at + 1, early)))
-    if returns and at > 0 {
-      office.act(:step(:place(at + 1, Wanted { ..wanted, opens: 5, setup_days: 0 })))
-    }
-  }
-
-  office.act(if is_sale { :step(:confirm(1)) } else { :challenge(calls[0], 1) })
-  for action in before_calls { office.act(action) }
-  for call in calls { office.act(:phone(call)) }
-  office.act(:clear_out(max(days, 1)))
-  office.check_file()
-  office.check_screens()
-  office.undo()
-  office.check_file()
-}
-
-type Undos = Int where 1 <= it <= 6
-
-// A run of any actions seldom undoes a tick, and then brings its hold back to where it has been.
-test "changes that are told, undone and made again agree with the work on paper" (
-  opening: [Wanted; 4],
-  rounds: [([(Step, u8); 2], Bool, Undos, Action); 3],
-) {
-  Fs.files["book.json"] = two_halls().encode()
-  var office = Office { desk: Desk.new(), idle_desk: Desk.new() }
-  for at, wanted in opening {
-    office.act(:step(:place(at + 1, Wanted { ..wanted, hall_choice: 0, opens: 3 })))
-  }
-
-  for (steps, has_challenge, undos, other) in rounds {
-    var actions: List<Action> = if has_challenge { [:challenge(steps[0].1, 1)] } else { [] }
-    for (step, call) in steps { actions.extend([:step(step), :phone(call)]) }
-    actions.grow_by(undos, :undo)
-    actions.extend([:step(steps[0].0), :withdraw(0), other])
-    for action in actions {
-      office.act(action)
-      office.check_file()
-    }
-  }
-
-  office.check_screens()
 }
