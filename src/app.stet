@@ -16,15 +16,16 @@ import ./words
 const max_undo_steps = 100
 
 // A challenge offers a deadline this many days from today.
-const usual_notice = 3
+const usual_days_to_sign = 3
 
 const deadline_too_soon = "The deadline has to be today or later."
 
 // A change that was made, and the book as it was before. `told` has the calls that were ticked off
 // by this step, or by later ones that have been undone.
-type Step { description: Text, before: Frozen<Book>, told: List<Told> }
+type UndoStep { description: Text, before: Frozen<Book>, told: List<Told> }
 
-pub type Notice = done(Text) | problem(Text)
+// What the status line says about the last key, or about the file.
+pub type StatusMessage = done(Text) | problem(Text)
 
 pub table Tab | title: Str {
   ladder      | "Ladder"
@@ -73,9 +74,9 @@ pub type App {
   file: BookFile,
   // Every key copies the App, so the book is shared.
   pub readonly book: Frozen<Book>,
-  history: List<Step> = [],
+  history: List<UndoStep> = [],
   aim: Aim = :steady,
-  pub notice: Notice? = none,
+  pub message: StatusMessage? = none,
   pub tab: Tab = :ladder,
   pub call_row: Size = 0,
   pub event_row: Size = 0,
@@ -115,9 +116,9 @@ fn App.selection(self) -> Selection? {
   }
 }
 
-// This comes before each key's own handler. A notice stays until the next key.
+// This comes before each key's own handler. A message stays until the next key.
 pub fn App.begin_key(edit self) {
-  @notice = none
+  @message = none
   @aim = if @aim is :next_key_is_stale { :this_key_is_stale } else { :steady }
 }
 
@@ -160,7 +161,7 @@ pub fn App.perform(edit self, description: Str, changes: [Change]) -> ignorable 
     }
   }
 
-  claim result == (@notice is some(:done(_)))
+  claim result == (@message is some(:done(_)))
   claim if result {
     last BookFile.save(_, saved) returned _ and identical(saved, @book.value)
   }
@@ -204,7 +205,7 @@ fn App.question_before(self, change: Change) -> Text? {
 
 fn App.carry_out(edit self, description: Str, changes: [Change]) -> Bool {
   // **What's shown as made is saved.**
-  claim result == (@notice is some(:done(_)))
+  claim result == (@message is some(:done(_)))
   claim if result {
     last BookFile.save(_, saved) returned _ and identical(saved, @book.value)
   }
@@ -226,7 +227,7 @@ fn App.carry_out(edit self, description: Str, changes: [Change]) -> Bool {
 
   before = @book
   @save(Frozen.of(@preview(changes))) catch refused {
-    @notice = :problem(refused.message)
+    @message = :problem(refused.message)
     return false
   }
 
@@ -236,14 +237,14 @@ fn App.carry_out(edit self, description: Str, changes: [Change]) -> Bool {
     []
   })
 
-  @history.push(Step { description, before, told })
+  @history.push(UndoStep { description, before, told })
   if @history.size > max_undo_steps { _ = @history.remove(0) }
-  @notice = :done(description)
+  @message = :done(description)
   true
 }
 
 pub fn App.undo(edit self) {
-  claim if @notice is some(:done(_)) {
+  claim if @message is some(:done(_)) {
     (old @history).last() is some(step)
       and restores(step.before.value, step.told, @book.value)
       and last BookFile.save(_, saved) returned _
@@ -260,10 +261,10 @@ pub fn App.undo(edit self) {
 
   // A tick may be undone just to reach the change before it, so the call may really have been made.
   if edit @history.last() is some(previous) { previous.told.extend(step.told) }
-  @notice = :done("Undone: {step.description}")
+  @message = :done("Undone: {step.description}")
 }
 
-pub fn App.complain(edit self, message: Str) { @notice = :problem(message) }
+pub fn App.complain(edit self, message: Str) { @message = :problem(message) }
 
 // The screen changes only once the file has.
 fn App.save(edit self, next: Frozen<Book>) {
@@ -300,7 +301,7 @@ pub fn App.recreate_file(edit self) {
     return @complain("Couldn't save: {e}")
   }
 
-  @notice = :done("Wrote the file again, from this screen.")
+  @message = :done("Wrote the file again, from this screen.")
 }
 
 // Picks up what colleagues have saved. It waits for a dialog to close, so that nobody agrees to one
@@ -325,7 +326,7 @@ fn App.read_changes(edit self) {
   @history.clear()
   if not (@dialog is some(:form(form)) and form.stands_alone()) { @dialog = none }
   if @dialog is none and @selection() != selected { @aim = :next_key_is_stale }
-  @notice = :done("Someone else has changed the book.")
+  @message = :done("Someone else has changed the book.")
 }
 
 // A colleague's change shifts the lists, which mustn't turn the next key on another row.
@@ -415,7 +416,7 @@ pub fn App.ask_to_release_hold(edit self, id: HoldId) {
 }
 
 pub fn App.ask_for_deadline(edit self, event: EventId, today: Day) {
-  offered = Day(today + usual_notice)
+  offered = Day(today + usual_days_to_sign)
   _ = @preview([:challenge(event, offered)]) catch refused { return @complain(refused.message) }
   @dialog = :deadline(event, "{time.Date.from_day_number(offered)}")
 }
@@ -490,12 +491,12 @@ fn App.ask(edit self, title: Text, description: Text, changes: [Change]) {
   passed = changes.flat_map(change => details.passed_over(@book.value, change))
   effects = changes.flat_map(change => details.effects(@book.value, change))
   @dialog = :question(Question { title, description, changes, passed, effects, calls: lines })
-  @notice = none
+  @message = none
 }
 
 // A move or a trade stays on the ladder, as it does when there's nothing to ask.
 pub fn App.agree(edit self, question: Question, today: Day) {
-  claim if @notice is some(:done(_)) {
+  claim if @message is some(:done(_)) {
     last App.carry_out(_, _, made) returned true and made == question.changes
   }
 
@@ -563,8 +564,8 @@ pub fn App.try_move(edit self, id: HoldId, booking: Booking) {
   @dialog = :move(Move { id, booking, outcome })
 }
 
-pub fn App.nudge(edit self, move: Move, step: Nudge) {
-  if step.apply(@book.value, move.booking) is some(booking) { @try_move(move.id, booking) }
+pub fn App.nudge(edit self, move: Move, nudge: Nudge) {
+  if nudge.apply(@book.value, move.booking) is some(booking) { @try_move(move.id, booking) }
 }
 
 pub fn App.finish_move(edit self, move: Move) {

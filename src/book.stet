@@ -230,7 +230,7 @@ pub fn Book.after(self, change: Change) -> Book {
   }
 
   claim if change is :clear(cutoff) {
-    succeeds == any id: HoldId { is_cleared(self, id, cutoff) }
+    succeeds == any id: HoldId { would_be_cleared(self, id, cutoff) }
   }
 
   claim if succeeds and change is :clear(_) { only_removes(self, result) }
@@ -353,7 +353,7 @@ fn Book.apply(edit self, change: Change) {
   }
 
   claim if change is :clear(cutoff) {
-    succeeds == any id: HoldId { is_cleared(old self, id, cutoff) }
+    succeeds == any id: HoldId { would_be_cleared(old self, id, cutoff) }
   }
 
   claim if change is :clear(_) { only_removes(old self, self) }
@@ -462,7 +462,7 @@ fn Book.apply(edit self, change: Change) {
     :clear(cutoff) => {
       ids = @holds_to_clear(cutoff)
       if ids.is_empty() { fail NothingToClear { cutoff } }
-      prove is_cleared(self, ids[0], cutoff)
+      prove would_be_cleared(self, ids[0], cutoff)
       @ladder.release_holds(ids)
     }
     :tick_off(event, today) => {

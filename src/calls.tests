@@ -1,5 +1,5 @@
 import ./ladder { EventId }
-import ./samples { EventNumber, Step, Wanted, booking, ladder_of, pick }
+import ./samples { EventNumber, Operation, Wanted, booking, ladder_of, pick }
 
 test "a confirmation lists the winner, the bumped and the promoted, and nobody else" {
   before = ladder_of([
@@ -25,9 +25,9 @@ test "a change that's put back before anyone is called needs no call" {
   expect calls.last_heard.is_empty()
 }
 
-fn attempt(edit ladder: Ladder, step: Step) {
+fn attempt(edit ladder: Ladder, operation: Operation) {
   ids = ladder.holds.keys()
-  match step {
+  match operation {
     :place(event, wanted) | :place_more(event, wanted) =>
       _ = ladder.place(EventId(event), wanted.booking())
     :move(choice, wanted) => ladder.move(pick(ids, choice) else return, wanted.booking())
@@ -41,14 +41,14 @@ fn attempt(edit ladder: Ladder, step: Step) {
 
 test "the list is exactly the clients who know something that's no longer so" (
   opening: [(EventNumber, Wanted); 8],
-  steps: List<(Step, u8?)>,
+  operations: List<(Operation, u8?)>,
 ) {
   var ladder = Ladder.new(), calls = Calls.new(), known = Map<HoldId, (Booking, Standing)>()
-  placements: List<(Step, u8?)> =
-    opening.map(((event, wanted)) => (Step.place(event, wanted), none))
-  for (step, phoned) in placements + steps {
+  placements: List<(Operation, u8?)> =
+    opening.map(((event, wanted)) => (Operation.place(event, wanted), none))
+  for (operation, phoned) in placements + operations {
     before = copy ladder
-    attempt(edit ladder, step) catch _ {}
+    attempt(edit ladder, operation) catch _ {}
     calls.follow(before, ladder)
 
     truth = Map.of(ladder.holds.keys(), id => (id, (ladder.holds[id].booking, ladder.standing(id))))

@@ -1,7 +1,7 @@
 // Several people have the file open. A colleague's change can arrive at any time, even between my
 // choosing something and my pressing a key.
 import system { FakeDisk }
-import ./app { App, Notice }
+import ./app { App, StatusMessage }
 import ./book { Book, Event, Hall }
 import ./desk { Desk, clear, desk_with, down, escape, right, saved }
 import ./ladder { EventId, HoldId }
@@ -159,12 +159,12 @@ fn run_errand(errand: Errand, downs: Downs) {
 }
 
 // A colleague may free the floor or the hall that a key was refused for, and then it may work.
-fn if_allowed(state: App, shortcut: Shortcut) -> Notice? {
-  if state.notice is not some(:problem(_)) { return state.notice }
+fn if_allowed(state: App, shortcut: Shortcut) -> StatusMessage? {
+  if state.message is not some(:problem(_)) { return state.message }
   match shortcut {
     :put_back => :done("{state.book.event_of(try state.selected_hold()).name} is back in line.")
     :remove_hall => :done("Removed {state.book.halls.values()[state.hall_row].name}.")
-    else => state.notice
+    else => state.message
   }
 }
 
@@ -192,7 +192,7 @@ test "whatever a colleague does, my key does what it would have done, or nothing
     shown = mine.selected_lines()
     press_and_agree(edit mine, shortcut.key)
     if saved() != before {
-      expect mine.state.notice == intended
+      expect mine.state.message == intended
       if shortcut is :tick_off { expect shown == chosen }
     }
   }

@@ -1,6 +1,6 @@
 // The lines that describe a hold or an event, and everyone who stands ahead of it.
 import extra/tui { Run, Style }
-import ./book { Book, Change, Event, is_cleared, is_for }
+import ./book { Book, Change, Event, would_be_cleared, is_for }
 import ./calls { Position }
 import ./floor { Booking, Day, Lane }
 import ./ladder { EventId, HoldId, obstructs, stands_between }
@@ -102,7 +102,7 @@ pub spec fn names_all_between(lines: [Line], book: Book, rising: HoldId, falling
 
 pub spec fn names_all_cleared(lines: [Line], book: Book, cutoff: Day) -> Bool {
   every id: HoldId {
-    if is_cleared(book, id, cutoff) {
+    if would_be_cleared(book, id, cutoff) {
       any line in lines { names(line, book, id) }
     }
   }

@@ -99,8 +99,6 @@ pub fn Booking.lanes_shared_with(self, other: Booking) -> List<Lane> {
   lanes
 }
 
-pub fn Booking.lanes(self) -> List<Lane> { @lanes_shared_with(self) }
-
 pub fn Booking.opening_lane(self) -> Lane {
   Lane { hall: @space.hall, room: @space.first_room, day: @dates.opens }
 }

@@ -1,11 +1,11 @@
 // The ladder beside a paper diary.
 import ./diary { Diary, Entry, cells_of, expect_agreement }
 import ./ladder { EventId, HoldId, Ladder }
-import ./samples { EventNumber, Step, Wanted, pick }
+import ./samples { EventNumber, Operation, Wanted, pick }
 
-fn take_step(edit real: Ladder, edit diary: Diary, step: Step) {
+fn operate(edit real: Ladder, edit diary: Diary, operation: Operation) {
   ids = diary.entries.keys()
-  match step {
+  match operation {
     :place(event, wanted) | :place_more(event, wanted) => {
       placed = some(real.place(EventId(event), wanted.booking())) catch _ { none }
       entry = Entry { event, cells: cells_of(wanted) }
@@ -48,11 +48,11 @@ fn take_step(edit real: Ladder, edit diary: Diary, step: Step) {
 
 test "the ladder agrees with a paper diary" (
   opening: [(EventNumber, Wanted); 8],
-  steps: List<Step>,
+  operations: List<Operation>,
 ) {
   var real = Ladder.new(), diary = Diary {}
-  for step in opening.map(((event, wanted)) => Step.place(event, wanted)) + steps {
-    take_step(edit real, edit diary, step)
+  for operation in opening.map(((event, wanted)) => Operation.place(event, wanted)) + operations {
+    operate(edit real, edit diary, operation)
     expect_agreement(real, diary)
   }
 }

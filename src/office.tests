@@ -3,11 +3,11 @@
 import time
 import extra/term_ui as ui
 import ./desk { Desk, clear, desk_with, down, escape, home }
-import ./diary { Cell, Diary, Entry, cells_of, expect_agreement }
-import ./floor { Booking, Day }
+import ./diary { Cell, Entry, cells_of }
+import ./floor { Day }
 import ./ladder { HoldId, Standing }
 import ./paper { Paper, Said, name }
-import ./samples { EventNumber, Step, Wanted, lane, pick, two_halls }
+import ./samples { EventNumber, Operation, Wanted, lane, pick, two_halls }
 
 fn is_name(word: Str) -> Bool { word.size == 2 and word[0] == 'E' }
 
@@ -50,7 +50,7 @@ pub data Office {
 // An office with two halls, which has tried to place each of these holds.
 pub fn Office.new(opening: [(EventNumber, Wanted)]) -> Office {
   var office = Office { desk: desk_with(two_halls()), idle_desk: Desk.new() }
-  for (event, wanted) in opening { office.act(:step(:place(event, wanted))) }
+  for (event, wanted) in opening { office.act(:ladder(:place(event, wanted))) }
   office
 }
 
@@ -58,7 +58,7 @@ pub fn Office.new(opening: [(EventNumber, Wanted)]) -> Office {
 pub fn Office.crowded(opening: [Wanted]) -> Office {
   var office = Office.new([])
   for at, wanted in opening {
-    office.act(:step(:place(at + 1, Wanted { ..wanted, hall_choice: 0, opens: 3 })))
+    office.act(:ladder(:place(at + 1, Wanted { ..wanted, hall_choice: 0, opens: 3 })))
   }
 
   office
@@ -161,10 +161,10 @@ fn Office.release(edit self, key: Str, holds: [HoldId], cutoff: Day? = none) -> 
   question
 }
 
-// Takes a step at the keys and on paper. Returns whether it's one that can be undone.
-fn Office.take_step(edit self, step: Step) -> Bool {
+// Does it at the keys and on paper. Returns whether it's one that can be undone.
+fn Office.operate(edit self, operation: Operation) -> Bool {
   ids = @paper.diary.entries.keys()
-  match step {
+  match operation {
     :place(event, wanted) | :place_more(event, wanted) => @place(event, wanted)
     :move(choice, wanted) => @move(pick(ids, choice) else return false, wanted)
     :trade(choice, lane_choice) => @rerank(pick(ids, choice) else return false, lane_choice)
@@ -307,7 +307,7 @@ fn Office.clear_out(edit self, days: DaysAhead) -> Bool {
 }
 
 pub type Action =
-  | step(Step)
+  | ladder(Operation)
   | sell(u8)
   | lose_sale(u8)
   | put_back(u8)
@@ -322,7 +322,7 @@ pub type Action =
 
 pub fn Office.act(edit self, action: Action) {
   // The paper knows an event by its name, so a released one gets its call before that's used again.
-  if action is :step(:place(event, _) | :place_more(event, _))
+  if action is :ladder(:place(event, _) | :place_more(event, _))
       and not @paper.events().has(event)
       and @paper.to_call().find(event) is some(row) {
     @act(:phone(u8(row)))
@@ -330,15 +330,15 @@ pub fn Office.act(edit self, action: Action) {
 
   before = copy @paper
   is_made = match action {
-    :step(step) => @take_step(step)
+    :ladder(operation) => @operate(operation)
     :sell(choice) => {
       leaders = @paper.events().filter(event => @paper.worst_standing(event) is :first)
-      @take_step(:confirm(EventNumber(pick(leaders, choice) else return)))
+      @operate(:confirm(EventNumber(pick(leaders, choice) else return)))
     }
     :lose_sale(choice) => {
       sales = @paper.diary.entries.values().filter(entry => entry.is_confirmed)
       sale = pick(sales, choice) else return
-      @take_step(:release(EventNumber(sale.event)))
+      @operate(:release(EventNumber(sale.event)))
     }
     :put_back(choice) => @put_back_in_line(choice)
     :phone(choice) => return @phone(choice)

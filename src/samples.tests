@@ -56,8 +56,9 @@ pub fn Wanted.booking(self) -> Booking {
   }
 }
 
-// Two cases place a hold, so that the ladder fills up faster than it empties.
-pub type Step =
+// What can be done to a ladder. Two cases place a hold, so that the ladder fills up faster than it
+// empties.
+pub type Operation =
   | place(EventNumber, Wanted)
   | place_more(EventNumber, Wanted)
   | move(u8, Wanted)

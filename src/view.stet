@@ -38,7 +38,7 @@ const columns_for_name = 100
 // This runs again after every key or timer, so change the state only inside a handler.
 pub fn show(edit state: App, today: Day) {
   ui.intercept_keys(event => {
-    // An Alt key does nothing, unless it's one that a text input knows. It even leaves the notice.
+    // An Alt key does nothing, unless it's one that a text input knows. The message stays too.
     if event is :key(key, mods) and mods.has_alt { return not word_keys.has(key) }
     state.begin_key()
     false
@@ -102,7 +102,7 @@ fn event_keys(edit state: App, event: EventId, today: Day) {
 }
 
 fn status_line(state: App) {
-  match state.notice {
+  match state.message {
     some(:done(message)) => ui.text(message, style: Style { color: :green })
     some(:problem(message)) => ui.text(message, style: look.warning)
     none => ui.key_help()

@@ -12,7 +12,8 @@ expect [1, 2, 3, 4, 11, 12, 13, 21, 112].map(ordinal).join(" ")
 
 test "lanes are described as blocks, which leave out the gaps" {
   book = samples.book_of([])
-  block = samples.booking("A-B", 1, 2, setup_days: 1).lanes()
+  held = samples.booking("A-B", 1, 2, setup_days: 1)
+  block = held.lanes_shared_with(held)
   expect lanes(book, block) == "Ballroom A-B, 1–3 Jan 1970"
   expect lanes(book, block.filter(each => each != samples.lane("B", 1)))
     == "Ballroom A, 1–3 Jan 1970; Ballroom B, 1 Jan 1970 and 3 Jan 1970"

@@ -2,7 +2,7 @@
 import system { FakeDisk }
 import ./office { Action, DaysAhead, Office }
 import ./office_checks { act_and_check, check_file, check_screens, undo_all_and_check }
-import ./samples { EventNumber, Step, Wanted }
+import ./samples { EventNumber, Operation, Wanted }
 
 with Fs, Disk, FileInfo, FileControl = FakeDisk.new()
 
@@ -24,7 +24,7 @@ test "trades and a fallen sale in a crowded hall agree with the work on paper" (
   comebacks: [u8; 3],
 ) {
   var office = Office.crowded(opening)
-  for (hold, choice) in trades { office.act(:step(:trade(hold, choice))) }
+  for (hold, choice) in trades { office.act(:ladder(:trade(hold, choice))) }
   office.act(:sell(sale))
   office.act(:lose_sale(0))
   check_screens(edit office)
@@ -83,13 +83,13 @@ test "clearing in front of returning clients agrees with the work on paper" (
       days: if at == 0 { 1 } else { wanted.days },
     }
 
-    office.act(:step(:place(at + 1, early)))
+    office.act(:ladder(:place(at + 1, early)))
     if returns and at > 0 {
-      office.act(:step(:place(at + 1, Wanted { ..wanted, opens: 5, setup_days: 0 })))
+      office.act(:ladder(:place(at + 1, Wanted { ..wanted, opens: 5, setup_days: 0 })))
     }
   }
 
-  office.act(if is_sale { :step(:confirm(1)) } else { :challenge(calls[0], 1) })
+  office.act(if is_sale { :ladder(:confirm(1)) } else { :challenge(calls[0], 1) })
   for action in before_calls { office.act(action) }
   for call in calls { office.act(:phone(call)) }
   office.act(:clear_out(max(days, 1)))
@@ -104,14 +104,14 @@ type Undos = Int where 1 <= it <= 6
 // A run of any actions seldom undoes a tick, and then brings its hold back to where it has been.
 test "changes that are told, undone and made again agree with the work on paper" (
   opening: [Wanted; 4],
-  rounds: [([(Step, u8); 2], Bool, Undos, Action); 3],
+  rounds: [([(Operation, u8); 2], Bool, Undos, Action); 3],
 ) {
   var office = Office.crowded(opening)
-  for (steps, has_challenge, undos, other) in rounds {
-    var actions: List<Action> = if has_challenge { [:challenge(steps[0].1, 1)] } else { [] }
-    for (step, call) in steps { actions.extend([:step(step), :phone(call)]) }
+  for (operations, has_challenge, undos, other) in rounds {
+    var actions: List<Action> = if has_challenge { [:challenge(operations[0].1, 1)] } else { [] }
+    for (operation, call) in operations { actions.extend([:ladder(operation), :phone(call)]) }
     actions.grow_by(undos, :undo)
-    actions.extend([:step(steps[0].0), :withdraw(0), other])
+    actions.extend([:ladder(operations[0].0), :withdraw(0), other])
     act_and_check(edit office, actions)
   }
 

@@ -11,13 +11,13 @@ pub spec fn is_over(book: Book, event: EventId, cutoff: Day) -> Bool {
   }
 }
 
-pub spec fn is_cleared(book: Book, id: HoldId, cutoff: Day) -> Bool {
+pub spec fn would_be_cleared(book: Book, id: HoldId, cutoff: Day) -> Bool {
   book.ladder.holds.get(id) is some(hold) and is_over(book, hold.event, cutoff)
 }
 
 // Returns all the holds of each event whose holds all ended before the cutoff.
 fn Book.holds_to_clear(self, cutoff: Day) -> List<HoldId> {
-  claim every id: HoldId { result.has(id) == is_cleared(self, id, cutoff) }
+  claim every id: HoldId { result.has(id) == would_be_cleared(self, id, cutoff) }
 
   staying = Set.of(@ladder.holds.filter_map((_, hold) => {
     if hold.booking.dates.last_day() >= cutoff { hold.event } else { none }
@@ -67,7 +67,7 @@ pub proof fn a_cleared_event_is_gone(before: Book, cutoff: Day, event: EventId) 
 
   if before.after(:clear(cutoff)) returns after {
     prove every id, hold in after.ladder.holds {
-      is_for(before, id, hold.event) and not is_cleared(before, id, cutoff)
+      is_for(before, id, hold.event) and not would_be_cleared(before, id, cutoff)
     }
 
     prove every release in after.calls.releases {

@@ -68,7 +68,7 @@ spec fn does_as_asked(before: Book, after: Ladder, change: Change) -> Bool {
     is_released = (change is :release(event) and event == was.event)
       or (change is :release_hold(released) and released == id)
       or (change is :lapse(challenger, today) and lapses(before, id, challenger, today))
-      or (change is :clear(cutoff) and is_cleared(before, id, cutoff))
+      or (change is :clear(cutoff) and would_be_cleared(before, id, cutoff))
     is_confirmed = was.status is :confirmed or (change is :confirm(event) and event == was.event)
     booking = if change is :move(moved, wanted) and moved == id { wanted } else { was.booking }
     if after.holds.get(id) is some(hold) {

@@ -124,7 +124,7 @@ fn cutoff_dialog(edit state: App, before: Str, today: Day) {
 
 fn problem_or_hint(state: App, hint: Str) {
   ui.separator()
-  if state.notice is some(:problem(message)) {
+  if state.message is some(:problem(message)) {
     ui.text(message, style: look.warning)
   } else {
     ui.label(hint, style: look.muted)
