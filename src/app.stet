@@ -12,11 +12,10 @@ import ./ladder { EventId, HoldId, Refusal, can_confirm, is_owed_first, stands_b
 import ./nudge { Nudge }
 import ./words
 
+part app/date_prompt
+
 // Each step keeps a whole book in memory.
 const max_undo_steps = 100
-
-// A challenge offers a deadline this many days from today.
-const usual_days_to_sign = 3
 
 const deadline_too_soon = "The deadline has to be today or later."
 
@@ -59,9 +58,7 @@ pub type Dialog =
   | question(Question)
   | form(Form)
   | move(Move)
-  | go_to(Text)
-  | deadline(EventId, Text)
-  | cutoff(Text)
+  | date_prompt(DatePrompt)
   | help
 
 // What the keys that ask no question would act on.
@@ -415,14 +412,7 @@ pub fn App.ask_to_release_hold(edit self, id: HoldId) {
   @ask("Release {subject}?", "Released {subject}.", [:release_hold(id)])
 }
 
-pub fn App.ask_for_deadline(edit self, event: EventId, today: Day) {
-  offered = Day(today + usual_days_to_sign)
-  _ = @preview([:challenge(event, offered)]) catch refused { return @complain(refused.message) }
-  @dialog = :deadline(event, "{time.Date.from_day_number(offered)}")
-}
-
-pub fn App.ask_to_challenge(edit self, event: EventId, typed: Str, today: Day) {
-  deadline = @read_day(typed) else return
+fn App.ask_to_challenge(edit self, event: EventId, deadline: Day, today: Day) {
   if deadline < today { return @complain(deadline_too_soon) }
 
   name = @book.events[event].name
@@ -447,19 +437,7 @@ pub fn App.ask_to_withdraw(edit self, event: EventId) {
   @ask("Withdraw {name}'s challenge?", "Withdrew {name}'s challenge.", [:withdraw(event)])
 }
 
-pub fn App.ask_for_cutoff(edit self, today: Day) {
-  @dialog = :cutoff("{time.Date.from_day_number(today)}")
-}
-
-pub fn App.ask_to_clear(edit self, typed: Str, today: Day) {
-  claim identical(@book, old @book)
-  claim identical(@dialog, old @dialog)
-    or (@dialog is some(:question(question))
-      and question.changes is [:clear(day)]
-      and day <= today
-      and names_all_cleared(question.effects, @book.value, day))
-
-  cutoff = @read_day(typed) else return
+fn App.ask_to_clear(edit self, cutoff: Day, today: Day) {
   if cutoff > today { return @complain("The date has to be today or earlier.") }
 
   count = @book.events_to_clear(cutoff).size
@@ -576,17 +554,4 @@ pub fn App.finish_move(edit self, move: Move) {
   if @perform(description, [:move(move.id, move.booking)]) {
     @cursor.go_to_hold(@book.value, move.id)
   }
-}
-
-pub fn App.go_to(edit self, typed: Str) {
-  day = @read_day(typed) else return
-  @cursor.move_days(@book.value, day - @cursor.day)
-  @dialog = none
-}
-
-// Returns none if it has said what's wrong.
-fn App.read_day(edit self, typed: Str) -> Day? {
-  date = time.Date.parse(typed.trim())
-  if date is none { @complain("Write the date as YYYY-MM-DD.") }
-  date?.day_number()
 }

@@ -1,7 +1,7 @@
 // What the screen shows, and what each key does.
 import extra/term_ui as ui
 import extra/tui { Key, Run, Style }
-import ./app { App, Move, Question, Tab }
+import ./app { App, DatePrompt, DatePurpose, Move, Question, Tab }
 import ./book { Book }
 import ./calendar
 import ./cursor { Cursor }

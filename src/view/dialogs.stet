@@ -12,9 +12,7 @@ fn open_dialog(edit state: App, today: Day) {
       sheet_dialog(edit state, "Challenge", details.challenge(state.book.value, event, today))
     :question(question) => question_dialog(edit state, question, today)
     :form(form) => form_dialog(edit state, form)
-    :go_to(typed) => go_to_dialog(edit state, typed)
-    :deadline(event, typed) => deadline_dialog(edit state, event, typed, today)
-    :cutoff(typed) => cutoff_dialog(edit state, typed, today)
+    :date_prompt(prompt) => date_dialog(edit state, prompt, today)
     :help => help_dialog(edit state)
     :move(_) => {}  // It has a screen of its own.
   }
@@ -87,38 +85,41 @@ fn form_dialog(edit state: App, before: Form) {
   })
 }
 
-fn go_to_dialog(edit state: App, before: Str) {
-  ui.dialog("go to", "Go to a date", width: :fixed(34), () => {
-    var typed: Text = before
-    is_submitted = ui.text_input("date", edit typed, placeholder: "YYYY-MM-DD")
-    state.dialog = :go_to(typed)
-    if is_submitted { state.go_to(typed) }
-    if ui.is_pressed(:escape) { state.dialog = none }
-    problem_or_hint(state, "Enter go   Esc cancel")
-  })
+data PromptLayout {
+  title: Text,
+  question: Text? = none,
+  width: ui.Length = :fixed(64),
+  hint: Text = "Ctrl-U clear   Enter accept   Esc cancel",
 }
 
-fn deadline_dialog(edit state: App, event: EventId, before: Str, today: Day) {
-  ui.dialog("deadline", "Deadline", width: :fixed(64), () => {
-    ui.text("By when must those ahead of {state.book.events[event].name} sign or release?")
-    var typed: Text = before
-    is_submitted = ui.text_input("date", edit typed, placeholder: "YYYY-MM-DD")
-    state.dialog = :deadline(event, typed)
-    if is_submitted { state.ask_to_challenge(event, typed, today) }
-    if ui.is_pressed(:escape) { state.dialog = none }
-    problem_or_hint(state, "Ctrl-U clear   Enter accept   Esc cancel")
-  })
+fn prompt_layout(book: Book, purpose: DatePurpose) -> PromptLayout {
+  match purpose {
+    :go_to => PromptLayout {
+      title: "Go to a date",
+      width: :fixed(34),
+      hint: "Enter go   Esc cancel",
+    }
+    :deadline(event) => PromptLayout {
+      title: "Deadline",
+      question: "By when must those ahead of {book.events[event].name} sign or release?",
+    }
+    :cutoff => PromptLayout {
+      title: "Clear out events that are over",
+      question: "Clear each event whose holds all ended before which date?",
+    }
+  }
 }
 
-fn cutoff_dialog(edit state: App, before: Str, today: Day) {
-  ui.dialog("cutoff", "Clear out events that are over", width: :fixed(64), () => {
-    ui.text("Clear each event whose holds all ended before which date?")
-    var typed: Text = before
-    is_submitted = ui.text_input("date", edit typed, placeholder: "YYYY-MM-DD")
-    state.dialog = :cutoff(typed)
-    if is_submitted { state.ask_to_clear(typed, today) }
+fn date_dialog(edit state: App, before: DatePrompt, today: Day) {
+  layout = prompt_layout(state.book.value, before.purpose)
+  ui.dialog(layout.title, layout.title, width: layout.width, () => {
+    if layout.question is some(question) { ui.text(question) }
+    var prompt = copy before
+    is_submitted = ui.text_input("date", edit prompt.typed, placeholder: "YYYY-MM-DD")
+    state.dialog = :date_prompt(prompt)
+    if is_submitted { state.submit_date(prompt, today) }
     if ui.is_pressed(:escape) { state.dialog = none }
-    problem_or_hint(state, "Ctrl-U clear   Enter accept   Esc cancel")
+    problem_or_hint(state, layout.hint)
   })
 }
 

@@ -80,6 +80,6 @@ fn cursor_keys(edit state: App, today: Day) {
   if ui.is_pressed(:right) { state.cursor.move_days(book.value, 1) }
   if ui.is_pressed(:page_up) { state.cursor.move_days(book.value, -7) }
   if ui.is_pressed(:page_down) { state.cursor.move_days(book.value, 7) }
-  if ui.is_pressed(:char('g')) { state.dialog = :go_to("") }
+  if ui.is_pressed(:char('g')) { state.ask_where_to_go() }
   if ui.is_pressed(:char('t')) { state.cursor.move_days(book.value, today - state.cursor.day) }
 }
