@@ -1,33 +1,6 @@
 // The lines that describe a challenge, and the holds that it puts on notice.
 part of details
 
-// Returns whom a challenge, a lapse or a clearing would touch, under their own titles.
-pub fn effects(book: Book, change: Change) -> List<Line> {
-  claim if change is :clear(cutoff) { names_all_cleared(result, book, cutoff) }
-
-  match change {
-    :challenge(event, _) => titled("On notice:", book.holds_ahead_of(event).map(id => {
-      rival(book, look.notice_mark, id, contested(book, id, event))
-    }))
-    :lapse(event, _) => {
-      ahead = book.holds_ahead_of(event)
-      going = ahead.filter(id => book.reprieve(id) is none).map(id => fate(book, id, ""))
-      staying =
-        ahead.filter_map(id => book.reprieve(id).map(why => fate(book, id, words.reprieve(why))))
-      titled("These go:", going) + titled("These stay:", staying)
-    }
-    :clear(cutoff) => titled("These go:", cleared(book, cutoff))
-    else => []
-  }
-}
-
-fn fate(book: Book, id: HoldId, why: Str) -> Line {
-  [
-    Run { text: "  {book.event_of(id).name}", style: look.strong },
-    Run { text: "{why}: {words.booking(book, book.hold(id).booking)}" },
-  ]
-}
-
 fn titled(title: Str, lines: List<Line>) -> List<Line> {
   if lines.is_empty() { return [] }
   heading: List<Line> = [[Run { text: title, style: look.warning }]]
