@@ -5,7 +5,7 @@ import ./book_file { BookFile, Outdated }
 import ./calendar { Scroll }
 import ./calls { Told }
 import ./cursor { Cursor }
-import ./details { Line, names_all_between, names_all_cleared }
+import ./details { Line, Section, names_all_between, names_all_cleared }
 import ./floor { Booking, Day }
 import ./forms { Field, Form }
 import ./ladder { EventId, HoldId, Refusal, can_confirm, is_owed_first, stands_between }
@@ -40,8 +40,7 @@ pub data Question {
   title: Text,
   description: Text,
   changes: List<Change>,
-  passed: List<Line>,
-  effects: List<Line>,
+  touched: List<Section>,
   calls: List<Line>,
 }
 
@@ -450,7 +449,9 @@ fn App.ask(edit self, title: Text, description: Text, changes: [Change]) {
   claim if changes is [:trade_places(rising, falling)] {
     @dialog is some(:question(question))
       and question.changes == changes
-      and names_all_between(question.passed, @book.value, rising, falling)
+      and any section in question.touched {
+        names_all_between(section.lines, @book.value, rising, falling)
+      }
   }
 
   // **An event is named before it's cleared.**
@@ -458,7 +459,9 @@ fn App.ask(edit self, title: Text, description: Text, changes: [Change]) {
     identical(@dialog, old @dialog)
       or (@dialog is some(:question(question))
         and question.changes == changes
-        and names_all_cleared(question.effects, @book.value, cutoff))
+        and any section in question.touched {
+          names_all_cleared(section.lines, @book.value, cutoff)
+        })
   }
 
   next = @preview(changes) catch refused { return @complain(refused.message) }
@@ -466,9 +469,8 @@ fn App.ask(edit self, title: Text, description: Text, changes: [Change]) {
   affected = @book.events_of(calls.changed_positions(@book.ladder, next.ladder) + released)
   to_call = next.events_to_call().filter(event => affected.has(event))
   lines = to_call.flat_map(event => details.call(next, event))
-  passed = changes.flat_map(change => details.passed_over(@book.value, change))
-  effects = changes.flat_map(change => details.effects(@book.value, change))
-  @dialog = :question(Question { title, description, changes, passed, effects, calls: lines })
+  touched = changes.flat_map(change => details.touched(@book.value, change))
+  @dialog = :question(Question { title, description, changes, touched, calls: lines })
   @message = none
 }
 

@@ -6,7 +6,7 @@ import ./book { Book }
 import ./calendar
 import ./cursor { Cursor }
 import ./demo
-import ./details { Line }
+import ./details { Line, Section }
 import ./floor { Day }
 import ./forms { Form }
 import ./ladder { EventId, HoldId, Standing }

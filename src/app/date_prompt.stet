@@ -30,7 +30,9 @@ pub fn App.submit_date(edit self, prompt: DatePrompt, today: Day) {
       or (@dialog is some(:question(question))
         and question.changes is [:clear(cutoff)]
         and cutoff <= today
-        and names_all_cleared(question.effects, @book.value, cutoff))
+        and any section in question.touched {
+          names_all_cleared(section.lines, @book.value, cutoff)
+        })
   }
 
   date = time.Date.parse(prompt.typed.trim()) else return @complain("Write the date as YYYY-MM-DD.")

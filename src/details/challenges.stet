@@ -1,12 +1,6 @@
 // The lines that describe a challenge, and the holds that it puts on notice.
 part of details
 
-fn titled(title: Str, lines: List<Line>) -> List<Line> {
-  if lines.is_empty() { return [] }
-  heading: List<Line> = [[Run { text: title, style: look.warning }]]
-  heading + lines
-}
-
 // Returns the lanes in which a hold is ahead of any of an event's, by room and then by day.
 fn contested(book: Book, id: HoldId, event: EventId) -> List<Lane> {
   book.holds_of(event)
@@ -30,11 +24,11 @@ fn own_challenge(book: Book, event: EventId) -> List<Line> {
 fn challengers(book: Book, id: HoldId) -> List<Line> {
   deadline = book.ladder.deadline(id) else return []
   title = "  {look.notice_mark} On notice: sign or release by {words.date(deadline)}."
-  titled(title, book.ladder.challengers_of(id).map(event => [
+  [warning(title)] + book.ladder.challengers_of(id).map(event => [
     Run { text: "    challenged by ", style: look.muted },
     Run { text: book.events[event].name, style: look.strong },
     Run { text: ", with a deadline of {words.date(book.ladder.challenges[event])}" },
-  ]))
+  ])
 }
 
 // Returns how a challenge stands, and each hold that's ahead.

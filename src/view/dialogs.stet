@@ -42,20 +42,32 @@ fn sheet_dialog(edit state: App, title: Str, lines: [Line]) {
 fn question_dialog(edit state: App, question: Question, today: Day) {
   scrolling_dialog("question", "y for yes, n for no", gap: 1, () => {
     ui.text(question.title, style: look.strong)
-    section("That passes someone over:", look.warning, question.passed)
-    if not question.effects.is_empty() { ui.column(() => show_lines(question.effects)) }
-    section("You'll have these calls to make:", look.muted, question.calls)
-    if question.calls.is_empty() { ui.label("Nobody will need a call.", style: look.muted) }
+    show_touched(question.touched)
+    show_calls(question.calls)
 
     if ui.is_pressed(:char('y')) { state.agree(question, today) }
     if ui.is_pressed(:char('n')) or ui.is_pressed(:escape) { state.dialog = none }
   })
 }
 
-fn section(title: Str, style: Style, lines: [Line]) {
-  if lines.is_empty() { return }
+fn show_touched(sections: [Section]) {
+  if sections.all(section => section.lines.is_empty()) { return }
   ui.column(() => {
-    ui.label(title, style: style)
+    for section in sections {
+      if section.lines.is_empty() { continue }
+      ui.styled_text([Run { text: section.title, style: look.warning }], wraps: section.title_wraps)
+      show_lines(section.lines)
+    }
+  })
+}
+
+fn show_calls(lines: [Line]) {
+  if lines.is_empty() {
+    return ui.label("Nobody will need a call.", style: look.muted)
+  }
+
+  ui.column(() => {
+    ui.label("You'll have these calls to make:", style: look.muted)
     show_lines(lines)
   })
 }
