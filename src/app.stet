@@ -12,16 +12,13 @@ import ./ladder { EventId, HoldId, Refusal, can_confirm, is_owed_first, stands_b
 import ./nudge { Nudge }
 import ./words
 
+part app/changing
+part app/colleagues
 part app/date_prompt
-
-// Each step keeps a whole book in memory.
-const max_undo_steps = 100
+part app/saving
+part app/undo
 
 const deadline_too_soon = "The deadline has to be today or later."
-
-// A change that was made, and the book as it was before. `told` has the calls that were ticked off
-// by this step, or by later ones that have been undone.
-type UndoStep { description: Text, before: Frozen<Book>, told: List<Told> }
 
 // What the status line says about the last key, or about the file.
 pub type StatusMessage = done(Text) | problem(Text)
@@ -60,12 +57,6 @@ pub type Dialog =
   | date_prompt(DatePrompt)
   | help
 
-// What the keys that ask no question would act on.
-type Selection = hold(HoldId, Booking, line: List<HoldId>) | call(EventId, List<Line>) | hall(Hall)
-
-// If a colleague changes what's selected, the next key may be meant for what was there before.
-type Aim = steady | next_key_is_stale | this_key_is_stale
-
 pub type App {
   file: BookFile,
   // Every key copies the App, so the book is shared.
@@ -97,258 +88,13 @@ pub fn App.open(path: Path, today: Day) -> App {
 
 pub fn App.selected_hold(self) -> HoldId? { @cursor.hold(@book.value) }
 
-fn App.selection(self) -> Selection? {
-  match @tab {
-    :ladder => {
-      id = try @selected_hold()
-      :hold(id, @book.hold(id).booking, @book.ladder.line(try @cursor.lane(@book.value)))
-    }
-    :calls => {
-      event = try @book.events_to_call().get(@call_row)
-      :call(event, details.call(@book.value, event))
-    }
-    :events | :challenges => none
-    :halls => :hall(try @book.halls.values().get(@hall_row))
-  }
-}
-
 // This comes before each key's own handler. A message stays until the next key.
 pub fn App.begin_key(edit self) {
   @message = none
   @aim = if @aim is :next_key_is_stale { :this_key_is_stale } else { :steady }
 }
 
-pub data Refused { message: Text }
-
-// Returns the book as it would be after these changes.
-fn App.preview(self, changes: [Change]) -> Book {
-  var next = copy @book.value
-  for change in changes {
-    next = next.after(change) catch e {
-      message: Text = match e {
-        Refusal(reason) => words.refusal(next, reason)
-        HallRefusal(reason) => words.hall_refusal(reason)
-        LapseRefusal(reason) => words.lapse_refusal(reason)
-        NothingToClear(reason) => words.nothing_to_clear(reason.cutoff)
-      }
-
-      fail Refused { message }
-    }
-  }
-
-  next
-}
-
-// The change would put a hold ahead of this other one, which it doesn't name.
-spec fn passes_over(book: Book, change: Change, other: HoldId) -> Bool {
-  match change {
-    :move(id, booking) => is_owed_first(book.ladder.holds, other, id, booking)
-    :trade_places(rising, falling) => stands_between(book.ladder.holds, other, rising, falling)
-    else => false
-  }
-}
-
-// Makes and saves the changes as one step. Returns false if it has said why not, or asked first.
-pub fn App.perform(edit self, description: Str, changes: [Change]) -> ignorable Bool {
-  // **Nobody is passed over without a question.**
-  claim every change in changes {
-    every other: HoldId {
-      if passes_over((old @book).value, change, other) { not result }
-    }
-  }
-
-  claim result == (@message is some(:done(_)))
-  claim if result {
-    last BookFile.save(_, saved) returned _ and identical(saved, @book.value)
-  }
-
-  claim if result {
-    last App.preview(_, asked) returned next and asked == changes and identical(next, @book.value)
-  }
-
-  claim result
-    or identical(@book, old @book)
-    or (last BookFile.read_if_changed returned some(theirs) and identical(theirs, @book.value))
-
-  if @aim is :this_key_is_stale {
-    @complain("Not done: someone else has changed what you had selected. Look, and try again.")
-    return false
-  }
-
-  for change in changes {
-    if @question_before(change) is some(title) {
-      @ask(title, description, changes)
-      return false
-    }
-  }
-
-  @carry_out(description, changes)
-}
-
-// Returns what to ask, if the change would pass somebody over.
-fn App.question_before(self, change: Change) -> Text? {
-  claim (result is not none) == any other: HoldId { passes_over(@book.value, change, other) }
-
-  match change {
-    :move(id, booking) if not @book.ladder.owed_first(id, booking).is_empty() =>
-      "Put {@book.event_of(id).name} back in line for {words.booking(@book.value, booking)}?"
-    :trade_places(rising, falling)
-      if not @book.ladder.passed_by_trade(rising, falling).is_empty() =>
-        "Put {@book.event_of(rising).name} ahead of {@book.event_of(falling).name}?"
-    else => none
-  }
-}
-
-fn App.carry_out(edit self, description: Str, changes: [Change]) -> Bool {
-  // **What's shown as made is saved.**
-  claim result == (@message is some(:done(_)))
-  claim if result {
-    last BookFile.save(_, saved) returned _ and identical(saved, @book.value)
-  }
-
-  claim if result {
-    last App.preview(_, asked) returned next and asked == changes and identical(next, @book.value)
-  }
-
-  claim result
-    or identical(@book, old @book)
-    or (last BookFile.read_if_changed returned some(theirs) and identical(theirs, @book.value))
-
-  // **One undo brings it all back.**
-  claim if result {
-    @history.last() is some(step)
-      and identical(step.before, old @book)
-      and (changes is not [:clear(_)] or step.told.is_empty())
-  }
-
-  before = @book
-  @save(Frozen.of(@preview(changes))) catch refused {
-    @message = :problem(refused.message)
-    return false
-  }
-
-  told = changes.flat_map(change => if change is :tick_off(event, _) {
-    before.news_for(event)
-  } else {
-    []
-  })
-
-  @history.push(UndoStep { description, before, told })
-  if @history.size > max_undo_steps { _ = @history.remove(0) }
-  @message = :done(description)
-  true
-}
-
-pub fn App.undo(edit self) {
-  claim if @message is some(:done(_)) {
-    (old @history).last() is some(step)
-      and restores(step.before.value, step.told, @book.value)
-      and last BookFile.save(_, saved) returned _
-      and identical(saved, @book.value)
-  }
-
-  step = @history.last() else return @complain("There's nothing to undo.")
-  earlier = step.before.restored(step.told) catch _ {
-    return @complain("Can't undo any further, as a call to make names that hall's rooms.")
-  }
-
-  @save(Frozen.of(earlier)) catch refused { return @complain(refused.message) }
-  _ = @history.pop()
-
-  // A tick may be undone just to reach the change before it, so the call may really have been made.
-  if edit @history.last() is some(previous) { previous.told.extend(step.told) }
-  @message = :done("Undone: {step.description}")
-}
-
 pub fn App.complain(edit self, message: Str) { @message = :problem(message) }
-
-// The screen changes only once the file has.
-fn App.save(edit self, next: Frozen<Book>) {
-  claim if succeeds { identical(@book, next) }
-
-  @file.save(next.value) catch e {
-    is_a_change = @book.value != next.value
-    @read_changes() catch unreadable { fail Refused { message: "Couldn't save: {unreadable}" } }
-    if e is Outdated(_) {
-      fail Refused {
-        message: "Not saved, as someone else has just changed the book. Look, and try again.",
-      }
-    }
-
-    // A save can fail once the new file is in place, and then it mustn't be tried again.
-    if is_a_change and @book.value == next.value {
-      @dialog = none
-      fail Refused { message: "That's done, but a power cut may lose it: {e}" }
-    }
-
-    fail Refused { message: "Couldn't save: {e}" }
-  }
-
-  @adopt(next)
-}
-
-// If the file has been deleted, this may be the only copy of the book.
-pub fn App.recreate_file(edit self) {
-  @file.recreate(@book.value) catch e {
-    if e is Outdated(_) {
-      return @complain("The file is there, so nothing was written.")
-    }
-
-    return @complain("Couldn't save: {e}")
-  }
-
-  @message = :done("Wrote the file again, from this screen.")
-}
-
-// Picks up what colleagues have saved. It waits for a dialog to close, so that nobody agrees to one
-// thing and gets another.
-pub fn App.refresh(edit self) {
-  claim (old @dialog) is none or identical(self, old self)
-
-  if @dialog is not none { return }
-  @read_changes() catch e { @complain("Can't read the book: {e}") }
-}
-
-fn App.read_changes(edit self) {
-  // Undo can't bring back a book from before a colleague's change.
-  claim identical(@book, old @book) or @history.is_empty()
-
-  latest = @file.read_if_changed() else return
-  selected = @selection()
-  @keep_selections(latest)
-  @adopt(Frozen.of(latest))
-
-  // Going back now would undo their work too.
-  @history.clear()
-  if not (@dialog is some(:form(form)) and form.stands_alone()) { @dialog = none }
-  if @dialog is none and @selection() != selected { @aim = :next_key_is_stale }
-  @message = :done("Someone else has changed the book.")
-}
-
-// A colleague's change shifts the lists, which mustn't turn the next key on another row.
-fn App.keep_selections(edit self, next: Book) {
-  @call_row = same_row(@call_row, @book.events_to_call(), next.events_to_call())
-  @event_row = same_row(@event_row, @book.events_matching(@search), next.events_matching(@search))
-  @hall_row = same_row(@hall_row, @book.halls.keys(), next.halls.keys())
-}
-
-fn same_row<T: Equal>(row: Size, before: [T], after: [T]) -> Size {
-  selected = before.get(row) else return row
-  after.find(selected) else row
-}
-
-fn App.adopt(edit self, next: Frozen<Book>) {
-  claim identical(self, App {
-    ..old self,
-    book: next,
-    cursor: @cursor,
-    challenge_row: @challenge_row,
-  })
-
-  @cursor.carry_over(@book.value, next.value)
-  @challenge_row = same_row(@challenge_row, @book.challengers(), next.challengers())
-  @book = next
-}
 
 pub type Direction = up | down
 
