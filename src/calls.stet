@@ -9,40 +9,9 @@ import ./ladder {
   is_kept_on, is_undisturbed, standing_is_local,
 }
 
-// What a client needs to know about a hold. If they've heard that it's released, this has where it
-// was until then. It has a deadline while it's on notice.
-pub data Position {
-  booking: Booking,
-  standing: Standing,
-  is_released: Bool = false,
-  deadline: Day? = none,
-  // They've heard that it was clearing that released it.
-  is_cleared: Bool = false,
-}
-
-pub spec fn is_at(ladder: Ladder, id: HoldId, place: Position) -> Bool {
-  ladder.holds.get(id) is some(hold)
-    and not place.is_released
-    and not place.is_cleared
-    and hold.booking == place.booking
-    and has_standing(ladder.holds, id, place.standing)
-    and has_deadline(ladder, id, place.deadline)
-}
-
-fn Position.repeats(self, warning: Warning) -> Bool {
-  @deadline == warning.deadline and not @is_released
-}
-
-pub fn position(ladder: Ladder, id: HoldId) -> Position {
-  claim is_at(ladder, id, result)
-  claim every place: Position { is_at(ladder, id, place) == (place == result) }
-
-  Position {
-    booking: ladder.holds[id].booking,
-    standing: ladder.standing(id),
-    deadline: ladder.deadline(id),
-  }
-}
+part calls/deadlines
+part calls/positions
+part calls/undone_ticks
 
 // A hold that has left the ladder, and whose client hasn't been told. If it lapsed, `missed` is its
 // deadline.
@@ -53,13 +22,6 @@ pub data Release {
   missed: Day? = none,
   is_cleared: Bool = false,
 }
-
-// The deadline that a hold's client was last given in a call that's ticked off, and the day that
-// they first heard it.
-pub data Warning { deadline: Day, heard_on: Day }
-
-// What a client heard, or may have heard, about a hold.
-pub data Told { id: HoldId, place: Position }
 
 pub type Calls {
   pub readonly last_heard: Map<HoldId, Position>,
@@ -77,15 +39,6 @@ pub fn Calls.new() -> Calls { Calls { last_heard: Map() } }
 // Where a hold's client thinks that it is. One who isn't on the list is taken to know the truth.
 pub spec fn believes(calls: Calls, ladder: Ladder, id: HoldId, place: Position) -> Bool {
   if calls.last_heard.get(id) is some(heard) { place == heard } else { is_at(ladder, id, place) }
-}
-
-pub spec fn is_in_doubt(calls: Calls, id: HoldId) -> Bool {
-  any doubt in calls.doubts { doubt.id == id }
-}
-
-// Returns all that a listed hold's client may believe, ending with what they last heard.
-pub fn Calls.beliefs(self, id: HoldId) -> List<Position> {
-  @doubts.filter(doubt => doubt.id == id).map(doubt => doubt.place) + [@last_heard[id]]
 }
 
 // What it means for an event to be on the list.
@@ -127,22 +80,6 @@ pub spec fn has_only_news(calls: Calls, ladder: Ladder) -> Bool {
   }
 }
 
-// If there's a deadline, it was given in a call that's ticked off.
-pub spec fn is_on_record(calls: Calls, id: HoldId, place: Position) -> Bool {
-  place.deadline is none
-    or (calls.warnings.get(id) is some(warning) and place.deadline == warning.deadline)
-}
-
-// **Nobody is on notice unawares.** They've been given the deadline, or they're on the list.
-pub spec fn warns_everyone(calls: Calls, ladder: Ladder) -> Bool {
-  opaque
-  every id, _ in ladder.holds {
-    every place: Position {
-      if is_at(ladder, id, place) { calls.last_heard.has(id) or is_on_record(calls, id, place) }
-    }
-  }
-}
-
 pub fn Calls.tick_off(edit self, id: HoldId) {
   claim every each: HoldId {
     @last_heard.get(each) == if each == id { none } else { (old @last_heard).get(each) }
@@ -162,102 +99,6 @@ pub fn Calls.tick_off_releases(edit self, event: EventId) {
   }
 
   @releases.retain(release => release.event != event)
-}
-
-// What a call about a hold leaves on record. One that repeats a deadline doesn't make it late.
-pub spec fn is_noted(before: Warning?, after: Warning?, deadline: Day?, today: Day) -> Bool {
-  day = deadline else return after is none
-  is_repeated = before is some(was) and was.deadline == day
-  if is_repeated { after == before } else { after == Warning { deadline: day, heard_on: today } }
-}
-
-// Records the deadlines in a call about these holds. It says nothing of one that isn't listed.
-pub fn Calls.note_deadlines(edit self, ladder: Ladder, ids: [HoldId], today: Day) {
-  claim every id: HoldId {
-    if ids.has(id) and @last_heard.has(id) {
-      every deadline: Day? {
-        if has_deadline(ladder, id, deadline) {
-          is_noted((old @warnings).get(id), @warnings.get(id), deadline, today)
-        }
-      }
-    } else {
-      @warnings.get(id) == (old @warnings).get(id)
-    }
-  }
-
-  for id in ids {
-    if @last_heard.has(id) { @note_deadline(id, ladder.deadline(id), today) }
-  }
-}
-
-fn Calls.note_deadline(edit self, id: HoldId, deadline: Day?, today: Day) {
-  claim is_noted((old @warnings).get(id), @warnings.get(id), deadline, today)
-  claim every each: HoldId {
-    each == id or @warnings.get(each) == (old @warnings).get(each)
-  }
-
-  day = deadline else return @warnings.retain((each, _) => each != id)
-  if not @has_warned(id, day) { @warnings[id] = Warning { deadline: day, heard_on: today } }
-}
-
-fn Calls.has_warned(self, id: HoldId, deadline: Day) -> Bool {
-  @warnings.get(id) is some(warning) and warning.deadline == deadline
-}
-
-pub spec fn is_told_in_time(calls: Calls, ladder: Ladder, id: HoldId) -> Bool {
-  calls.warnings.get(id) is some(warning)
-    and has_deadline(ladder, id, warning.deadline)
-    and warning.heard_on <= warning.deadline
-}
-
-pub fn Calls.told_in_time(self, ladder: Ladder, id: HoldId) -> Bool {
-  claim result == is_told_in_time(self, ladder, id)
-
-  warning = @warnings.get(id) else return false
-  ladder.deadline(id) == warning.deadline and warning.heard_on <= warning.deadline
-}
-
-// No warning is added, and one stays exactly if its client hasn't since been told otherwise.
-pub spec fn recalls_warnings(before: Calls, told: [Told], after: Calls) -> Bool {
-  opaque
-  every id: HoldId {
-    stands = before.warnings.get(id) is some(warning) and every each in told {
-      each.id != id or (each.place.deadline == warning.deadline and not each.place.is_released)
-    }
-
-    after.warnings.get(id) == if stands { before.warnings.get(id) } else { none }
-  }
-}
-
-// Lists each client whose tick has been undone, if this ladder has their hold.
-pub fn Calls.recall(edit self, ladder: Ladder, told: [Told]) {
-  claim every each in told {
-    if ladder.holds.has(each.id) { @doubts.has(each) }
-  }
-
-  claim every doubt in (old @doubts) { @doubts.has(doubt) }
-  claim every id, _ in (old @last_heard) { @last_heard.has(id) }
-  claim if has_only_news(old self, ladder) { has_only_news(self, ladder) }
-  claim if told.is_empty() {
-    identical(@last_heard, old @last_heard) and @doubts == old @doubts
-  }
-
-  claim recalls_warnings(old self, told, self)
-  claim if warns_everyone(old self, ladder) { warns_everyone(self, ladder) }
-
-  @warnings.retain((id, warning) => told.all(each => each.id != id or each.place.repeats(warning)))
-  for at, each in told {
-    invariant every done in told[..at] {
-      if ladder.holds.has(done.id) { @last_heard.has(done.id) }
-    }
-
-    if not ladder.holds.has(each.id) { continue }
-    now = position(ladder, each.id)
-    heard = @last_heard.get(each.id) else now
-    @last_heard[each.id] = if each.place == now { heard } else { each.place }
-    @doubts.push_unique(Told { id: each.id, place: heard })
-    @doubts.push_unique(each)
-  }
 }
 
 // The kinds of change that have rules of their own for calls.
@@ -453,57 +294,4 @@ pub fn Calls.follow(edit self, before: Ladder, after: Ladder, cause: Cause = :ot
       @last_heard[id] = heard
     }
   }
-}
-
-spec fn has_changed(before: Ladder, after: Ladder, id: HoldId) -> Bool {
-  before.holds.has(id)
-    and after.holds.has(id)
-    and any place: Position { is_at(before, id, place) != is_at(after, id, place) }
-}
-
-// Returns the holds that are on both ladders, in different positions.
-pub fn changed_positions(before: Ladder, after: Ladder) -> List<HoldId> {
-  claim result.all_distinct(id => id)
-  claim every id: HoldId { result.has(id) == has_changed(before, after, id) }
-
-  // A hold's position depends only on those that it overlaps, so most can be skipped.
-  disturbed = bookings_missing_from(before, after) + bookings_missing_from(after, before)
-  prove every id, hold in after.holds {
-    if before.holds.has(id) and not disturbed.any(booking => booking.overlaps(hold.booking)) {
-      not has_changed(before, after, id)
-    }
-  } by {
-    prove hold.booking.overlaps(hold.booking)
-    prove is_undisturbed(after, before, id)
-    standing_is_local(after, before, id)
-    deadline_is_local(after, before, id)
-  }
-
-  var changed = List<HoldId>()
-  for id, hold in after.holds {
-    invariant changed.all_distinct(each => each)
-    invariant every each: HoldId {
-      changed.has(each) == (not _rest.has(each) and has_changed(before, after, each))
-    }
-
-    is_near = before.holds.has(id) and disturbed.any(booking => booking.overlaps(hold.booking))
-    if is_near and position(before, id) != position(after, id) { changed.push(id) }
-  }
-
-  changed
-}
-
-// Returns the booking of each of `source`'s holds that `ladder` lacks, or has in another form or
-// with another challenge.
-fn bookings_missing_from(ladder: Ladder, source: Ladder) -> List<Booking> {
-  claim every id, hold in source.holds {
-    result.has(hold.booking) or is_kept_on(ladder, source, id)
-  }
-
-  source.holds.filter_map((id, hold) => {
-    is_kept = ladder.holds.get(id) is some(same)
-      and same == hold
-      and ladder.challenges.get(hold.event) == source.challenges.get(hold.event)
-    if is_kept { none } else { hold.booking }
-  })
 }
