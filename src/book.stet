@@ -280,7 +280,7 @@ pub fn Book.after(self, change: Change) -> Book {
     applied.calls.releases.has(release)
       or (@ladder.holds.get(release.id) is some(was)
         and was.event == release.event
-        and (applied.calls.last_heard.get(release.id) == release.heard
+        and (applied.calls.believed.get(release.id) == release.heard
           or release.heard.booking == was.booking))
   }
 
@@ -302,7 +302,7 @@ pub fn Book.after(self, change: Change) -> Book {
 // Returns what a call about this event would tell its client.
 pub fn Book.news_for(self, event: EventId) -> List<Told> {
   held = @holds_of(event)
-    .filter(id => @calls.last_heard.has(id))
+    .filter(id => @calls.believed.has(id))
     .map(id => Told { id, place: calls.position(@ladder, id) })
   released = @releases_of(event).map(release => Told {
     id: release.id,
@@ -387,7 +387,7 @@ fn Book.apply(edit self, change: Change) {
   claim change is :tick_off(_, _) or identical(@calls, old @calls)
   claim every id: HoldId {
     is_ticked_off = change is :tick_off(event, _) and is_for(old self, id, event)
-    @calls.last_heard.get(id) == if is_ticked_off { none } else { (old @calls).last_heard.get(id) }
+    @calls.believed.get(id) == if is_ticked_off { none } else { (old @calls).believed.get(id) }
   }
 
   claim every release: Release {
@@ -412,7 +412,7 @@ fn Book.apply(edit self, change: Change) {
   claim if succeeds and is_consistent(old self) {
     (every _, was in (old @ladder).holds { @has_room_for(was.booking.space) })
       and (every release in @calls.releases { @has_room_for(release.heard.booking.space) })
-      and every _, heard in @calls.last_heard { @has_room_for(heard.booking.space) }
+      and every _, heard in @calls.believed { @has_room_for(heard.booking.space) }
   } by {
     cases change
   }
@@ -481,7 +481,7 @@ fn Book.apply(edit self, change: Change) {
       }
 
       prove if was_consistent {
-        every _, heard in @calls.last_heard { @has_room_for(heard.booking.space) }
+        every _, heard in @calls.believed { @has_room_for(heard.booking.space) }
       }
     }
   }
@@ -491,8 +491,8 @@ fn Book.tick_off(edit self, event: EventId, today: Day) {
   claim identical(self, Book { ..old self, calls: @calls })
   claim keeps_warnings(old self, self, :tick_off(event, today))
   claim every id: HoldId {
-    @calls.last_heard.get(id)
-      == if is_for(self, id, event) { none } else { (old @calls).last_heard.get(id) }
+    @calls.believed.get(id)
+      == if is_for(self, id, event) { none } else { (old @calls).believed.get(id) }
   }
 
   claim every release: Release {
@@ -506,7 +506,7 @@ fn Book.tick_off(edit self, event: EventId, today: Day) {
 
   claim if has_only_news(old @calls, @ladder) { has_only_news(@calls, @ladder) }
   claim if warns_everyone(old @calls, @ladder) { warns_everyone(@calls, @ladder) }
-  claim every id, heard in @calls.last_heard { (old @calls).last_heard.get(id) == heard }
+  claim every id, heard in @calls.believed { (old @calls).believed.get(id) == heard }
   claim every release in @calls.releases { (old @calls).releases.has(release) }
 
   @calls.tick_off_releases(event)
@@ -514,8 +514,8 @@ fn Book.tick_off(edit self, event: EventId, today: Day) {
   @calls.note_deadlines(@ladder, ids, today)
   for at, id in ids {
     invariant every each: HoldId {
-      @calls.last_heard.get(each)
-        == if ids[..at].has(each) { none } else { (old @calls).last_heard.get(each) }
+      @calls.believed.get(each)
+        == if ids[..at].has(each) { none } else { (old @calls).believed.get(each) }
     }
 
     invariant every doubt: Told {
@@ -537,11 +537,11 @@ fn Book.spaces_named(self) -> List<Space> {
       == ((any _, hold in @ladder.holds { hold.booking.space == space })
         or (any release in @calls.releases { release.heard.booking.space == space })
         or (any doubt in @calls.doubts { doubt.place.booking.space == space })
-        or any _, heard in @calls.last_heard { heard.booking.space == space })
+        or any _, heard in @calls.believed { heard.booking.space == space })
   }
 
   @ladder.holds.map((_, hold) => hold.booking.space)
-    + @calls.last_heard.map((_, heard) => heard.booking.space)
+    + @calls.believed.map((_, heard) => heard.booking.space)
     + @calls.releases.map(release => release.heard.booking.space)
     + @calls.doubts.map(doubt => doubt.place.booking.space)
 }
@@ -576,7 +576,7 @@ fn Book.matches_up(self) -> Bool {
 
   @events_named() == Set.of(@events.keys())
     and @spaces_named().all(space => @has_room_for(space))
-    and @calls.last_heard.all((id, _) => @ladder.holds.has(id))
-    and @calls.doubts.all(doubt => @calls.last_heard.has(doubt.id))
+    and @calls.believed.all((id, _) => @ladder.holds.has(id))
+    and @calls.doubts.all(doubt => @calls.believed.has(doubt.id))
     and @calls.warnings.all((id, _) => @ladder.holds.has(id))
 }

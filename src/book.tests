@@ -11,8 +11,8 @@ test "an event leaves the book with its last hold" {
 
 test "a release puts the promoted client on the call list, until they're ticked off" {
   book = two_events().after(:release(EventId(1)))
-  expect book.calls.last_heard.keys() == [HoldId(2)] and book.event_of(HoldId(2)).name == "Expo"
-  expect book.after(:tick_off(EventId(2), 1)).calls.last_heard.is_empty()
+  expect book.calls.believed.keys() == [HoldId(2)] and book.event_of(HoldId(2)).name == "Expo"
+  expect book.after(:tick_off(EventId(2), 1)).calls.believed.is_empty()
 }
 
 test "the ladder's refusals come through" {
@@ -54,7 +54,7 @@ test "an event is first only if all of its holds are" {
 test "one call covers all of an event's holds" {
   book = two_events().after(:add_hold(EventId(1), booking("B", 20, 1))).after(:confirm(EventId(1)))
   expect book.events_to_call() == [EventId(1), EventId(2)]
-  expect book.after(:tick_off(EventId(1), 1)).calls.last_heard.keys() == [HoldId(2)]
+  expect book.after(:tick_off(EventId(1), 1)).calls.believed.keys() == [HoldId(2)]
 }
 
 test "an event isn't first while one of its holds is out of line" {

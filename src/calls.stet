@@ -1,5 +1,5 @@
-// The clients to call. A hold is on the list for as long as it differs from what its client last
-// heard, so the list is never out of date and nobody is on it twice for one hold. A hold that's
+// The clients to call. A hold is on the list for as long as it differs from what its client
+// believes, so the list is never out of date and nobody is on it twice for one hold. A hold that's
 // released while its event is on the list, that lapses or whose tick is undone stays there until
 // it's ticked off. Only clearing can change a standing without a call.
 import json { Json }
@@ -16,7 +16,9 @@ part calls/releases
 part calls/undone_ticks
 
 pub type Calls {
-  pub readonly last_heard: Map<HoldId, Position>,
+  // The listed holds, each with where its client is taken to believe that it is. That's what they
+  // last heard, unless a tick was undone, and then `Calls.recall` chooses.
+  pub readonly believed: Map<HoldId, Position>,
   pub readonly releases: List<Release> = [],
   pub readonly warnings: Map<HoldId, Warning> = Map(),
   // An undone tick may have been a real call or a slip, so this has both what it said and what its
@@ -24,18 +26,18 @@ pub type Calls {
   pub readonly doubts: List<Told> = [],
 }
 
-pub Calls is Json
+pub Calls is Json { believed as "last_heard" }
 
-pub fn Calls.new() -> Calls { Calls { last_heard: Map() } }
+pub fn Calls.new() -> Calls { Calls { believed: Map() } }
 
 // Where a hold's client thinks that it is. One who isn't on the list is taken to know the truth.
 pub spec fn believes(calls: Calls, ladder: Ladder, id: HoldId, place: Position) -> Bool {
-  if calls.last_heard.get(id) is some(heard) { place == heard } else { is_at(ladder, id, place) }
+  if calls.believed.get(id) is some(heard) { place == heard } else { is_at(ladder, id, place) }
 }
 
 // What it means for an event to be on the list.
 pub spec fn is_listed(calls: Calls, ladder: Ladder, event: EventId) -> Bool {
-  (any id, _ in calls.last_heard { ladder.holds.get(id) is some(hold) and hold.event == event })
+  (any id, _ in calls.believed { ladder.holds.get(id) is some(hold) and hold.event == event })
     or any release in calls.releases { release.event == event }
 }
 
@@ -47,7 +49,7 @@ pub fn Calls.events(self, ladder: Ladder) -> List<EventId> {
 
   // This runs for every frame, so it looks up only the deadlines that there may be.
   challenged = ladder.challenged_floor()
-  held = @last_heard.map((id, _) => {
+  held = @believed.map((id, _) => {
     hold = ladder.holds[id]
     is_near = challenged.any(booking => booking.overlaps(hold.booking))
     (hold.event, urgency(if is_near { ladder.deadline(id) } else { none }, hold.booking))
@@ -62,10 +64,10 @@ pub fn urgency(deadline: Day?, booking: Booking) -> (Int, Int) {
   (if deadline is some(day) { day } else { latest_day + 1 }, booking.dates.opens)
 }
 
-// Each entry of `last_heard` is for one of the ladder's holds, and is no longer true of it, is in
+// Each entry of `believed` is for one of the ladder's holds, and is no longer true of it, is in
 // doubt or gives a deadline that no tick has on record.
 pub spec fn has_only_news(calls: Calls, ladder: Ladder) -> Bool {
-  every id, heard in calls.last_heard {
+  every id, heard in calls.believed {
     ladder.holds.has(id)
       and (is_in_doubt(calls, id)
         or not (is_at(ladder, id, heard) and is_on_record(calls, id, heard)))
@@ -74,7 +76,7 @@ pub spec fn has_only_news(calls: Calls, ladder: Ladder) -> Bool {
 
 pub fn Calls.tick_off(edit self, id: HoldId) {
   claim every each: HoldId {
-    @last_heard.get(each) == if each == id { none } else { (old @last_heard).get(each) }
+    @believed.get(each) == if each == id { none } else { (old @believed).get(each) }
   }
 
   claim every doubt: Told {
@@ -82,7 +84,7 @@ pub fn Calls.tick_off(edit self, id: HoldId) {
   }
 
   @doubts.retain(doubt => doubt.id != id)
-  @last_heard.retain((each, _) => each != id)
+  @believed.retain((each, _) => each != id)
 }
 
 pub fn Calls.tick_off_releases(edit self, event: EventId) {

@@ -11,8 +11,8 @@ test "a confirmation lists the winner, the bumped and the promoted, and nobody e
   var after = copy before, calls = Calls.new()
   after.confirm(EventId(1))
   calls.follow(before, after)
-  expect calls.last_heard.keys() == [HoldId(1), HoldId(2), HoldId(3)]
-  expect calls.last_heard[HoldId(3)].standing == :behind(2)
+  expect calls.believed.keys() == [HoldId(1), HoldId(2), HoldId(3)]
+  expect calls.believed[HoldId(3)].standing == :behind(2)
 }
 
 test "a change that's put back before anyone is called needs no call" {
@@ -20,9 +20,9 @@ test "a change that's put back before anyone is called needs no call" {
   var after = copy before, calls = Calls.new()
   after.trade_places(HoldId(2), HoldId(1))
   calls.follow(before, after)
-  expect calls.last_heard.size == 2
+  expect calls.believed.size == 2
   calls.follow(after, before)
-  expect calls.last_heard.is_empty()
+  expect calls.believed.is_empty()
 }
 
 fn attempt(edit ladder: Ladder, operation: Operation) {
@@ -53,13 +53,13 @@ test "the list is exactly the clients who know something that's no longer so" (
 
     truth = Map.of(ladder.holds.keys(), id => (id, (ladder.holds[id].booking, ladder.standing(id))))
     for id, fact in truth { _ = known.get_or_insert(id, fact) }
-    if phoned is some(choice) and pick(calls.last_heard.keys(), choice) is some(id) {
+    if phoned is some(choice) and pick(calls.believed.keys(), choice) is some(id) {
       calls.tick_off(id)
       known[id] = truth[id]
     }
 
-    expect Set.of(calls.last_heard.keys())
+    expect Set.of(calls.believed.keys())
       == Set.of(truth.keys().filter(id => known[id] != truth[id]))
-    expect calls.last_heard.all((id, heard) => (heard.booking, heard.standing) == known[id])
+    expect calls.believed.all((id, heard) => (heard.booking, heard.standing) == known[id])
   }
 }

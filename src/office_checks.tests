@@ -28,8 +28,8 @@ pub fn check_file(office: Office) {
   expect_agreement(book.ladder, paper.diary)
 
   untold = paper.events().flat_map(event => paper.untold(event))
-  expect book.calls.last_heard.keys().sorted() == untold.sorted()
-  expect book.calls.last_heard.all((id, heard) => as_news(heard) == paper.told[id])
+  expect book.calls.believed.keys().sorted() == untold.sorted()
+  expect book.calls.believed.all((id, heard) => as_news(heard) == paper.told[id])
 
   expect book.calls.releases.map(release => release.id).sorted() == paper.released.keys().sorted()
   for release in book.calls.releases {

@@ -32,7 +32,7 @@ test "a tick that's undone stays undone, when undo goes on to another change" {
   var desk = desk_with(three_events().after(:confirm(EventId(1))))
   before = saved()
   expect desk.press("4nAnnex\t1\r2 uu").contains("Undone: Added Annex.")
-  expect saved().calls.last_heard == before.calls.last_heard
+  expect saved().calls.believed == before.calls.believed
   expect saved().after(:tick_off(EventId(1), 10)) == before.after(:tick_off(EventId(1), 10))
 }
 

@@ -79,11 +79,11 @@ pub proof fn a_cleared_event_is_gone(before: Book, cutoff: Day, event: EventId) 
 // Nobody is called to be offered days that are past, or floor that a cleared event has used. Such a
 // hold is news exactly if its deadline changes.
 pub proof fn clearing_offers_nothing_past(before: Book, cutoff: Day, id: HoldId, was: Position) {
-  require is_consistent(before), is_at(before.ladder, id, was), not before.calls.last_heard.has(id)
+  require is_consistent(before), is_at(before.ladder, id, was), not before.calls.believed.has(id)
   require before.ladder.holds[id].status is :bumped or was.booking.dates.last_day() < cutoff
 
   claim if before.after(:clear(cutoff)) returns after {
-    after.calls.last_heard.has(id)
+    after.calls.believed.has(id)
       == (after.ladder.holds.has(id) and not has_deadline(after.ladder, id, was.deadline))
   }
 
@@ -92,7 +92,7 @@ pub proof fn clearing_offers_nothing_past(before: Book, cutoff: Day, id: HoldId,
   }
 
   if before.after(:clear(cutoff)) returns after {
-    prove if after.ladder.holds.has(id) and not after.calls.last_heard.has(id) {
+    prove if after.ladder.holds.has(id) and not after.calls.believed.has(id) {
       is_housekeeping(before.calls, before.ladder, after.ladder, :clearing(cutoff), id)
         or is_at(after.ladder, id, was)
     }

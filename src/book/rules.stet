@@ -13,10 +13,10 @@ spec fn is_consistent(book: Book) -> Bool {
     and (every _, hold in book.ladder.holds { book.has_room_for(hold.booking.space) })
     and (every release in book.calls.releases { book.has_room_for(release.heard.booking.space) })
     and (every doubt in book.calls.doubts {
-      book.calls.last_heard.has(doubt.id) and book.has_room_for(doubt.place.booking.space)
+      book.calls.believed.has(doubt.id) and book.has_room_for(doubt.place.booking.space)
     })
     and (every id, _ in book.calls.warnings { book.ladder.holds.has(id) })
-    and every id, heard in book.calls.last_heard {
+    and every id, heard in book.calls.believed {
       book.ladder.holds.has(id) and book.has_room_for(heard.booking.space)
     }
 }
@@ -158,7 +158,7 @@ spec fn keeps_calls(before: Book, after: Book, change: Change) -> Bool {
   every id, hold in after.ladder.holds {
     if (change is :tick_off(event, _) and event == hold.event)
         or is_housekeeping(before.calls, before.ladder, after.ladder, cause_of(change), id) {
-      not after.calls.last_heard.has(id)
+      not after.calls.believed.has(id)
     } else {
       not before.ladder.holds.has(id) or every place: Position {
         believes(after.calls, after.ladder, id, place)
@@ -184,9 +184,7 @@ spec fn keeps_warnings(before: Book, after: Book, change: Change) -> Bool {
   opaque
   every id, hold in after.ladder.holds {
     (was, now) = (before.calls.warnings.get(id), after.calls.warnings.get(id))
-    if change is :tick_off(event, today)
-        and event == hold.event
-        and before.calls.last_heard.has(id) {
+    if change is :tick_off(event, today) and event == hold.event and before.calls.believed.has(id) {
       every deadline: Day? {
         if has_deadline(before.ladder, id, deadline) { is_noted(was, now, deadline, today) }
       }
@@ -242,11 +240,11 @@ pub spec fn restores(earlier: Book, told: [Told], book: Book) -> Bool {
   identical(book, Book { ..earlier, calls: book.calls })
     and book.calls.releases == earlier.calls.releases
     and recalls_warnings(earlier.calls, told, book.calls)
-    and (every id, _ in earlier.calls.last_heard { book.calls.last_heard.has(id) })
+    and (every id, _ in earlier.calls.believed { book.calls.believed.has(id) })
     and (every doubt in earlier.calls.doubts { book.calls.doubts.has(doubt) })
     and every each in told {
       not book.ladder.holds.has(each.id)
-        or (book.calls.doubts.has(each) and book.calls.last_heard.has(each.id))
+        or (book.calls.doubts.has(each) and book.calls.believed.has(each.id))
     }
 }
 
@@ -258,14 +256,14 @@ pub proof fn no_client_is_left_in_the_dark(
   id: HoldId,
   told: Position,
 ) {
-  require is_at(before.ladder, id, told), not before.calls.last_heard.has(id)
+  require is_at(before.ladder, id, told), not before.calls.believed.has(id)
   require if change is :clear(cutoff) {
     before.ladder.holds[id].status is not :bumped and told.booking.dates.last_day() >= cutoff
   }
 
   claim if before.after(change) returns after {
     if after.ladder.holds.has(id) and not is_at(after.ladder, id, told) {
-      after.calls.last_heard.get(id) == told and is_for(after, id, before.ladder.holds[id].event)
+      after.calls.believed.get(id) == told and is_for(after, id, before.ladder.holds[id].event)
     }
   }
 }

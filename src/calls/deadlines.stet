@@ -20,7 +20,7 @@ pub spec fn warns_everyone(calls: Calls, ladder: Ladder) -> Bool {
   opaque
   every id, _ in ladder.holds {
     every place: Position {
-      if is_at(ladder, id, place) { calls.last_heard.has(id) or is_on_record(calls, id, place) }
+      if is_at(ladder, id, place) { calls.believed.has(id) or is_on_record(calls, id, place) }
     }
   }
 }
@@ -35,7 +35,7 @@ pub spec fn is_noted(before: Warning?, after: Warning?, deadline: Day?, today: D
 // Records the deadlines in a call about these holds. It says nothing of one that isn't listed.
 pub fn Calls.note_deadlines(edit self, ladder: Ladder, ids: [HoldId], today: Day) {
   claim every id: HoldId {
-    if ids.has(id) and @last_heard.has(id) {
+    if ids.has(id) and @believed.has(id) {
       every deadline: Day? {
         if has_deadline(ladder, id, deadline) {
           is_noted((old @warnings).get(id), @warnings.get(id), deadline, today)
@@ -47,7 +47,7 @@ pub fn Calls.note_deadlines(edit self, ladder: Ladder, ids: [HoldId], today: Day
   }
 
   for id in ids {
-    if @last_heard.has(id) { @note_deadline(id, ladder.deadline(id), today) }
+    if @believed.has(id) { @note_deadline(id, ladder.deadline(id), today) }
   }
 }
 

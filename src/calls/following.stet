@@ -15,7 +15,7 @@ pub fn Calls.follow(edit self, before: Ladder, after: Ladder, cause: Cause = :ot
   claim every id, _ in after.holds {
     every place: Position {
       if is_housekeeping(old self, before, after, cause, id) {
-        not @last_heard.has(id)
+        not @believed.has(id)
       } else if before.holds.has(id) {
         believes(self, after, id, place) == believes(old self, before, id, place)
       }
@@ -39,9 +39,9 @@ pub fn Calls.follow(edit self, before: Ladder, after: Ladder, cause: Cause = :ot
 
   // Nobody is called for nothing.
   claim if has_only_news(old self, before) { has_only_news(self, after) }
-  claim every id, heard in @last_heard {
+  claim every id, heard in @believed {
     is_new = is_at(before, id, heard) and not is_at(after, id, heard)
-    after.holds.has(id) and (is_new or (old @last_heard).get(id) == heard)
+    after.holds.has(id) and (is_new or (old @believed).get(id) == heard)
   }
 
   claim every id: HoldId {
@@ -53,7 +53,7 @@ pub fn Calls.follow(edit self, before: Ladder, after: Ladder, cause: Cause = :ot
   }
 
   claim every doubt in @doubts {
-    if (old @last_heard).has(doubt.id) { @last_heard.has(doubt.id) }
+    if (old @believed).has(doubt.id) { @believed.has(doubt.id) }
   }
 
   claim if warns_everyone(old self, before) and spares_newcomers(before, after) {
@@ -65,12 +65,12 @@ pub fn Calls.follow(edit self, before: Ladder, after: Ladder, cause: Cause = :ot
   @releases.append(@new_releases(before, after, cause))
   @warnings.retain((id, _) => after.holds.has(id))
   @doubts.retain(doubt => after.holds.has(doubt.id))
-  @last_heard.retain((id, _) => after.holds.has(id))
+  @believed.retain((id, _) => after.holds.has(id))
   prove every id, _ in after.holds { is_in_doubt(self, id) == is_in_doubt(old self, id) }
-  spec kept = @last_heard
+  spec kept = @believed
   for at, id in changed {
     invariant every each: HoldId {
-      changed[..at].has(each) or @last_heard.get(each) == kept.get(each)
+      changed[..at].has(each) or @believed.get(each) == kept.get(each)
     }
 
     invariant every each in changed[..at] {
@@ -80,7 +80,7 @@ pub fn Calls.follow(edit self, before: Ladder, after: Ladder, cause: Cause = :ot
     }
 
     invariant every each in changed[..at] {
-      if @last_heard.get(each) is some(place) {
+      if @believed.get(each) is some(place) {
         is_in_doubt(self, each)
           or not (is_at(after, each, place) and is_on_record(self, each, place))
       }
@@ -88,20 +88,20 @@ pub fn Calls.follow(edit self, before: Ladder, after: Ladder, cause: Cause = :ot
 
     invariant every each in changed[..at] {
       every place: Position {
-        if is_at(after, each, place) { @last_heard.has(each) or is_on_record(self, each, place) }
+        if is_at(after, each, place) { @believed.has(each) or is_on_record(self, each, place) }
       }
     }
 
-    heard = @last_heard.get(id) else position(before, id)
+    heard = @believed.get(id) else position(before, id)
 
     // A deadline that no tick has on record doesn't count as told, so its call has to be made.
     needs_warning = heard.deadline is some(day) and not @has_warned(id, day)
     if heard == position(after, id)
         and not needs_warning
         and not @doubts.any(doubt => doubt.id == id) {
-      @last_heard.retain((each, _) => each != id)
+      @believed.retain((each, _) => each != id)
     } else {
-      @last_heard[id] = heard
+      @believed[id] = heard
     }
   }
 }
@@ -124,7 +124,7 @@ pub spec fn is_housekeeping(
   id: HoldId,
 ) -> Bool {
   cause is :clearing(cutoff)
-    and not calls.last_heard.has(id)
+    and not calls.believed.has(id)
     and before.holds.get(id) is some(hold)
     and (hold.status is :bumped or hold.booking.dates.opens + hold.booking.dates.days <= cutoff)
     and any deadline: Day? {
@@ -140,7 +140,7 @@ fn Calls.needs_no_call(self, before: Ladder, after: Ladder, cause: Cause, id: Ho
 
   :clearing(cutoff) = cause else return false
   hold = before.holds[id]
-  not @last_heard.has(id)
+  not @believed.has(id)
     and (hold.status is :bumped or hold.booking.dates.last_day() < cutoff)
     and position(before, id).deadline == after.deadline(id)
 }

@@ -59,7 +59,7 @@ fn Calls.new_releases(self, before: Ladder, after: Ladder, cause: Cause) -> List
       any release in releases { release.id == done }
     }
 
-    heard = @last_heard.get(id) else position(before, id)
+    heard = @believed.get(id) else position(before, id)
     missed = if cause is :lapse { before.deadline(id) } else { none }
     is_cleared = cause is :clearing(_)
     releases.push(Release { id, event: before.holds[id].event, heard, missed, is_cleared })

@@ -8,9 +8,9 @@ pub spec fn is_in_doubt(calls: Calls, id: HoldId) -> Bool {
   any doubt in calls.doubts { doubt.id == id }
 }
 
-// Returns all that a listed hold's client may believe, ending with what they last heard.
+// Returns all that a listed hold's client may believe, ending with what they're taken to believe.
 pub fn Calls.beliefs(self, id: HoldId) -> List<Position> {
-  @doubts.filter(doubt => doubt.id == id).map(doubt => doubt.place) + [@last_heard[id]]
+  @doubts.filter(doubt => doubt.id == id).map(doubt => doubt.place) + [@believed[id]]
 }
 
 fn Position.repeats(self, warning: Warning) -> Bool {
@@ -36,10 +36,10 @@ pub fn Calls.recall(edit self, ladder: Ladder, told: [Told]) {
   }
 
   claim every doubt in (old @doubts) { @doubts.has(doubt) }
-  claim every id, _ in (old @last_heard) { @last_heard.has(id) }
+  claim every id, _ in (old @believed) { @believed.has(id) }
   claim if has_only_news(old self, ladder) { has_only_news(self, ladder) }
   claim if told.is_empty() {
-    identical(@last_heard, old @last_heard) and @doubts == old @doubts
+    identical(@believed, old @believed) and @doubts == old @doubts
   }
 
   claim recalls_warnings(old self, told, self)
@@ -48,13 +48,17 @@ pub fn Calls.recall(edit self, ladder: Ladder, told: [Told]) {
   @warnings.retain((id, warning) => told.all(each => each.id != id or each.place.repeats(warning)))
   for at, each in told {
     invariant every done in told[..at] {
-      if ladder.holds.has(done.id) { @last_heard.has(done.id) }
+      if ladder.holds.has(done.id) { @believed.has(done.id) }
     }
 
     if not ladder.holds.has(each.id) { continue }
     now = position(ladder, each.id)
-    heard = @last_heard.get(each.id) else now
-    @last_heard[each.id] = if each.place == now { heard } else { each.place }
+    heard = @believed.get(each.id) else now
+
+    // `doubts` gets both beliefs, but `believed` has room for one, which a call corrects first and
+    // a release quotes. That's what the tick said, unless it's still true and so needs no
+    // correcting.
+    @believed[each.id] = if each.place == now { heard } else { each.place }
     @doubts.push_unique(Told { id: each.id, place: heard })
     @doubts.push_unique(each)
   }

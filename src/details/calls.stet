@@ -19,7 +19,7 @@ pub fn call(book: Book, event: EventId) -> List<Line> {
 // The end of a long call is off the screen, so the holds with a deadline come first.
 fn listed_holds(book: Book, event: EventId) -> List<(HoldId, Position)> {
   book.holds_of(event)
-    .filter(id => book.calls.last_heard.has(id))
+    .filter(id => book.calls.believed.has(id))
     .map(id => (id, calls.position(book.ladder, id)))
     .sorted_by(((_, now)) => calls.urgency(now.deadline, now.booking))
 }
