@@ -467,7 +467,7 @@ fn Book.apply(edit self, change: Change) {
     }
     :tick_off(event, today) => {
       spec was_consistent = is_consistent(self)
-      @tick_off(event, today)
+      @calls.tick_off(@ladder, event, today)
       prove if was_consistent {
         every _, was in @ladder.holds { @has_room_for(was.booking.space) }
       }
@@ -484,45 +484,6 @@ fn Book.apply(edit self, change: Change) {
         every _, heard in @calls.believed { @has_room_for(heard.booking.space) }
       }
     }
-  }
-}
-
-fn Book.tick_off(edit self, event: EventId, today: Day) {
-  claim identical(self, Book { ..old self, calls: @calls })
-  claim keeps_warnings(old self, self, :tick_off(event, today))
-  claim every id: HoldId {
-    @calls.believed.get(id)
-      == if is_for(self, id, event) { none } else { (old @calls).believed.get(id) }
-  }
-
-  claim every release: Release {
-    @calls.releases.has(release) == ((old @calls).releases.has(release) and release.event != event)
-  }
-
-  claim every doubt: Told {
-    @calls.doubts.has(doubt)
-      == ((old @calls).doubts.has(doubt) and not is_for(self, doubt.id, event))
-  }
-
-  claim if has_only_news(old @calls, @ladder) { has_only_news(@calls, @ladder) }
-  claim if warns_everyone(old @calls, @ladder) { warns_everyone(@calls, @ladder) }
-  claim every id, heard in @calls.believed { (old @calls).believed.get(id) == heard }
-  claim every release in @calls.releases { (old @calls).releases.has(release) }
-
-  @calls.tick_off_releases(event)
-  ids = @holds_of(event)
-  @calls.note_deadlines(@ladder, ids, today)
-  for at, id in ids {
-    invariant every each: HoldId {
-      @calls.believed.get(each)
-        == if ids[..at].has(each) { none } else { (old @calls).believed.get(each) }
-    }
-
-    invariant every doubt: Told {
-      @calls.doubts.has(doubt) == ((old @calls).doubts.has(doubt) and not ids[..at].has(doubt.id))
-    }
-
-    @calls.tick_off(id)
   }
 }
 

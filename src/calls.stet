@@ -74,23 +74,45 @@ pub spec fn has_only_news(calls: Calls, ladder: Ladder) -> Bool {
   }
 }
 
-pub fn Calls.tick_off(edit self, id: HoldId) {
-  claim every each: HoldId {
-    @believed.get(each) == if each == id { none } else { (old @believed).get(each) }
-  }
-
-  claim every doubt: Told {
-    @doubts.has(doubt) == ((old @doubts).has(doubt) and doubt.id != id)
-  }
-
-  @doubts.retain(doubt => doubt.id != id)
-  @believed.retain((each, _) => each != id)
+spec fn is_held_for(ladder: Ladder, id: HoldId, event: EventId) -> Bool {
+  ladder.holds.get(id) is some(hold) and hold.event == event
 }
 
-pub fn Calls.tick_off_releases(edit self, event: EventId) {
+// Takes an event off the list, and records the deadlines that its call gave.
+pub fn Calls.tick_off(edit self, ladder: Ladder, event: EventId, today: Day) {
+  claim every id: HoldId {
+    @believed.get(id) == if is_held_for(ladder, id, event) { none } else { (old @believed).get(id) }
+  }
+
   claim every release: Release {
     @releases.has(release) == ((old @releases).has(release) and release.event != event)
   }
 
+  claim every doubt: Told {
+    @doubts.has(doubt) == ((old @doubts).has(doubt) and not is_held_for(ladder, doubt.id, event))
+  }
+
+  claim every id: HoldId {
+    if is_held_for(ladder, id, event) and (old @believed).has(id) {
+      every deadline: Day? {
+        if has_deadline(ladder, id, deadline) {
+          is_noted((old @warnings).get(id), @warnings.get(id), deadline, today)
+        }
+      }
+    } else {
+      @warnings.get(id) == (old @warnings).get(id)
+    }
+  }
+
+  claim if has_only_news(old self, ladder) { has_only_news(self, ladder) }
+  claim if warns_everyone(old self, ladder) { warns_everyone(self, ladder) }
+
+  own = Set.of(ladder.holds.filter_map((id, hold) => if hold.event == event { id } else { none }))
+
+  // A call speaks only of the holds that are listed, so find those before they leave the list.
+  spoken_of = @believed.keys().filter(id => own.has(id))
+  @note_deadlines(ladder, spoken_of, today)
+  @believed.retain((id, _) => not own.has(id))
+  @doubts.retain(doubt => not own.has(doubt.id))
   @releases.retain(release => release.event != event)
 }

@@ -54,8 +54,11 @@ test "the list is exactly the clients who know something that's no longer so" (
     truth = Map.of(ladder.holds.keys(), id => (id, (ladder.holds[id].booking, ladder.standing(id))))
     for id, fact in truth { _ = known.get_or_insert(id, fact) }
     if phoned is some(choice) and pick(calls.believed.keys(), choice) is some(id) {
-      calls.tick_off(id)
-      known[id] = truth[id]
+      event = ladder.holds[id].event
+      calls.tick_off(ladder, event, 0)
+      for each, hold in ladder.holds {
+        if hold.event == event { known[each] = truth[each] }
+      }
     }
 
     expect Set.of(calls.believed.keys())

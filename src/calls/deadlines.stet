@@ -32,10 +32,10 @@ pub spec fn is_noted(before: Warning?, after: Warning?, deadline: Day?, today: D
   if is_repeated { after == before } else { after == Warning { deadline: day, heard_on: today } }
 }
 
-// Records the deadlines in a call about these holds. It says nothing of one that isn't listed.
-pub fn Calls.note_deadlines(edit self, ladder: Ladder, ids: [HoldId], today: Day) {
+// Records the deadlines in a call about these holds.
+fn Calls.note_deadlines(edit self, ladder: Ladder, ids: [HoldId], today: Day) {
   claim every id: HoldId {
-    if ids.has(id) and @believed.has(id) {
+    if ids.has(id) {
       every deadline: Day? {
         if has_deadline(ladder, id, deadline) {
           is_noted((old @warnings).get(id), @warnings.get(id), deadline, today)
@@ -46,9 +46,7 @@ pub fn Calls.note_deadlines(edit self, ladder: Ladder, ids: [HoldId], today: Day
     }
   }
 
-  for id in ids {
-    if @believed.has(id) { @note_deadline(id, ladder.deadline(id), today) }
-  }
+  for id in ids { @note_deadline(id, ladder.deadline(id), today) }
 }
 
 fn Calls.note_deadline(edit self, id: HoldId, deadline: Day?, today: Day) {
