@@ -2,8 +2,9 @@
 import json { Json }
 import unicode
 import ./calls {
-  Calls, Cause, Position, Release, Told, believes, has_only_news, is_at, is_housekeeping, is_listed,
-  is_new_release, is_noted, is_told_in_time, recalls_warnings, spares_newcomers, warns_everyone,
+  Calls, ChangeKind, Position, Release, Told, believes, has_lapsed, has_only_news, is_at,
+  is_housekeeping, is_listed, is_new_release, is_noted, is_told_in_time, recalls_warnings,
+  spares_newcomers, warns_everyone,
 }
 import ./floor { Booking, Day, HallId, Lane, Space, max_rooms, needs }
 import ./ladder {
@@ -51,7 +52,7 @@ pub type Change =
   | clear(cutoff: Day)
   | tick_off(EventId, today: Day)
 
-fn cause_of(change: Change) -> Cause {
+fn kind_of(change: Change) -> ChangeKind {
   // The rules in book/rules use this too, so it's held to its meaning here.
   claim (result is :lapse) == (change is :lapse(_, _))
   claim every day: Day {
@@ -275,7 +276,7 @@ pub fn Book.after(self, change: Change) -> Book {
   var next = copy self
   next.apply(change)
   spec applied = next
-  next.calls.follow(@ladder, next.ladder, cause_of(change))
+  next.calls.follow(@ladder, next.ladder, kind_of(change))
   prove every release in next.calls.releases {
     applied.calls.releases.has(release)
       or (@ladder.holds.get(release.id) is some(was)
@@ -304,12 +305,7 @@ pub fn Book.news_for(self, event: EventId) -> List<Told> {
   held = @holds_of(event)
     .filter(id => @calls.believed.has(id))
     .map(id => Told { id, place: calls.position(@ladder, id) })
-  released = @releases_of(event).map(release => Told {
-    id: release.id,
-    place: Position { ..release.heard, is_released: true, is_cleared: release.is_cleared },
-  })
-
-  held + released
+  held + @releases_of(event).map(release => release.news())
 }
 
 // Returns this earlier book for undo to bring back, given what clients have been told since. It

@@ -184,7 +184,7 @@ test "from the day after the deadline, those who were told in time lapse, and ar
   lapsed = told.after(:lapse(EventId(4), 6))
   expect lapsed.ladder.holds.keys() == [HoldId(1), HoldId(3), HoldId(4)]
   expect lapsed.ladder.challenges == told.ladder.challenges
-  expect lapsed.releases_of(EventId(2)).map(release => release.missed) == [5]
+  expect lapsed.releases_of(EventId(2)).map(release => release.departure) == [:lapsed(5)]
   expect lapsed.after(:lapse(EventId(4), 6)) fails LapseRefusal.all_stay([:not_told])
   expect Book.decode(lapsed.encode()) == lapsed
 }

@@ -13,6 +13,7 @@ part calls/deadlines
 part calls/following
 part calls/positions
 part calls/releases
+part calls/saving
 part calls/undone_ticks
 
 pub type Calls {
@@ -25,8 +26,6 @@ pub type Calls {
   // client had heard before.
   pub readonly doubts: List<Told> = [],
 }
-
-pub Calls is Json { believed as "last_heard" }
 
 pub fn Calls.new() -> Calls { Calls { believed: Map() } }
 

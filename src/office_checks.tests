@@ -35,7 +35,8 @@ pub fn check_file(office: Office) {
   for release in book.calls.releases {
     expect book.events[release.event].name == name(paper.released[release.id])
     expect as_news(release.heard) == paper.told[release.id]
-    expect release.missed == (paper.missed.get(release.id) else none)
+    missed = if release.departure is :lapsed(deadline) { some(deadline) } else { none }
+    expect missed == (paper.missed.get(release.id) else none)
   }
 
   expect book.ladder.challenges.map((event, day) => (book.events[event].name, day)).sorted()
@@ -50,8 +51,8 @@ fn as_news(heard: Position) -> News {
   News {
     booking: heard.booking,
     standing: heard.standing,
-    is_released: heard.is_released,
-    is_cleared: heard.is_cleared,
+    is_released: heard.departure is not none,
+    is_cleared: heard.departure is some(:cleared),
     deadline: heard.deadline,
   }
 }

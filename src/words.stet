@@ -2,7 +2,7 @@
 import time
 import zone
 import ./book { Book, HallRefusal, LapseRefusal, Progress, Reprieve }
-import ./calls { Position }
+import ./calls { Departure, Position }
 import ./floor { Booking, Dates, Day, Lane, Room, Space }
 import ./ladder { HoldId, Refusal, Standing }
 
@@ -103,19 +103,22 @@ pub fn progress(of_challenge: Progress) -> Text {
   }
 }
 
+pub table departure(why: Departure) -> Str {
+  :released or :lapsed(_) => "Released"
+  :cleared                => "Over and cleared"
+}
+
 // What to tell a client who last heard one thing, now that another is so. They may have heard of a
 // release or a clearing that has since been undone.
 pub fn news(heard: Position, now: Standing) -> Text {
-  was: Text = if heard.is_cleared {
-    "over and cleared"
-  } else if heard.is_released {
-    "released"
+  was: Text = if heard.departure is some(why) {
+    departure(why).lower_ascii()
   } else {
     standing(heard.standing)
   }
 
   match now {
-    _ if heard.standing == now and not heard.is_released => "Still {standing(now)}."
+    _ if heard.standing == now and heard.departure is none => "Still {standing(now)}."
     :confirmed => "Confirmed."
     :bumped => "Bumped: the space is sold. Offer another."
     :reopened => "The space they lost is open again. Offer a new place in line."

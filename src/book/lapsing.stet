@@ -59,7 +59,7 @@ pub proof fn no_hold_lapses_unfairly(before: Book, challenger: EventId, today: D
         and any release in after.calls.releases {
           release.id == id
             and release.event == before.ladder.holds[id].event
-            and release.missed == warning.deadline
+            and release.departure == :lapsed(warning.deadline)
         })
   }
 

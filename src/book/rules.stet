@@ -157,7 +157,7 @@ spec fn has_placed(before: Book, after: Book, event: Event, booking: Booking) ->
 spec fn keeps_calls(before: Book, after: Book, change: Change) -> Bool {
   every id, hold in after.ladder.holds {
     if (change is :tick_off(event, _) and event == hold.event)
-        or is_housekeeping(before.calls, before.ladder, after.ladder, cause_of(change), id) {
+        or is_housekeeping(before.calls, before.ladder, after.ladder, kind_of(change), id) {
       not after.calls.believed.has(id)
     } else {
       not before.ladder.holds.has(id) or every place: Position {
@@ -202,7 +202,7 @@ spec fn keeps_releases(before: Book, after: Book, change: Change) -> Bool {
     stays = before.calls.releases.has(release) and not is_ticked_off
     after.calls.releases.has(release)
       == (stays
-        or is_new_release(before.calls, before.ladder, after.ladder, cause_of(change), release))
+        or is_new_release(before.calls, before.ladder, after.ladder, kind_of(change), release))
   }
 }
 
@@ -221,7 +221,7 @@ spec fn lists_all_lapsed(before: Ladder, after: Book) -> Bool {
   opaque
   every id, was in before.holds {
     after.ladder.holds.has(id) or any release in after.calls.releases {
-      release.id == id and release.event == was.event and has_deadline(before, id, release.missed)
+      release.id == id and release.event == was.event and has_lapsed(before, release)
     }
   }
 }

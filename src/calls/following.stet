@@ -1,8 +1,9 @@
 // Keeping the call list in step with the ladder.
 part of calls
 
-// The kinds of change that have rules of their own for calls.
-pub type Cause = lapse | clearing(cutoff: Day) | other
+// The kinds of change that have rules of their own for calls. It's never stored: a hold that leaves
+// gets a `Departure`.
+pub type ChangeKind = lapse | clearing(cutoff: Day) | other
 
 // Brings the list up to date after a change to the ladder. Every change to the book ends here, so
 // none has to work out its own calls.
@@ -10,11 +11,11 @@ pub type Cause = lapse | clearing(cutoff: Day) | other
 // A hold whose position has changed is listed, with what its client believed before. If it's back
 // where they believe it is, it leaves the list, unless they're in doubt or have yet to be given its
 // deadline. A hold that has gone leaves nothing behind but a release, if that needs a call.
-pub fn Calls.follow(edit self, before: Ladder, after: Ladder, cause: Cause = :other) {
+pub fn Calls.follow(edit self, before: Ladder, after: Ladder, kind: ChangeKind = :other) {
   // **Nobody is left out.** No client is taken to know of the change, unless it's housekeeping.
   claim every id, _ in after.holds {
     every place: Position {
-      if is_housekeeping(old self, before, after, cause, id) {
+      if is_housekeeping(old self, before, after, kind, id) {
         not @believed.has(id)
       } else if before.holds.has(id) {
         believes(self, after, id, place) == believes(old self, before, id, place)
@@ -24,15 +25,15 @@ pub fn Calls.follow(edit self, before: Ladder, after: Ladder, cause: Cause = :ot
 
   claim every release: Release {
     @releases.has(release)
-      == ((old @releases).has(release) or is_new_release(old self, before, after, cause, release))
+      == ((old @releases).has(release) or is_new_release(old self, before, after, kind, release))
   }
 
   claim every id, hold in before.holds {
-    if not after.holds.has(id) and (cause is :lapse or is_listed(old self, before, hold.event)) {
+    if not after.holds.has(id) and (kind is :lapse or is_listed(old self, before, hold.event)) {
       any release in @releases {
         release.id == id
           and release.event == hold.event
-          and (cause is not :lapse or has_deadline(before, id, release.missed))
+          and (kind is not :lapse or has_lapsed(before, release))
       }
     }
   }
@@ -61,8 +62,8 @@ pub fn Calls.follow(edit self, before: Ladder, after: Ladder, cause: Cause = :ot
   }
 
   changed =
-    changed_positions(before, after).filter(id => not @needs_no_call(before, after, cause, id))
-  @releases.append(@new_releases(before, after, cause))
+    changed_positions(before, after).filter(id => not @needs_no_call(before, after, kind, id))
+  @releases.append(@new_releases(before, after, kind))
   @warnings.retain((id, _) => after.holds.has(id))
   @doubts.retain(doubt => after.holds.has(doubt.id))
   @believed.retain((id, _) => after.holds.has(id))
@@ -120,10 +121,10 @@ pub spec fn is_housekeeping(
   calls: Calls,
   before: Ladder,
   after: Ladder,
-  cause: Cause,
+  kind: ChangeKind,
   id: HoldId,
 ) -> Bool {
-  cause is :clearing(cutoff)
+  kind is :clearing(cutoff)
     and not calls.believed.has(id)
     and before.holds.get(id) is some(hold)
     and (hold.status is :bumped or hold.booking.dates.opens + hold.booking.dates.days <= cutoff)
@@ -132,13 +133,13 @@ pub spec fn is_housekeeping(
     }
 }
 
-fn Calls.needs_no_call(self, before: Ladder, after: Ladder, cause: Cause, id: HoldId) -> Bool {
-  claim result == is_housekeeping(self, before, after, cause, id)
+fn Calls.needs_no_call(self, before: Ladder, after: Ladder, kind: ChangeKind, id: HoldId) -> Bool {
+  claim result == is_housekeeping(self, before, after, kind, id)
   claim if result and warns_everyone(self, before) {
     every place: Position { not is_at(after, id, place) or is_on_record(self, id, place) }
   }
 
-  :clearing(cutoff) = cause else return false
+  :clearing(cutoff) = kind else return false
   hold = before.holds[id]
   not @believed.has(id)
     and (hold.status is :bumped or hold.booking.dates.last_day() < cutoff)

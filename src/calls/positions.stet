@@ -1,21 +1,19 @@
 // A hold's position, and which positions differ between two ladders.
 part of calls
 
-// What a client needs to know about a hold. If they've heard that it's released, this has where it
-// was until then. It has a deadline while it's on notice.
+// What a client needs to know about a hold. It has a deadline while it's on notice.
 pub data Position {
   booking: Booking,
   standing: Standing,
-  is_released: Bool = false,
   deadline: Day? = none,
-  // They've heard that it was clearing that released it.
-  is_cleared: Bool = false,
+  // A tick that's since been undone told them that it had left. The rest is where it was until
+  // then.
+  departure: HeardDeparture? = none,
 }
 
 pub spec fn is_at(ladder: Ladder, id: HoldId, place: Position) -> Bool {
   ladder.holds.get(id) is some(hold)
-    and not place.is_released
-    and not place.is_cleared
+    and place.departure is none
     and hold.booking == place.booking
     and has_standing(ladder.holds, id, place.standing)
     and has_deadline(ladder, id, place.deadline)

@@ -14,7 +14,7 @@ pub fn Calls.beliefs(self, id: HoldId) -> List<Position> {
 }
 
 fn Position.repeats(self, warning: Warning) -> Bool {
-  @deadline == warning.deadline and not @is_released
+  @deadline == warning.deadline and @departure is none
 }
 
 // No warning is added, and one stays exactly if its client hasn't since been told otherwise.
@@ -22,7 +22,7 @@ pub spec fn recalls_warnings(before: Calls, told: [Told], after: Calls) -> Bool 
   opaque
   every id: HoldId {
     stands = before.warnings.get(id) is some(warning) and every each in told {
-      each.id != id or (each.place.deadline == warning.deadline and not each.place.is_released)
+      each.id != id or (each.place.deadline == warning.deadline and each.place.departure is none)
     }
 
     after.warnings.get(id) == if stands { before.warnings.get(id) } else { none }

@@ -27,7 +27,8 @@ fn listed_holds(book: Book, event: EventId) -> List<(HoldId, Position)> {
 // Says how a hold stands now, and corrects whatever its client may believe.
 fn hold_news(book: Book, id: HoldId, now: Position) -> List<Line> {
   beliefs = book.calls.beliefs(id)
-  heard = beliefs.last_where(each => each.is_released or each.standing != now.standing) else now
+  heard =
+    beliefs.last_where(each => each.departure is not none or each.standing != now.standing) else now
   kind = look.of(now.standing)
   text = "  {kind.mark} {words.news(heard, now.standing)}"
   var lines: List<Line> = [
@@ -59,12 +60,12 @@ fn deadline_news(beliefs: [Position], now: Position) -> List<Line> {
 }
 
 fn release_news(book: Book, release: Release) -> List<Line> {
-  why = if release.is_cleared { "Over and cleared" } else { "Released" }
+  why = words.departure(release.departure)
   var lines: List<Line> = [
     warning("  {why} (was {words.standing(release.heard.standing)})."),
     plain("    {words.booking(book, release.heard.booking)}"),
   ]
-  if release.missed is some(deadline) {
+  if release.departure is :lapsed(deadline) {
     lines.push(plain("    Missed the deadline of {words.date(deadline)}."))
   }
 
