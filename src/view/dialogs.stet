@@ -55,7 +55,12 @@ fn show_touched(sections: [Section]) {
   ui.column(() => {
     for section in sections {
       if section.lines.is_empty() { continue }
-      ui.styled_text([Run { text: section.title, style: look.warning }], wraps: section.title_wraps)
+      if section.title_wraps {
+        ui.styled_text([Run { text: section.title, style: look.warning }])
+      } else {
+        ui.label(section.title, style: look.warning)
+      }
+
       show_lines(section.lines)
     }
   })
