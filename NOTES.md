@@ -5,7 +5,7 @@
 2. A hold is called first only if it leads for every room and day that it needs, and I see everyone who stands ahead of it.
 3. Confirming, releasing or challenging never changes the order of the holds that remain in line, or that of the bumped holds among themselves.
 4. Nobody jumps the line. A hold joins each lane at the back, and passes another only when I rerank it. A trade never passes a third hold unless I was shown that hold and said yes.
-5. Every client whose standing has changed, whose deadline is set, changed or lifted, or whose hold lapses is on my list to call until I tick them off. A release never takes its own client off that list. The one exception is that clearing makes no new call about a hold that's bumped or ended before my date, unless its deadline changes.
+5. Every client whose standing has changed, whose deadline is set, changed or lifted, or whose hold lapses is on my list to call until I tick them off. The one exception is that clearing makes no new call about a hold that's bumped or ended before my date, unless its deadline changes. A release never takes its own client off that list.
 6. A tick that I undo may have been a real call or a slip, so its client may believe what it said or what they'd heard before.
    - They stay listed until I tick them off again, whatever is changed or put back, unless I undo the placing of their hold.
    - Their call corrects either belief, with a standing that "was", a "Moved from" or "No longer challenged." as needed. If the tick told of a release or a clearing that's then undone, that "was" is "released" or "over and cleared". If the hold is then released again, the call gives the standing that they'd heard before.

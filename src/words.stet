@@ -108,7 +108,7 @@ pub table departure(why: Departure) -> Str {
   :cleared                => "Over and cleared"
 }
 
-// What to tell a client who last heard one thing, now that another is so. They may have heard of a
+// What to tell a client who believes one thing, now that another is so. They may have heard of a
 // release or a clearing that has since been undone.
 pub fn news(heard: Position, now: Standing) -> Text {
   was: Text = if heard.departure is some(why) {

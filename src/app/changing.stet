@@ -1,4 +1,4 @@
-// How a change gets into the book. Each one goes through `App.carry_out`.
+// How a change gets into the book. All but undo go through `App.carry_out`.
 part of app
 
 pub data Refused { message: Text }

@@ -8,6 +8,7 @@ const max_undo_steps = 100
 // by this step, or by later ones that have been undone.
 type UndoStep { description: Text, before: Frozen<Book>, told: List<Told> }
 
+// Undo can't take back a phone call, so a step also keeps what its ticks said.
 fn App.keep_for_undo(edit self, description: Str, before: Frozen<Book>, changes: [Change]) {
   told = changes.flat_map(change => if change is :tick_off(event, _) {
     before.news_for(event)
